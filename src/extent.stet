@@ -1,0 +1,63 @@
+// How much ground a piece of work disturbs: which plots, and how deep.
+import ./names { Plot }
+
+table Unit | tenths_of_mm: u16 {
+  cm       | 100
+  m        | 10_000
+  inches   | 254
+  ft       | 3048
+}
+
+fn Unit.symbol(self) -> Str {
+  if self is :inches { "in" } else { @name }
+}
+
+type Amount = Decimal(3)
+
+// A digging depth, kept in the unit that the agency used. Zero is work on the surface alone.
+pub type Depth { amount: Amount, unit: Unit } where amount >= 0
+
+pub Depth is Shown, FromText {
+  misfit = "must be a depth such as 1.5m, 30cm, 4ft or 18in"
+
+  fn text(self) -> Text { "{@amount.text().without_trailing_zeros()} {@unit.symbol()}" }
+
+  fn read(text: Str) -> Depth? {
+    unit = try Unit.all.first_where(unit => text.ends_with(unit.symbol()))
+    amount = try Amount.read(text.trim_suffix(unit.symbol()).trim())
+    if amount < 0 { return none }
+    Depth { amount, unit }
+  }
+}
+
+// The depth in a unit so fine that nothing is rounded. Compare depths by this.
+pub fn Depth.reach(self) -> i128 { i128(@amount.units) * i128(@unit.tenths_of_mm) }
+
+// Each of the plots, from the surface down to the depth.
+pub data Extent { plots: Set<Plot>, depth: Depth }
+
+// A point in the ground. The rules are claimed for every spot.
+pub data Spot { plot: Plot, depth: Depth }
+
+pub fn Extent.has(self, spot: Spot) -> Bool {
+  @plots.has(spot.plot) and spot.depth.reach() <= @depth.reach()
+}
+
+// Whether `other` is neither wider nor deeper than this extent.
+pub fn Extent.includes(self, other: Extent) -> Bool {
+  claim if result {
+    every spot: Spot {
+      if other.has(spot) { @has(spot) }
+    }
+  }
+
+  other.plots.is_empty() or (@plots.has_all(other.plots) and other.depth.reach() <= @depth.reach())
+}
+
+// Leaves only the ground that's also in `other`.
+pub fn Extent.trim_to(edit self, other: Extent) {
+  claim every spot: Spot { @has(spot) == ((old self).has(spot) and other.has(spot)) }
+
+  @plots.retain_all(other.plots)
+  if other.depth.reach() < @depth.reach() { @depth = other.depth }
+}

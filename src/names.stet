@@ -1,0 +1,37 @@
+// The names that staff type. Case and surrounding space don't count when names are compared, so
+// that a slip of the shift key can't move ground out from under a stop-work order.
+import unicode
+
+// The name of a project, an agency, a work area or a person. Compare names by their `key`.
+pub type Name { spelling: Text }
+
+pub Name is Shown, FromText {
+  misfit = "must be a name on one line"
+
+  fn text(self) -> Text { @spelling }
+
+  fn read(text: Str) -> Name? { Name { spelling: try one_line(text) } }
+}
+
+pub fn Name.key(self) -> Text { unicode.name_key(@spelling) }
+
+// A fixed piece of ground, such as a parcel or a grid square. Its label is kept in capitals.
+pub type Plot { label: Text }
+
+pub Plot is Shown, FromText {
+  misfit = "must be a plot's label on one line"
+
+  fn text(self) -> Text { @label }
+
+  fn read(text: Str) -> Plot? {
+    Plot { label: unicode.upper(unicode.name_key(try one_line(text))) }
+  }
+}
+
+// Returns the text without surrounding space, or none if it's blank or could break a report's
+// lines.
+fn one_line(text: Str) -> Str? {
+  trimmed = unicode.trim(text)
+  if trimmed.is_empty() or trimmed.char_list().any(c => c.is_unsafe_to_print()) { return none }
+  trimmed
+}
