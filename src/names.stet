@@ -28,6 +28,8 @@ pub Plot is Shown, FromText {
   }
 }
 
+pub fn plot_list(plots: Set<Plot>) -> Text { plots.map(plot => plot.label).join(", ") }
+
 // Returns the text without surrounding space, or none if it's blank or could break a report's
 // lines.
 fn one_line(text: Str) -> Str? {

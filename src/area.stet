@@ -1,0 +1,161 @@
+// One work area through all its revisions, and how much of it the tribe has answered for.
+import time { Date }
+import ./extent { Depth, Extent, Spot }
+import ./names { Name, Plot }
+
+// No passing of time changes an answer, so silence stays silence.
+pub type Answer = silence | objected(on: Date) | agreed(on: Date)
+
+// The area as one submission described it.
+pub type Version {
+  pub readonly submission: Int,  // the number of the submission's entry
+  pub readonly received: Date,
+  pub readonly due: Date,
+  pub readonly answer: Answer = :silence,
+  pub readonly submitted: Extent,
+  // What has been part of the area ever since. An answer covers only this, so ground that's dropped
+  // and later brought back has to be reviewed again. It lies within each later version's.
+  pub readonly kept: Extent,
+}
+  claim every spot: Spot {
+    if @kept.has(spot) { @submitted.has(spot) }
+  }
+
+pub type Area {
+  pub readonly name: Name,
+  pub readonly extent: Extent,  // This has no plots once the area is withdrawn.
+  pub readonly changed_on: Date,
+  pub readonly versions: List<Version>,  // oldest first
+}
+
+// An area that has no ground until it's first submitted.
+pub fn Area.new(take name: Name, on: Date, depth: Depth) -> Area {
+  claim result.versions.is_empty()
+
+  Area { name, extent: Extent { plots: Set(), depth }, changed_on: on, versions: [] }
+}
+
+pub spec fn Area.is_agreed_at(self, spot: Spot) -> Bool {
+  any version in @versions { version.answer is :agreed(_) and version.kept.has(spot) }
+}
+
+pub spec fn Area.was_submitted(self, submission: Int, spot: Spot) -> Bool {
+  any version in @versions {
+    version.submission == submission and version.submitted.has(spot)
+  }
+}
+
+pub fn Area.is_withdrawn(self) -> Bool { @extent.plots.is_empty() }
+
+pub fn Area.version(self, submission: Int) -> read Version? {
+  @versions.last_where(version => version.submission == submission)
+}
+
+// Gives the area a new shape. `due` applies to the ground that this adds, if any.
+pub fn Area.submit(edit self, submission: Int, received: Date, due: Date, extent: Extent) {
+  // What was agreed and is still in the area stays agreed, and nothing else is.
+  claim every spot: Spot {
+    @is_agreed_at(spot) == ((old self).is_agreed_at(spot) and extent.has(spot))
+  }
+
+  @reshape(extent, received)
+  @versions.push(Version { submission, received, due, submitted: extent, kept: extent })
+}
+
+pub fn Area.withdraw(edit self, on: Date) {
+  claim every spot: Spot { not @is_agreed_at(spot) }
+
+  @reshape(Extent { plots: Set(), depth: @extent.depth }, on)
+}
+
+fn Area.reshape(edit self, extent: Extent, on: Date) {
+  claim every spot: Spot {
+    @is_agreed_at(spot) == ((old self).is_agreed_at(spot) and extent.has(spot))
+  }
+
+  for edit version in @versions { version.kept.trim_to(extent) }
+  @extent = extent
+  @changed_on = on
+}
+
+// Records the tribe's answer to one submission, in place of any earlier answer to it.
+pub fn Area.answer(edit self, submission: Int, answer: Answer) {
+  // Ground only becomes agreed by an agreement, and only if that very submission had it.
+  claim every spot: Spot {
+    if @is_agreed_at(spot) and not (old self).is_agreed_at(spot) {
+      answer is :agreed(_) and @was_submitted(submission, spot)
+    }
+  }
+
+  for edit version in @versions {
+    if version.submission == submission { version.answer = answer }
+  }
+}
+
+// Whether the tribe has agreed to all of the area as it now stands.
+pub fn Area.is_agreed(self) -> Bool {
+  claim if result {
+    every spot: Spot {
+      if @extent.has(spot) { @is_agreed_at(spot) }
+    }
+  }
+
+  not @is_withdrawn()
+    and @versions.any(version => version.answer is :agreed(_) and version.kept.includes(@extent))
+}
+
+// The ground that one submission brought into the area, as far as it's still there.
+pub data Part {
+  submission: Int,
+  received: Date,
+  due: Date,
+  answer: Answer,
+  depth: Depth,
+  added: Set<Plot>,  // plots that were new, from the surface down
+  deepened: Deepening?,
+}
+
+// Plots that were already in the area, but only down to `below`.
+pub data Deepening { plots: Set<Plot>, below: Depth }
+
+// Splits the area into the parts that are reviewed separately, oldest first.
+pub fn Area.parts(self) -> List<Part> {
+  var parts = List<Part>(), answer = Answer.silence
+  for at, version in reverse @versions {
+    // A later submission had this ground in it too, so its answer also counts here.
+    if version.answer is :agreed(_) or answer is :silence { answer = version.answer }
+
+    kept = version.kept
+    before = if at > 0 { @versions[at - 1].kept } else { Extent { ..kept, plots: Set() } }
+    if before.includes(kept) { continue }
+
+    is_deeper = not before.plots.is_empty() and before.depth.reach() < kept.depth.reach()
+    parts.push(Part {
+      submission: version.submission,
+      received: version.received,
+      due: version.due,
+      answer,
+      depth: kept.depth,
+      added: kept.plots.difference(before.plots),
+      deepened: if is_deeper {
+        Deepening { plots: before.plots, below: before.depth }
+      } else {
+        none
+      },
+    })
+  }
+
+  parts.reverse()
+  parts
+}
+
+// Says which ground this is, as in "A3 to 2 m; A1, A2 below 1 m to 2 m".
+pub fn Part.ground(self) -> Text {
+  var pieces = List<Text>()
+  if not @added.is_empty() { pieces.push("{names.plot_list(@added)} to {@depth}") }
+  if @deepened is some(deepened) {
+    pieces.push("{names.plot_list(deepened.plots)} below {deepened.below} to {@depth}")
+  }
+
+  pieces.join("; ")
+}

@@ -1,0 +1,88 @@
+import ./helpers { day, depth, dig, name }
+
+// Submission n arrives on day n, and is due 30 days later.
+fn Area.revise(edit self, plots: Str, deepest: Str) {
+  number = @versions.size + 1
+  @submit(number, day(number), day(number + 30), dig(plots, deepest))
+}
+
+fn submitted(plots: Str, deepest: Str) -> Area {
+  var area = Area.new(name("Pad"), day(1), depth(deepest))
+  area.revise(plots, deepest)
+  area
+}
+
+fn agreed(plots: Str, deepest: Str) -> Area {
+  var area = submitted(plots, deepest)
+  area.answer(1, :agreed(day(1)))
+  area
+}
+
+fn Area.unanswered(self) -> List<Text> {
+  @parts().filter(part => part.answer is :silence).map(part => "{part.ground()} by {part.due}")
+}
+
+test "an area is open until it's agreed, even for work on the surface" {
+  var area = submitted("A B", "0m")
+  expect not area.is_agreed() and area.unanswered() == ["A, B to 0 m by 2027-01-31"]
+  area.answer(1, :agreed(day(5)))
+  expect area.is_agreed() and area.unanswered() == []
+}
+
+test "going wider and deeper reopens just the new ground" {
+  var area = agreed("A B", "1m")
+  area.revise("A B C", "2m")
+  expect not area.is_agreed()
+  expect area.parts()[0].ground() == "A, B to 1 m" and area.parts()[0].answer == :agreed(day(1))
+  expect area.unanswered() == ["C to 2 m; A, B below 1 m to 2 m by 2027-02-01"]
+}
+
+test "the same shape or a smaller one stays agreed" {
+  var area = agreed("A B", "1m")
+  area.revise(each("A B", "B"), each("100cm", "2ft"))
+  expect area.is_agreed() and area.unanswered() == []
+}
+
+test "sending the same plans again doesn't restart the clock" {
+  var area = submitted("A", "1m")
+  area.revise("A", "1m")
+  expect area.unanswered() == ["A to 1 m by 2027-01-31"]
+  area.answer(2, :agreed(day(3)))
+  expect area.is_agreed() and area.unanswered() == []
+}
+
+test "an agreement that crosses with a revision covers only the plans that it answers" {
+  var area = submitted("A", "1m")
+  area.revise("A", "3m")
+  area.answer(1, :agreed(day(3)))
+  expect not area.is_agreed() and area.unanswered() == ["A below 1 m to 3 m by 2027-02-01"]
+}
+
+test "wide and shallow, and narrow and deep, don't add up to wide and deep" {
+  var area = agreed("A B", "1m")
+  area.revise("A", "3m")
+  area.answer(2, :agreed(day(2)))
+  area.revise("A B", "3m")
+  expect not area.is_agreed() and area.unanswered() == ["B to 3 m by 2027-02-02"]
+}
+
+test "ground that's dropped and brought back is reviewed again" {
+  var area = agreed("A", "2m")
+  area.revise("A", "1m")
+  area.revise("A", "2m")
+  expect area.unanswered() == ["A below 1 m to 2 m by 2027-02-02"]
+
+  area.withdraw(day(4))
+  expect area.is_withdrawn() and not area.is_agreed() and area.parts() == []
+  area.revise("A", "1m")
+  expect not area.is_agreed() and area.unanswered() == ["A to 1 m by 2027-02-03"]
+}
+
+test "an objection to an enlargement leaves the earlier agreement, and one to its plans ends it" {
+  var area = agreed("A", "1m")
+  area.revise("A B", "1m")
+  area.answer(2, :objected(day(3)))
+  expect area.parts().map(part => part.answer) == [:agreed(day(1)), :objected(day(3))]
+  area.answer(1, :objected(day(4)))
+  expect area.parts().all(part => part.answer is :objected(_))
+}
