@@ -6,6 +6,13 @@ import ./names { Name, Plot }
 // No passing of time changes an answer, so silence stays silence.
 pub type Answer = silence | objected(on: Date) | agreed(on: Date)
 
+pub fn Answer.date(self) -> Date? {
+  match self {
+    :silence => none
+    :objected(on) | :agreed(on) => on
+  }
+}
+
 // The area as one submission described it.
 pub type Version {
   pub readonly submission: Int,  // the number of the submission's entry

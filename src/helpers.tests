@@ -1,5 +1,6 @@
 // Short ways for tests to write values.
 import time { Date }
+import ./entry { Action, AreaPlan, Change, Entry, NewProject, Periods, Reply, Scope, Submission }
 import ./extent { Depth, Extent }
 import ./names { Name, Plot }
 
@@ -17,4 +18,38 @@ pub fn dig(plots: Str, deepest: Str) -> Extent {
 // Day 1 is 2027-01-01.
 pub fn day(number: Int) -> Date {
   Date { year: 2027, month: 1, day: 1 }.plus_days(number - 1) else panic("the test's day is valid")
+}
+
+pub const periods = Periods { review: 30, information: 14, survey: 60, discovery: 2 }
+
+// The first two entries of most tests.
+pub fn opening() -> List<Entry> {
+  highway = NewProject { name: name("Highway 9"), agency: name("State DOT") }
+  [
+    Entry { on: day(1), event: :set_periods(periods) },
+    Entry { on: day(1), event: :add_project(highway) },
+  ]
+}
+
+pub fn on_highway(day_number: Int, action: Action) -> Entry {
+  Entry { on: day(day_number), event: :change(Change { project: name("Highway 9"), action }) }
+}
+
+pub fn plan(area: Str, plots: Str, deepest: Str) -> AreaPlan {
+  AreaPlan { name: name(area), extent: dig(plots, deepest) }
+}
+
+pub fn submit(area: Str, plots: Str, deepest: Str) -> Action {
+  :submit(Submission { areas: [plan(area, plots, deepest)] })
+}
+
+pub fn withdraw(area: Str) -> Action { :submit(Submission { withdrawn: [name(area)] }) }
+
+// `areas` has a space between names, or is "all".
+pub fn scope(areas: Str) -> Scope {
+  if areas == "all" { :all } else { :areas(areas.words().map(area => name(area))) }
+}
+
+pub fn reply(submission: Int, areas: Str) -> Reply {
+  Reply { submission, scope: scope(areas), by: name("R. Yazzie") }
 }

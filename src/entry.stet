@@ -1,0 +1,38 @@
+// What staff can log. Entries are numbered from 1, and a later one refers to an earlier one by its
+// number.
+import time { Date }
+import ./extent { Extent }
+import ./names { Name }
+
+// `on` is the day that it happened, which may be before the day that it's logged.
+pub data Entry { on: Date, event: Event }
+
+pub type Event = set_periods(Periods) | add_project(NewProject) | change(Change)
+
+pub type Days = Int where it >= 1
+
+// The office's own periods, in calendar days.
+pub data Periods {
+  review: Days,       // for the office to review a submission, or material that it asked for
+  information: Days,  // for an agency to send information
+  survey: Days,       // for an agency to send a survey report
+  discovery: Days,    // for the office to respond to a discovery
+}
+
+pub data NewProject { name: Name, agency: Name }
+
+pub data Change { project: Name, action: Action }
+
+pub type Action = submit(Submission) | agree(Reply)
+
+// Areas that a submission doesn't mention stay as they were.
+pub data Submission { areas: List<AreaPlan> = [], withdrawn: List<Name> = [] }
+
+// The whole of an area as it's now planned, and not just what has changed.
+pub data AreaPlan { name: Name, extent: Extent }
+
+// The tribe's answer to a submission. `by` is who gave it, and `:all` means that submission's
+// areas.
+pub data Reply { submission: Int, scope: Scope, by: Name }
+
+pub type Scope = all | areas(List<Name>)

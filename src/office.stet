@@ -1,0 +1,33 @@
+// Where all of an office's projects stand, after some entries.
+import ./entry { Entry, Periods }
+import ./names { Name }
+import ./project { Project }
+import ./refusal { Refusal }
+
+pub type Office {
+  pub readonly periods: Periods? = none,  // There's no default, since the office supplies its own.
+  pub readonly projects: Map<Text, Project> = Map(),  // by the key of the project's name
+}
+
+pub fn Office.new() -> Office { Office {} }
+
+pub fn Office.project(self, name: Name) -> read Project {
+  @projects.get(name.key()) else fail Refusal.no_such_project(name)
+}
+
+// Applies the entry that has this number, or fails with a Refusal.
+pub fn Office.apply(edit self, number: Int, entry: Entry) {
+  match entry.event {
+    :set_periods(periods) => @periods = periods
+    :add_project(added) => {
+      if @projects.has(added.name.key()) { fail Refusal.project_exists(added.name) }
+      @projects[added.name.key()] = Project.new(added.name, added.agency)
+    }
+    :change(change) => {
+      periods = @periods else fail Refusal.no_periods
+      edit project =
+        @projects.get(change.project.key()) else fail Refusal.no_such_project(change.project)
+      project.apply(number, entry.on, change.action, periods)
+    }
+  }
+}

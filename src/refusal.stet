@@ -1,0 +1,44 @@
+// Why an entry can't be logged. An entry that's refused changes nothing.
+import time { Date }
+import ./names { Name }
+
+pub type Refusal =
+  | no_periods
+  | project_exists(Name)
+  | no_such_project(Name)
+  | no_such_area(Name)
+  | no_areas
+  | no_plots(area: Name)
+  | named_twice(area: Name)
+  | already_withdrawn(area: Name)
+  | no_such_submission(Int)
+  | not_in_submission(area: Name, submission: Int)
+  | dated_before(Date)
+  | due_out_of_range
+
+pub Refusal is Shown {
+  fn text(self) -> Text {
+    match self {
+      :no_periods => "the office's periods haven't been set"
+      :project_exists(name) => "there's already a project called {name}"
+      :no_such_project(name) => "there's no project called {name}"
+      :no_such_area(name) => "the project has no area called {name}"
+      :no_areas => "no area is named"
+      :no_plots(area) => "{area} has no plots"
+      :named_twice(area) => "{area} is named twice"
+      :already_withdrawn(area) => "{area} has already been withdrawn"
+      :no_such_submission(number) => "entry {number} didn't submit any area of this project"
+      :not_in_submission(area, submission) => "{area} wasn't in submission {submission}"
+      :dated_before(date) => "the date can't be before {date}, when what it follows happened"
+      :due_out_of_range => "the deadline would be after the year 9999"
+    }
+  }
+}
+
+pub fn check_not_before(date: Date, earliest: Date) {
+  if date < earliest { fail Refusal.dated_before(earliest) }
+}
+
+pub fn due_date(start: Date, days: Int) -> Date {
+  start.plus_days(days) else fail Refusal.due_out_of_range
+}
