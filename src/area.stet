@@ -58,6 +58,22 @@ pub fn Area.version(self, submission: Int) -> read Version? {
   @versions.last_where(version => version.submission == submission)
 }
 
+// Every plot that the area has had on this date or since. If it was withdrawn by then, these are
+// the last ones that it had.
+pub fn Area.plots_since(self, date: Date) -> Set<Plot> {
+  claim result.has_all(@extent.plots)
+
+  var plots = copy @extent.plots
+  for _, version in reverse @versions {
+    invariant plots.has_all(@extent.plots)
+
+    plots.add_all(version.submitted.plots)
+    if version.received < date { break }
+  }
+
+  plots
+}
+
 // Gives the area a new shape. `due` applies to the ground that this adds, if any.
 pub fn Area.submit(edit self, submission: Int, received: Date, due: Date, extent: Extent) {
   // What was agreed and is still in the area stays agreed, and nothing else is.

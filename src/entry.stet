@@ -23,7 +23,15 @@ pub data NewProject { name: Name, agency: Name }
 
 pub data Change { project: Name, action: Action }
 
-pub type Action = submit(Submission) | agree(Reply)
+// `receive`, `respond` and `close` hold the number of the entry that raised the matter.
+pub type Action =
+  | submit(Submission)
+  | agree(Reply)
+  | object(Objection)
+  | raise(NewMatter)
+  | receive(Int)
+  | respond(Int)
+  | close(Int)
 
 // Areas that a submission doesn't mention stay as they were.
 pub data Submission { areas: List<AreaPlan> = [], withdrawn: List<Name> = [] }
@@ -36,3 +44,20 @@ pub data AreaPlan { name: Name, extent: Extent }
 pub data Reply { submission: Int, scope: Scope, by: Name }
 
 pub type Scope = all | areas(List<Name>)
+
+// An objection answers the submission, and also opens a matter.
+pub data Objection { reply: Reply, public_text: Text = "" }
+
+// `:all` means the whole project, including areas that are added later. `public_text` is written
+// for the agency to read.
+pub data NewMatter { kind: Kind, scope: Scope, public_text: Text = "" }
+
+pub table Kind | title: Str {
+  discovery    | "Unexpected discovery"
+  stop_work    | "Stop-work order"
+  objection    | "Objection"
+  concern      | "Concern"
+  survey       | "Survey request"
+  information  | "Request for information"
+  condition    | "Condition"
+}

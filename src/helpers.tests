@@ -1,6 +1,9 @@
 // Short ways for tests to write values.
 import time { Date }
-import ./entry { Action, AreaPlan, Change, Entry, NewProject, Periods, Reply, Scope, Submission }
+import ./entry {
+  Action, AreaPlan, Change, Entry, Kind, NewMatter, NewProject, Objection, Periods, Reply, Scope,
+  Submission,
+}
 import ./extent { Depth, Extent }
 import ./names { Name, Plot }
 
@@ -52,4 +55,12 @@ pub fn scope(areas: Str) -> Scope {
 
 pub fn reply(submission: Int, areas: Str) -> Reply {
   Reply { submission, scope: scope(areas), by: name("R. Yazzie") }
+}
+
+pub fn object(submission: Int, areas: Str) -> Action {
+  :object(Objection { reply: reply(submission, areas) })
+}
+
+pub fn raise(kind: Kind, areas: Str, public_text: Str = "") -> Action {
+  :raise(NewMatter { kind, scope: scope(areas), public_text })
 }

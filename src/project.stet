@@ -1,14 +1,16 @@
-// One project's areas, and what each kind of entry does to them.
+// One project's areas and matters, and what each kind of entry does to them.
 import time { Date }
 import ./area { Answer, Area }
-import ./entry { Action, Periods, Reply, Submission }
-import ./names { Name }
+import ./entry { Action, NewMatter, Objection, Periods, Reply, Submission }
+import ./matter { Matter, Place }
+import ./names { Name, Plot }
 import ./refusal { Refusal, check_not_before, due_date }
 
 pub type Project {
   pub readonly name: Name,
   pub readonly agency: Name,
   pub readonly areas: Map<Text, Area> = Map(),  // by the key of the area's name
+  pub readonly matters: List<Matter> = [],      // oldest first, including closed ones
 }
 
 pub fn Project.new(take name: Name, take agency: Name) -> Project { Project { name, agency } }
@@ -22,6 +24,11 @@ pub fn Project.apply(edit self, number: Int, on: Date, action: Action, periods: 
   match action {
     :submit(submission) => @submit(number, on, due_date(on, periods.review), submission)
     :agree(reply) => @answer(@areas_answered(reply, on), reply.submission, :agreed(on))
+    :object(objection) => @object(number, on, objection, periods)
+    :raise(raised) => @raise(number, on, raised, periods)
+    :receive(matter) => @matters[@find_matter(matter)].receive(on, periods)
+    :respond(matter) => @matters[@find_matter(matter)].respond(on)
+    :close(matter) => @matters[@find_matter(matter)].close(on)
   }
 }
 
@@ -96,4 +103,42 @@ fn Project.answer(edit self, named: [Name], submission: Int, answer: Answer) {
     edit area = @areas.get(name.key()) else panic("the area was checked")
     area.answer(submission, answer)
   }
+}
+
+fn Project.object(edit self, number: Int, on: Date, objection: Objection, periods: Periods) {
+  submission = objection.reply.submission
+  named = @areas_answered(objection.reply, on)
+  place = @place(named, on, submission)
+  @matters.push(Matter.new(number, on, :objection, place, objection.public_text, periods))
+  @answer(named, submission, :objected(on))
+}
+
+fn Project.raise(edit self, number: Int, on: Date, raised: NewMatter, periods: Periods) {
+  place: Place = match raised.scope {
+    :all => :whole_project
+    :areas(named) => @place(named, on)
+  }
+
+  @matters.push(Matter.new(number, on, raised.kind, place, raised.public_text, periods))
+}
+
+// Where a matter lies, if it arose in these areas on this date. They may have moved by the time
+// it's logged. One that answers a submission also takes in the ground that was submitted.
+fn Project.place(self, named: [Name], on: Date, submission: Int? = none) -> Place {
+  check_names(named)
+  var spellings = List<Name>(), ground = Set<Plot>()
+  for name in named {
+    area = @area(name)
+    spellings.push(area.name)
+    ground.add_all(area.plots_since(on))
+    if submission is some(number) and area.version(number) is some(version) {
+      ground.add_all(version.submitted.plots)
+    }
+  }
+
+  :areas(spellings, ground)
+}
+
+fn Project.find_matter(self, number: Int) -> Int {
+  @matters.find_where(matter => matter.number == number) else fail Refusal.no_such_matter(number)
 }

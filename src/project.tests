@@ -1,4 +1,6 @@
-import ./helpers { day, name, periods, plan, reply, submit, withdraw }
+import ./entry { Kind }
+import ./matter { Deadline }
+import ./helpers { day, name, object, periods, plan, raise, reply, submit, withdraw }
 
 // Entry n happens on day n.
 fn Project.log(edit self, number: Int, action: Action) {
@@ -63,4 +65,75 @@ test "a submission that's unclear, or older than the plans on record, is refused
   expect project.log(12, withdraw("Road")) fails :already_withdrawn(_)
   expect project.log(9, submit("Pad", "A", "1m")) fails :dated_before(_)
   expect project == before
+}
+
+fn Project.held_areas(self) -> List<Text> {
+  @areas.values()
+    .filter(area => @matters.any(matter => matter.holds(area)))
+    .map(area => "{area.name}")
+}
+
+test "a matter outlasts revisions, a withdrawal and an agreement, until it's closed" {
+  var project = highway()
+  project.log(11, raise(each(Kind.all), "Pad"))
+  project.log(12, withdraw("Pad"))
+  project.log(13, submit("Pad", "Z", "0m"))
+  project.log(14, :agree(reply(13, "Pad")))
+  expect project.held_areas() == ["Pad"]
+  project.log(15, :close(11))
+  expect project.held_areas() == []
+}
+
+test "renaming or splitting an area doesn't shake off a matter" {
+  var project = highway()
+  project.log(11, raise(:stop_work, "Pad"))
+  pieces = [plan("West", "a", "1m"), plan("East", "B X", "1m"), plan("Yard", "Y", "1m")]
+  project.log(12, :submit(Submission { areas: pieces, withdrawn: [name("Pad")] }))
+  expect project.held_areas() == ["Pad", "West", "East"]
+}
+
+test "a discovery that's logged late holds the ground that the area had that day" {
+  var project = highway()
+  project.log(12, :submit(Submission { areas: [plan("Pad", "X", "1m"), plan("Yard", "A", "1m")] }))
+  found_on = each(11, 12, 13)
+  project.apply(13, day(found_on), raise(:discovery, "Pad"), periods)
+  expect project.held_areas() == if found_on <= 12 { ["Pad", "Yard"] } else { ["Pad"] }
+}
+
+test "an objection holds the ground that it answers, even if the area has moved" {
+  var project = highway()
+  project.log(11, :submit(Submission { areas: [plan("Pad", "X", "1m"), plan("Yard", "A", "1m")] }))
+  project.log(12, object(10, "Pad"))
+  expect project.held_areas() == ["Pad", "Yard"]
+}
+
+test "a matter on the whole project holds areas that are added later" {
+  var project = highway()
+  project.log(11, raise(:condition, "all"))
+  project.log(12, submit("Yard", "Y", "1m"))
+  expect project.held_areas() == ["Pad", "Road", "Yard"]
+}
+
+test "a survey report passes the turn to the office, and leaves the request open" {
+  var project = highway()
+  project.log(11, raise(:survey, "Road"))
+  expect project.matters[0].deadline == Deadline { owed_by: :agency, due: day(71) }
+  expect project.log(12, :respond(11)) fails :not_a_discovery(11)
+  project.log(20, :receive(11))
+  expect project.matters[0].deadline == Deadline { owed_by: :office, due: day(50) }
+  expect project.held_areas() == ["Road"]
+  expect project.log(21, :receive(11)) fails :already_answered(11)
+  expect project.log(19, :close(11)) fails :dated_before(_)
+}
+
+test "responding to a discovery meets its deadline, and doesn't let work resume" {
+  var project = highway()
+  project.log(11, raise(:discovery, "Pad"))
+  expect project.matters[0].deadline == Deadline { owed_by: :office, due: day(13) }
+  expect project.log(12, :receive(11)) fails :not_a_request(11)
+  project.log(12, :respond(11))
+  expect project.matters[0].deadline is none and project.held_areas() == ["Pad"]
+  expect project.log(13, :close(12)) fails :no_such_matter(12)
+  project.log(13, :close(11))
+  expect project.log(14, :close(11)) fails :already_closed(11)
 }

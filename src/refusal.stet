@@ -13,6 +13,11 @@ pub type Refusal =
   | already_withdrawn(area: Name)
   | no_such_submission(Int)
   | not_in_submission(area: Name, submission: Int)
+  | no_such_matter(Int)
+  | not_a_request(Int)
+  | not_a_discovery(Int)
+  | already_answered(Int)
+  | already_closed(Int)
   | dated_before(Date)
   | due_out_of_range
 
@@ -29,6 +34,11 @@ pub Refusal is Shown {
       :already_withdrawn(area) => "{area} has already been withdrawn"
       :no_such_submission(number) => "entry {number} didn't submit any area of this project"
       :not_in_submission(area, submission) => "{area} wasn't in submission {submission}"
+      :no_such_matter(number) => "entry {number} didn't raise a matter in this project"
+      :not_a_request(number) => "entry {number} isn't a request for information or a survey"
+      :not_a_discovery(number) => "entry {number} isn't a discovery"
+      :already_answered(number) => "entry {number} has already been answered"
+      :already_closed(number) => "entry {number} has already been closed"
       :dated_before(date) => "the date can't be before {date}, when what it follows happened"
       :due_out_of_range => "the deadline would be after the year 9999"
     }

@@ -1,0 +1,83 @@
+// Something that the office has raised about a project, and that stays open until staff close it.
+import time { Date }
+import ./area { Area }
+import ./entry { Kind, Periods }
+import ./names { Name, Plot }
+import ./refusal { Refusal, check_not_before, due_date }
+
+// A matter holds the areas that it was raised on, whatever shape they take later. It also holds the
+// plots that they had then, under any name, so that a renamed or split area is still held.
+pub type Place = whole_project | areas(names: List<Name>, ground: Set<Plot>)
+
+pub type Party = office | agency
+
+pub data Deadline { owed_by: Party, due: Date }
+
+pub type Matter {
+  pub readonly number: Int,  // the number of the entry that raised it
+  pub readonly kind: Kind,
+  pub readonly place: Place,
+  pub readonly public_text: Text,
+  pub readonly raised_on: Date,
+  pub readonly deadline: Deadline?,
+  // When what was asked for arrived, or when the office responded to a discovery.
+  pub readonly answered_on: Date? = none,
+  pub readonly closed_on: Date? = none,
+}
+
+pub fn Matter.new(
+  number: Int,
+  on: Date,
+  kind: Kind,
+  take place: Place,
+  public_text: Str,
+  periods: Periods,
+) -> Matter {
+  deadline: Deadline? = match kind {
+    :discovery => Deadline { owed_by: :office, due: due_date(on, periods.discovery) }
+    :survey => Deadline { owed_by: :agency, due: due_date(on, periods.survey) }
+    :information => Deadline { owed_by: :agency, due: due_date(on, periods.information) }
+    :stop_work | :objection | :concern | :condition => none
+  }
+
+  Matter { number, kind, place, public_text, raised_on: on, deadline }
+}
+
+pub fn Matter.is_open(self) -> Bool { @closed_on is none }
+
+pub fn Matter.holds(self, area: Area) -> Bool {
+  @is_open() and match @place {
+    :whole_project => true
+    :areas(named, ground) =>
+      ground.has_any(area.extent.plots) or named.any(name => name.key() == area.name.key())
+  }
+}
+
+// What the office asked for has arrived. The request stays open, and it's the office's turn.
+pub fn Matter.receive(edit self, on: Date, periods: Periods) {
+  @check_open(on)
+  if @kind is not :survey | :information { fail Refusal.not_a_request(@number) }
+  if @answered_on is not none { fail Refusal.already_answered(@number) }
+  @deadline = Deadline { owed_by: :office, due: due_date(on, periods.review) }
+  @answered_on = on
+}
+
+// The office has responded to a discovery. Work stays stopped.
+pub fn Matter.respond(edit self, on: Date) {
+  @check_open(on)
+  if @kind is not :discovery { fail Refusal.not_a_discovery(@number) }
+  if @answered_on is not none { fail Refusal.already_answered(@number) }
+  @deadline = none
+  @answered_on = on
+}
+
+pub fn Matter.close(edit self, on: Date) {
+  @check_open(on)
+  @deadline = none
+  @closed_on = on
+}
+
+fn Matter.check_open(self, on: Date) {
+  if not @is_open() { fail Refusal.already_closed(@number) }
+  check_not_before(on, @answered_on else @raised_on)
+}
