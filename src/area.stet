@@ -115,6 +115,14 @@ pub fn Area.answer(edit self, submission: Int, answer: Answer) {
   }
 }
 
+pub fn Area.reschedule(edit self, submission: Int, due: Date) {
+  claim every spot: Spot { @is_agreed_at(spot) == (old self).is_agreed_at(spot) }
+
+  for edit version in @versions {
+    if version.submission == submission { version.due = due }
+  }
+}
+
 // Whether the tribe has agreed to all of the area as it now stands.
 pub fn Area.is_agreed(self) -> Bool {
   claim if result {

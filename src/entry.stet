@@ -32,6 +32,7 @@ pub type Action =
   | receive(Int)
   | respond(Int)
   | close(Int)
+  | reschedule(NewDueDate)
 
 // Areas that a submission doesn't mention stay as they were.
 pub data Submission { areas: List<AreaPlan> = [], withdrawn: List<Name> = [] }
@@ -51,6 +52,9 @@ pub data Objection { reply: Reply, public_text: Text = "" }
 // `:all` means the whole project, including areas that are added later. `public_text` is written
 // for the agency to read.
 pub data NewMatter { kind: Kind, scope: Scope, public_text: Text = "" }
+
+// Moves the deadline of a submission or a matter.
+pub data NewDueDate { entry: Int, due: Date }
 
 pub table Kind | title: Str {
   discovery    | "Unexpected discovery"

@@ -9,6 +9,15 @@ import ./refusal { Refusal, check_not_before, due_date }
 // plots that they had then, under any name, so that a renamed or split area is still held.
 pub type Place = whole_project | areas(names: List<Name>, ground: Set<Plot>)
 
+pub Place is Shown {
+  fn text(self) -> Text {
+    match self {
+      :whole_project => "whole project"
+      :areas(named, _) => named.map(name => "{name}").join(", ")
+    }
+  }
+}
+
 pub type Party = office | agency
 
 pub data Deadline { owed_by: Party, due: Date }
@@ -69,6 +78,12 @@ pub fn Matter.respond(edit self, on: Date) {
   if @answered_on is not none { fail Refusal.already_answered(@number) }
   @deadline = none
   @answered_on = on
+}
+
+pub fn Matter.reschedule(edit self, due: Date) {
+  edit deadline = @deadline else fail Refusal.no_deadline(@number)
+  check_not_before(due, @answered_on else @raised_on)
+  deadline.due = due
 }
 
 pub fn Matter.close(edit self, on: Date) {

@@ -1,7 +1,7 @@
 // One project's areas and matters, and what each kind of entry does to them.
 import time { Date }
 import ./area { Answer, Area }
-import ./entry { Action, NewMatter, Objection, Periods, Reply, Submission }
+import ./entry { Action, NewDueDate, NewMatter, Objection, Periods, Reply, Submission }
 import ./matter { Matter, Place }
 import ./names { Name, Plot }
 import ./refusal { Refusal, check_not_before, due_date }
@@ -29,6 +29,7 @@ pub fn Project.apply(edit self, number: Int, on: Date, action: Action, periods: 
     :receive(matter) => @matters[@find_matter(matter)].receive(on, periods)
     :respond(matter) => @matters[@find_matter(matter)].respond(on)
     :close(matter) => @matters[@find_matter(matter)].close(on)
+    :reschedule(moved) => @reschedule(moved)
   }
 }
 
@@ -137,6 +138,18 @@ fn Project.place(self, named: [Name], on: Date, submission: Int? = none) -> Plac
   }
 
   :areas(spellings, ground)
+}
+
+fn Project.reschedule(edit self, moved: NewDueDate) {
+  if edit @matters.first_where(matter => matter.number == moved.entry) is some(matter) {
+    return matter.reschedule(moved.due)
+  }
+
+  parts = @areas.values().flat_map(area => area.parts())
+  waiting = parts.first_where(part => part.submission == moved.entry and part.answer is :silence)
+    else fail Refusal.no_deadline(moved.entry)
+  check_not_before(moved.due, waiting.received)
+  for _, edit area in @areas { area.reschedule(moved.entry, moved.due) }
 }
 
 fn Project.find_matter(self, number: Int) -> Int {

@@ -18,6 +18,7 @@ pub type Refusal =
   | not_a_discovery(Int)
   | already_answered(Int)
   | already_closed(Int)
+  | no_deadline(Int)
   | dated_before(Date)
   | due_out_of_range
 
@@ -39,6 +40,7 @@ pub Refusal is Shown {
       :not_a_discovery(number) => "entry {number} isn't a discovery"
       :already_answered(number) => "entry {number} has already been answered"
       :already_closed(number) => "entry {number} has already been closed"
+      :no_deadline(number) => "entry {number} has no deadline running in this project"
       :dated_before(date) => "the date can't be before {date}, when what it follows happened"
       :due_out_of_range => "the deadline would be after the year 9999"
     }
