@@ -1,15 +1,9 @@
 import ./entry { Action, NewDueDate }
-import ./helpers { day, object, on_highway, opening, raise, reply, submit, withdraw }
+import ./helpers { day, object, raise, record_after, reply, submit, withdraw }
 
 // Pad is submitted by entry 3 on day 3, and each action follows a day later.
 fn office_after(actions: List<Action>) -> Office {
-  var office = Office.new()
-  for at, entry in opening() { office.apply(at + 1, entry) }
-  for at, action in [submit("Pad", "A", "1m")] + actions {
-    office.apply(at + 3, on_highway(at + 3, action))
-  }
-
-  office
+  record_after([submit("Pad", "A", "1m")] + actions).office
 }
 
 fn due_after(actions: List<Action>) -> List<(Int, Date)> {

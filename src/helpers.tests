@@ -6,6 +6,7 @@ import ./entry {
 }
 import ./extent { Depth, Extent }
 import ./names { Name, Plot }
+import ./record { Record }
 
 pub fn name(text: Str) -> Name { Name.read(text) else panic("the test's name is valid") }
 
@@ -63,4 +64,12 @@ pub fn object(submission: Int, areas: Str) -> Action {
 
 pub fn raise(kind: Kind, areas: Str, public_text: Str = "") -> Action {
   :raise(NewMatter { kind, scope: scope(areas), public_text })
+}
+
+// After the opening entries, entry n is on day n. So the first action is entry 3.
+pub fn record_after(actions: List<Action>) -> Record {
+  var record = Record.new()
+  for entry in opening() { _ = record.log(entry, entry.on) }
+  for at, action in actions { _ = record.log(on_highway(at + 3, action), day(at + 3)) }
+  record
 }

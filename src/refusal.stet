@@ -20,6 +20,7 @@ pub type Refusal =
   | already_closed(Int)
   | no_deadline(Int)
   | dated_before(Date)
+  | in_the_future(Date)
   | due_out_of_range
 
 pub Refusal is Shown {
@@ -42,6 +43,7 @@ pub Refusal is Shown {
       :already_closed(number) => "entry {number} has already been closed"
       :no_deadline(number) => "entry {number} has no deadline running in this project"
       :dated_before(date) => "the date can't be before {date}, when what it follows happened"
+      :in_the_future(date) => "{date} is in the future"
       :due_out_of_range => "the deadline would be after the year 9999"
     }
   }
