@@ -6,8 +6,10 @@
 import json { Json }
 import time { Date }
 import ./entry { Entry }
+import ./names { Name }
 import ./office { Office }
 import ./refusal { Refusal }
+import ./summary
 
 pub type Line {
   pub readonly number: Int,
@@ -44,6 +46,11 @@ pub fn Record.log(edit self, entry: Entry, today: Date, confidential: Str = "") 
   number
 }
 
+// The status summary that's fit to send to the project's agency.
+pub fn Record.summary(self, project: Name, today: Date) -> Text {
+  summary.write(@office.project(project), today)
+}
+
 // Only the entries are saved. The standings are worked out again from them.
 type Saved { entries: List<Line> }
 
@@ -70,12 +77,14 @@ fn Record.from_lines(take lines: List<Line>) -> Record {
     }
   }
 
-  office = replay(lines.map(line => line.entry)) catch refused {
+  office = replay(entries_of(lines)) catch refused {
     fail Damaged { reason: "entry {refused.number}: {refused.refusal}" }
   }
 
   Record { lines, office }
 }
+
+fn entries_of(lines: [Line]) -> List<Entry> { lines.map(line => line.entry) }
 
 data Refused { number: Int, refusal: Refusal }
 
@@ -86,4 +95,39 @@ fn replay(entries: [Entry]) -> Office {
   }
 
   office
+}
+
+// Confidential text has no effect on a summary. The three laws below say that the summary depends
+// on the office alone, and that neither way of getting an office, by logging or by loading, depends
+// on that text.
+pub proof fn summary_needs_only_the_office(a: Record, b: Record, project: Name, today: Date) {
+  require identical(a.office, b.office), a.office.projects.has(project.key())
+
+  claim a.summary(project, today) == b.summary(project, today)
+}
+
+pub fn logging_ignores_confidential_text(
+  take a: Record,
+  take b: Record,
+  entry: Entry,
+  today: Date,
+  secrets: (Text, Text),
+) -> ProofOnly<Bool> {
+  proved require identical(a.office, b.office)
+    and identical(entries_of(a.lines), entries_of(b.lines))
+  claim if succeeds { result }
+
+  _ = a.log(entry, today, secrets.0)
+  _ = b.log(entry, today, secrets.1)
+  proof_only(identical(a.office, b.office) and identical(entries_of(a.lines), entries_of(b.lines)))
+}
+
+pub fn loading_ignores_confidential_text(a: List<Line>, b: List<Line>) -> ProofOnly<Bool> {
+  proved require identical(entries_of(a), entries_of(b))
+
+  claim if succeeds { result }
+
+  first = Record.from_lines(a)
+  second = Record.from_lines(b)
+  proof_only(identical(first.office, second.office))
 }
