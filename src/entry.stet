@@ -7,7 +7,16 @@ import ./names { Name }
 // `on` is the day that it happened, which may be before the day that it's logged.
 pub data Entry { on: Date, event: Event }
 
-pub type Event = set_periods(Periods) | add_project(NewProject) | change(Change)
+pub type Event = set_periods(Periods) | add_project(NewProject) | change(Change) | void(Mistake)
+
+pub fn Entry.is_about(self, project: Name) -> Bool {
+  match @event {
+    :set_periods(_) => false
+    :add_project(added) => added.name.key() == project.key()
+    :change(change) => change.project.key() == project.key()
+    :void(mistake) => mistake.project.key() == project.key()
+  }
+}
 
 pub type Days = Int where it >= 1
 
@@ -20,6 +29,9 @@ pub data Periods {
 }
 
 pub data NewProject { name: Name, agency: Name }
+
+// An entry that was logged in error. It stays in the record, and no longer counts.
+pub data Mistake { project: Name, entry: Int }
 
 pub data Change { project: Name, action: Action }
 

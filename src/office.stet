@@ -29,5 +29,6 @@ pub fn Office.apply(edit self, number: Int, entry: Entry) {
         @projects.get(change.project.key()) else fail Refusal.no_such_project(change.project)
       project.apply(number, entry.on, change.action, periods)
     }
+    :void(_) => panic("a void takes a replay of the other entries, so log it through a Record")
   }
 }

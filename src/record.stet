@@ -9,6 +9,7 @@ import ./entry { Entry }
 import ./names { Name }
 import ./office { Office }
 import ./refusal { Refusal }
+import ./replay { replay }
 import ./summary
 
 pub type Line {
@@ -41,7 +42,15 @@ pub fn Record.log(edit self, entry: Entry, today: Date, confidential: Str = "") 
   if entry.on > today { fail Refusal.in_the_future(entry.on) }
 
   number = @lines.size + 1
-  @office.apply(number, entry)
+  if entry.event is :void(_) {
+    @office = replay(entries_of(@lines) + [entry]) catch refused {
+      if refused.number == number { fail refused.refusal }
+      fail Refusal.depended_on(refused.number)
+    }
+  } else {
+    @office.apply(number, entry)
+  }
+
   @lines.push(Line { number, logged_on: today, entry, confidential })
   number
 }
@@ -85,17 +94,6 @@ fn Record.from_lines(take lines: List<Line>) -> Record {
 }
 
 fn entries_of(lines: [Line]) -> List<Entry> { lines.map(line => line.entry) }
-
-data Refused { number: Int, refusal: Refusal }
-
-fn replay(entries: [Entry]) -> Office {
-  var office = Office.new()
-  for at, entry in entries {
-    office.apply(at + 1, entry) catch refusal { fail Refused { number: at + 1, refusal } }
-  }
-
-  office
-}
 
 // Confidential text has no effect on a summary. The three laws below say that the summary depends
 // on the office alone, and that neither way of getting an office, by logging or by loading, depends

@@ -19,6 +19,9 @@ pub type Refusal =
   | already_answered(Int)
   | already_closed(Int)
   | no_deadline(Int)
+  | not_voidable(Int)
+  | already_voided(Int)
+  | depended_on(by: Int)
   | dated_before(Date)
   | in_the_future(Date)
   | due_out_of_range
@@ -42,6 +45,10 @@ pub Refusal is Shown {
       :already_answered(number) => "entry {number} has already been answered"
       :already_closed(number) => "entry {number} has already been closed"
       :no_deadline(number) => "entry {number} has no deadline running in this project"
+      :not_voidable(number) => "this project has no entry {number} that can be voided"
+      :already_voided(number) => "entry {number} has already been voided"
+      :depended_on(number) =>
+        "entry {number} depends on that one, and would have to be voided first"
       :dated_before(date) => "the date can't be before {date}, when what it follows happened"
       :in_the_future(date) => "{date} is in the future"
       :due_out_of_range => "the deadline would be after the year 9999"
