@@ -9,7 +9,7 @@ import ./entry { Entry }
 import ./names { Name }
 import ./office { Office }
 import ./refusal { Refusal }
-import ./replay { replay }
+import ./replay { replay, voided_entries }
 import ./summary
 
 pub type Line {
@@ -53,6 +53,11 @@ pub fn Record.log(edit self, entry: Entry, today: Date, confidential: Str = "") 
 
   @lines.push(Line { number, logged_on: today, entry, confidential })
   number
+}
+
+// The numbers of the entries that no longer count.
+pub fn Record.voided(self) -> Set<Int> {
+  voided_entries(entries_of(@lines)) catch _ { panic("each void was checked when it was logged") }
 }
 
 // The status summary that's fit to send to the project's agency.

@@ -19,7 +19,7 @@ pub fn replay(entries: [Entry]) -> Office {
 }
 
 // The numbers of the entries that a later one has voided.
-fn voided_entries(entries: [Entry]) -> Set<Int> {
+pub fn voided_entries(entries: [Entry]) -> Set<Int> {
   var voided = Set<Int>()
   for at, entry in entries {
     :void(mistake) = entry.event else continue
