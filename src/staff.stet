@@ -48,7 +48,7 @@ pub fn status(record: Record, name: Name) -> Text {
   text
 }
 
-pub fn area_status(project: Project, area: Area) -> Text {
+fn area_status(project: Project, area: Area) -> Text {
   var text = "{area.name}: {standing_of(project, area).label}\n"
   for part in area.parts() {
     text.add("  {part.ground()} (submission {part.submission}): {part_state(part)}\n")
@@ -69,6 +69,18 @@ fn part_state(part: Part) -> Text {
     :objected(on) => "objected to on {on}"
     :agreed(on) => "agreed on {on}"
   }
+}
+
+// Confirms an entry that was just logged, and shows where any area that it submitted now stands.
+pub fn receipt(record: Record, number: Int) -> Text {
+  entry = record.lines[number - 1].entry
+  var text = "Logged entry {number}. {describe(entry)}\n"
+  if entry.event is :change(change) and change.action is :submit(submission) {
+    project = record.office.project(change.project)
+    for plan in submission.areas { text.add(area_status(project, project.area(plan.name))) }
+  }
+
+  text
 }
 
 // Every entry about a project, including those that were voided.
@@ -99,7 +111,7 @@ fn free_text(line: Line) -> Text {
 }
 
 // Says in a line what an entry records, without its free text.
-pub fn describe(entry: Entry) -> Text {
+fn describe(entry: Entry) -> Text {
   match entry.event {
     :set_periods(days) => "Periods in days: review {days.review}, information {days.information}, "
       + "survey {days.survey}, discovery {days.discovery}"

@@ -1,0 +1,156 @@
+// The command line, and the entry that each logging command stands for.
+import cli
+import time { Date }
+import ./entry {
+  Action, AreaPlan, Change, Days, Event, Kind, Mistake, NewDueDate, NewMatter, NewProject,
+  Objection, Periods, Reply, Scope, Submission,
+}
+import ./extent { Depth, Extent }
+import ./names { Name, Plot, plot_list }
+
+// Keeps a tribal preservation office's record of project consultations.
+pub data Options {
+  record: cli.File,     // the file that holds the office's record
+  today: Date?,         // use this in place of the clock's date
+  on: Date?,            // the day that an entry happened, if it wasn't today
+  confidential: Text?,  // an entry's text for staff alone, or - to read it from standard input
+  command: Command,
+}
+
+pub Options is cli.Cli {
+  record as "RECORD",
+  today as "--today DATE",
+  on as "--on DATE",
+  confidential as "--confidential TEXT",
+  command as "COMMAND"
+}
+
+pub type Command =
+  | init(PeriodOptions)               // start a record, with the office's periods
+  | periods(PeriodOptions)            // change the periods, for deadlines that start from now on
+  | add(project: Name, AgencyOption)  // add a project
+  // log plans, each as AREA=PLOT,PLOT@DEPTH
+  | submit(project: Name, areas: List<Plan>, WithdrawOption)
+  | agree(project: Name, submission: Int, AgreeOptions)    // log the tribe's agreement
+  | object(project: Name, submission: Int, ObjectOptions)  // log the tribe's objection
+  // open a discovery, stop-work, concern, survey, information or condition
+  | raise(project: Name, kind: Kind, RaiseOptions)
+  | receive(project: Name, entry: Int)  // log that requested information or a survey arrived
+  | respond(project: Name, entry: Int)  // log the office's response to a discovery
+  | close(project: Name, entry: Int)  // close a matter, or lift a stop
+  | reschedule(project: Name, entry: Int, due: Date)  // move a deadline
+  | void(project: Name, entry: Int)  // take back an entry that was logged in error
+  | deadlines  // for staff: list every deadline that's running
+  | status(project: Name?)  // for staff: show where all projects stand, or one in full
+  | history(project: Name)  // for staff: list a project's entries
+  | summary(project: Name)  // for the agency: show where a project stands
+
+pub data PeriodOptions {
+  review: Days,       // for the office to review a submission, or material that it asked for
+  information: Days,  // for an agency to send information
+  survey: Days,       // for an agency to send a survey report
+  discovery: Days,    // for the office to respond to a discovery
+}
+
+PeriodOptions is cli.Cli {
+  review as "--review DAYS",
+  information as "--information DAYS",
+  survey as "--survey DAYS",
+  discovery as "--discovery DAYS"
+}
+
+pub data AgencyOption {
+  agency: Name,  // the agency that the summary goes to
+}
+
+pub data WithdrawOption {
+  withdraw: List<Name>,  // an area that's no longer part of the project
+}
+
+// There's no default scope, so that forgetting an option can't agree to every area.
+pub data AgreeOptions {
+  area: List<Name>,  // an area that's agreed
+  all: Bool,         // every area in that submission
+  by: Name,          // who answered for the tribe
+} where all == area.is_empty(), "give either --area or --all"
+
+pub data ObjectOptions {
+  area: List<Name>,   // an area that's objected to
+  all: Bool,          // every area in that submission
+  by: Name,           // who answered for the tribe
+  public: Text = "",  // text that the agency will see
+} where all == area.is_empty(), "give either --area or --all"
+
+pub data RaiseOptions {
+  area: List<Name>,   // an area that it's about
+  all: Bool,          // the whole project, including areas that are added later
+  public: Text = "",  // text that the agency will see
+} where all == area.is_empty(), "give either --area or --all"
+
+pub type Plan { area: AreaPlan }
+
+pub Plan is Shown, FromText {
+  misfit = "must be like Pad=A1,A2@1.5m, with a depth in m, cm, ft or in"
+
+  fn text(self) -> Text {
+    "{@area.name}={plot_list(@area.extent.plots)}@{@area.extent.depth}"
+  }
+
+  fn read(text: Str) -> Plan? {
+    (name, some(ground)) = text.cut_last('=') else return none
+    (labels, some(depth)) = ground.cut_last('@') else return none
+    var plots = Set<Plot>()
+    for label in labels.split(',') { plots.add(try Plot.read(label)) }
+    extent = Extent { plots, depth: try Depth.read(depth.trim()) }
+    Plan { area: AreaPlan { name: try Name.read(name), extent } }
+  }
+}
+
+pub type Request = start(Periods) | log(Event) | show(Report)
+
+pub type Report = deadlines | overview | status(Name) | history(Name) | summary(Name)
+
+pub fn Command.request(self) -> Request {
+  match self {
+    :init(days) => :start(days.periods())
+    :periods(days) => :log(:set_periods(days.periods()))
+    :add(name, given) => :log(:add_project(NewProject { name, agency: given.agency }))
+    :submit(project, plans, given) => change(project, :submit(Submission {
+      areas: plans.map(plan => plan.area),
+      withdrawn: given.withdraw,
+    }))
+    :agree(project, submission, given) => change(project, :agree(Reply {
+      submission,
+      scope: scope(given.all, given.area),
+      by: given.by,
+    }))
+    :object(project, submission, given) => {
+      reply = Reply { submission, scope: scope(given.all, given.area), by: given.by }
+      change(project, :object(Objection { reply, public_text: given.public }))
+    }
+    :raise(project, kind, given) => {
+      raised = NewMatter { kind, scope: scope(given.all, given.area), public_text: given.public }
+      change(project, :raise(raised))
+    }
+    :receive(project, entry) => change(project, :receive(entry))
+    :respond(project, entry) => change(project, :respond(entry))
+    :close(project, entry) => change(project, :close(entry))
+    :reschedule(project, entry, due) => change(project, :reschedule(NewDueDate { entry, due }))
+    :void(project, entry) => :log(:void(Mistake { project, entry }))
+    :deadlines => :show(:deadlines)
+    :status(none) => :show(:overview)
+    :status(some(project)) => :show(:status(project))
+    :history(project) => :show(:history(project))
+    :summary(project) => :show(:summary(project))
+  }
+}
+
+fn PeriodOptions.periods(self) -> Periods {
+  Periods { review: @review, information: @information, survey: @survey, discovery: @discovery }
+}
+
+fn change(project: Name, action: Action) -> Request { :log(:change(Change { project, action })) }
+
+fn scope(all: Bool, areas: List<Name>) -> Scope {
+  if all { :all } else { :areas(areas) }
+}
