@@ -254,3 +254,13 @@ test "every three revisions of an area, with an agreement to any of them, match 
   steps.insert(each(1..=3), :agree(:pad, each(0..3)))
   run(steps)
 }
+
+test "every three answers to two submissions match the model" {
+  var steps: List<Step> = [:submit(:pad, :a, 1), :submit(:pad, each(Ground.a, Ground.ab), 1)]
+  for _ in 0..3 {
+    submission = each(0, 1)
+    steps.push(each(Step.agree(:pad, submission), Step.object(:pad, submission)))
+  }
+
+  run(steps + [:close(0), :close(1), :close(2)])
+}
