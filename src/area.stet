@@ -106,7 +106,13 @@ pub fn Area.answer(edit self, submission: Int, answer: Answer) {
   // Ground only becomes agreed by an agreement, and only if that very submission had it.
   claim every spot: Spot {
     if @is_agreed_at(spot) and not (old self).is_agreed_at(spot) {
-      answer is :agreed(_) and @was_submitted(submission, spot)
+      answer is :agreed(_) and (old self).was_submitted(submission, spot)
+    }
+  }
+
+  claim if answer is :agreed(_) {
+    every version in @versions {
+      if version.submission == submission { version.answer is :agreed(_) }
     }
   }
 

@@ -51,6 +51,8 @@ pub fn Extent.includes(self, other: Extent) -> Bool {
     }
   }
 
+  claim result or any plot in other.plots { not @has(Spot { plot, depth: other.depth }) }
+
   other.plots.is_empty() or (@plots.has_all(other.plots) and other.depth.reach() <= @depth.reach())
 }
 

@@ -55,6 +55,18 @@ pub fn Matter.new(
 pub fn Matter.is_open(self) -> Bool { @closed_on is none }
 
 pub fn Matter.holds(self, area: Area) -> Bool {
+  // Neither a new name nor a new shape gets an area out from under an open matter.
+  claim if @closed_on is none and @place is :areas(named, ground) {
+    (every plot in ground {
+      if area.extent.plots.has(plot) { result }
+    })
+      and every name in named {
+        if name.key() == area.name.key() { result }
+      }
+  }
+
+  claim if @closed_on is none and @place is :whole_project { result }
+
   @is_open() and match @place {
     :whole_project => true
     :areas(named, ground) =>

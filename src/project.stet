@@ -2,6 +2,7 @@
 import time { Date }
 import ./area { Answer, Area }
 import ./entry { Action, NewDueDate, NewMatter, Objection, Periods, Reply, Submission }
+import ./extent { Spot }
 import ./matter { Matter, Place }
 import ./names { Name, Plot }
 import ./refusal { Refusal, check_not_before, due_date }
@@ -19,8 +20,40 @@ pub fn Project.area(self, name: Name) -> read Area {
   @areas.get(name.key()) else fail Refusal.no_such_area(name)
 }
 
+pub spec fn Project.is_agreed_at(self, area_key: Str, spot: Spot) -> Bool {
+  @areas.get(area_key) is some(area) and area.is_agreed_at(spot)
+}
+
+pub spec fn Project.was_submitted(self, area_key: Str, submission: Int, spot: Spot) -> Bool {
+  @areas.get(area_key) is some(area) and area.was_submitted(submission, spot)
+}
+
+// Ground only becomes agreed by an agreement, to a submission that had that ground in that area.
+pub spec fn agrees_only_as_logged(before: Project, action: Action, after: Project) -> Bool {
+  every key: Text, spot: Spot {
+    if after.is_agreed_at(key, spot) and not before.is_agreed_at(key, spot) {
+      action is :agree(reply) and before.was_submitted(key, reply.submission, spot)
+    }
+  }
+}
+
+// A matter keeps its kind and its place, and stays open unless this action closes that very one.
+pub spec fn keeps_matters(before: Project, action: Action, after: Project) -> Bool {
+  after.matters.size >= before.matters.size and every at, matter in before.matters {
+    later = after.matters[at]
+    later.number == matter.number
+      and later.kind == matter.kind
+      and identical(later.place, matter.place)
+      and (later.is_open() or not matter.is_open() or action == :close(matter.number))
+  }
+}
+
 // Applies the entry that has this number. Each action checks everything before it changes anything.
 pub fn Project.apply(edit self, number: Int, on: Date, action: Action, periods: Periods) {
+  claim agrees_only_as_logged(old self, action, self)
+  claim keeps_matters(old self, action, self)
+  claim if fails { identical(self, old self) }
+
   match action {
     :submit(submission) => @submit(number, on, due_date(on, periods.review), submission)
     :agree(reply) => @answer(@areas_answered(reply, on), reply.submission, :agreed(on))
