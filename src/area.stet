@@ -76,6 +76,8 @@ pub fn Area.plots_since(self, date: Date) -> Set<Plot> {
 
 // Gives the area a new shape. `due` applies to the ground that this adds, if any.
 pub fn Area.submit(edit self, submission: Int, received: Date, due: Date, extent: Extent) {
+  claim identical(@extent, extent)
+
   // What was agreed and is still in the area stays agreed, and nothing else is.
   claim every spot: Spot {
     @is_agreed_at(spot) == ((old self).is_agreed_at(spot) and extent.has(spot))

@@ -1,7 +1,7 @@
 // Where all of an office's projects stand, after some entries.
 import ./entry { Entry, Periods }
 import ./names { Name }
-import ./project { Project }
+import ./project { Project, agrees_only_as_logged, keeps_matters }
 import ./refusal { Refusal }
 
 pub type Office {
@@ -15,8 +15,28 @@ pub fn Office.project(self, name: Name) -> read Project {
   @projects.get(name.key()) else fail Refusal.no_such_project(name)
 }
 
+// An entry changes only the project that it names, and keeps that project's rules. A project that's
+// new has no areas, so nothing in it is agreed.
+pub spec fn follows_rules(before: Office, entry: Entry, after: Office) -> Bool {
+  every key: Text {
+    match (before.projects.get(key), after.projects.get(key)) {
+      (some(was), some(now)) => if entry.event is :change(change) and change.project.key() == key {
+        agrees_only_as_logged(was, change.action, now) and keeps_matters(was, change.action, now)
+      } else {
+        identical(was, now)
+      }
+      (none, some(now)) => now.areas.is_empty()
+      (some(_), none) => false
+      (none, none) => true
+    }
+  }
+}
+
 // Applies the entry that has this number, or fails with a Refusal.
 pub fn Office.apply(edit self, number: Int, entry: Entry) {
+  claim follows_rules(old self, entry, self)
+  claim if fails { identical(self, old self) }
+
   match entry.event {
     :set_periods(periods) => @periods = periods
     :add_project(added) => {

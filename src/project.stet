@@ -1,7 +1,7 @@
 // One project's areas and matters, and what each kind of entry does to them.
 import time { Date }
 import ./area { Answer, Area }
-import ./entry { Action, NewDueDate, NewMatter, Objection, Periods, Reply, Submission }
+import ./entry { Action, AreaPlan, NewDueDate, NewMatter, Objection, Periods, Reply, Submission }
 import ./extent { Spot }
 import ./matter { Matter, Place }
 import ./names { Name, Plot }
@@ -48,11 +48,30 @@ pub spec fn keeps_matters(before: Project, action: Action, after: Project) -> Bo
   }
 }
 
+spec fn agrees_to_no_more(before: Project, after: Project) -> Bool {
+  every key: Text, spot: Spot {
+    if after.is_agreed_at(key, spot) { before.is_agreed_at(key, spot) }
+  }
+}
+
+spec fn has_shape(areas: Map<Text, Area>, plan: AreaPlan) -> Bool {
+  areas.get(plan.name.key()) is some(area) and area.extent == plan.extent
+}
+
 // Applies the entry that has this number. Each action checks everything before it changes anything.
 pub fn Project.apply(edit self, number: Int, on: Date, action: Action, periods: Periods) {
   claim agrees_only_as_logged(old self, action, self)
   claim keeps_matters(old self, action, self)
   claim if fails { identical(self, old self) }
+
+  // Each area takes the shape that was submitted, and each matter that's raised is open.
+  claim if succeeds and action is :submit(submission) {
+    every plan in submission.areas { has_shape(@areas, plan) }
+  }
+
+  claim if succeeds and action is :raise(raised) {
+    @matters.last() is some(matter) and matter.kind == raised.kind and matter.is_open()
+  }
 
   match action {
     :submit(submission) => @submit(number, on, due_date(on, periods.review), submission)
@@ -67,19 +86,39 @@ pub fn Project.apply(edit self, number: Int, on: Date, action: Action, periods: 
 }
 
 fn Project.submit(edit self, number: Int, on: Date, due: Date, submission: Submission) {
+  claim agrees_to_no_more(old self, self)
+  claim if fails { identical(self, old self) }
+  claim if succeeds {
+    every plan in submission.areas { has_shape(@areas, plan) }
+  }
+
   @check_submission(submission, on)
-  for plan in submission.areas {
+  for at, plan in submission.areas {
+    invariant agrees_to_no_more(old self, self)
+    invariant every i in 0..at { has_shape(@areas, submission.areas[i]) }
+
     edit area = @areas.get_or_insert(plan.name.key(), Area.new(plan.name, on, plan.extent.depth))
     area.submit(number, on, due, plan.extent)
   }
 
   for name in submission.withdrawn {
+    invariant agrees_to_no_more(old self, self)
+    invariant every plan in submission.areas { has_shape(@areas, plan) }
+
     edit area = @areas.get(name.key()) else panic("the area was checked")
     area.withdraw(on)
   }
 }
 
 fn Project.check_submission(self, submission: Submission, on: Date) {
+  claim if succeeds {
+    every i in 0..submission.areas.size {
+      key = submission.areas[i].name.key()
+      (every j in 0..i { submission.areas[j].name.key() != key })
+        and every name in submission.withdrawn { name.key() != key }
+    }
+  }
+
   named = submission.areas.map(plan => plan.name) + submission.withdrawn
   check_names(named)
   for plan in submission.areas {
@@ -97,6 +136,10 @@ fn Project.check_submission(self, submission: Submission, on: Date) {
 }
 
 fn check_names(areas: [Name]) {
+  claim if succeeds {
+    every i in 0..areas.size, j in 0..i { areas[j].key() != areas[i].key() }
+  }
+
   if areas.is_empty() { fail Refusal.no_areas }
   var seen = Set<Text>()
   for name in areas {

@@ -7,7 +7,7 @@ import json { Json }
 import time { Date }
 import ./entry { Entry }
 import ./names { Name }
-import ./office { Office }
+import ./office { Office, follows_rules }
 import ./refusal { Refusal }
 import ./replay { replay, voided_entries }
 import ./summary
@@ -31,12 +31,14 @@ pub fn Record.new() -> Record { Record { lines: [], office: Office.new() } }
 // Logs an entry and returns its number, or fails with a Refusal.
 pub fn Record.log(edit self, entry: Entry, today: Date, confidential: Str = "") -> Int {
   // Logging only ever adds to the end of the record.
-  claim if fails { identical(@lines, old @lines) }
+  claim if fails { identical(self, old self) }
   claim if succeeds {
     result == @lines.size
       and identical(@lines[..result - 1], old @lines)
       and identical(@lines[result - 1].entry, entry)
   }
+
+  claim if entry.event is not :void(_) { follows_rules(old @office, entry, @office) }
 
   // A slip in the year would otherwise put a deadline out of sight.
   if entry.on > today { fail Refusal.in_the_future(entry.on) }
