@@ -24,3 +24,29 @@
 5. Nothing from a confidential field gets into the summary for the agency.
 6. Every review that the office still owes is on the deadline list, even when it's overdue.
 7. An entry that was logged is never lost, and one that was refused changes nothing.
+
+## Other rules
+- Each enlargement has its own deadline. Sending the same or smaller plans again moves no deadline.
+- An answer to a submission also answers for earlier ground that's still in it.
+- An answer covers an area as it was submitted. To agree to less, raise a condition or ask for new plans.
+- An agreement belongs to its area's name. A renamed area is reviewed afresh, even on the same plots.
+- A matter holds the areas that it names, and any area that shares a plot which they had between the
+  matter's date and its logging. One raised with `--all` also holds areas that are added later.
+- An agreement closes no matter, and closing a matter agrees to nothing.
+- An objection meets the review's deadline, and opens a matter. It replaces an agreement to the same
+  submission. An agreement to another submission stands again once the objection is closed.
+- `raise PROJECT objection` opens that matter without answering any submission.
+- A discovery stops work in its areas until it's closed, even after the office has responded.
+- Once requested material arrives, the office has its review period to look at it, and the request
+  stays open until it's closed.
+- When several things are true of an area, its standing is the first of: stopped, objection, concern,
+  survey needed, information needed, withdrawn, under review, not agreed, agreed with conditions, agreed.
+- The summary doesn't show the office's own deadlines, or say that one has passed.
+- A deadline uses the periods that were last logged before its entry. It's overdue from the next day.
+- No entry can be dated in the future. Plans can't be dated before the area's last change, an answer
+  before its submission or the last answer to it, or a step in a matter before the step that it follows.
+- A voided entry stays in the history. One that a later entry depends on can't be voided until that
+  one is, and periods and voids can't be voided.
+- `--today` only stands in for the clock. A report always counts every entry.
+- Case and surrounding space don't matter in names, and plots are shown in capitals.
+- A depth has at most three decimal places, and 0 means work on the surface, which is still reviewed.
