@@ -88,7 +88,7 @@ pub fn Area.submit(edit self, submission: Int, received: Date, due: Date, extent
 }
 
 pub fn Area.withdraw(edit self, on: Date) {
-  claim every spot: Spot { not @is_agreed_at(spot) }
+  claim every spot: Spot { not @is_agreed_at(spot) and not @extent.has(spot) }
 
   @reshape(Extent { plots: Set(), depth: @extent.depth }, on)
 }

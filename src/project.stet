@@ -54,6 +54,15 @@ spec fn agrees_to_no_more(before: Project, after: Project) -> Bool {
   }
 }
 
+// Agreed ground stays agreed for as long as it's in its area.
+spec fn keeps_agreements(before: Project, after: Project) -> Bool {
+  every key: Text, spot: Spot {
+    if before.is_agreed_at(key, spot) {
+      after.areas.get(key) is some(area) and (area.is_agreed_at(spot) or not area.extent.has(spot))
+    }
+  }
+}
+
 spec fn has_shape(areas: Map<Text, Area>, plan: AreaPlan) -> Bool {
   areas.get(plan.name.key()) is some(area) and area.extent == plan.extent
 }
@@ -62,6 +71,7 @@ spec fn has_shape(areas: Map<Text, Area>, plan: AreaPlan) -> Bool {
 pub fn Project.apply(edit self, number: Int, on: Date, action: Action, periods: Periods) {
   claim agrees_only_as_logged(old self, action, self)
   claim keeps_matters(old self, action, self)
+  claim if action is :submit(_) { keeps_agreements(old self, self) }
   claim if fails { identical(self, old self) }
 
   // Each area takes the shape that was submitted, and each matter that's raised is open.
@@ -86,7 +96,7 @@ pub fn Project.apply(edit self, number: Int, on: Date, action: Action, periods: 
 }
 
 fn Project.submit(edit self, number: Int, on: Date, due: Date, submission: Submission) {
-  claim agrees_to_no_more(old self, self)
+  claim agrees_to_no_more(old self, self) and keeps_agreements(old self, self)
   claim if fails { identical(self, old self) }
   claim if succeeds {
     every plan in submission.areas { has_shape(@areas, plan) }
@@ -94,7 +104,12 @@ fn Project.submit(edit self, number: Int, on: Date, due: Date, submission: Submi
 
   @check_submission(submission, on)
   for at, plan in submission.areas {
-    invariant agrees_to_no_more(old self, self)
+    invariant agrees_to_no_more(old self, self) and keeps_agreements(old self, self)
+    invariant every i in at..submission.areas.size {
+      key = submission.areas[i].name.key()
+      identical(@areas.get(key), (old @areas).get(key))
+    }
+
     invariant every i in 0..at { has_shape(@areas, submission.areas[i]) }
 
     edit area = @areas.get_or_insert(plan.name.key(), Area.new(plan.name, on, plan.extent.depth))
@@ -102,7 +117,7 @@ fn Project.submit(edit self, number: Int, on: Date, due: Date, submission: Submi
   }
 
   for name in submission.withdrawn {
-    invariant agrees_to_no_more(old self, self)
+    invariant agrees_to_no_more(old self, self) and keeps_agreements(old self, self)
     invariant every plan in submission.areas { has_shape(@areas, plan) }
 
     edit area = @areas.get(name.key()) else panic("the area was checked")
