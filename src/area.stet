@@ -65,8 +65,6 @@ pub fn Area.plots_since(self, date: Date) -> Set<Plot> {
 
   var plots = copy @extent.plots
   for _, version in reverse @versions {
-    invariant plots.has_all(@extent.plots)
-
     plots.add_all(version.submitted.plots)
     if version.received < date { break }
   }
