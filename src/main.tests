@@ -143,6 +143,7 @@ table Concurrent | arguments: Str {
 }
 
 test "two commands at once act as if one ran after the other" with scenarios {
+  set_time_limit(120s)
   first = each(Concurrent.all)
   second = each(Concurrent.all)
   with_highway(() => check_concurrent(command(first.arguments), command(second.arguments)))
