@@ -1,17 +1,7 @@
 # Notes
 
 ## Open questions about the spec
-- **How is a boundary given?** The spec speaks of named areas and gives no geometry. Here an area is
-  a set of *plots* and a digging depth. A plot is any fixed piece of ground that has a label, such
-  as a parcel, a grid square or a stretch between stations. The same label has to mean the same
-  ground throughout a project.
-- **Does an area that shrinks and grows back need a new review?** The tribe once saw that ground,
-  but the spec says that *any* enlargement reopens. Here it reopens.
-- **Does a request for information or a survey pause the review period?** Here it doesn't, since a
-  deadline that drops off the list could be missed. Staff log a new due date if one is settled.
-- **Is a "stop-work condition" an order to stop, or a term such as "stop if remains are found"?**
-  Both can be logged. The first stops work, and the second is shown beside any agreement.
-- **Are periods in calendar days?** Here they are, and weekends and holidays don't move a deadline.
+None.
 
 ## Rules that must always hold
 1. Silence is never recorded as the tribe's agreement. Only an agreement that staff logged makes an
@@ -26,6 +16,12 @@
 7. An entry that was logged is never lost, and one that was refused changes nothing.
 
 ## Other rules
+- A boundary is a set of plots, and a label has to mean the same ground throughout a project.
+- Ground that's dropped from an area and brought back is reviewed again.
+- A request for information or a survey doesn't pause a review period.
+- A stop-work condition can be logged as an order, which stops work, or as a standing term, which is
+  shown beside any agreement.
+- Periods are calendar days, and weekends and holidays don't move a deadline.
 - Each enlargement has its own deadline. Sending the same or smaller plans again moves no deadline.
 - An answer to a submission also answers for earlier ground that's still in it.
 - An answer covers an area as it was submitted. To agree to less, raise a condition or ask for new plans.
