@@ -1,0 +1,123 @@
+// What staff and the agency are told as plans are revised. Today is 2027-01-07.
+import time { Date }
+import ./deadlines
+import ./entry { Action, Entry, Mistake, NewDueDate, Submission }
+import ./helpers { day, name, object, on_highway, opening, reply, submit }
+import ./record { Record }
+import ./staff
+
+const highway = name("Highway 9")
+const today = day(7)
+const nothing_due: List<Text> = ["No deadlines are running."]
+
+fn in_2026(month: Int, day_of_month: Int) -> Date { Date { year: 2026, month, day: day_of_month } }
+
+// The first action is entry 3.
+fn opened() -> Record {
+  var record = Record.new()
+  for entry in opening() { _ = record.log(Entry { ..entry, on: in_2026(9, 1) }, today) }
+  record
+}
+
+fn Record.on(edit self, month: Int, day_of_month: Int, action: Action) {
+  _ = @log(Entry { ..on_highway(1, action), on: in_2026(month, day_of_month) }, today)
+}
+
+fn Record.void(edit self, entry: Int) {
+  _ = @log(Entry { on: today, event: :void(Mistake { project: highway, entry }) }, today)
+}
+
+// The deadline list's rows, with one space between words.
+fn Record.due(self) -> List<Text> {
+  deadlines.report(@office, today)
+    .lines()
+    .filter(line => not line.starts_with("Due"))
+    .map(line => line.words().list().join(" "))
+}
+
+// What the agency's summary says under an area's name.
+fn Record.told(self, area: Str) -> List<Text> {
+  summary = @summary(highway, today)
+  (_, some(rest)) = summary.cut_text("Area: {area}\n") else panic("the summary has every area")
+  rest.cut_text("\n\n").0.lines().map(line => copy line.trim())
+}
+
+fn redesigned() -> Record {
+  var record = opened()
+  record.on(10, 1, submit("Pad", "A1 A2", "2m"))
+  record.on(10, 10, object(3, "all"))
+  record.on(11, 2, submit("Pad", "A1", "0.5m"))
+  record
+}
+
+const redesign_due: List<Text> = [
+  "2026-12-02 OVERDUE 36 days office Highway 9 Pad 5 review A1 to 0.5 m",
+]
+
+test "smaller plans that follow an objection are owed a review" {
+  record = redesigned()
+  expect record.due() == redesign_due
+  expect record.told("Pad") == [
+    "The tribe objects.",
+    "- A1 to 0.5 m (received 2026-11-02): no answer given",
+    "- Open: Objection of 2026-10-10",
+  ]
+  expect staff.status(record, highway)
+    .contains("  A1 to 0.5 m (submission 5): review due 2026-12-02\n")
+}
+
+test "a redesign keeps its own number and date as it's sent again, rescheduled and agreed" {
+  var record = redesigned()
+  record.on(11, 20, submit("Pad", "A1", "0.5m"))
+  expect record.due() == redesign_due
+
+  record.on(11, 21, :reschedule(NewDueDate { entry: 5, due: day(32) }))
+  record.on(11, 22, :close(4))
+  expect record.due() == ["2027-02-01 in 25 days office Highway 9 Pad 5 review A1 to 0.5 m"]
+  expect record.told("Pad")[0].starts_with("Under review.")
+
+  record.on(12, 10, :agree(reply(6, "all")))
+  expect record.due() == nothing_due
+  expect record.told("Pad")
+    == ["Agreed.", "- A1 to 0.5 m (received 2026-11-02): agreed on 2026-12-10"]
+}
+
+test "the review of a redesign leaves out ground that's agreed" {
+  var record = opened()
+  record.on(10, 1, submit("Pad", "A1", "1m"))
+  record.on(10, 5, :agree(reply(3, "all")))
+  record.on(10, 10, submit("Pad", "A1 A2", "2m"))
+  record.on(10, 20, object(5, "all"))
+  record.on(11, 2, submit("Pad", "A1 A2", "1.5m"))
+  expect record.told("Pad") == [
+    "The tribe objects.",
+    "- A1 to 1 m (received 2026-10-01): agreed on 2026-10-05",
+    "- A2 to 1.5 m; A1 below 1 m to 1.5 m (received 2026-11-02): no answer given",
+    "- Open: Objection of 2026-10-20",
+  ]
+  expect record.due() == [
+    "2026-12-02 OVERDUE 36 days office Highway 9 Pad 7 review A2 to 1.5 m; A1 below 1 m to 1.5 m",
+  ]
+}
+
+test "larger plans that follow an objection are one review, unless the objection is voided" {
+  var record = opened()
+  record.on(10, 1, submit("Pad", "A1", "1m"))
+  record.on(10, 10, object(3, "all"))
+  record.on(11, 2, submit("Pad", "A1 A2", "1m"))
+  expect record.due() == ["2026-12-02 OVERDUE 36 days office Highway 9 Pad 5 review A1, A2 to 1 m"]
+
+  record.void(4)
+  expect record.due() == [
+    "2026-10-31 OVERDUE 68 days office Highway 9 Pad 3 review A1 to 1 m",
+    "2026-12-02 OVERDUE 36 days office Highway 9 Pad 5 review A2 to 1 m",
+  ]
+}
+
+test "an objection that's logged after the next plans still leaves them owed a review" {
+  var record = opened()
+  record.on(10, 1, submit("Pad", "A1", "1m"))
+  record.on(11, 2, submit("Pad", "A1", "1m"))
+  record.on(each(10, 11), 10, object(3, "all"))
+  expect record.due() == ["2026-12-02 OVERDUE 36 days office Highway 9 Pad 4 review A1 to 1 m"]
+}
