@@ -34,6 +34,16 @@ pub type Area {
   pub readonly changed_on: Date,
   pub readonly versions: List<Version>,  // oldest first
 }
+  // The area is what its latest version has kept, and no earlier version has kept more.
+  claim every spot: Spot {
+    @extent.has(spot) == (@versions.last() is some(latest) and latest.kept.has(spot))
+  }
+
+  claim every i in 0..@versions.size, j in 0..i {
+    every spot: Spot {
+      if @versions[j].kept.has(spot) { @versions[i].kept.has(spot) }
+    }
+  }
 
 // An area that has no ground until it's first submitted.
 pub fn Area.new(take name: Name, on: Date, depth: Depth) -> Area {
@@ -81,24 +91,18 @@ pub fn Area.submit(edit self, submission: Int, received: Date, due: Date, extent
     @is_agreed_at(spot) == ((old self).is_agreed_at(spot) and extent.has(spot))
   }
 
-  @reshape(extent, received)
+  for edit version in @versions { version.kept.trim_to(extent) }
+  @extent = extent
+  @changed_on = received
   @versions.push(Version { submission, received, due, submitted: extent, kept: extent })
 }
 
 pub fn Area.withdraw(edit self, on: Date) {
   claim every spot: Spot { not @is_agreed_at(spot) and not @extent.has(spot) }
 
-  @reshape(Extent { plots: Set(), depth: @extent.depth }, on)
-}
-
-fn Area.reshape(edit self, extent: Extent, on: Date) {
-  claim every spot: Spot {
-    @is_agreed_at(spot) == ((old self).is_agreed_at(spot) and extent.has(spot))
-  }
-
-  for edit version in @versions { version.kept.trim_to(extent) }
-  @extent = extent
+  @extent.plots.clear()
   @changed_on = on
+  for edit version in @versions { version.kept.plots.clear() }
 }
 
 // Records the tribe's answer to one submission, in place of any earlier answer to it.
@@ -155,8 +159,30 @@ pub data Part {
 // Plots that were already in the area, but only down to `below`.
 pub data Deepening { plots: Set<Plot>, below: Depth }
 
+pub spec fn Part.has(self, spot: Spot) -> Bool {
+  spot.depth.reach() <= @depth.reach()
+    and (@added.has(spot.plot)
+      or (@deepened is some(deepened)
+        and deepened.plots.has(spot.plot)
+        and spot.depth.reach() > deepened.below.reach()))
+}
+
+// The office owes a review of all ground that isn't agreed, unless the tribe has objected to the
+// area's latest plans.
+pub spec fn Area.is_owed_review_at(self, spot: Spot) -> Bool {
+  @extent.has(spot)
+    and not @is_agreed_at(spot)
+    and not (@versions.last() is some(latest) and latest.answer is :objected(_))
+}
+
 // Splits the area into the parts that are reviewed separately, oldest first.
 pub fn Area.parts(self) -> List<Part> {
+  claim every spot: Spot {
+    if @is_owed_review_at(spot) {
+      any part in result { part.has(spot) and part.answer is :silence }
+    }
+  }
+
   var parts = List<Part>(), answer = Answer.silence
   for at, version in reverse @versions {
     // A later submission had this ground in it too, so its answer also counts here.

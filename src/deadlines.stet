@@ -1,6 +1,8 @@
 // The deadline list for staff.
 import time { Date }
 import unicode
+import ./area { Area, Part }
+import ./extent { Spot }
 import ./matter { Matter, Party }
 import ./names { Name }
 import ./office { Office }
@@ -15,8 +17,31 @@ pub data Item {
   task: Text,
 }
 
+spec fn lists_part(items: [Item], project: Project, area: Area, part: Part) -> Bool {
+  any item in items {
+    item.project == project.name
+      and item.areas == area.name.text()
+      and item.entry == part.submission
+      and item.due == part.due
+      and item.owed_by is :office
+  }
+}
+
+// All ground that's owed a review is in a part that has a row among these items.
+spec fn lists_reviews(items: [Item], project: Project, area: Area) -> Bool {
+  every spot: Spot {
+    if area.is_owed_review_at(spot) {
+      any part in area.parts() { part.has(spot) and lists_part(items, project, area, part) }
+    }
+  }
+}
+
 // Every deadline that's running, earliest first. One that has passed stays until it's dealt with.
 pub fn list(office: Office) -> List<Item> {
+  claim every _, project in office.projects {
+    every _, area in project.areas { lists_reviews(result, project, area) }
+  }
+
   var items = List<Item>()
   for _, project in office.projects {
     items.append(review_items(project))
@@ -28,9 +53,22 @@ pub fn list(office: Office) -> List<Item> {
 }
 
 fn review_items(project: Project) -> List<Item> {
+  claim every _, area in project.areas { lists_reviews(result, project, area) }
+
   var items = List<Item>()
   for _, area in project.areas {
-    for part in area.parts() {
+    invariant every key, done in project.areas {
+      _rest.has(key) or lists_reviews(items, project, done)
+    }
+
+    spec before = items
+    parts = area.parts()
+    for at, part in parts {
+      invariant every item in before { items.has(item) }
+      invariant every done in parts[..at] {
+        if done.answer is :silence { lists_part(items, project, area, done) }
+      }
+
       if part.answer is not :silence { continue }
       items.push(Item {
         due: part.due,

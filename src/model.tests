@@ -58,7 +58,7 @@ fn Model.in_area_since(self, site: Site, spot: (Text, Int)) -> Int? {
 }
 
 // The tribe's last word on each submission, from `since` on. True is agreement.
-fn Model.answers_since(self, site: Site, since: Int) -> List<Bool> {
+fn Model.answers_since(self, site: Site, since: Int) -> Map<Int, Bool> {
   var answers = Map<Int, Bool>()
   for fact in @facts {
     if fact.step is :agree(answered, number) | :object(answered, number)
@@ -68,18 +68,39 @@ fn Model.answers_since(self, site: Site, since: Int) -> List<Bool> {
     }
   }
 
-  answers.values()
+  answers
 }
 
 fn Model.is_agreed(self, site: Site, spot: (Text, Int)) -> Bool {
-  @in_area_since(site, spot) is some(since) and @answers_since(site, since).has(true)
+  @in_area_since(site, spot) is some(since) and @answers_since(site, since).values().has(true)
 }
 
-// The submissions that brought in ground for which there's no answer.
+fn Model.submissions(self, site: Site) -> List<Int> {
+  @facts
+    .filter(fact => fact.step is :submit(submitted, _, _) and submitted == site)
+    .map(fact => fact.number)
+}
+
+// The submission under which this spot is reviewed. It's the one that brought the spot in, until
+// another follows an objection while the spot isn't agreed.
+fn Model.reviewed_under(self, site: Site, spot: (Text, Int)) -> Int? {
+  since = try @in_area_since(site, spot)
+  answers = @answers_since(site, since)
+  submissions = @submissions(site).filter(number => number >= since)
+  var review = since
+  for at in 1..submissions.size {
+    was_agreed = answers.any((number, is_agreement) => is_agreement and number < submissions[at])
+    if @has(:object(site, submissions[at - 1])) and not was_agreed { review = submissions[at] }
+  }
+
+  review
+}
+
+// The submissions whose review has no answer.
 fn Model.unanswered(self, site: Site) -> List<Int> {
   all_spots()
-    .filter_map(spot => @in_area_since(site, spot))
-    .filter(since => @answers_since(site, since).is_empty())
+    .filter_map(spot => @reviewed_under(site, spot))
+    .filter(review => @answers_since(site, review).is_empty())
 }
 
 fn Model.has(self, step: Step) -> Bool { @facts.any(fact => fact.step == step) }
@@ -211,7 +232,7 @@ fn expect_same(record: Record, model: Model) {
       })
 
       expect parts.map(part => part.submission)
-        == if model.in_area_since(site, spot) is some(since) { [since] } else { [] }
+        == if model.reviewed_under(site, spot) is some(review) { [review] } else { [] }
       expect parts.any(part => part.answer is :agreed(_)) == model.is_agreed(site, spot)
     }
   }
@@ -263,4 +284,17 @@ test "every three answers to two submissions match the model" {
   }
 
   run(steps + [:close(0), :close(1), :close(2)])
+}
+
+test "every three revisions of an area, with any answer or none to each, match the model" {
+  set_time_limit(120s)
+  var steps = List<Step>(), answers = List<Step>()
+  for submission in 0..3 {
+    (ground, meters) = each((Ground.a, 1), (Ground.a, 2), (Ground.ab, 1))
+    steps.push(:submit(:pad, ground, meters))
+    answer: Step? = each(none, Step.agree(:pad, submission), Step.object(:pad, submission))
+    if answer is some(given) { answers.push(given) }
+  }
+
+  run(steps + answers)
 }
