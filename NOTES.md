@@ -12,7 +12,9 @@ None.
    it, and renaming or splitting an area doesn't shake it off.
 4. An area is never shown as agreed while a stop, an objection, a concern or a request is open on it.
 5. Nothing from a confidential field gets into the summary for the agency.
-6. Every review that the office still owes is on the deadline list, even when it's overdue.
+6. Every review that the office still owes is on the deadline list, even when it's overdue. It owes
+   one for any ground in an area that isn't agreed, unless the tribe has objected to that area's
+   latest plans.
 7. An entry that was logged is never lost, and one that was refused changes nothing.
 
 ## Other rules
@@ -22,7 +24,14 @@ None.
 - A stop-work condition can be logged as an order, which stops work, or as a standing term, which is
   shown beside any agreement.
 - Periods are calendar days, and weekends and holidays don't move a deadline.
-- Each enlargement has its own deadline. Sending the same or smaller plans again moves no deadline.
+- Each enlargement has its own deadline. Sending the same or smaller plans again, with no further
+  objection, moves no deadline.
+- Once a submission is objected to for an area, that area's next submission is owed a review,
+  whatever its size, and whether the objection is open, closed or logged later. The review is one
+  part, with that submission's number, date and deadline, also once it's answered. It takes in all
+  of that submission's ground that has stayed in the area and isn't agreed.
+- Ground that's agreed under an earlier submission is shown under that one, even if the agreement
+  was logged after the later review began or was answered.
 - An answer to a submission also answers for earlier ground that's still in it.
 - An answer covers an area as it was submitted. To agree to less, raise a condition or ask for new plans.
 - An agreement belongs to its area's name. A renamed area is reviewed afresh, even on the same plots.

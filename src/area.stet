@@ -82,7 +82,7 @@ pub fn Area.plots_since(self, date: Date) -> Set<Plot> {
   plots
 }
 
-// Gives the area a new shape. `due` applies to the ground that this adds, if any.
+// Gives the area a new shape. `due` applies to whatever review these plans are owed.
 pub fn Area.submit(edit self, submission: Int, received: Date, due: Date, extent: Extent) {
   claim identical(@extent, extent)
 
@@ -145,18 +145,19 @@ pub fn Area.is_agreed(self) -> Bool {
     and @versions.any(version => version.answer is :agreed(_) and version.kept.includes(@extent))
 }
 
-// The ground that one submission brought into the area, as far as it's still there.
+// The ground that's reviewed under one submission, as far as it's still in the area. It's what that
+// submission added, or after an objection, all of its ground that wasn't agreed.
 pub data Part {
   submission: Int,
   received: Date,
   due: Date,
   answer: Answer,
   depth: Depth,
-  added: Set<Plot>,  // plots that were new, from the surface down
+  added: Set<Plot>,  // plots that no earlier part has, from the surface down
   deepened: Deepening?,
 }
 
-// Plots that were already in the area, but only down to `below`.
+// Plots that earlier parts have, but only down to `below`.
 pub data Deepening { plots: Set<Plot>, below: Depth }
 
 pub spec fn Part.has(self, spot: Spot) -> Bool {
@@ -175,6 +176,30 @@ pub spec fn Area.is_owed_review_at(self, spot: Spot) -> Bool {
     and not (@versions.last() is some(latest) and latest.answer is :objected(_))
 }
 
+// The positions of the versions that still have a review of their own, oldest first. Plans that
+// follow an objection take over the review of every version since the last one that's agreed.
+fn Area.reviews(self) -> List<Int> {
+  claim every position in result { 0 <= position < @versions.size }
+  claim every i in 0..result.size, j in 0..i { result[j] < result[i] }
+  claim if not @versions.is_empty() { result.last() == @versions.size - 1 }
+  claim every position in result {
+    if @versions[position].answer is :objected(_) { position == @versions.size - 1 }
+  }
+
+  var reviews = List<Int>(), settled = 0
+  for at, version in @versions {
+    invariant every i in 0..reviews.size {
+      if @versions[reviews[i]].answer is :objected(_) { reviews[i] == at - 1 and i >= settled }
+    }
+
+    if at > 0 and @versions[at - 1].answer is :objected(_) { reviews.truncate(settled) }
+    reviews.push(at)
+    if version.answer is :agreed(_) { settled = reviews.size }
+  }
+
+  reviews
+}
+
 // Splits the area into the parts that are reviewed separately, oldest first.
 pub fn Area.parts(self) -> List<Part> {
   claim every spot: Spot {
@@ -183,13 +208,23 @@ pub fn Area.parts(self) -> List<Part> {
     }
   }
 
+  reviews = @reviews()
   var parts = List<Part>(), answer = Answer.silence
-  for at, version in reverse @versions {
+  for at, position in reverse reviews {
+    invariant every spot: Spot {
+      if @is_owed_review_at(spot) {
+        (any part in parts { part.has(spot) and part.answer is :silence })
+          or (answer is :silence and at > 0 and @versions[reviews[at - 1]].kept.has(spot))
+      }
+    }
+
+    version = @versions[position]
+
     // A later submission had this ground in it too, so its answer also counts here.
     if version.answer is :agreed(_) or answer is :silence { answer = version.answer }
 
     kept = version.kept
-    before = if at > 0 { @versions[at - 1].kept } else { Extent { ..kept, plots: Set() } }
+    before = if at > 0 { @versions[reviews[at - 1]].kept } else { Extent { ..kept, plots: Set() } }
     if before.includes(kept) { continue }
 
     is_deeper = not before.plots.is_empty() and before.depth.reach() < kept.depth.reach()
