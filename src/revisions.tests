@@ -1,10 +1,11 @@
 // What staff and the agency are told as plans are revised. Today is 2027-01-07.
 import time { Date }
 import ./deadlines
-import ./entry { Action, Entry, Mistake, NewDueDate, Submission }
-import ./helpers { day, name, object, on_highway, opening, reply, submit }
+import ./entry { Action, AreaPlan, Entry, Mistake, NewDueDate, Submission }
+import ./helpers { day, name, object, on_highway, opening, plan, raise, reply, submit }
 import ./record { Record }
 import ./staff
+import ./standing { standing_of }
 
 const highway = name("Highway 9")
 const today = day(7)
@@ -120,4 +121,75 @@ test "an objection that's logged after the next plans still leaves them owed a r
   record.on(11, 2, submit("Pad", "A1", "1m"))
   record.on(each(10, 11), 10, object(3, "all"))
   expect record.due() == ["2026-12-02 OVERDUE 36 days office Highway 9 Pad 4 review A1 to 1 m"]
+}
+
+fn revise(areas: List<AreaPlan>, withdrawn: Str = "") -> Action {
+  :submit(Submission { areas, withdrawn: withdrawn.words().map(area => name(area)) })
+}
+
+fn Record.stopped(self) -> List<Text> {
+  project = @office.project(highway)
+  project.areas.values()
+    .filter(area => standing_of(project, area) is :stopped)
+    .map(area => "{area.name}")
+}
+
+test "ground that an area gains stays under its condition when it's split off" {
+  var record = opened()
+  record.on(10, 1, submit("Pad", "A1", "1m"))
+  record.on(10, 5, raise(:condition, "Pad"))
+  record.on(10, 10, submit("Pad", "A1 A2", "1m"))
+  record.on(10, 20, revise([plan("Pad", "A1", "1m"), plan("East", "A2", "1m")]))
+  record.on(11, 1, :agree(reply(6, "all")))
+  told = record.told(each("Pad", "East"))
+  expect told[0] == "Agreed, on the conditions listed."
+  expect told[2..] == ["- Open: Condition of 2026-10-05"]
+}
+
+test "a stopped area that's moved and then renamed is stopped until the order is lifted" {
+  var record = opened()
+  record.on(10, 1, submit("Pad", "A1", "1m"))
+  record.on(10, 5, raise(:stop_work, "Pad"))
+  record.on(10, 10, submit("Pad", "B1", "1m"))
+  record.on(10, 20, revise([plan("Site", "B1", "1m")], withdrawn: "Pad"))
+  expect staff.status(record, highway).contains("""
+    Site: WORK STOPPED
+      B1 to 1 m (submission 6): review due 2026-11-19
+      Open: Stop-work order (entry 4)
+    """)
+
+  record.on(10, 21, :close(4))
+  expect staff.status(record, highway).contains("Site: under review\n")
+}
+
+test "a stop reaches an area that its own area grows into, and no further" {
+  var record = opened()
+  areas = [plan("Pad", "A1", "1m"), plan("Road", "B1 B2", "1m"), plan("Pit", "B2", "1m")]
+  record.on(10, 1, revise(areas))
+  record.on(10, 5, raise(:stop_work, "Pad"))
+  record.on(10, 10, submit("Pad", "A1 B1", "1m"))
+  expect record.stopped() == ["Pad", "Road"]
+  expect record.told("Pit")[0].starts_with("Under review.")
+
+  record.void(5)
+  expect record.stopped() == ["Pad"]
+}
+
+test "plans that are logged late bring in the ground that the area still had on the stop's date" {
+  var record = opened()
+  record.on(10, 1, submit("Pad", "A1", "1m"))
+  record.on(10, 20, raise(:stop_work, "Pad"))
+  record.on(10, 5, submit("Pad", "A1 A2", "1m"))
+  split_on = each(19, 20, 21)
+  record.on(10, split_on, revise([plan("Pad", "A1", "1m"), plan("East", "A2", "1m")]))
+  expect record.stopped() == if split_on >= 20 { ["Pad", "East"] } else { ["Pad"] }
+}
+
+test "plans that are logged late take no ground away from a stop" {
+  var record = opened()
+  record.on(10, 1, submit("Pad", "A1", "1m"))
+  record.on(10, 20, raise(:stop_work, "Pad"))
+  record.on(10, 5, revise([plan("Pad", "B1", "1m"), plan("Yard", "A1", "1m")]))
+  record.on(10, 10, revise([plan("Site", "B1", "1m")], withdrawn: "Pad"))
+  expect record.stopped() == ["Pad", "Yard", "Site"]
 }
