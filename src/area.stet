@@ -39,6 +39,10 @@ pub type Area {
     @extent.has(spot) == (@versions.last() is some(latest) and latest.kept.has(spot))
   }
 
+  claim every plot in @extent.plots {
+    @versions.last() is some(latest) and latest.submitted.plots.has(plot)
+  }
+
   claim every i in 0..@versions.size, j in 0..i {
     every spot: Spot {
       if @versions[j].kept.has(spot) { @versions[i].kept.has(spot) }
@@ -59,6 +63,14 @@ pub spec fn Area.is_agreed_at(self, spot: Spot) -> Bool {
 pub spec fn Area.was_submitted(self, submission: Int, spot: Spot) -> Bool {
   any version in @versions {
     version.submission == submission and version.submitted.has(spot)
+  }
+}
+
+// The plot is in the area, or was in plans that no others had replaced before this date.
+pub spec fn Area.has_had(self, plot: Plot, since: Date) -> Bool {
+  @extent.plots.has(plot) or any at, version in @versions {
+    version.submitted.plots.has(plot)
+      and every later in at + 1..@versions.size { @versions[later].received >= since }
   }
 }
 
@@ -91,6 +103,10 @@ pub fn Area.submit(edit self, submission: Int, received: Date, due: Date, extent
     @is_agreed_at(spot) == ((old self).is_agreed_at(spot) and extent.has(spot))
   }
 
+  claim every plot: Plot, since: Date {
+    if since <= received and (old self).has_had(plot, since) { @has_had(plot, since) }
+  }
+
   for edit version in @versions { version.kept.trim_to(extent) }
   @extent = extent
   @changed_on = received
@@ -99,6 +115,7 @@ pub fn Area.submit(edit self, submission: Int, received: Date, due: Date, extent
 
 pub fn Area.withdraw(edit self, on: Date) {
   claim every spot: Spot { not @is_agreed_at(spot) and not @extent.has(spot) }
+  claim every plot: Plot, since: Date { @has_had(plot, since) == (old self).has_had(plot, since) }
 
   @extent.plots.clear()
   @changed_on = on
@@ -120,6 +137,8 @@ pub fn Area.answer(edit self, submission: Int, answer: Answer) {
     }
   }
 
+  claim every plot: Plot, since: Date { @has_had(plot, since) == (old self).has_had(plot, since) }
+
   for edit version in @versions {
     if version.submission == submission { version.answer = answer }
   }
@@ -127,6 +146,7 @@ pub fn Area.answer(edit self, submission: Int, answer: Answer) {
 
 pub fn Area.reschedule(edit self, submission: Int, due: Date) {
   claim every spot: Spot { @is_agreed_at(spot) == (old self).is_agreed_at(spot) }
+  claim every plot: Plot, since: Date { @has_had(plot, since) == (old self).has_had(plot, since) }
 
   for edit version in @versions {
     if version.submission == submission { version.due = due }

@@ -9,12 +9,13 @@ import ./helpers {
 import ./record { Record }
 import ./standing { Standing, standing_of }
 
-type Site = pad | road
+type Site = pad | road | pit
 type Meters = Int where 0 <= it <= 2
 
 table Ground | labels: Str {
   a          | "A"
   b          | "B"
+  c          | "C"
   ab         | "A B"
   bc         | "B C"
   abc        | "A B C"
@@ -128,7 +129,8 @@ fn Model.open_kinds(self, site: Site) -> List<Kind> {
     }
 
     place = raised_on else site
-    ground = "{@labels_at(place, fact.number)} {@labels_at(place, answered)}"
+    later = @submissions(place).filter(number => number > fact.number)
+    ground = (later + [fact.number, answered]).map(number => @labels_at(place, number)).join(" ")
     shares_ground = ground.words().any(label => @in_area_since(site, (label, 0)) is not none)
     if place == site or shares_ground { kinds.push(kind) }
   }
@@ -297,4 +299,22 @@ test "every three revisions of an area, with any answer or none to each, match t
   }
 
   run(steps + answers)
+}
+
+test "every two revisions under a matter, with two other areas on any ground, match the model" {
+  set_time_limit(120s)
+  var steps: List<Step> = [:submit(:pad, :a, 1), :submit(:pit, each(Ground.b, Ground.bc), 1)]
+  steps.push(each(Step.raise(:stop_work, :pad), Step.object(:pad, 0)))
+  for _ in 0..2 {
+    steps.push(
+      each(
+        Step.submit(:pad, :a, 1),
+        Step.submit(:pad, :ab, 1),
+        Step.submit(:pad, :bc, 1),
+        Step.withdraw(:pad),
+      )
+    )
+  }
+
+  run(steps + [:submit(:road, each(Ground.a, Ground.b, Ground.c), 1), :close(0)])
 }

@@ -1,7 +1,7 @@
 // Where all of an office's projects stand, after some entries.
 import ./entry { Entry, Periods }
 import ./names { Name }
-import ./project { Project, agrees_only_as_logged, keeps_matters }
+import ./project { Project, agrees_only_as_logged, keeps_matters, remembers_ground }
 import ./refusal { Refusal }
 
 pub type Office {
@@ -21,7 +21,9 @@ pub spec fn follows_rules(before: Office, entry: Entry, after: Office) -> Bool {
   every key: Text {
     match (before.projects.get(key), after.projects.get(key)) {
       (some(was), some(now)) => if entry.event is :change(change) and change.project.key() == key {
-        agrees_only_as_logged(was, change.action, now) and keeps_matters(was, change.action, now)
+        agrees_only_as_logged(was, change.action, now)
+          and keeps_matters(was, change.action, now)
+          and remembers_ground(was, entry.on, now)
       } else {
         identical(was, now)
       }

@@ -28,6 +28,22 @@ pub spec fn Project.was_submitted(self, area_key: Str, submission: Int, spot: Sp
   @areas.get(area_key) is some(area) and area.was_submitted(submission, spot)
 }
 
+pub spec fn Project.has_had(self, area_key: Str, plot: Plot, since: Date) -> Bool {
+  @areas.get(area_key) is some(area) and area.has_had(plot, since)
+}
+
+// An open matter holds the areas that it names, and those that have a plot which it was put on or
+// which a named area has had since its date. It holds no others.
+pub spec fn Project.is_under(self, matter: Matter, area: Area) -> Bool {
+  matter.is_open() and match matter.place {
+    :whole_project => true
+    :areas(named, ground) => (any name in named { name.key() == area.name.key() })
+      or any plot in area.extent.plots {
+        ground.has(plot) or any name in named { @has_had(name.key(), plot, matter.raised_on) }
+      }
+  }
+}
+
 // Ground only becomes agreed by an agreement, to a submission that had that ground in that area.
 pub spec fn agrees_only_as_logged(before: Project, action: Action, after: Project) -> Bool {
   every key: Text, spot: Spot {
@@ -37,14 +53,22 @@ pub spec fn agrees_only_as_logged(before: Project, action: Action, after: Projec
   }
 }
 
-// A matter keeps its kind and its place, and stays open unless this action closes that very one.
+// A matter keeps its kind, date and place, and stays open unless this action closes that very one.
 pub spec fn keeps_matters(before: Project, action: Action, after: Project) -> Bool {
   after.matters.size >= before.matters.size and every at, matter in before.matters {
     later = after.matters[at]
     later.number == matter.number
       and later.kind == matter.kind
+      and later.raised_on == matter.raised_on
       and identical(later.place, matter.place)
       and (later.is_open() or not matter.is_open() or action == :close(matter.number))
+  }
+}
+
+// Nothing that happens on a matter's date or later takes ground out from under it.
+pub spec fn remembers_ground(before: Project, on: Date, after: Project) -> Bool {
+  every key: Text, plot: Plot, since: Date {
+    if since <= on and before.has_had(key, plot, since) { after.has_had(key, plot, since) }
   }
 }
 
@@ -71,6 +95,7 @@ spec fn has_shape(areas: Map<Text, Area>, plan: AreaPlan) -> Bool {
 pub fn Project.apply(edit self, number: Int, on: Date, action: Action, periods: Periods) {
   claim agrees_only_as_logged(old self, action, self)
   claim keeps_matters(old self, action, self)
+  claim remembers_ground(old self, on, self)
   claim if action is :submit(_) { keeps_agreements(old self, self) }
   claim if fails { identical(self, old self) }
 
@@ -97,6 +122,7 @@ pub fn Project.apply(edit self, number: Int, on: Date, action: Action, periods: 
 
 fn Project.submit(edit self, number: Int, on: Date, due: Date, submission: Submission) {
   claim agrees_to_no_more(old self, self) and keeps_agreements(old self, self)
+  claim remembers_ground(old self, on, self)
   claim if fails { identical(self, old self) }
   claim if succeeds {
     every plan in submission.areas { has_shape(@areas, plan) }
@@ -105,6 +131,7 @@ fn Project.submit(edit self, number: Int, on: Date, due: Date, submission: Submi
   @check_submission(submission, on)
   for at, plan in submission.areas {
     invariant agrees_to_no_more(old self, self) and keeps_agreements(old self, self)
+    invariant remembers_ground(old self, on, self)
     invariant every i in at..submission.areas.size {
       key = submission.areas[i].name.key()
       identical(@areas.get(key), (old @areas).get(key))
@@ -118,6 +145,7 @@ fn Project.submit(edit self, number: Int, on: Date, due: Date, submission: Submi
 
   for name in submission.withdrawn {
     invariant agrees_to_no_more(old self, self) and keeps_agreements(old self, self)
+    invariant remembers_ground(old self, on, self)
     invariant every plan in submission.areas { has_shape(@areas, plan) }
 
     edit area = @areas.get(name.key()) else panic("the area was checked")

@@ -37,14 +37,17 @@ pub fn standing_of(project: Project, area: Area) -> Standing {
   }
 
   // Nothing that's open is hidden behind an agreement, and nothing at all hides a stop.
-  claim (result is :agreed) == (area.is_agreed() and not project.matters.any(m => m.holds(area)))
+  claim (result is :agreed)
+    == (area.is_agreed() and every matter in project.matters { not project.is_under(matter, area) })
   claim every matter in project.matters {
-    if matter.holds(area) and matter.kind is not :condition { result is not :conditional }
+    if project.is_under(matter, area) and matter.kind is not :condition {
+      result is not :conditional
+    }
   }
 
-  claim (result is :stopped) == project.matters.any(matter => {
-    matter.holds(area) and matter.kind is :discovery | :stop_work
-  })
+  claim (result is :stopped) == any matter in project.matters {
+    project.is_under(matter, area) and matter.kind is :discovery | :stop_work
+  }
 
   var standing = review_standing(area)
   for matter in project.matters {
