@@ -9,7 +9,8 @@ None.
 2. An agreement covers only the ground and the depth in the submission that it answers. Any
    enlargement reopens that part, and the rest stays agreed.
 3. A concern, a request or a stop-work condition stays open through every revision until staff close
-   it, and renaming or splitting an area doesn't shake it off.
+   it, and renaming or splitting an area doesn't shake it off. Ground that was in an area while an
+   open matter named that area stays held, under any name, until then.
 4. An area is never shown as agreed while a stop, an objection, a concern or a request is open on it.
 5. Nothing from a confidential field gets into the summary for the agency.
 6. Every review that the office still owes is on the deadline list, even when it's overdue. It owes
@@ -35,8 +36,12 @@ None.
 - An answer to a submission also answers for earlier ground that's still in it.
 - An answer covers an area as it was submitted. To agree to less, raise a condition or ask for new plans.
 - An agreement belongs to its area's name. A renamed area is reviewed afresh, even on the same plots.
-- A matter holds the areas that it names, and any area that shares a plot which they had between the
-  matter's date and its logging. One raised with `--all` also holds areas that are added later.
+- A matter's date, and not when it was logged, decides which plots its areas have had since. Both the
+  old and the new plots count for a revision on that very day, and an area that was already withdrawn
+  counts as having its last plots. Plans that are logged late never take away a plot that the matter
+  held when it was logged.
+- An objection also holds the plots in the submission that it answers.
+- A matter raised with `--all` also holds areas that are added later.
 - An agreement closes no matter, and closing a matter agrees to nothing.
 - An objection meets the review's deadline, and opens a matter. It replaces an agreement to the same
   submission. An agreement to another submission stands again once the objection is closed.

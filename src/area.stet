@@ -94,6 +94,18 @@ pub fn Area.plots_since(self, date: Date) -> Set<Plot> {
   plots
 }
 
+// Whether any of these is among `plots_since(date)`. Reports ask this often, so it builds no set.
+pub fn Area.has_had_any(self, plots: Set<Plot>, date: Date) -> Bool {
+  claim result == any plot in plots { @has_had(plot, date) }
+
+  for _, version in reverse @versions {
+    if version.submitted.plots.has_any(plots) { return true }
+    if version.received < date { break }
+  }
+
+  false
+}
+
 // Gives the area a new shape. `due` applies to whatever review these plans are owed.
 pub fn Area.submit(edit self, submission: Int, received: Date, due: Date, extent: Extent) {
   claim identical(@extent, extent)

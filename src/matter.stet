@@ -1,12 +1,11 @@
 // Something that the office has raised about a project, and that stays open until staff close it.
 import time { Date }
-import ./area { Area }
 import ./entry { Kind, Periods }
 import ./names { Name, Plot }
 import ./refusal { Refusal, check_not_before, due_date }
 
-// A matter holds the areas that it was raised on, whatever shape they take later. It also holds the
-// plots that they had then, under any name, so that a renamed or split area is still held.
+// The areas that a matter was raised on, and the plots that it was put on when it was logged. It
+// reaches further as those areas change, so ask `Project.holds` which areas are under it.
 pub type Place = whole_project | areas(names: List<Name>, ground: Set<Plot>)
 
 pub Place is Shown {
@@ -53,26 +52,6 @@ pub fn Matter.new(
 }
 
 pub fn Matter.is_open(self) -> Bool { @closed_on is none }
-
-pub fn Matter.holds(self, area: Area) -> Bool {
-  // Neither a new name nor a new shape gets an area out from under an open matter.
-  claim if @closed_on is none and @place is :areas(named, ground) {
-    (every plot in ground {
-      if area.extent.plots.has(plot) { result }
-    })
-      and every name in named {
-        if name.key() == area.name.key() { result }
-      }
-  }
-
-  claim if @closed_on is none and @place is :whole_project { result }
-
-  @is_open() and match @place {
-    :whole_project => true
-    :areas(named, ground) =>
-      ground.has_any(area.extent.plots) or named.any(name => name.key() == area.name.key())
-  }
-}
 
 // What the office asked for has arrived. The request stays open, and it's the office's turn.
 pub fn Matter.receive(edit self, on: Date, periods: Periods) {

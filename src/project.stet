@@ -44,6 +44,21 @@ pub spec fn Project.is_under(self, matter: Matter, area: Area) -> Bool {
   }
 }
 
+// Neither a new name nor a new shape gets an area out from under an open matter. The named areas'
+// later plots are read from their histories and not stored, since plans that are logged late can
+// change what an area had on the matter's date.
+pub fn Project.holds(self, matter: Matter, area: Area) -> Bool {
+  claim result == @is_under(matter, area)
+
+  if not matter.is_open() { return false }
+  :areas(named, ground) = matter.place else return true
+  plots = area.extent.plots
+  key = area.name.key()
+  ground.has_any(plots) or named.any(name => name.key() == key) or named.any(name => {
+    @areas.get(name.key()) is some(named_area) and named_area.has_had_any(plots, matter.raised_on)
+  })
+}
+
 // Ground only becomes agreed by an agreement, to a submission that had that ground in that area.
 pub spec fn agrees_only_as_logged(before: Project, action: Action, after: Project) -> Bool {
   every key: Text, spot: Spot {

@@ -69,7 +69,7 @@ test "a submission that's unclear, or older than the plans on record, is refused
 
 fn Project.held_areas(self) -> List<Text> {
   @areas.values()
-    .filter(area => @matters.any(matter => matter.holds(area)))
+    .filter(area => @matters.any(matter => @holds(matter, area)))
     .map(area => "{area.name}")
 }
 

@@ -55,7 +55,7 @@ fn area_status(project: Project, area: Area) -> Text {
   }
 
   for matter in project.matters {
-    if matter.holds(area) {
+    if project.holds(matter, area) {
       text.add("  Open: {matter.kind.title} (entry {matter.number})\n")
     }
   }

@@ -51,7 +51,7 @@ pub fn standing_of(project: Project, area: Area) -> Standing {
 
   var standing = review_standing(area)
   for matter in project.matters {
-    if matter.holds(area) and Int(ceiling(matter.kind)) < Int(standing) {
+    if project.holds(matter, area) and Int(ceiling(matter.kind)) < Int(standing) {
       standing = ceiling(matter.kind)
     }
   }

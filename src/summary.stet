@@ -37,7 +37,7 @@ fn area_section(project: Project, area: Area) -> Text {
   }
 
   for matter in project.matters {
-    if matter.holds(area) {
+    if project.holds(matter, area) {
       text.add("  - Open: {matter.kind.title} of {matter.raised_on}\n")
     }
   }
