@@ -32,7 +32,8 @@ pub type Area {
   pub readonly name: Name,
   pub readonly extent: Extent,  // This has no plots once the area is withdrawn.
   pub readonly changed_on: Date,
-  pub readonly versions: List<Version>,  // oldest first
+  pub readonly versions: List<Version>,       // oldest first
+  pub readonly all_plots: Set<Plot> = Set(),  // every plot that any version had
 }
   // The area is what its latest version has kept, and no earlier version has kept more.
   claim every spot: Spot {
@@ -42,6 +43,8 @@ pub type Area {
   claim every plot in @extent.plots {
     @versions.last() is some(latest) and latest.submitted.plots.has(plot)
   }
+
+  claim every version in @versions { @all_plots.has_all(version.submitted.plots) }
 
   claim every i in 0..@versions.size, j in 0..i {
     every spot: Spot {
@@ -98,6 +101,9 @@ pub fn Area.plots_since(self, date: Date) -> Set<Plot> {
 pub fn Area.has_had_any(self, plots: Set<Plot>, date: Date) -> Bool {
   claim result == any plot in plots { @has_had(plot, date) }
 
+  // Most areas have never shared a plot, and this saves reading each version to find that out.
+  if not @all_plots.has_any(plots) { return false }
+
   for _, version in reverse @versions {
     if version.submitted.plots.has_any(plots) { return true }
     if version.received < date { break }
@@ -122,6 +128,7 @@ pub fn Area.submit(edit self, submission: Int, received: Date, due: Date, extent
   for edit version in @versions { version.kept.trim_to(extent) }
   @extent = extent
   @changed_on = received
+  @all_plots.add_all(extent.plots)
   @versions.push(Version { submission, received, due, submitted: extent, kept: extent })
 }
 

@@ -18,21 +18,30 @@ def log(event):
     return number
 
 
-def add_project(name, areas, revisions):
-    def change(action):
-        return log({"change": {"project": name, "action": action}})
+def change(project, action):
+    return log({"change": {"project": project, "action": action}})
 
+
+def plan(kind, area, plots, feet):
+    return {"name": f"{kind} {area}",
+            "extent": {"plots": [f"{area}-{plot}" for plot in plots], "depth": f"{feet} ft"}}
+
+
+def add_project(name, areas, revisions):
     log({"add_project": {"name": name, "agency": "State DOT"}})
     for revision in range(1, revisions + 1):
-        plans = [{"name": f"Area {area}",
-                  "extent": {"plots": [f"{area}-{plot}" for plot in range(revision)],
-                             "depth": f"{revision} ft"}} for area in range(areas)]
-        submission = change({"submit": {"areas": plans}})
-        concern = change({"raise": {"kind": "concern", "scope": {"areas": ["Area 0"]}}})
+        plans = [plan("Area", area, range(revision), revision) for area in range(areas)]
+        submission = change(name, {"submit": {"areas": plans}})
+        concern = change(name, {"raise": {"kind": "concern", "scope": {"areas": ["Area 0"]}}})
         if revision < revisions:
-            change({"close": concern})
-            change({"agree": {"submission": submission, "scope": "all", "by": "THPO"}})
+            change(name, {"close": concern})
+            change(name, {"agree": {"submission": submission, "scope": "all", "by": "THPO"}})
     return submission
+
+
+def save():
+    with open("office.json", "w") as file:
+        json.dump({"entries": entries}, file)
 
 
 def consult(*arguments):
@@ -47,8 +56,7 @@ log({"set_periods": {"review": 30, "information": 14, "survey": 60, "discovery":
 for project in range(PROJECTS):
     add_project(f"Project {project}", AREAS, REVISIONS)
 latest = add_project("Pipeline", PIPELINE_AREAS, PIPELINE_REVISIONS)
-with open("office.json", "w") as file:
-    json.dump({"entries": entries}, file)
+save()
 
 # Only each area's last enlargement is unanswered.
 assert consult("deadlines").count(" review ") == PROJECTS * AREAS + PIPELINE_AREAS
@@ -62,3 +70,23 @@ assert summary.count("  Agreed.\n") == PIPELINE_AREAS - 1 and "secret" not in su
 
 consult("void", "Pipeline", str(len(entries) + 1))
 assert "Agreed." not in consult("summary", "Pipeline")
+
+# Half of the pipeline is under ten stops, while all of it moves again and again and is objected to.
+# In the end, a plot that each area gained is submitted under a new name.
+held = [f"Area {area}" for area in range(PIPELINE_AREAS // 2)]
+for _ in range(10):
+    change("Pipeline", {"raise": {"kind": "stop_work", "scope": {"areas": held}}})
+for shift in range(PIPELINE_REVISIONS):
+    plans = [plan("Area", area, range(shift, shift + 30), 1) for area in range(PIPELINE_AREAS)]
+    latest = change("Pipeline", {"submit": {"areas": plans}})
+    if shift < PIPELINE_REVISIONS - 1:
+        reply = {"submission": latest, "scope": "all", "by": "THPO"}
+        change("Pipeline", {"close": change("Pipeline", {"object": {"reply": reply}})})
+plans = [plan("Site", area, [45], 1) for area in range(PIPELINE_AREAS)]
+change("Pipeline", {"submit": {"areas": plans}})
+save()
+
+rows = [row.split() for row in consult("deadlines").splitlines() if "Pipeline" in row]
+assert sum(row[8] == str(latest) for row in rows) == PIPELINE_AREAS
+assert consult("summary", "Pipeline").count("Work must stop.") == 2 * len(held)
+assert consult("status", "Pipeline").count("WORK STOPPED") == 2 * len(held)
