@@ -227,6 +227,7 @@ fn Area.reviews(self) -> List<Int> {
 
   var reviews = List<Int>(), settled = 0
   for at, version in @versions {
+    invariant 0 <= settled <= reviews.size
     invariant every i in 0..reviews.size {
       if @versions[reviews[i]].answer is :objected(_) { reviews[i] == at - 1 and i >= settled }
     }
