@@ -1,8 +1,9 @@
 // Where all of an office's projects stand, after some entries.
 import ./entry { Entry, Periods }
 import ./names { Name }
-import ./project { Project, agrees_only_as_logged, keeps_matters, remembers_ground }
+import ./project { Project }
 import ./refusal { Refusal }
+import ./rules { agrees_only_as_logged, keeps_matters, remembers_ground }
 
 pub type Office {
   pub readonly periods: Periods? = none,  // There's no default, since the office supplies its own.

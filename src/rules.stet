@@ -1,0 +1,55 @@
+// What one entry may do to a project. Each rule compares the project before the entry with the
+// project after it. Only claims use them, and `Project.apply` is proved to keep them all.
+import time { Date }
+import ./area { Area }
+import ./entry { Action, AreaPlan }
+import ./extent { Spot }
+import ./names { Plot }
+import ./project { Project }
+
+// Ground only becomes agreed by an agreement, to a submission that had that ground in that area.
+pub spec fn agrees_only_as_logged(before: Project, action: Action, after: Project) -> Bool {
+  every key: Text, spot: Spot {
+    if after.is_agreed_at(key, spot) and not before.is_agreed_at(key, spot) {
+      action is :agree(reply) and before.was_submitted(key, reply.submission, spot)
+    }
+  }
+}
+
+// A matter keeps its kind, date and place, and stays open unless this action closes that very one.
+pub spec fn keeps_matters(before: Project, action: Action, after: Project) -> Bool {
+  after.matters.size >= before.matters.size and every at, matter in before.matters {
+    later = after.matters[at]
+    later.number == matter.number
+      and later.kind == matter.kind
+      and later.raised_on == matter.raised_on
+      and identical(later.place, matter.place)
+      and (later.is_open() or not matter.is_open() or action == :close(matter.number))
+  }
+}
+
+// Nothing that happens on a matter's date or later takes ground out from under it.
+pub spec fn remembers_ground(before: Project, on: Date, after: Project) -> Bool {
+  every key: Text, plot: Plot, since: Date {
+    if since <= on and before.has_had(key, plot, since) { after.has_had(key, plot, since) }
+  }
+}
+
+pub spec fn agrees_to_no_more(before: Project, after: Project) -> Bool {
+  every key: Text, spot: Spot {
+    if after.is_agreed_at(key, spot) { before.is_agreed_at(key, spot) }
+  }
+}
+
+// Agreed ground stays agreed for as long as it's in its area.
+pub spec fn keeps_agreements(before: Project, after: Project) -> Bool {
+  every key: Text, spot: Spot {
+    if before.is_agreed_at(key, spot) {
+      after.areas.get(key) is some(area) and (area.is_agreed_at(spot) or not area.extent.has(spot))
+    }
+  }
+}
+
+pub spec fn has_shape(areas: Map<Text, Area>, plan: AreaPlan) -> Bool {
+  areas.get(plan.name.key()) is some(area) and area.extent == plan.extent
+}
