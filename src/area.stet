@@ -28,6 +28,11 @@ pub type Version {
     if @kept.has(spot) { @submitted.has(spot) }
   }
 
+// This is the other version, with nothing changed but its answer.
+pub spec fn Version.is_with(self, other: Version, answer: Answer) -> Bool {
+  identical(self, Version { ..other, answer })
+}
+
 pub type Area {
   pub readonly name: Name,
   pub readonly extent: Extent,  // This has no plots once the area is withdrawn.
@@ -63,6 +68,10 @@ pub spec fn Area.is_agreed_at(self, spot: Spot) -> Bool {
   any version in @versions { version.answer is :agreed(_) and version.kept.has(spot) }
 }
 
+pub spec fn Area.is_in(self, submission: Int) -> Bool {
+  any version in @versions { version.submission == submission }
+}
+
 pub spec fn Area.was_submitted(self, submission: Int, spot: Spot) -> Bool {
   any version in @versions {
     version.submission == submission and version.submitted.has(spot)
@@ -80,6 +89,8 @@ pub spec fn Area.has_had(self, plot: Plot, since: Date) -> Bool {
 pub fn Area.is_withdrawn(self) -> Bool { @extent.plots.is_empty() }
 
 pub fn Area.version(self, submission: Int) -> read Version? {
+  claim (result is not none) == @is_in(submission)
+
   @versions.last_where(version => version.submission == submission)
 }
 
@@ -116,6 +127,10 @@ pub fn Area.has_had_any(self, plots: Set<Plot>, date: Date) -> Bool {
 pub fn Area.submit(edit self, submission: Int, received: Date, due: Date, extent: Extent) {
   claim identical(@extent, extent)
 
+  claim @versions.size == old @versions.size + 1
+    and @versions[@versions.size - 1].answer is :silence
+  claim every at, was in old @versions { @versions[at].answer == was.answer }
+
   // What was agreed and is still in the area stays agreed, and nothing else is.
   claim every spot: Spot {
     @is_agreed_at(spot) == ((old self).is_agreed_at(spot) and extent.has(spot))
@@ -150,10 +165,8 @@ pub fn Area.answer(edit self, submission: Int, answer: Answer) {
     }
   }
 
-  claim if answer is :agreed(_) {
-    every version in @versions {
-      if version.submission == submission { version.answer is :agreed(_) }
-    }
+  claim @versions.size == old @versions.size and every at, was in old @versions {
+    @versions[at].is_with(was, if was.submission == submission { answer } else { was.answer })
   }
 
   claim every plot: Plot, since: Date { @has_had(plot, since) == (old self).has_had(plot, since) }

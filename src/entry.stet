@@ -2,7 +2,7 @@
 // number.
 import time { Date }
 import ./extent { Extent }
-import ./names { Name }
+import ./names { Name, has_key }
 
 // `on` is the day that it happened, which may be before the day that it's logged.
 pub data Entry { on: Date, event: Event }
@@ -57,6 +57,13 @@ pub data AreaPlan { name: Name, extent: Extent }
 pub data Reply { submission: Int, scope: Scope, by: Name }
 
 pub type Scope = all | areas(List<Name>)
+
+pub spec fn Reply.is_to(self, area_key: Str, submission: Int) -> Bool {
+  @submission == submission and match @scope {
+    :all => true
+    :areas(named) => has_key(named, area_key)
+  }
+}
 
 // An objection answers the submission, and also opens a matter.
 pub data Objection { reply: Reply, public_text: Text = "" }

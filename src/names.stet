@@ -15,6 +15,10 @@ pub Name is Shown, FromText {
 
 pub fn Name.key(self) -> Text { unicode.name_key(@spelling) }
 
+pub spec fn has_key(names: [Name], key: Str) -> Bool {
+  any name in names { name.key() == key }
+}
+
 // A fixed piece of ground, such as a parcel or a grid square. Its label is kept in capitals.
 pub type Plot { label: Text }
 

@@ -3,7 +3,7 @@ import ./entry { Entry, Periods }
 import ./names { Name }
 import ./project { Project }
 import ./refusal { Refusal }
-import ./rules { agrees_only_as_logged, keeps_matters, remembers_ground }
+import ./rules { agrees_only_as_logged, answers_as_logged, keeps_matters, remembers_ground }
 
 pub type Office {
   pub readonly periods: Periods? = none,  // There's no default, since the office supplies its own.
@@ -23,6 +23,7 @@ pub spec fn follows_rules(before: Office, entry: Entry, after: Office) -> Bool {
     match (before.projects.get(key), after.projects.get(key)) {
       (some(was), some(now)) => if entry.event is :change(change) and change.project.key() == key {
         agrees_only_as_logged(was, change.action, now)
+          and answers_as_logged(was, entry.on, change.action, now)
           and keeps_matters(was, change.action, now)
           and remembers_ground(was, entry.on, now)
       } else {
@@ -37,7 +38,7 @@ pub spec fn follows_rules(before: Office, entry: Entry, after: Office) -> Bool {
 
 // Applies the entry that has this number, or fails with a Refusal.
 pub fn Office.apply(edit self, number: Int, entry: Entry) {
-  claim follows_rules(old self, entry, self)
+  claim if succeeds { follows_rules(old self, entry, self) }
   claim if fails { identical(self, old self) }
 
   match entry.event {

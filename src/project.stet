@@ -1,14 +1,14 @@
 // One project's areas and matters, and what each kind of entry does to them.
 import time { Date }
-import ./area { Answer, Area }
+import ./area { Answer, Area, Version }
 import ./entry { Action, NewDueDate, NewMatter, Objection, Periods, Reply, Submission }
 import ./extent { Spot }
 import ./matter { Matter, Place }
-import ./names { Name, Plot }
+import ./names { Name, Plot, has_key }
 import ./refusal { Refusal, check_not_before, due_date }
 import ./rules {
-  agrees_only_as_logged, agrees_to_no_more, has_shape, keeps_agreements, keeps_matters,
-  remembers_ground,
+  agrees_only_as_logged, agrees_to_no_more, answers_as_logged, has_shape, keeps_agreements,
+  keeps_matters, remembers_ground,
 }
 
 pub type Project {
@@ -17,11 +17,16 @@ pub type Project {
   pub readonly areas: Map<Text, Area> = Map(),  // by the key of the area's name
   pub readonly matters: List<Matter> = [],      // oldest first, including closed ones
 }
+  claim every key, area in @areas { area.name.key() == key }
 
 pub fn Project.new(take name: Name, take agency: Name) -> Project { Project { name, agency } }
 
 pub fn Project.area(self, name: Name) -> read Area {
   @areas.get(name.key()) else fail Refusal.no_such_area(name)
+}
+
+pub spec fn Project.versions(self, area_key: Str) -> [Version] {
+  if @areas.get(area_key) is some(area) { area.versions } else { [] }
 }
 
 pub spec fn Project.is_agreed_at(self, area_key: Str, spot: Spot) -> Bool {
@@ -66,6 +71,7 @@ pub fn Project.holds(self, matter: Matter, area: Area) -> Bool {
 // Applies the entry that has this number. Each action checks everything before it changes anything.
 pub fn Project.apply(edit self, number: Int, on: Date, action: Action, periods: Periods) {
   claim agrees_only_as_logged(old self, action, self)
+  claim if succeeds { answers_as_logged(old self, on, action, self) }
   claim keeps_matters(old self, action, self)
   claim remembers_ground(old self, on, self)
   claim if action is :submit(_) { keeps_agreements(old self, self) }
@@ -95,6 +101,7 @@ pub fn Project.apply(edit self, number: Int, on: Date, action: Action, periods: 
 fn Project.submit(edit self, number: Int, on: Date, due: Date, submission: Submission) {
   claim agrees_to_no_more(old self, self) and keeps_agreements(old self, self)
   claim remembers_ground(old self, on, self)
+  claim answers_as_logged(old self, on, :submit(submission), self)
   claim if fails { identical(self, old self) }
   claim if succeeds {
     every plan in submission.areas { has_shape(@areas, plan) }
@@ -104,6 +111,7 @@ fn Project.submit(edit self, number: Int, on: Date, due: Date, submission: Submi
   for at, plan in submission.areas {
     invariant agrees_to_no_more(old self, self) and keeps_agreements(old self, self)
     invariant remembers_ground(old self, on, self)
+    invariant answers_as_logged(old self, on, :submit(submission), self)
     invariant every i in at..submission.areas.size {
       key = submission.areas[i].name.key()
       identical(@areas.get(key), (old @areas).get(key))
@@ -118,6 +126,7 @@ fn Project.submit(edit self, number: Int, on: Date, due: Date, submission: Submi
   for name in submission.withdrawn {
     invariant agrees_to_no_more(old self, self) and keeps_agreements(old self, self)
     invariant remembers_ground(old self, on, self)
+    invariant answers_as_logged(old self, on, :submit(submission), self)
     invariant every plan in submission.areas { has_shape(@areas, plan) }
 
     edit area = @areas.get(name.key()) else panic("the area was checked")
@@ -164,6 +173,12 @@ fn check_names(areas: [Name]) {
 
 // Returns the areas that a reply is about, once it's sure that the reply could have been given.
 fn Project.areas_answered(self, reply: Reply, on: Date) -> List<Name> {
+  claim if succeeds {
+    every key, area in @areas {
+      if area.is_in(reply.submission) { has_key(result, key) == reply.is_to(key, reply.submission) }
+    }
+  }
+
   submitted = @areas_in(reply.submission)
   named = match reply.scope {
     :all => submitted
@@ -181,8 +196,18 @@ fn Project.areas_answered(self, reply: Reply, on: Date) -> List<Name> {
 }
 
 fn Project.areas_in(self, submission: Int) -> List<Name> {
+  claim if succeeds {
+    every _, area in @areas {
+      if area.is_in(submission) { result.has(area.name) }
+    }
+  }
+
   var found = List<Name>()
   for _, area in @areas {
+    invariant every key, done in @areas {
+      if not _rest.has(key) and done.is_in(submission) { found.has(done.name) }
+    }
+
     if area.version(submission) is not none { found.push(area.name) }
   }
 
@@ -190,8 +215,34 @@ fn Project.areas_in(self, submission: Int) -> List<Name> {
   found
 }
 
+// The named areas have this answer to the submission, and nothing else about any area has changed.
+spec fn marks_answers(
+  before: Project,
+  named: [Name],
+  submission: Int,
+  answer: Answer,
+  after: Project,
+) -> Bool {
+  every key: Text {
+    match (before.areas.get(key), after.areas.get(key)) {
+      (some(was), some(now)) => identical(now.extent, was.extent)
+        and now.versions.size == was.versions.size
+        and every at, version in was.versions {
+          is_answered = has_key(named, key) and version.submission == submission
+          now.versions[at].is_with(version, if is_answered { answer } else { version.answer })
+        }
+      (none, none) => true
+      else => false
+    }
+  }
+}
+
 fn Project.answer(edit self, named: [Name], submission: Int, answer: Answer) {
-  for name in named {
+  claim marks_answers(old self, named, submission, answer, self)
+
+  for at, name in named {
+    invariant marks_answers(old self, named[..at], submission, answer, self)
+
     edit area = @areas.get(name.key()) else panic("the area was checked")
     area.answer(submission, answer)
   }
@@ -232,6 +283,8 @@ fn Project.place(self, named: [Name], on: Date, submission: Int? = none) -> Plac
 }
 
 fn Project.reschedule(edit self, moved: NewDueDate) {
+  claim if fails { identical(self, old self) }
+
   if edit @matters.first_where(matter => matter.number == moved.entry) is some(matter) {
     return matter.reschedule(moved.due)
   }

@@ -1,17 +1,40 @@
 // What one entry may do to a project. Each rule compares the project before the entry with the
 // project after it. Only claims use them, and `Project.apply` is proved to keep them all.
 import time { Date }
-import ./area { Area }
+import ./area { Answer, Area }
 import ./entry { Action, AreaPlan }
 import ./extent { Spot }
 import ./names { Plot }
 import ./project { Project }
 
-// Ground only becomes agreed by an agreement, to a submission that had that ground in that area.
+// Ground only becomes agreed by an agreement for that area, to a submission that had that ground in
+// that area.
 pub spec fn agrees_only_as_logged(before: Project, action: Action, after: Project) -> Bool {
   every key: Text, spot: Spot {
     if after.is_agreed_at(key, spot) and not before.is_agreed_at(key, spot) {
-      action is :agree(reply) and before.was_submitted(key, reply.submission, spot)
+      action is :agree(reply)
+        and reply.is_to(key, reply.submission)
+        and before.was_submitted(key, reply.submission, spot)
+    }
+  }
+}
+
+// What this action says to one area's plans in one submission, if it answers them at all.
+pub spec fn answer_given(on: Date, action: Action, area_key: Str, submission: Int) -> Answer? {
+  match action {
+    :agree(reply) if reply.is_to(area_key, submission) => :agreed(on)
+    :object(objection) if objection.reply.is_to(area_key, submission) => :objected(on)
+    else => none
+  }
+}
+
+// An agreement or an objection marks all of the plans that it answers, and no others. Nothing else
+// changes an answer, and new plans have none.
+pub spec fn answers_as_logged(before: Project, on: Date, action: Action, after: Project) -> Bool {
+  every key: Text {
+    every at, version in after.versions(key) {
+      earlier = if before.versions(key).get(at) is some(was) { was.answer } else { Answer.silence }
+      version.answer == (answer_given(on, action, key, version.submission) else earlier)
     }
   }
 }
