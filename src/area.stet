@@ -33,6 +33,16 @@ pub spec fn Version.is_with(self, other: Version, answer: Answer) -> Bool {
   identical(self, Version { ..other, answer })
 }
 
+pub spec fn Version.is_of(self, submission: Int, received: Date, extent: Extent) -> Bool {
+  @submission == submission and @received == received and identical(@submitted, extent)
+}
+
+// Each of the earlier versions is still there, with its own submission, date and plans.
+pub spec fn keeps_plans(earlier: [Version], later: [Version]) -> Bool {
+  later.size >= earlier.size
+    and every at, was in earlier { later[at].is_of(was.submission, was.received, was.submitted) }
+}
+
 pub type Area {
   pub readonly name: Name,
   pub readonly extent: Extent,  // This has no plots once the area is withdrawn.
@@ -127,8 +137,10 @@ pub fn Area.has_had_any(self, plots: Set<Plot>, date: Date) -> Bool {
 pub fn Area.submit(edit self, submission: Int, received: Date, due: Date, extent: Extent) {
   claim identical(@extent, extent)
 
-  claim @versions.size == old @versions.size + 1
-    and @versions[@versions.size - 1].answer is :silence
+  claim @versions.size == old @versions.size + 1 and keeps_plans(old @versions, @versions)
+  claim @versions.last() is some(latest)
+    and latest.is_of(submission, received, extent)
+    and latest.answer is :silence
   claim every at, was in old @versions { @versions[at].answer == was.answer }
 
   // What was agreed and is still in the area stays agreed, and nothing else is.
@@ -149,6 +161,8 @@ pub fn Area.submit(edit self, submission: Int, received: Date, due: Date, extent
 
 pub fn Area.withdraw(edit self, on: Date) {
   claim every spot: Spot { not @is_agreed_at(spot) and not @extent.has(spot) }
+  claim @is_withdrawn()
+  claim @versions.size == old @versions.size and keeps_plans(old @versions, @versions)
   claim every plot: Plot, since: Date { @has_had(plot, since) == (old self).has_had(plot, since) }
 
   @extent.plots.clear()

@@ -49,6 +49,10 @@ pub type Action =
 // Areas that a submission doesn't mention stay as they were.
 pub data Submission { areas: List<AreaPlan> = [], withdrawn: List<Name> = [] }
 
+pub spec fn Submission.mentions(self, area_key: Str) -> Bool {
+  has_key(@withdrawn, area_key) or any plan in @areas { plan.name.key() == area_key }
+}
+
 // The whole of an area as it's now planned, and not just what has changed.
 pub data AreaPlan { name: Name, extent: Extent }
 

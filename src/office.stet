@@ -3,7 +3,9 @@ import ./entry { Entry, Periods }
 import ./names { Name }
 import ./project { Project }
 import ./refusal { Refusal }
-import ./rules { agrees_only_as_logged, answers_as_logged, keeps_matters, remembers_ground }
+import ./rules {
+  agrees_only_as_logged, answers_as_logged, keeps_matters, plans_as_logged, remembers_ground,
+}
 
 pub type Office {
   pub readonly periods: Periods? = none,  // There's no default, since the office supplies its own.
@@ -18,12 +20,13 @@ pub fn Office.project(self, name: Name) -> read Project {
 
 // An entry changes only the project that it names, and keeps that project's rules. A project that's
 // new has no areas, so nothing in it is agreed.
-pub spec fn follows_rules(before: Office, entry: Entry, after: Office) -> Bool {
+pub spec fn follows_rules(before: Office, number: Int, entry: Entry, after: Office) -> Bool {
   every key: Text {
     match (before.projects.get(key), after.projects.get(key)) {
       (some(was), some(now)) => if entry.event is :change(change) and change.project.key() == key {
         agrees_only_as_logged(was, change.action, now)
           and answers_as_logged(was, entry.on, change.action, now)
+          and plans_as_logged(was, number, entry.on, change.action, now)
           and keeps_matters(was, change.action, now)
           and remembers_ground(was, entry.on, now)
       } else {
@@ -38,7 +41,7 @@ pub spec fn follows_rules(before: Office, entry: Entry, after: Office) -> Bool {
 
 // Applies the entry that has this number, or fails with a Refusal.
 pub fn Office.apply(edit self, number: Int, entry: Entry) {
-  claim if succeeds { follows_rules(old self, entry, self) }
+  claim if succeeds { follows_rules(old self, number, entry, self) }
   claim if fails { identical(self, old self) }
 
   match entry.event {

@@ -1,14 +1,14 @@
 // One project's areas and matters, and what each kind of entry does to them.
 import time { Date }
-import ./area { Answer, Area, Version }
+import ./area { Answer, Area, Version, keeps_plans }
 import ./entry { Action, NewDueDate, NewMatter, Objection, Periods, Reply, Submission }
 import ./extent { Spot }
 import ./matter { Matter, Place }
 import ./names { Name, Plot, has_key }
 import ./refusal { Refusal, check_not_before, due_date }
 import ./rules {
-  agrees_only_as_logged, agrees_to_no_more, answers_as_logged, has_shape, keeps_agreements,
-  keeps_matters, remembers_ground,
+  adds_plan, agrees_only_as_logged, agrees_to_no_more, answers_as_logged, plans_as_logged,
+  withdraws, keeps_agreements, keeps_matters, remembers_ground,
 }
 
 pub type Project {
@@ -72,16 +72,13 @@ pub fn Project.holds(self, matter: Matter, area: Area) -> Bool {
 pub fn Project.apply(edit self, number: Int, on: Date, action: Action, periods: Periods) {
   claim agrees_only_as_logged(old self, action, self)
   claim if succeeds { answers_as_logged(old self, on, action, self) }
+  claim if succeeds { plans_as_logged(old self, number, on, action, self) }
   claim keeps_matters(old self, action, self)
   claim remembers_ground(old self, on, self)
   claim if action is :submit(_) { keeps_agreements(old self, self) }
   claim if fails { identical(self, old self) }
 
-  // Each area takes the shape that was submitted, and each matter that's raised is open.
-  claim if succeeds and action is :submit(submission) {
-    every plan in submission.areas { has_shape(@areas, plan) }
-  }
-
+  // Each matter that's raised is open.
   claim if succeeds and action is :raise(raised) {
     @matters.last() is some(matter) and matter.kind == raised.kind and matter.is_open()
   }
@@ -104,7 +101,7 @@ fn Project.submit(edit self, number: Int, on: Date, due: Date, submission: Submi
   claim answers_as_logged(old self, on, :submit(submission), self)
   claim if fails { identical(self, old self) }
   claim if succeeds {
-    every plan in submission.areas { has_shape(@areas, plan) }
+    plans_as_logged(old self, number, on, :submit(submission), self)
   }
 
   @check_submission(submission, on)
@@ -117,17 +114,31 @@ fn Project.submit(edit self, number: Int, on: Date, due: Date, submission: Submi
       identical(@areas.get(key), (old @areas).get(key))
     }
 
-    invariant every i in 0..at { has_shape(@areas, submission.areas[i]) }
+    invariant every key: Text { keeps_plans((old self).versions(key), @versions(key)) }
+    invariant every i in 0..at { adds_plan(old self, number, on, submission.areas[i], self) }
+    invariant every key: Text {
+      identical(@areas.get(key), (old @areas).get(key))
+        or any done in submission.areas[..at] { done.name.key() == key }
+    }
 
     edit area = @areas.get_or_insert(plan.name.key(), Area.new(plan.name, on, plan.extent.depth))
     area.submit(number, on, due, plan.extent)
   }
 
-  for name in submission.withdrawn {
+  for at, name in submission.withdrawn {
     invariant agrees_to_no_more(old self, self) and keeps_agreements(old self, self)
     invariant remembers_ground(old self, on, self)
     invariant answers_as_logged(old self, on, :submit(submission), self)
-    invariant every plan in submission.areas { has_shape(@areas, plan) }
+    invariant every key: Text { keeps_plans((old self).versions(key), @versions(key)) }
+    invariant every plan in submission.areas { adds_plan(old self, number, on, plan, self) }
+    invariant every i in 0..at { withdraws(old self, submission.withdrawn[i].key(), self) }
+    invariant every other in submission.withdrawn {
+      @versions(other.key()).size == (old self).versions(other.key()).size
+    }
+
+    invariant every key: Text {
+      submission.mentions(key) or identical(@areas.get(key), (old @areas).get(key))
+    }
 
     edit area = @areas.get(name.key()) else panic("the area was checked")
     area.withdraw(on)

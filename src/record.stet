@@ -38,7 +38,9 @@ pub fn Record.log(edit self, entry: Entry, today: Date, confidential: Str = "") 
       and identical(@lines[result - 1].entry, entry)
   }
 
-  claim if succeeds and entry.event is not :void(_) { follows_rules(old @office, entry, @office) }
+  claim if succeeds and entry.event is not :void(_) {
+    follows_rules(old @office, result, entry, @office)
+  }
 
   // A slip in the year would otherwise put a deadline out of sight.
   if entry.on > today { fail Refusal.in_the_future(entry.on) }

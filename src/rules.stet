@@ -1,7 +1,7 @@
 // What one entry may do to a project. Each rule compares the project before the entry with the
 // project after it. Only claims use them, and `Project.apply` is proved to keep them all.
 import time { Date }
-import ./area { Answer, Area }
+import ./area { Answer, keeps_plans }
 import ./entry { Action, AreaPlan }
 import ./extent { Spot }
 import ./names { Plot }
@@ -73,6 +73,52 @@ pub spec fn keeps_agreements(before: Project, after: Project) -> Bool {
   }
 }
 
-pub spec fn has_shape(areas: Map<Text, Area>, plan: AreaPlan) -> Bool {
-  areas.get(plan.name.key()) is some(area) and area.extent == plan.extent
+// A submission adds one version to each area that it has plans for, and withdraws the areas that it
+// says to. Nothing else changes an area's ground, and nothing rewrites the plans that it has had.
+pub spec fn plans_as_logged(
+  before: Project,
+  number: Int,
+  on: Date,
+  action: Action,
+  after: Project,
+) -> Bool {
+  (every key: Text { keeps_plans(before.versions(key), after.versions(key)) })
+    and if action is :submit(submission) {
+      (every plan in submission.areas { adds_plan(before, number, on, plan, after) })
+        and (every name in submission.withdrawn { withdraws(before, name.key(), after) })
+        and every key: Text { submission.mentions(key) or keeps_ground(before, key, after) }
+    } else {
+      every key: Text { keeps_ground(before, key, after) }
+    }
+}
+
+// The area takes the plan's shape, in one new version that has the entry's number and date.
+pub spec fn adds_plan(
+  before: Project,
+  number: Int,
+  on: Date,
+  plan: AreaPlan,
+  after: Project,
+) -> Bool {
+  after.areas.get(plan.name.key()) is some(area)
+    and identical(area.extent, plan.extent)
+    and area.versions.size == before.versions(plan.name.key()).size + 1
+    and area.versions[area.versions.size - 1].is_of(number, on, plan.extent)
+}
+
+pub spec fn withdraws(before: Project, area_key: Str, after: Project) -> Bool {
+  after.areas.get(area_key) is some(area)
+    and area.is_withdrawn()
+    and area.versions.size == before.versions(area_key).size
+}
+
+// The area has the same shape, and an answer to any of its versions would cover what it did before.
+pub spec fn keeps_ground(before: Project, area_key: Str, after: Project) -> Bool {
+  match (before.areas.get(area_key), after.areas.get(area_key)) {
+    (some(was), some(now)) => identical(now.extent, was.extent)
+      and now.versions.size == was.versions.size
+      and every at, version in was.versions { identical(now.versions[at].kept, version.kept) }
+    (none, none) => true
+    else => false
+  }
 }
