@@ -207,6 +207,17 @@ pub fn Area.is_agreed(self) -> Bool {
     }
   }
 
+  claim result
+    or @is_withdrawn()
+    or any spot: Spot { @extent.has(spot) and not @is_agreed_at(spot) }
+
+  // The last version that's agreed has all of the ground that any other does.
+  prove if @versions.find_last_where(version => version.answer is :agreed(_)) is some(last) {
+    every spot: Spot { @is_agreed_at(spot) == @versions[last].kept.has(spot) }
+  }
+
+  prove every plot in @extent.plots { @extent.has(Spot { plot, depth: @extent.depth }) }
+
   not @is_withdrawn()
     and @versions.any(version => version.answer is :agreed(_) and version.kept.includes(@extent))
 }
@@ -234,6 +245,29 @@ pub spec fn Part.has(self, spot: Spot) -> Bool {
         and spot.depth.reach() > deepened.below.reach()))
 }
 
+pub spec fn Part.is_under(self, version: Version) -> Bool {
+  @submission == version.submission and @received == version.received and @due == version.due
+}
+
+pub spec fn Part.is_within(self, extent: Extent) -> Bool {
+  every spot: Spot {
+    if @has(spot) { extent.has(spot) }
+  }
+}
+
+// A part has the number and dates of one version that has all of its ground, and the answer of one.
+// It's shown as agreed exactly when its ground is.
+pub spec fn Area.bears_out(self, part: Part) -> Bool {
+  part.is_within(@extent)
+    and (any version in @versions { part.is_under(version) and part.is_within(version.kept) })
+    and (any version in @versions {
+      part.answer == version.answer and part.is_within(version.kept)
+    })
+    and every spot: Spot {
+      if part.has(spot) { (part.answer is :agreed(_)) == @is_agreed_at(spot) }
+    }
+}
+
 // The office owes a review of all ground that isn't agreed, unless the tribe has objected to the
 // area's latest plans.
 pub spec fn Area.is_owed_review_at(self, spot: Spot) -> Bool {
@@ -252,9 +286,17 @@ fn Area.reviews(self) -> List<Int> {
     if @versions[position].answer is :objected(_) { position == @versions.size - 1 }
   }
 
+  claim every at, version in @versions {
+    if version.answer is :agreed(_) { result.has(at) }
+  }
+
   var reviews = List<Int>(), settled = 0
   for at, version in @versions {
     invariant 0 <= settled <= reviews.size
+    invariant every i in 0..at {
+      if @versions[i].answer is :agreed(_) { reviews[..settled].has(i) }
+    }
+
     invariant every i in 0..reviews.size {
       if @versions[reviews[i]].answer is :objected(_) { reviews[i] == at - 1 and i >= settled }
     }
@@ -275,6 +317,19 @@ pub fn Area.parts(self) -> List<Part> {
     }
   }
 
+  claim every part in result { @bears_out(part) }
+
+  // Each spot of the area is in exactly one part.
+  claim every spot: Spot {
+    if @extent.has(spot) {
+      any part in result { part.has(spot) }
+    }
+  }
+
+  claim every i in 0..result.size, j in 0..i {
+    every spot: Spot { not (result[i].has(spot) and result[j].has(spot)) }
+  }
+
   reviews = @reviews()
   var parts = List<Part>(), answer = Answer.silence
   for at, position in reverse reviews {
@@ -285,6 +340,22 @@ pub fn Area.parts(self) -> List<Part> {
       }
     }
 
+    invariant every part in parts { @bears_out(part) }
+    invariant every spot: Spot {
+      (any part in parts { part.has(spot) })
+        == (@extent.has(spot) and not (at > 0 and @versions[reviews[at - 1]].kept.has(spot)))
+    }
+
+    invariant every i in 0..parts.size, j in 0..i {
+      every spot: Spot { not (parts[i].has(spot) and parts[j].has(spot)) }
+    }
+
+    invariant answer is :silence
+      or any i in at..reviews.size { @versions[reviews[i]].answer == answer }
+    invariant every i in at..reviews.size {
+      if @versions[reviews[i]].answer is :agreed(_) { answer is :agreed(_) }
+    }
+
     version = @versions[position]
 
     // A later submission had this ground in it too, so its answer also counts here.
@@ -293,25 +364,36 @@ pub fn Area.parts(self) -> List<Part> {
     kept = version.kept
     before = if at > 0 { @versions[reviews[at - 1]].kept } else { Extent { ..kept, plots: Set() } }
     if before.includes(kept) { continue }
-
-    is_deeper = not before.plots.is_empty() and before.depth.reach() < kept.depth.reach()
-    parts.push(Part {
-      submission: version.submission,
-      received: version.received,
-      due: version.due,
-      answer,
-      depth: kept.depth,
-      added: kept.plots.difference(before.plots),
-      deepened: if is_deeper {
-        Deepening { plots: before.plots, below: before.depth }
-      } else {
-        none
-      },
-    })
+    parts.push(version.part_beyond(before, answer))
   }
 
   parts.reverse()
   parts
+}
+
+// The ground that this version has kept, less the ground that earlier parts have.
+fn Version.part_beyond(self, before: Extent, answer: Answer) -> Part {
+  proved require every spot: Spot {
+    if before.has(spot) { @kept.has(spot) }
+  }
+
+  claim every spot: Spot {
+    result.has(spot) == (@kept.has(spot) and not before.has(spot))
+  }
+
+  claim result.is_under(self) and result.answer == answer
+
+  prove every plot in before.plots { @kept.has(Spot { plot, depth: before.depth }) }
+  is_deeper = not before.plots.is_empty() and before.depth.reach() < @kept.depth.reach()
+  Part {
+    submission: @submission,
+    received: @received,
+    due: @due,
+    answer,
+    depth: @kept.depth,
+    added: @kept.plots.difference(before.plots),
+    deepened: if is_deeper { Deepening { plots: before.plots, below: before.depth } } else { none },
+  }
 }
 
 // Says which ground this is, as in "A3 to 2 m; A1, A2 below 1 m to 2 m".
