@@ -100,6 +100,9 @@ pub fn Area.is_withdrawn(self) -> Bool { @extent.plots.is_empty() }
 
 pub fn Area.version(self, submission: Int) -> read Version? {
   claim (result is not none) == @is_in(submission)
+  claim if result is some(found) {
+    found.submission == submission and any version in @versions { identical(version, found) }
+  }
 
   @versions.last_where(version => version.submission == submission)
 }
@@ -107,7 +110,7 @@ pub fn Area.version(self, submission: Int) -> read Version? {
 // Every plot that the area has had on this date or since. If it was withdrawn by then, these are
 // the last ones that it had.
 pub fn Area.plots_since(self, date: Date) -> Set<Plot> {
-  claim result.has_all(@extent.plots)
+  claim every plot: Plot { result.has(plot) == @has_had(plot, date) }
 
   var plots = copy @extent.plots
   for _, version in reverse @versions {

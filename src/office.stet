@@ -4,7 +4,8 @@ import ./names { Name }
 import ./project { Project }
 import ./refusal { Refusal }
 import ./rules {
-  agrees_only_as_logged, answers_as_logged, keeps_matters, plans_as_logged, remembers_ground,
+  agrees_only_as_logged, answers_as_logged, keeps_matters, opens_matters_as_logged, plans_as_logged,
+  remembers_ground,
 }
 
 pub type Office {
@@ -27,6 +28,7 @@ pub spec fn follows_rules(before: Office, number: Int, entry: Entry, after: Offi
         agrees_only_as_logged(was, change.action, now)
           and answers_as_logged(was, entry.on, change.action, now)
           and plans_as_logged(was, number, entry.on, change.action, now)
+          and opens_matters_as_logged(was, number, entry.on, change.action, now)
           and keeps_matters(was, change.action, now)
           and remembers_ground(was, entry.on, now)
       } else {

@@ -8,7 +8,8 @@ import ./names { Name, Plot, has_key }
 import ./refusal { Refusal, check_not_before, due_date }
 import ./rules {
   adds_plan, agrees_only_as_logged, agrees_to_no_more, answers_as_logged, plans_as_logged,
-  withdraws, keeps_agreements, keeps_matters, remembers_ground,
+  opens_matters_as_logged, is_ground_of, is_where_objected, withdraws, keeps_agreements,
+  keeps_matters, remembers_ground,
 }
 
 pub type Project {
@@ -35,6 +36,12 @@ pub spec fn Project.is_agreed_at(self, area_key: Str, spot: Spot) -> Bool {
 
 pub spec fn Project.was_submitted(self, area_key: Str, submission: Int, spot: Spot) -> Bool {
   @areas.get(area_key) is some(area) and area.was_submitted(submission, spot)
+}
+
+pub spec fn Project.is_answered_by(self, reply: Reply, area_key: Str) -> Bool {
+  @areas.get(area_key) is some(area)
+    and area.is_in(reply.submission)
+    and reply.is_to(area_key, reply.submission)
 }
 
 pub spec fn Project.has_had(self, area_key: Str, plot: Plot, since: Date) -> Bool {
@@ -73,15 +80,11 @@ pub fn Project.apply(edit self, number: Int, on: Date, action: Action, periods: 
   claim agrees_only_as_logged(old self, action, self)
   claim if succeeds { answers_as_logged(old self, on, action, self) }
   claim if succeeds { plans_as_logged(old self, number, on, action, self) }
+  claim if succeeds { opens_matters_as_logged(old self, number, on, action, self) }
   claim keeps_matters(old self, action, self)
   claim remembers_ground(old self, on, self)
   claim if action is :submit(_) { keeps_agreements(old self, self) }
   claim if fails { identical(self, old self) }
-
-  // Each matter that's raised is open.
-  claim if succeeds and action is :raise(raised) {
-    @matters.last() is some(matter) and matter.kind == raised.kind and matter.is_open()
-  }
 
   match action {
     :submit(submission) => @submit(number, on, due_date(on, periods.review), submission)
@@ -185,9 +188,7 @@ fn check_names(areas: [Name]) {
 // Returns the areas that a reply is about, once it's sure that the reply could have been given.
 fn Project.areas_answered(self, reply: Reply, on: Date) -> List<Name> {
   claim if succeeds {
-    every key, area in @areas {
-      if area.is_in(reply.submission) { has_key(result, key) == reply.is_to(key, reply.submission) }
-    }
+    every key: Text { has_key(result, key) == @is_answered_by(reply, key) }
   }
 
   submitted = @areas_in(reply.submission)
@@ -197,7 +198,11 @@ fn Project.areas_answered(self, reply: Reply, on: Date) -> List<Name> {
   }
 
   check_names(named)
-  for name in named {
+  for at, name in named {
+    invariant every done in named[..at] {
+      @areas.get(done.key()) is some(area) and area.is_in(reply.submission)
+    }
+
     version = @area(name).version(reply.submission)
       else fail Refusal.not_in_submission(name, reply.submission)
     check_not_before(on, version.answer.date() else version.received)
@@ -279,9 +284,18 @@ fn Project.raise(edit self, number: Int, on: Date, raised: NewMatter, periods: P
 // Where a matter lies, if it arose in these areas on this date. They may have moved by the time
 // it's logged. One that answers a submission also takes in the ground that was submitted.
 fn Project.place(self, named: [Name], on: Date, submission: Int? = none) -> Place {
+  claim if succeeds {
+    result is :areas(spellings, ground)
+      and (every key: Text { has_key(spellings, key) == has_key(named, key) })
+      and is_ground_of(self, spellings, on, submission, ground)
+  }
+
   check_names(named)
   var spellings = List<Name>(), ground = Set<Plot>()
-  for name in named {
+  for at, name in named {
+    invariant spellings.size == at and every i in 0..at { spellings[i].key() == named[i].key() }
+    invariant is_ground_of(self, spellings, on, submission, ground)
+
     area = @area(name)
     spellings.push(area.name)
     ground.add_all(area.plots_since(on))

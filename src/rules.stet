@@ -1,10 +1,11 @@
 // What one entry may do to a project. Each rule compares the project before the entry with the
 // project after it. Only claims use them, and `Project.apply` is proved to keep them all.
 import time { Date }
-import ./area { Answer, keeps_plans }
-import ./entry { Action, AreaPlan }
+import ./area { Answer, Area, keeps_plans }
+import ./entry { Action, AreaPlan, Reply, Scope }
 import ./extent { Spot }
-import ./names { Plot }
+import ./matter { Place }
+import ./names { Name, Plot, has_key }
 import ./project { Project }
 
 // Ground only becomes agreed by an agreement for that area, to a submission that had that ground in
@@ -39,7 +40,7 @@ pub spec fn answers_as_logged(before: Project, on: Date, action: Action, after: 
   }
 }
 
-// A matter keeps its kind, date and place, and stays open unless this action closes that very one.
+// A matter keeps what it was raised with, and stays open unless this action closes that very one.
 pub spec fn keeps_matters(before: Project, action: Action, after: Project) -> Bool {
   after.matters.size >= before.matters.size and every at, matter in before.matters {
     later = after.matters[at]
@@ -47,8 +48,72 @@ pub spec fn keeps_matters(before: Project, action: Action, after: Project) -> Bo
       and later.kind == matter.kind
       and later.raised_on == matter.raised_on
       and identical(later.place, matter.place)
-      and (later.is_open() or not matter.is_open() or action == :close(matter.number))
+      and later.public_text == matter.public_text
+      and (later.is_open() == matter.is_open() or action == :close(matter.number))
   }
+}
+
+// Each matter that's raised, and each objection, opens one matter. Nothing else opens any.
+pub spec fn opens_matters_as_logged(
+  before: Project,
+  number: Int,
+  on: Date,
+  action: Action,
+  after: Project,
+) -> Bool {
+  if action is not :raise(_) | :object(_) { return after.matters.size == before.matters.size }
+  if after.matters.size != before.matters.size + 1 { return false }
+
+  matter = after.matters[before.matters.size]
+  matter.number == number and matter.raised_on == on and matter.is_open() and match action {
+    :raise(raised) => matter.kind == raised.kind
+      and matter.public_text == raised.public_text
+      and is_where_raised(before, raised.scope, on, matter.place)
+    :object(objection) => matter.kind is :objection
+      and matter.public_text == objection.public_text
+      and is_where_objected(before, objection.reply, on, matter.place)
+    else => false
+  }
+}
+
+// A matter is put on the areas that its entry names, and on their plots.
+pub spec fn is_where_raised(project: Project, scope: Scope, on: Date, place: Place) -> Bool {
+  match (scope, place) {
+    (:all, :whole_project) => true
+    (:areas(listed), :areas(named, ground)) => (every key: Text {
+      has_key(named, key) == has_key(listed, key)
+    }) and is_ground_of(project, named, on, none, ground)
+    else => false
+  }
+}
+
+// An objection is put on the areas that it answers for, and on their plots.
+pub spec fn is_where_objected(project: Project, reply: Reply, on: Date, place: Place) -> Bool {
+  place is :areas(named, ground)
+    and (every key: Text { has_key(named, key) == project.is_answered_by(reply, key) })
+    and is_ground_of(project, named, on, reply.submission, ground)
+}
+
+pub spec fn is_ground_of(
+  project: Project,
+  named: [Name],
+  on: Date,
+  submission: Int?,
+  ground: Set<Plot>,
+) -> Bool {
+  every plot: Plot {
+    ground.has(plot) == any name in named {
+      project.areas.get(name.key()) is some(area) and is_plot_of(area, on, submission, plot)
+    }
+  }
+}
+
+// The area has had the plot on this date or since, or had it in the submission that's answered.
+spec fn is_plot_of(area: Area, on: Date, submission: Int?, plot: Plot) -> Bool {
+  area.has_had(plot, on)
+    or (submission is some(number)
+      and area.version(number) is some(version)
+      and version.submitted.plots.has(plot))
 }
 
 // Nothing that happens on a matter's date or later takes ground out from under it.
