@@ -144,7 +144,10 @@ pub fn Area.submit(edit self, submission: Int, received: Date, due: Date, extent
   claim @versions.last() is some(latest)
     and latest.is_of(submission, received, extent)
     and latest.answer is :silence
-  claim every at, was in old @versions { @versions[at].answer == was.answer }
+    and latest.due == due
+  claim every at, was in old @versions {
+    @versions[at].answer == was.answer and @versions[at].due == was.due
+  }
 
   // What was agreed and is still in the area stays agreed, and nothing else is.
   claim every spot: Spot {
@@ -194,6 +197,13 @@ pub fn Area.answer(edit self, submission: Int, answer: Answer) {
 }
 
 pub fn Area.reschedule(edit self, submission: Int, due: Date) {
+  claim @versions.size == old @versions.size and every at, was in old @versions {
+    identical(@versions[at], Version {
+      ..was,
+      due: if was.submission == submission { due } else { was.due },
+    })
+  }
+
   claim every spot: Spot { @is_agreed_at(spot) == (old self).is_agreed_at(spot) }
   claim every plot: Plot, since: Date { @has_had(plot, since) == (old self).has_had(plot, since) }
 

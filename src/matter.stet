@@ -32,6 +32,17 @@ pub type Matter {
   pub readonly answered_on: Date? = none,
   pub readonly closed_on: Date? = none,
 }
+  claim @deadline?.owed_by == @waits_on()
+
+// Whose turn it is. An open request is always someone's, and so is a discovery with no response.
+pub spec fn Matter.waits_on(self) -> Party? {
+  if @closed_on is not none { return none }
+  match (@kind, @answered_on) {
+    (:survey | :information, none) => :agency
+    (:survey | :information, some(_)) | (:discovery, none) => :office
+    else => none
+  }
+}
 
 pub fn Matter.new(
   number: Int,

@@ -3,10 +3,7 @@ import ./entry { Entry, Periods }
 import ./names { Name }
 import ./project { Project }
 import ./refusal { Refusal }
-import ./rules {
-  agrees_only_as_logged, answers_as_logged, keeps_matters, opens_matters_as_logged, plans_as_logged,
-  remembers_ground,
-}
+import ./rules { keeps_every_rule }
 
 pub type Office {
   pub readonly periods: Periods? = none,  // There's no default, since the office supplies its own.
@@ -19,26 +16,25 @@ pub fn Office.project(self, name: Name) -> read Project {
   @projects.get(name.key()) else fail Refusal.no_such_project(name)
 }
 
-// An entry changes only the project that it names, and keeps that project's rules. A project that's
-// new has no areas, so nothing in it is agreed.
+// An entry changes only the project that it names, and keeps that project's rules, with the periods
+// that were last logged. A project that's new has no areas, so nothing in it is agreed.
 pub spec fn follows_rules(before: Office, number: Int, entry: Entry, after: Office) -> Bool {
-  every key: Text {
-    match (before.projects.get(key), after.projects.get(key)) {
-      (some(was), some(now)) => if entry.event is :change(change) and change.project.key() == key {
-        agrees_only_as_logged(was, change.action, now)
-          and answers_as_logged(was, entry.on, change.action, now)
-          and plans_as_logged(was, number, entry.on, change.action, now)
-          and opens_matters_as_logged(was, number, entry.on, change.action, now)
-          and keeps_matters(was, change.action, now)
-          and remembers_ground(was, entry.on, now)
-      } else {
-        identical(was, now)
+  after.periods
+      == (if entry.event is :set_periods(periods) { some(periods) } else { before.periods })
+    and every key: Text {
+      (was, now) = (before.projects.get(key), after.projects.get(key))
+      match entry.event {
+        :add_project(added) if added.name.key() == key => was is none
+          and now is some(project)
+          and project.areas.is_empty()
+          and project.matters.is_empty()
+        :change(change) if change.project.key() == key => was is some(earlier)
+          and now is some(project)
+          and before.periods is some(periods)
+          and keeps_every_rule(earlier, number, entry.on, change.action, periods, project)
+        else => identical(was, now)
       }
-      (none, some(now)) => now.areas.is_empty()
-      (some(_), none) => false
-      (none, none) => true
     }
-  }
 }
 
 // Applies the entry that has this number, or fails with a Refusal.

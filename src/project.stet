@@ -8,8 +8,8 @@ import ./names { Name, Plot, has_key }
 import ./refusal { Refusal, check_not_before, due_date }
 import ./rules {
   adds_plan, agrees_only_as_logged, agrees_to_no_more, answers_as_logged, plans_as_logged,
-  opens_matters_as_logged, is_ground_of, is_where_objected, withdraws, keeps_agreements,
-  keeps_matters, remembers_ground,
+  times_matters, times_reviews, opens_matters_as_logged, is_ground_of, is_where_objected, withdraws,
+  keeps_agreements, keeps_areas, keeps_matters, remembers_ground,
 }
 
 pub type Project {
@@ -84,6 +84,8 @@ pub fn Project.apply(edit self, number: Int, on: Date, action: Action, periods: 
   claim keeps_matters(old self, action, self)
   claim remembers_ground(old self, on, self)
   claim if action is :submit(_) { keeps_agreements(old self, self) }
+  claim if succeeds { times_reviews(old self, on, action, periods.review, self) }
+  claim if succeeds { times_matters(old self, on, action, periods, self) }
   claim if fails { identical(self, old self) }
 
   match action {
@@ -102,6 +104,7 @@ fn Project.submit(edit self, number: Int, on: Date, due: Date, submission: Submi
   claim agrees_to_no_more(old self, self) and keeps_agreements(old self, self)
   claim remembers_ground(old self, on, self)
   claim answers_as_logged(old self, on, :submit(submission), self)
+  claim times_reviews(old self, on, :submit(submission), time.days_between(on, due), self)
   claim if fails { identical(self, old self) }
   claim if succeeds {
     plans_as_logged(old self, number, on, :submit(submission), self)
@@ -112,6 +115,7 @@ fn Project.submit(edit self, number: Int, on: Date, due: Date, submission: Submi
     invariant agrees_to_no_more(old self, self) and keeps_agreements(old self, self)
     invariant remembers_ground(old self, on, self)
     invariant answers_as_logged(old self, on, :submit(submission), self)
+    invariant times_reviews(old self, on, :submit(submission), time.days_between(on, due), self)
     invariant every i in at..submission.areas.size {
       key = submission.areas[i].name.key()
       identical(@areas.get(key), (old @areas).get(key))
@@ -132,6 +136,7 @@ fn Project.submit(edit self, number: Int, on: Date, due: Date, submission: Submi
     invariant agrees_to_no_more(old self, self) and keeps_agreements(old self, self)
     invariant remembers_ground(old self, on, self)
     invariant answers_as_logged(old self, on, :submit(submission), self)
+    invariant times_reviews(old self, on, :submit(submission), time.days_between(on, due), self)
     invariant every key: Text { keeps_plans((old self).versions(key), @versions(key)) }
     invariant every plan in submission.areas { adds_plan(old self, number, on, plan, self) }
     invariant every i in 0..at { withdraws(old self, submission.withdrawn[i].key(), self) }
@@ -255,6 +260,7 @@ spec fn marks_answers(
 
 fn Project.answer(edit self, named: [Name], submission: Int, answer: Answer) {
   claim marks_answers(old self, named, submission, answer, self)
+  claim keeps_areas(old self, self)
 
   for at, name in named {
     invariant marks_answers(old self, named[..at], submission, answer, self)
@@ -308,6 +314,7 @@ fn Project.place(self, named: [Name], on: Date, submission: Int? = none) -> Plac
 }
 
 fn Project.reschedule(edit self, moved: NewDueDate) {
+  claim keeps_areas(old self, self)
   claim if fails { identical(self, old self) }
 
   if edit @matters.first_where(matter => matter.number == moved.entry) is some(matter) {

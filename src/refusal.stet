@@ -61,5 +61,7 @@ pub fn check_not_before(date: Date, earliest: Date) {
 }
 
 pub fn due_date(start: Date, days: Int) -> Date {
+  claim if succeeds { time.days_between(start, result) == days }
+
   start.plus_days(days) else fail Refusal.due_out_of_range
 }

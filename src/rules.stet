@@ -2,11 +2,31 @@
 // project after it. Only claims use them, and `Project.apply` is proved to keep them all.
 import time { Date }
 import ./area { Answer, Area, keeps_plans }
-import ./entry { Action, AreaPlan, Reply, Scope }
+import ./entry { Action, AreaPlan, Periods, Reply, Scope }
 import ./extent { Spot }
-import ./matter { Place }
+import ./matter { Matter, Place }
 import ./names { Name, Plot, has_key }
 import ./project { Project }
+
+// All that holds of an entry that's accepted.
+pub spec fn keeps_every_rule(
+  before: Project,
+  number: Int,
+  on: Date,
+  action: Action,
+  periods: Periods,
+  after: Project,
+) -> Bool {
+  agrees_only_as_logged(before, action, after)
+    and answers_as_logged(before, on, action, after)
+    and plans_as_logged(before, number, on, action, after)
+    and (action is not :submit(_) or keeps_agreements(before, after))
+    and opens_matters_as_logged(before, number, on, action, after)
+    and keeps_matters(before, action, after)
+    and remembers_ground(before, on, after)
+    and times_reviews(before, on, action, periods.review, after)
+    and times_matters(before, on, action, periods, after)
+}
 
 // Ground only becomes agreed by an agreement for that area, to a submission that had that ground in
 // that area.
@@ -147,14 +167,17 @@ pub spec fn plans_as_logged(
   action: Action,
   after: Project,
 ) -> Bool {
+  :submit(submission) = action else return keeps_areas(before, after)
   (every key: Text { keeps_plans(before.versions(key), after.versions(key)) })
-    and if action is :submit(submission) {
-      (every plan in submission.areas { adds_plan(before, number, on, plan, after) })
-        and (every name in submission.withdrawn { withdraws(before, name.key(), after) })
-        and every key: Text { submission.mentions(key) or keeps_ground(before, key, after) }
-    } else {
-      every key: Text { keeps_ground(before, key, after) }
-    }
+    and (every plan in submission.areas { adds_plan(before, number, on, plan, after) })
+    and (every name in submission.withdrawn { withdraws(before, name.key(), after) })
+    and every key: Text { submission.mentions(key) or keeps_ground(before, key, after) }
+}
+
+pub spec fn keeps_areas(before: Project, after: Project) -> Bool {
+  every key: Text {
+    keeps_plans(before.versions(key), after.versions(key)) and keeps_ground(before, key, after)
+  }
 }
 
 // The area takes the plan's shape, in one new version that has the entry's number and date.
@@ -184,6 +207,82 @@ pub spec fn keeps_ground(before: Project, area_key: Str, after: Project) -> Bool
       and now.versions.size == was.versions.size
       and every at, version in was.versions { identical(now.versions[at].kept, version.kept) }
     (none, none) => true
+    else => false
+  }
+}
+
+// New plans are due a review period after they arrive. Only an entry that reschedules that very
+// submission moves the date.
+pub spec fn times_reviews(
+  before: Project,
+  on: Date,
+  action: Action,
+  period: Int,
+  after: Project,
+) -> Bool {
+  every key: Text {
+    every at, version in after.versions(key) {
+      match before.versions(key).get(at) {
+        none => time.days_between(on, version.due) == period
+        some(was) => version.due == (new_due_date(before, action, was.submission) else was.due)
+      }
+    }
+  }
+}
+
+spec fn new_due_date(project: Project, action: Action, submission: Int) -> Date? {
+  :reschedule(moved) = action else return none
+  is_of_matter = any matter in project.matters { matter.number == moved.entry }
+  if moved.entry == submission and not is_of_matter { moved.due } else { none }
+}
+
+// A new matter is due its own kind's period after it's raised. After that, only an entry that has
+// its number changes it.
+pub spec fn times_matters(
+  before: Project,
+  on: Date,
+  action: Action,
+  periods: Periods,
+  after: Project,
+) -> Bool {
+  every at, matter in after.matters {
+    match before.matters.get(at) {
+      none => matter.answered_on is none and match matter.kind {
+        :discovery => is_due(matter, on, periods.discovery)
+        :survey => is_due(matter, on, periods.survey)
+        :information => is_due(matter, on, periods.information)
+        else => true
+      }
+      some(was) => if position_of_subject(before, action) == at {
+        takes_step(was, on, action, periods, matter)
+      } else {
+        identical(matter, was)
+      }
+    }
+  }
+}
+
+spec fn is_due(matter: Matter, start: Date, period: Int) -> Bool {
+  matter.deadline is some(deadline) and time.days_between(start, deadline.due) == period
+}
+
+spec fn position_of_subject(project: Project, action: Action) -> Int? {
+  number = match action {
+    :receive(entry) | :respond(entry) | :close(entry) => entry
+    :reschedule(moved) => moved.entry
+    else => return none
+  }
+
+  project.matters.find_where(matter => matter.number == number)
+}
+
+spec fn takes_step(was: Matter, on: Date, action: Action, periods: Periods, now: Matter) -> Bool {
+  match action {
+    :receive(_) =>
+      was.waits_on() == :agency and now.answered_on == on and is_due(now, on, periods.review)
+    :respond(_) => was.kind is :discovery and now.answered_on == on
+    :close(_) => was.is_open() and now.closed_on == on
+    :reschedule(moved) => now.answered_on == was.answered_on and now.deadline?.due == moved.due
     else => false
   }
 }
