@@ -17,14 +17,42 @@ pub data Item {
   task: Text,
 }
 
+spec fn Item.is_for_part(self, project: Project, area: Area, part: Part) -> Bool {
+  @project == project.name
+    and @areas == area.name.text()
+    and @entry == part.submission
+    and @due == part.due
+    and @owed_by is :office
+}
+
+spec fn Item.is_for_matter(self, project: Project, matter: Matter) -> Bool {
+  @project == project.name
+    and @entry == matter.number
+    and matter.deadline?.due == @due
+    and matter.waits_on() == @owed_by
+}
+
 spec fn lists_part(items: [Item], project: Project, area: Area, part: Part) -> Bool {
-  any item in items {
-    item.project == project.name
-      and item.areas == area.name.text()
-      and item.entry == part.submission
-      and item.due == part.due
-      and item.owed_by is :office
+  any item in items { item.is_for_part(project, area, part) }
+}
+
+// Each open request has a row, and so does each discovery that has had no response.
+spec fn lists_matters(items: [Item], project: Project) -> Bool {
+  every matter in project.matters {
+    if matter.waits_on() is not none {
+      any item in items { item.is_for_matter(project, matter) }
+    }
   }
+}
+
+// The row is for a part that has no answer, or for a matter that's waiting on someone.
+spec fn Item.is_owed_in(self, project: Project) -> Bool {
+  (any matter in project.matters { @is_for_matter(project, matter) })
+    or any _, area in project.areas {
+      any part in area.parts() {
+        part.answer is :silence and @is_for_part(project, area, part)
+      }
+    }
 }
 
 // All ground that's owed a review is in a part that has a row among these items.
@@ -42,10 +70,17 @@ pub fn list(office: Office) -> List<Item> {
     every _, area in project.areas { lists_reviews(result, project, area) }
   }
 
+  claim every _, project in office.projects { lists_matters(result, project) }
+  claim every item in result {
+    any _, project in office.projects { item.is_owed_in(project) }
+  }
+
+  claim every i in 1..result.size { result[i - 1].due <= result[i].due }
+
   var items = List<Item>()
   for _, project in office.projects {
     items.append(review_items(project))
-    items.append(project.matters.filter_map(matter => matter_item(project, matter)))
+    items.append(matter_items(project))
   }
 
   items.sort_by(item => (item.due, item.entry))
@@ -54,6 +89,7 @@ pub fn list(office: Office) -> List<Item> {
 
 fn review_items(project: Project) -> List<Item> {
   claim every _, area in project.areas { lists_reviews(result, project, area) }
+  claim every item in result { item.is_owed_in(project) }
 
   var items = List<Item>()
   for _, area in project.areas {
@@ -84,7 +120,20 @@ fn review_items(project: Project) -> List<Item> {
   items
 }
 
+fn matter_items(project: Project) -> List<Item> {
+  claim lists_matters(result, project)
+  claim every item in result { item.is_owed_in(project) }
+
+  project.matters.filter_map(matter => matter_item(project, matter))
+}
+
 fn matter_item(project: Project, matter: Matter) -> Item? {
+  claim if result is some(item) {
+    item.is_for_matter(project, matter)
+  } else {
+    matter.waits_on() is none
+  }
+
   deadline = try matter.deadline
   Item {
     due: deadline.due,
