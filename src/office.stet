@@ -57,3 +57,10 @@ pub fn Office.apply(edit self, number: Int, entry: Entry) {
     :void(_) => panic("a void takes a replay of the other entries, so log it through a Record")
   }
 }
+
+// What `apply` would leave, or none if it would refuse. This is for claims, which can't edit.
+pub fn Office.after(self, number: Int, entry: Entry) -> Office? {
+  var next = copy self
+  next.apply(number, entry) catch _ { return none }
+  next
+}

@@ -9,7 +9,7 @@ import ./entry { Entry }
 import ./names { Name }
 import ./office { Office, follows_rules }
 import ./refusal { Refusal }
-import ./replay { replay, voided_entries }
+import ./replay { earlier_entries_stand, office_after, replay, voided_entries }
 import ./summary
 
 pub type Line {
@@ -25,6 +25,10 @@ Line is Json
 pub fn Line.confidential_text(self) -> Str { @confidential }
 
 pub type Record { pub readonly lines: List<Line>, pub readonly office: Office }
+  // However the record came to be, by logging, voiding or loading, its office is what comes of
+  // applying the entries that count. So each rule about applying an entry holds all the way
+  // through.
+  claim identical(office_after(entries_of(@lines), @lines.size), @office)
 
 pub fn Record.new() -> Record { Record { lines: [], office: Office.new() } }
 
@@ -56,6 +60,12 @@ pub fn Record.log(edit self, entry: Entry, today: Date, confidential: Str = "") 
   }
 
   @lines.push(Line { number, logged_on: today, entry, confidential })
+  prove if entry.event is not :void(_) {
+    identical(office_after(entries_of(@lines), number - 1), old @office)
+  } by {
+    earlier_entries_stand(entries_of(old @lines), entries_of(@lines), number - 1)
+  }
+
   number
 }
 

@@ -7,10 +7,34 @@ import ./refusal { Refusal }
 // The first entry that couldn't stand.
 pub data Refused { number: Int, refusal: Refusal }
 
+pub spec fn is_voided(entries: [Entry], number: Int) -> Bool {
+  any at, later in entries {
+    at >= number and later.event is :void(mistake) and mistake.entry == number
+  }
+}
+
+pub spec fn counts(entries: [Entry], number: Int) -> Bool {
+  1 <= number <= entries.size
+    and entries[number - 1].event is not :void(_)
+    and not is_voided(entries, number)
+}
+
+// The office that comes of applying each entry that counts, in order, as far as entry `last`. It's
+// none if one of them is refused.
+pub spec fn office_after(entries: [Entry], last: Int) -> Office? {
+  if last <= 0 { return Office.new() }
+  before = try office_after(entries, last - 1)
+  if counts(entries, last) { before.after(last, entries[last - 1]) } else { before }
+}
+
 pub fn replay(entries: [Entry]) -> Office {
+  claim if succeeds { identical(office_after(entries, entries.size), result) }
+
   voided = voided_entries(entries)
   var office = Office.new()
   for at, entry in entries {
+    invariant identical(office_after(entries, at), office)
+
     if entry.event is :void(_) or voided.has(at + 1) { continue }
     office.apply(at + 1, entry) catch refusal { fail Refused { number: at + 1, refusal } }
   }
@@ -20,8 +44,14 @@ pub fn replay(entries: [Entry]) -> Office {
 
 // The numbers of the entries that a later one has voided.
 pub fn voided_entries(entries: [Entry]) -> Set<Int> {
+  claim if succeeds {
+    every number: Int { result.has(number) == is_voided(entries, number) }
+  }
+
   var voided = Set<Int>()
   for at, entry in entries {
+    invariant every number: Int { voided.has(number) == is_voided(entries[..at], number) }
+
     :void(mistake) = entry.event else continue
     target = mistake.entry
     if not (1 <= target <= at and can_void(entries[target - 1], mistake.project)) {
@@ -39,4 +69,17 @@ pub fn voided_entries(entries: [Entry]) -> Set<Int> {
 // A void names the project too, so that a mistyped number can't lift another project's stop.
 fn can_void(entry: Entry, project: Name) -> Bool {
   entry.event is not :void(_) and entry.is_about(project)
+}
+
+// An entry that isn't a void has no effect on those before it.
+pub proof fn earlier_entries_stand(entries: [Entry], longer: [Entry], last: Int) {
+  require longer.size == entries.size + 1, identical(longer[..entries.size], entries)
+  require longer[entries.size].event is not :void(_), last <= entries.size
+
+  claim identical(office_after(longer, last), office_after(entries, last))
+
+  if last > 0 {
+    earlier_entries_stand(entries, longer, last - 1)
+    prove is_voided(longer, last) == is_voided(entries, last)
+  }
 }
