@@ -9,7 +9,7 @@ import ./entry { Entry }
 import ./names { Name }
 import ./office { Office, follows_rules }
 import ./refusal { Refusal }
-import ./replay { earlier_entries_stand, office_after, replay, voided_entries }
+import ./replay { earlier_entries_stand, office_after, replay, voided_entries, voids_are_sound }
 import ./summary
 
 pub type Line {
@@ -29,6 +29,8 @@ pub type Record { pub readonly lines: List<Line>, pub readonly office: Office }
   // applying the entries that count. So each rule about applying an entry holds all the way
   // through.
   claim identical(office_after(entries_of(@lines), @lines.size), @office)
+  claim voids_are_sound(entries_of(@lines))
+  claim every at, line in @lines { line.number == at + 1 }
 
 pub fn Record.new() -> Record { Record { lines: [], office: Office.new() } }
 
@@ -98,6 +100,8 @@ pub fn Record.from_json(saved: [u8]) -> Record {
 }
 
 fn Record.from_lines(take lines: List<Line>) -> Record {
+  claim if succeeds { identical(result.lines, lines) }
+
   // If a line had been cut out by hand, later entries would refer to the wrong ones.
   for at, line in lines {
     if line.number != at + 1 {
@@ -113,6 +117,14 @@ fn Record.from_lines(take lines: List<Line>) -> Record {
 }
 
 fn entries_of(lines: [Line]) -> List<Entry> { lines.map(line => line.entry) }
+
+// Whatever has been logged or voided, the record's lines load again, and give the same record.
+pub fn every_record_loads(record: Record) -> ProofOnly<Bool> {
+  claim succeeds and result
+
+  loaded = Record.from_lines(record.lines)
+  proof_only(identical(loaded, record))
+}
 
 // Confidential text has no effect on a summary. The three laws below say that the summary depends
 // on the office alone, and that neither way of getting an office, by logging or by loading, depends

@@ -13,6 +13,18 @@ pub spec fn is_voided(entries: [Entry], number: Int) -> Bool {
   }
 }
 
+// Each void takes back an earlier entry of the project that it names, and none is taken back twice.
+pub spec fn voids_are_sound(entries: [Entry]) -> Bool {
+  every at, entry in entries {
+    if entry.event is :void(mistake) {
+      1 <= mistake.entry <= at
+        and entries[mistake.entry - 1].event is not :void(_)
+        and entries[mistake.entry - 1].is_about(mistake.project)
+        and not is_voided(entries[..at], mistake.entry)
+    }
+  }
+}
+
 pub spec fn counts(entries: [Entry], number: Int) -> Bool {
   1 <= number <= entries.size
     and entries[number - 1].event is not :void(_)
@@ -22,6 +34,10 @@ pub spec fn counts(entries: [Entry], number: Int) -> Bool {
 // The office that comes of applying each entry that counts, in order, as far as entry `last`. It's
 // none if one of them is refused.
 pub spec fn office_after(entries: [Entry], last: Int) -> Office? {
+  claim if result is not none {
+    every earlier in 0..last { office_after(entries, earlier) is not none }
+  }
+
   if last <= 0 { return Office.new() }
   before = try office_after(entries, last - 1)
   if counts(entries, last) { before.after(last, entries[last - 1]) } else { before }
@@ -29,6 +45,7 @@ pub spec fn office_after(entries: [Entry], last: Int) -> Office? {
 
 pub fn replay(entries: [Entry]) -> Office {
   claim if succeeds { identical(office_after(entries, entries.size), result) }
+  claim succeeds == (voids_are_sound(entries) and office_after(entries, entries.size) is not none)
 
   voided = voided_entries(entries)
   var office = Office.new()
@@ -44,12 +61,14 @@ pub fn replay(entries: [Entry]) -> Office {
 
 // The numbers of the entries that a later one has voided.
 pub fn voided_entries(entries: [Entry]) -> Set<Int> {
+  claim succeeds == voids_are_sound(entries)
   claim if succeeds {
     every number: Int { result.has(number) == is_voided(entries, number) }
   }
 
   var voided = Set<Int>()
   for at, entry in entries {
+    invariant voids_are_sound(entries[..at])
     invariant every number: Int { voided.has(number) == is_voided(entries[..at], number) }
 
     :void(mistake) = entry.event else continue
