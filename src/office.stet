@@ -60,6 +60,8 @@ pub fn Office.apply(edit self, number: Int, entry: Entry) {
 
 // What `apply` would leave, or none if it would refuse. This is for claims, which can't edit.
 pub fn Office.after(self, number: Int, entry: Entry) -> Office? {
+  claim if result is some(next) { follows_rules(self, number, entry, next) }
+
   var next = copy self
   next.apply(number, entry) catch _ { return none }
   next

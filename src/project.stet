@@ -9,7 +9,7 @@ import ./refusal { Refusal, check_not_before, due_date }
 import ./rules {
   adds_plan, agrees_only_as_logged, agrees_to_no_more, answers_as_logged, plans_as_logged,
   times_matters, times_reviews, opens_matters_as_logged, is_ground_of, is_where_objected, withdraws,
-  keeps_agreements, keeps_areas, keeps_matters, remembers_ground,
+  keeps_agreements, keeps_areas, keeps_every_rule, keeps_matters, remembers_ground,
 }
 
 pub type Project {
@@ -77,15 +77,10 @@ pub fn Project.holds(self, matter: Matter, area: Area) -> Bool {
 
 // Applies the entry that has this number. Each action checks everything before it changes anything.
 pub fn Project.apply(edit self, number: Int, on: Date, action: Action, periods: Periods) {
-  claim agrees_only_as_logged(old self, action, self)
-  claim if succeeds { answers_as_logged(old self, on, action, self) }
-  claim if succeeds { plans_as_logged(old self, number, on, action, self) }
-  claim if succeeds { opens_matters_as_logged(old self, number, on, action, self) }
-  claim keeps_matters(old self, action, self)
-  claim remembers_ground(old self, on, self)
-  claim if action is :submit(_) { keeps_agreements(old self, self) }
-  claim if succeeds { times_reviews(old self, on, action, periods.review, self) }
-  claim if succeeds { times_matters(old self, on, action, periods, self) }
+  claim if succeeds {
+    keeps_every_rule(old self, number, on, action, periods, self)
+  }
+
   claim if fails { identical(self, old self) }
 
   match action {
@@ -271,6 +266,12 @@ fn Project.answer(edit self, named: [Name], submission: Int, answer: Answer) {
 }
 
 fn Project.object(edit self, number: Int, on: Date, objection: Objection, periods: Periods) {
+  claim if succeeds {
+    keeps_every_rule(old self, number, on, :object(objection), periods, self)
+  }
+
+  claim if fails { identical(self, old self) }
+
   submission = objection.reply.submission
   named = @areas_answered(objection.reply, on)
   place = @place(named, on, submission)
@@ -279,6 +280,12 @@ fn Project.object(edit self, number: Int, on: Date, objection: Objection, period
 }
 
 fn Project.raise(edit self, number: Int, on: Date, raised: NewMatter, periods: Periods) {
+  claim if succeeds {
+    keeps_every_rule(old self, number, on, :raise(raised), periods, self)
+  }
+
+  claim if fails { identical(self, old self) }
+
   place: Place = match raised.scope {
     :all => :whole_project
     :areas(named) => @place(named, on)
@@ -314,7 +321,22 @@ fn Project.place(self, named: [Name], on: Date, submission: Int? = none) -> Plac
 }
 
 fn Project.reschedule(edit self, moved: NewDueDate) {
-  claim keeps_areas(old self, self)
+  claim keeps_areas(old self, self) and agrees_to_no_more(old self, self)
+  claim keeps_matters(old self, :reschedule(moved), self) and @matters.size == old @matters.size
+  claim every on: Date { remembers_ground(old self, on, self) }
+  claim every on: Date { answers_as_logged(old self, on, :reschedule(moved), self) }
+  claim if succeeds {
+    every on: Date, period: Int {
+      times_reviews(old self, on, :reschedule(moved), period, self)
+    }
+  }
+
+  claim if succeeds {
+    every on: Date, periods: Periods {
+      times_matters(old self, on, :reschedule(moved), periods, self)
+    }
+  }
+
   claim if fails { identical(self, old self) }
 
   if edit @matters.first_where(matter => matter.number == moved.entry) is some(matter) {
@@ -326,6 +348,16 @@ fn Project.reschedule(edit self, moved: NewDueDate) {
     else fail Refusal.no_deadline(moved.entry)
   check_not_before(moved.due, waiting.received)
   for _, edit area in @areas { area.reschedule(moved.entry, moved.due) }
+  prove every key, was in old @areas {
+    @areas.get(key) is some(now)
+      and now.versions.size == was.versions.size
+      and every at, version in was.versions {
+        now.versions[at].due
+          == if version.submission == moved.entry { moved.due } else { version.due }
+      }
+  }
+
+  prove every matter in old @matters { matter.number != moved.entry }
 }
 
 fn Project.find_matter(self, number: Int) -> Int {

@@ -116,7 +116,7 @@ fn Record.from_lines(take lines: List<Line>) -> Record {
   Record { lines, office }
 }
 
-fn entries_of(lines: [Line]) -> List<Entry> { lines.map(line => line.entry) }
+pub fn entries_of(lines: [Line]) -> List<Entry> { lines.map(line => line.entry) }
 
 // Whatever has been logged or voided, the record's lines load again, and give the same record.
 pub fn every_record_loads(record: Record) -> ProofOnly<Bool> {

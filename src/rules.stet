@@ -17,6 +17,8 @@ pub spec fn keeps_every_rule(
   periods: Periods,
   after: Project,
 ) -> Bool {
+  opaque
+
   agrees_only_as_logged(before, action, after)
     and answers_as_logged(before, on, action, after)
     and plans_as_logged(before, number, on, action, after)

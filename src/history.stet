@@ -1,0 +1,203 @@
+// The harms that must never happen, stated of a whole record and in the words of its entries. They
+// hold after any mix of logging, voiding and loading. Nothing here is compiled.
+import ./area { Answer, Version, keeps_plans }
+import ./entry { Action, Entry }
+import ./extent { Spot }
+import ./office { Office, follows_rules }
+import ./project { Project }
+import ./record { Record, entries_of }
+import ./replay { counts, office_after }
+import ./rules { answer_given, answers_as_logged, keeps_every_rule, plans_as_logged }
+
+// What the entry with this number did to the project, unless it's been voided.
+spec fn action_in(entries: [Entry], number: Int, project_key: Str) -> Action? {
+  if not counts(entries, number) { return none }
+  :change(change) = entries[number - 1].event else return none
+  if change.project.key() == project_key { change.action } else { none }
+}
+
+// The tribe's last word on one area's plans in one submission, as far as entry `last`.
+spec fn last_word(
+  entries: [Entry],
+  last: Int,
+  project_key: Str,
+  area_key: Str,
+  submission: Int,
+) -> Answer {
+  // Any word but silence was logged after the submission, with that date.
+  claim result is :silence or any at, entry in entries {
+    at >= submission
+      and action_in(entries, at + 1, project_key) is some(action)
+      and answer_given(entry.on, action, area_key, submission) == result
+  }
+
+  if last <= max(submission, 0) { return :silence }
+  if action_in(entries, last, project_key) is some(action)
+      and answer_given(entries[last - 1].on, action, area_key, submission) is some(answer) {
+    return answer
+  }
+
+  last_word(entries, last - 1, project_key, area_key, submission)
+}
+
+// The entry with this number submitted this ground in this area, and the tribe's last word on those
+// plans is an agreement.
+spec fn is_agreed_in(
+  entries: [Entry],
+  number: Int,
+  project_key: Str,
+  area_key: Str,
+  spot: Spot,
+) -> Bool {
+  opaque
+
+  action_in(entries, number, project_key) is some(:submit(submission))
+    and (any plan in submission.areas { plan.name.key() == area_key and plan.extent.has(spot) })
+    and last_word(entries, entries.size, project_key, area_key, number) is :agreed(_)
+}
+
+// Silence is never agreement, and an agreement covers only what it answers.
+pub proof fn agreed_ground_was_agreed_to(
+  record: Record,
+  project_key: Text,
+  area_key: Text,
+  spot: Spot,
+) {
+  require record.office.projects.get(project_key) is some(project)
+    and project.is_agreed_at(area_key, spot)
+
+  spec entries = entries_of(record.lines)
+
+  claim any submission: Int {
+    is_agreed_in(entries, submission, project_key, area_key, spot)
+  }
+
+  prove identical(office_after(entries, entries.size), record.office)
+  versions_are_logged(entries, entries.size, project_key, area_key)
+  versions = versions_in(record.office, project_key, area_key)
+  if versions.first_where(version => version.answer is :agreed(_) and version.kept.has(spot))
+      is some(agreed) {
+    prove is_logged(agreed, entries, project_key, area_key)
+    prove agreed.submitted.has(spot)
+    prove is_agreed_in(entries, agreed.submission, project_key, area_key, spot)
+  }
+}
+
+// Each answer on record is the one that was last logged for those plans. So a review never drops
+// off the deadline list for an objection that the tribe didn't make.
+pub proof fn answers_were_given(record: Record, project_key: Text, area_key: Text) {
+  spec entries = entries_of(record.lines)
+
+  claim every version in versions_in(record.office, project_key, area_key) {
+    version.answer == last_word(entries, entries.size, project_key, area_key, version.submission)
+  }
+
+  prove entries.size == record.lines.size
+  prove identical(office_after(entries, entries.size), record.office)
+  versions_are_logged(entries, entries.size, project_key, area_key)
+}
+
+spec fn versions_in(office: Office, project_key: Str, area_key: Str) -> [Version] {
+  if office.projects.get(project_key) is some(project) { project.versions(area_key) } else { [] }
+}
+
+spec fn is_logged(version: Version, entries: [Entry], project_key: Str, area_key: Str) -> Bool {
+  action_in(entries, version.submission, project_key) is some(:submit(submission))
+    and any plan in submission.areas {
+      plan.name.key() == area_key
+        and version.is_of(version.submission, entries[version.submission - 1].on, plan.extent)
+    }
+}
+
+// Each of these versions is what a submission up to entry `last` had, with the last word on it.
+spec fn are_logged(
+  versions: [Version],
+  entries: [Entry],
+  last: Int,
+  project_key: Str,
+  area_key: Str,
+) -> Bool {
+  every version in versions {
+    version.submission <= last
+      and is_logged(version, entries, project_key, area_key)
+      and version.answer == last_word(entries, last, project_key, area_key, version.submission)
+  }
+}
+
+proof fn versions_are_logged(entries: [Entry], last: Int, project_key: Text, area_key: Text) {
+  claim if office_after(entries, last) is some(office) {
+    are_logged(versions_in(office, project_key, area_key), entries, last, project_key, area_key)
+  }
+
+  if last > 0
+      and office_after(entries, last) is some(after)
+      and office_after(entries, last - 1) is some(before) {
+    versions_are_logged(entries, last - 1, project_key, area_key)
+    one_entry(entries, last, project_key, before, after)
+    if action_in(entries, last, project_key) is some(action)
+        and before.projects.get(project_key) is some(was)
+        and after.projects.get(project_key) is some(now) {
+      versions_stay_logged(entries, last, project_key, area_key, was, action, now)
+    } else {
+      prove identical(
+        versions_in(after, project_key, area_key),
+        versions_in(before, project_key, area_key),
+      )
+    }
+  }
+}
+
+// What entry `last` does to one project.
+proof fn one_entry(entries: [Entry], last: Int, project_key: Text, before: Office, after: Office) {
+  require last > 0,
+    identical(office_after(entries, last - 1), before),
+    identical(office_after(entries, last), after)
+
+  spec was = before.projects.get(project_key)
+  spec now = after.projects.get(project_key)
+
+  claim if action_in(entries, last, project_key) is some(action) {
+    was is some(earlier)
+      and now is some(later)
+      and before.periods is some(periods)
+      and keeps_every_rule(earlier, last, entries[last - 1].on, action, periods, later)
+  } else {
+    identical(was, now)
+      or (was is none
+        and now is some(added)
+        and added.areas.is_empty()
+        and added.matters.is_empty())
+  }
+
+  if counts(entries, last) {
+    prove identical(before.after(last, entries[last - 1]), after)
+    prove follows_rules(before, last, entries[last - 1], after)
+  }
+}
+
+proof fn versions_stay_logged(
+  entries: [Entry],
+  last: Int,
+  project_key: Text,
+  area_key: Text,
+  was: Project,
+  action: Action,
+  now: Project,
+) {
+  require 0 < last <= entries.size, identical(action_in(entries, last, project_key), action)
+  require are_logged(was.versions(area_key), entries, last - 1, project_key, area_key)
+  require plans_as_logged(was, last, entries[last - 1].on, action, now)
+  require answers_as_logged(was, entries[last - 1].on, action, now)
+
+  claim are_logged(now.versions(area_key), entries, last, project_key, area_key)
+
+  spec earlier = was.versions(area_key)
+  spec later = now.versions(area_key)
+  prove keeps_plans(earlier, later)
+  prove every at in 0..earlier.size { is_logged(later[at], entries, project_key, area_key) }
+  prove every at in 0..earlier.size {
+    later[at].answer == last_word(entries, last, project_key, area_key, later[at].submission)
+  }
+
+  prove later.size <= earlier.size + 1
+}
