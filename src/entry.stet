@@ -62,11 +62,15 @@ pub data Reply { submission: Int, scope: Scope, by: Name }
 
 pub type Scope = all | areas(List<Name>)
 
-pub spec fn Reply.is_to(self, area_key: Str, submission: Int) -> Bool {
-  @submission == submission and match @scope {
+pub spec fn Scope.takes_in(self, area_key: Str) -> Bool {
+  match self {
     :all => true
     :areas(named) => has_key(named, area_key)
   }
+}
+
+pub spec fn Reply.is_to(self, area_key: Str, submission: Int) -> Bool {
+  @submission == submission and @scope.takes_in(area_key)
 }
 
 // An objection answers the submission, and also opens a matter.

@@ -1,13 +1,19 @@
 // The harms that must never happen, stated of a whole record and in the words of its entries. They
 // hold after any mix of logging, voiding and loading. Nothing here is compiled.
-import ./area { Answer, Version, keeps_plans }
-import ./entry { Action, Entry }
+import ./area { Answer, Area, Version, keeps_plans }
+import ./entry { Action, Entry, Kind, NewMatter }
 import ./extent { Spot }
+import ./matter { Place }
+import ./names { has_key }
 import ./office { Office, follows_rules }
 import ./project { Project }
 import ./record { Record, entries_of }
 import ./replay { counts, office_after }
-import ./rules { answer_given, answers_as_logged, keeps_every_rule, plans_as_logged }
+import ./rules {
+  answer_given, answers_as_logged, keeps_every_rule, keeps_matters, opens_matters_as_logged,
+  plans_as_logged,
+}
+import ./standing { standing_of }
 
 // What the entry with this number did to the project, unless it's been voided.
 spec fn action_in(entries: [Entry], number: Int, project_key: Str) -> Action? {
@@ -95,6 +101,69 @@ pub proof fn answers_were_given(record: Record, project_key: Text, area_key: Tex
   prove entries.size == record.lines.size
   prove identical(office_after(entries, entries.size), record.office)
   versions_are_logged(entries, entries.size, project_key, area_key)
+}
+
+// A matter that was raised, or an objection, is open until an entry closes it, whatever else is
+// logged.
+pub proof fn matters_stay_open(record: Record, project_key: Text, number: Int) {
+  spec entries = entries_of(record.lines)
+
+  claim if is_left_open(entries, entries.size, project_key, number) {
+    has_open_matter(record.office, entries, project_key, number)
+  }
+
+  prove identical(office_after(entries, entries.size), record.office)
+  matters_are_kept(entries, entries.size, project_key, number)
+}
+
+// An area that a matter was raised on is never plainly agreed until that matter is closed. A stop
+// shows as a stop, and only a condition can stand beside an agreement.
+pub proof fn open_matters_show(
+  record: Record,
+  project: Project,
+  area: Area,
+  project_key: Text,
+  number: Int,
+  raised: NewMatter,
+) {
+  spec entries = entries_of(record.lines)
+
+  require identical(record.office.projects.get(project_key), project)
+  require identical(action_in(entries, number, project_key), Action.raise(raised))
+  require is_left_open(entries, entries.size, project_key, number),
+    raised.scope.takes_in(area.name.key())
+
+  claim standing_of(project, area) is not :agreed
+  claim raised.kind is :condition or standing_of(project, area) is not :conditional
+  claim if raised.kind is :stop_work | :discovery { standing_of(project, area) is :stopped }
+
+  matters_stay_open(record, project_key, number)
+}
+
+// This entry raised a matter or objected, and none as far as entry `last` has closed it.
+spec fn is_left_open(entries: [Entry], last: Int, project_key: Str, number: Int) -> Bool {
+  number <= last
+    and action_in(entries, number, project_key) is some(:raise(_) | :object(_))
+    and every later in number + 1..last + 1 {
+      not (action_in(entries, later, project_key) is some(:close(closed)) and closed == number)
+    }
+}
+
+spec fn has_open_matter(office: Office, entries: [Entry], project_key: Str, number: Int) -> Bool {
+  office.projects.get(project_key) is some(project)
+    and action_in(entries, number, project_key) is some(action)
+    and any matter in project.matters {
+      matter.number == number and matter.is_open() and is_from(matter.kind, matter.place, action)
+    }
+}
+
+spec fn is_from(kind: Kind, place: Place, action: Action) -> Bool {
+  :raise(raised) = action else return kind is :objection
+  kind == raised.kind and match place {
+    :whole_project => raised.scope is :all
+    :areas(named, _) => raised.scope is :areas(listed)
+      and every key: Text { has_key(named, key) == has_key(listed, key) }
+  }
 }
 
 spec fn versions_in(office: Office, project_key: Str, area_key: Str) -> [Version] {
@@ -200,4 +269,29 @@ proof fn versions_stay_logged(
   }
 
   prove later.size <= earlier.size + 1
+}
+
+proof fn matters_are_kept(entries: [Entry], last: Int, project_key: Text, number: Int) {
+  claim if office_after(entries, last) is some(office)
+      and is_left_open(entries, last, project_key, number) {
+    has_open_matter(office, entries, project_key, number)
+  }
+
+  if last > 0
+      and office_after(entries, last) is some(after)
+      and office_after(entries, last - 1) is some(before)
+      and is_left_open(entries, last, project_key, number) {
+    matters_are_kept(entries, last - 1, project_key, number)
+    one_entry(entries, last, project_key, before, after)
+    prove number == last or is_left_open(entries, last - 1, project_key, number)
+    if action_in(entries, last, project_key) is some(action)
+        and before.projects.get(project_key) is some(was)
+        and after.projects.get(project_key) is some(now) {
+      prove opens_matters_as_logged(was, last, entries[last - 1].on, action, now)
+      prove keeps_matters(was, action, now)
+      prove if number == last {
+        is_from(now.matters[was.matters.size].kind, now.matters[was.matters.size].place, action)
+      }
+    }
+  }
 }
