@@ -176,23 +176,57 @@ fn Model.deadlines(self) -> List<(Date, Int)> {
   running.sorted_by(deadline => deadline)
 }
 
+fn Model.fact(self, number: Int) -> Fact? { @facts.first_where(fact => fact.number == number) }
+
+// The kind of the matter that this entry raised, if it's still open.
+fn Model.open_kind(self, number: Int) -> Kind? {
+  if @has(:close(number)) { return none }
+  match (try @fact(number)).step {
+    :raise(kind, _) => kind
+    :object(_, _) => Kind.objection
+    else => none
+  }
+}
+
+// Whether the rules let this step be logged next.
+fn Model.accepts(self, step: Step) -> Bool {
+  match step {
+    :submit(_, _, _) => true
+    :withdraw(site) => all_spots().any(spot => @in_area_since(site, spot) is not none)
+    :agree(site, submission) | :object(site, submission) => @submissions(site).has(submission)
+    :raise(_, place) => place is not some(site) or not @submissions(site).is_empty()
+    :receive(matter) => @open_kind(matter) is some(:survey | :information) and not @has(step)
+    :respond(matter) => @open_kind(matter) is some(:discovery) and not @has(step)
+    :close(matter) => @open_kind(matter) is not none
+    :reschedule(entry) => @deadlines().any(deadline => deadline.1 == entry)
+    :void(mistake) => {
+      // Each of the other entries has to stand without it.
+      others = @facts.filter(fact => fact.number != mistake)
+      @fact(mistake) is not none
+        and every at, fact in others { Model { facts: others[..at] }.accepts(fact.step) }
+    }
+  }
+}
+
 // Points a step at one of the entries that it could be about, so that most steps are accepted.
 fn Model.aim(self, step: Step) -> Step? {
   submissions = @facts.filter(fact => fact.step is :submit(_, _, _))
   matters = @facts.filter(fact => fact.step is :raise(_, _) | :object(_, _))
   match step {
-    :agree(site, choice) => :agree(site, try pick(submissions, choice))
-    :object(site, choice) => :object(site, try pick(submissions, choice))
-    :receive(choice) => :receive(try pick(matters, choice))
-    :respond(choice) => :respond(try pick(matters, choice))
-    :close(choice) => :close(try pick(matters, choice))
-    :reschedule(choice) => :reschedule(try pick(submissions + matters, choice))
-    :void(choice) => :void(try pick(@facts, choice))
+    :agree(site, choice) => :agree(site, try @pick(submissions, choice))
+    :object(site, choice) => :object(site, try @pick(submissions, choice))
+    :receive(choice) => :receive(try @pick(matters, choice))
+    :respond(choice) => :respond(try @pick(matters, choice))
+    :close(choice) => :close(try @pick(matters, choice))
+    :reschedule(choice) => :reschedule(try @pick(submissions + matters, choice))
+    :void(choice) => :void(try @pick(@facts, choice))
     :submit(_, _, _) | :withdraw(_) | :raise(_, _) => step
   }
 }
 
-fn pick(facts: [Fact], choice: Int) -> Int? {
+// One choice in eight is of any entry at all, which may well have to be refused.
+fn Model.pick(self, likely: [Fact], choice: Int) -> Int? {
+  facts = if choice.floor_mod(8) == 7 { @facts[..] } else { likely }
   if facts.is_empty() { none } else { facts[choice.floor_mod(facts.size)].number }
 }
 
@@ -247,10 +281,11 @@ fn run(steps: [Step]) {
     number = record.lines.size + 1
     before = copy record
     _ = record.log(entry_for(step, number), day(number)) catch _ {
-      expect step is not :submit(_, _, _) and record == before
+      expect not model.accepts(step) and record == before
       continue
     }
 
+    expect model.accepts(step)
     if step is :void(mistake) {
       model.facts.retain(fact => fact.number != mistake)
     } else {
