@@ -2,15 +2,37 @@
 // and reads the whole history for each. The model uses none of the library's logic.
 import time { Date }
 import ./deadlines
-import ./entry { Action, Entry, Kind, Mistake, NewDueDate }
-import ./helpers {
-  day, depth, name, object, on_highway, plot, raise, record_after, reply, submit, withdraw,
-}
+import ./entry { Action, Entry, Kind, Mistake, NewDueDate, Submission }
+import ./helpers { day, depth, name, object, on_highway, plan, plot, raise, record_after, reply }
 import ./record { Record }
 import ./standing { Standing, standing_of }
 
 type Site = pad | road | pit
-type Meters = Int where 0 <= it <= 2
+
+// "twice" names one area in two ways, which has to be refused.
+table Sites | names: Str {
+  pad       | "pad"
+  road      | "road"
+  pit       | "pit"
+  pad_road  | "pad ROAD"
+  pit_road  | "pit road"
+  twice     | "pad Pad"
+  all       | "all"
+}
+
+fn Sites.listed(self) -> List<Site> {
+  @names.words().filter_map(word => Site.from_name(word.lower_ascii()))
+}
+
+// The levels put the depths in order, so that the model converts no units.
+table Dig    | text: Str | level: Int {
+  surface    | "0in"     | 0
+  just_under | "39.37in" | 1
+  one        | "1m"      | 2
+  hundred_cm | "100cm"   | 2
+  just_over  | "3.281ft" | 3
+  two        | "2m"      | 4
+}
 
 table Ground | labels: Str {
   a          | "A"
@@ -21,36 +43,63 @@ table Ground | labels: Str {
   abc        | "A B C"
 }
 
+data Plan { site: Site, ground: Ground, dig: Dig }
+
 // A step that holds an Int refers to the entry with that number. `aim` chooses one that exists.
 type Step =
-  | submit(Site, Ground, Meters)
+  | submit(Site, Ground, Dig)
+  | submit_two(Plan, Plan)
+  | replace(Site, Plan)
   | withdraw(Site)
-  | agree(Site, Int)
-  | object(Site, Int)
-  | raise(Kind, Site?)
+  | agree(Sites, Int)
+  | object(Sites, Int)
+  | raise(Kind, Sites)
   | receive(Int)
   | respond(Int)
   | close(Int)
   | reschedule(Int)
   | void(Int)
 
+fn Step.plans(self) -> List<Plan> {
+  match self {
+    :submit(site, ground, dig) => [Plan { site, ground, dig }]
+    :submit_two(first, second) => [first, second]
+    :replace(_, planned) => [planned]
+    else => []
+  }
+}
+
+fn Step.plan_for(self, site: Site) -> Plan? {
+  @plans().first_where(planned => planned.site == site)
+}
+
+fn Step.withdrawn(self) -> List<Site> {
+  if self is :replace(site, _) | :withdraw(site) { [site] } else { [] }
+}
+
 // Entry n happens on day n.
 data Fact { number: Int, step: Step }
 
 type Model { facts: List<Fact> = [] }
 
-// Each spot is a plot and a depth.
-fn all_spots() -> List<(Text, Int)> {
-  ["A", "B", "C"].flat_map(label => [0, 1, 2].map(meters => (copy label, meters)))
+data Spot { label: Text, dig: Dig }
+
+fn all_spots() -> List<Spot> {
+  digs = Dig.all.filter(dig => dig is not :hundred_cm)
+  ["A", "B", "C"].flat_map(label => digs.map(dig => Spot { label, dig }))
+}
+
+fn is_each_once(sites: [Site]) -> Bool {
+  sites.all(site => sites.count(other => other == site) == 1)
 }
 
 // The submission since which this spot has been in the area without a break.
-fn Model.in_area_since(self, site: Site, spot: (Text, Int)) -> Int? {
+fn Model.in_area_since(self, site: Site, spot: Spot) -> Int? {
   var since: Int? = none
   for fact in @facts {
-    if fact.step == :withdraw(site) { since = none }
-    if fact.step is :submit(submitted, ground, meters) and submitted == site {
-      is_inside = ground.labels.contains(spot.0) and spot.1 <= meters
+    if fact.step.withdrawn().has(site) { since = none }
+    if fact.step.plan_for(site) is some(planned) {
+      is_inside = planned.ground.labels.contains(spot.label) and spot.dig.level <= planned.dig.level
       since = if is_inside { since else fact.number } else { none }
     }
   }
@@ -58,13 +107,27 @@ fn Model.in_area_since(self, site: Site, spot: (Text, Int)) -> Int? {
   since
 }
 
+// The areas that an answer to this submission is for.
+fn Model.answered(self, sites: Sites, submission: Int) -> List<Site> {
+  if sites is not :all { return sites.listed() }
+  Site.all.filter(site => @submissions(site).has(submission))
+}
+
+fn Model.was_objected_to(self, site: Site, submission: Int) -> Bool {
+  @facts.any(fact => {
+    fact.step is :object(sites, number)
+      and number == submission
+      and @answered(sites, number).has(site)
+  })
+}
+
 // The tribe's last word on each submission, from `since` on. True is agreement.
 fn Model.answers_since(self, site: Site, since: Int) -> Map<Int, Bool> {
   var answers = Map<Int, Bool>()
   for fact in @facts {
-    if fact.step is :agree(answered, number) | :object(answered, number)
-        and answered == site
-        and number >= since {
+    if fact.step is :agree(sites, number) | :object(sites, number)
+        and number >= since
+        and @answered(sites, number).has(site) {
       answers[number] = fact.step is :agree(_, _)
     }
   }
@@ -72,26 +135,24 @@ fn Model.answers_since(self, site: Site, since: Int) -> Map<Int, Bool> {
   answers
 }
 
-fn Model.is_agreed(self, site: Site, spot: (Text, Int)) -> Bool {
+fn Model.is_agreed(self, site: Site, spot: Spot) -> Bool {
   @in_area_since(site, spot) is some(since) and @answers_since(site, since).values().has(true)
 }
 
 fn Model.submissions(self, site: Site) -> List<Int> {
-  @facts
-    .filter(fact => fact.step is :submit(submitted, _, _) and submitted == site)
-    .map(fact => fact.number)
+  @facts.filter(fact => fact.step.plan_for(site) is not none).map(fact => fact.number)
 }
 
 // The submission under which this spot is reviewed. It's the one that brought the spot in, until
 // another follows an objection while the spot isn't agreed.
-fn Model.reviewed_under(self, site: Site, spot: (Text, Int)) -> Int? {
+fn Model.reviewed_under(self, site: Site, spot: Spot) -> Int? {
   since = try @in_area_since(site, spot)
   answers = @answers_since(site, since)
   submissions = @submissions(site).filter(number => number >= since)
   var review = since
   for at in 1..submissions.size {
     was_agreed = answers.any((number, is_agreement) => is_agreement and number < submissions[at])
-    if @has(:object(site, submissions[at - 1])) and not was_agreed { review = submissions[at] }
+    if @was_objected_to(site, submissions[at - 1]) and not was_agreed { review = submissions[at] }
   }
 
   review
@@ -110,29 +171,36 @@ fn Model.has(self, step: Step) -> Bool { @facts.any(fact => fact.step == step) }
 fn Model.labels_at(self, site: Site, number: Int) -> Str {
   var labels: Str = ""
   for fact in @facts {
-    if fact.number <= number and fact.step is :submit(submitted, ground, _) and submitted == site {
-      labels = ground.labels
+    if fact.number <= number and fact.step.plan_for(site) is some(planned) {
+      labels = planned.ground.labels
     }
   }
 
   labels
 }
 
+fn Model.has_plot(self, site: Site, label: Str) -> Bool {
+  @in_area_since(site, Spot { label, dig: :surface }) is not none
+}
+
 fn Model.open_kinds(self, site: Site) -> List<Kind> {
   var kinds = List<Kind>()
   for fact in @facts {
     if @has(:close(fact.number)) { continue }
-    (kind, raised_on, answered) = match fact.step {
-      :raise(kind, place) => (kind, place, fact.number)
-      :object(place, submission) => (Kind.objection, some(place), submission)
+    (kind, places, answered) = match fact.step {
+      :raise(kind, :all) => (kind, copy Site.all[..], fact.number)
+      :raise(kind, sites) => (kind, sites.listed(), fact.number)
+      :object(sites, submission) => (Kind.objection, @answered(sites, submission), submission)
       else => continue
     }
 
-    place = raised_on else site
-    later = @submissions(place).filter(number => number > fact.number)
-    ground = (later + [fact.number, answered]).map(number => @labels_at(place, number)).join(" ")
-    shares_ground = ground.words().any(label => @in_area_since(site, (label, 0)) is not none)
-    if place == site or shares_ground { kinds.push(kind) }
+    is_held = places.any(place => {
+      later = @submissions(place).filter(number => number > fact.number)
+      ground = (later + [fact.number, answered]).map(number => @labels_at(place, number)).join(" ")
+      place == site or ground.words().any(label => @has_plot(site, label))
+    })
+
+    if is_held { kinds.push(kind) }
   }
 
   kinds
@@ -157,8 +225,9 @@ fn Model.deadlines(self) -> List<(Date, Int)> {
   var running = List<(Date, Int)>()
   for fact in @facts {
     number = fact.number
+    reviews = fact.step.plans().count(planned => @unanswered(planned.site).has(number))
     var due = number + match fact.step {
-      :submit(site, _, _) if @unanswered(site).has(number) => 30
+      _ if reviews > 0 => 30
       :raise(:information, _) => 14
       :raise(:survey, _) => 60
       :raise(:discovery, _) => 2
@@ -170,7 +239,9 @@ fn Model.deadlines(self) -> List<(Date, Int)> {
       if later.step == :reschedule(number) { due = later.number + 7 }
     }
 
-    if not @has(:close(number)) and not @has(:respond(number)) { running.push((day(due), number)) }
+    if not @has(:close(number)) and not @has(:respond(number)) {
+      running.grow_by(max(reviews, 1), (day(due), number))
+    }
   }
 
   running.sorted_by(deadline => deadline)
@@ -191,10 +262,17 @@ fn Model.open_kind(self, number: Int) -> Kind? {
 // Whether the rules let this step be logged next.
 fn Model.accepts(self, step: Step) -> Bool {
   match step {
-    :submit(_, _, _) => true
-    :withdraw(site) => all_spots().any(spot => @in_area_since(site, spot) is not none)
-    :agree(site, submission) | :object(site, submission) => @submissions(site).has(submission)
-    :raise(_, place) => place is not some(site) or not @submissions(site).is_empty()
+    :submit(_, _, _) | :submit_two(_, _) | :replace(_, _) | :withdraw(_) => is_each_once(
+      step.plans().map(planned => planned.site) + step.withdrawn()
+    ) and step.withdrawn().all(site => all_spots().any(spot => @has_plot(site, spot.label)))
+    :agree(sites, submission) | :object(sites, submission) => {
+      answered = @answered(sites, submission)
+      not answered.is_empty()
+        and is_each_once(answered)
+        and answered.all(site => @submissions(site).has(submission))
+    }
+    :raise(_, sites) =>
+      is_each_once(sites.listed()) and sites.listed().all(site => not @submissions(site).is_empty())
     :receive(matter) => @open_kind(matter) is some(:survey | :information) and not @has(step)
     :respond(matter) => @open_kind(matter) is some(:discovery) and not @has(step)
     :close(matter) => @open_kind(matter) is not none
@@ -210,17 +288,17 @@ fn Model.accepts(self, step: Step) -> Bool {
 
 // Points a step at one of the entries that it could be about, so that most steps are accepted.
 fn Model.aim(self, step: Step) -> Step? {
-  submissions = @facts.filter(fact => fact.step is :submit(_, _, _))
+  submissions = @facts.filter(fact => not fact.step.plans().is_empty())
   matters = @facts.filter(fact => fact.step is :raise(_, _) | :object(_, _))
   match step {
-    :agree(site, choice) => :agree(site, try @pick(submissions, choice))
-    :object(site, choice) => :object(site, try @pick(submissions, choice))
+    :agree(sites, choice) => :agree(sites, try @pick(submissions, choice))
+    :object(sites, choice) => :object(sites, try @pick(submissions, choice))
     :receive(choice) => :receive(try @pick(matters, choice))
     :respond(choice) => :respond(try @pick(matters, choice))
     :close(choice) => :close(try @pick(matters, choice))
     :reschedule(choice) => :reschedule(try @pick(submissions + matters, choice))
     :void(choice) => :void(try @pick(@facts, choice))
-    :submit(_, _, _) | :withdraw(_) | :raise(_, _) => step
+    :submit(_, _, _) | :submit_two(_, _) | :replace(_, _) | :withdraw(_) | :raise(_, _) => step
   }
 }
 
@@ -232,11 +310,14 @@ fn Model.pick(self, likely: [Fact], choice: Int) -> Int? {
 
 fn entry_for(step: Step, number: Int) -> Entry {
   action: Action = match step {
-    :submit(site, ground, meters) => submit(site.name, ground.labels, "{meters}m")
-    :withdraw(site) => withdraw(site.name)
-    :agree(site, submission) => :agree(reply(submission, site.name))
-    :object(site, submission) => object(submission, site.name)
-    :raise(kind, site) => raise(kind, site?.name else "all")
+    :submit(_, _, _) | :submit_two(_, _) | :replace(_, _) | :withdraw(_) => :submit(Submission {
+      areas: step.plans()
+        .map(planned => plan(planned.site.name, planned.ground.labels, planned.dig.text)),
+      withdrawn: step.withdrawn().map(site => name(site.name)),
+    })
+    :agree(sites, submission) => :agree(reply(submission, sites.names))
+    :object(sites, submission) => object(submission, sites.names)
+    :raise(kind, sites) => raise(kind, sites.names)
     :receive(matter) => :receive(matter)
     :respond(matter) => :respond(matter)
     :close(matter) => :close(matter)
@@ -259,7 +340,7 @@ fn expect_same(record: Record, model: Model) {
 
     // Each spot of the area is in exactly one of the parts that the reports print.
     for spot in all_spots() {
-      (label, reach) = (plot(spot.0), depth("{spot.1}m").reach())
+      (label, reach) = (plot(spot.label), depth(spot.dig.text).reach())
       parts = area.parts().filter(part => {
         is_deepened = part.deepened is some(deepened)
           and deepened.plots.has(label)
@@ -308,13 +389,16 @@ test "every three revisions of an area, with an agreement to any of them, match 
   set_time_limit(120s)
   grounds = [Ground.a, Ground.ab, Ground.bc]
   var steps = List<Step>()
-  for _ in 0..3 { steps.push(:submit(:pad, each(grounds), each(1, 2))) }
+  for _ in 0..3 {
+    steps.push(:submit(:pad, each(grounds), each(Dig.one, Dig.two)))
+  }
+
   steps.insert(each(1..=3), :agree(:pad, each(0..3)))
   run(steps)
 }
 
 test "every three answers to two submissions match the model" {
-  var steps: List<Step> = [:submit(:pad, :a, 1), :submit(:pad, each(Ground.a, Ground.ab), 1)]
+  var steps: List<Step> = [:submit(:pad, :a, :one), :submit(:pad, each(Ground.a, Ground.ab), :one)]
   for _ in 0..3 {
     submission = each(0, 1)
     steps.push(each(Step.agree(:pad, submission), Step.object(:pad, submission)))
@@ -327,8 +411,8 @@ test "every three revisions of an area, with any answer or none to each, match t
   set_time_limit(120s)
   var steps = List<Step>(), answers = List<Step>()
   for submission in 0..3 {
-    (ground, meters) = each((Ground.a, 1), (Ground.a, 2), (Ground.ab, 1))
-    steps.push(:submit(:pad, ground, meters))
+    (ground, dig) = each((Ground.a, Dig.one), (Ground.a, Dig.two), (Ground.ab, Dig.one))
+    steps.push(:submit(:pad, ground, dig))
     answer: Step? = each(none, Step.agree(:pad, submission), Step.object(:pad, submission))
     if answer is some(given) { answers.push(given) }
   }
@@ -338,18 +422,18 @@ test "every three revisions of an area, with any answer or none to each, match t
 
 test "every two revisions under a matter, with two other areas on any ground, match the model" {
   set_time_limit(120s)
-  var steps: List<Step> = [:submit(:pad, :a, 1), :submit(:pit, each(Ground.b, Ground.bc), 1)]
+  var steps: List<Step> = [:submit(:pad, :a, :one), :submit(:pit, each(Ground.b, Ground.bc), :one)]
   steps.push(each(Step.raise(:stop_work, :pad), Step.object(:pad, 0)))
   for _ in 0..2 {
     steps.push(
       each(
-        Step.submit(:pad, :a, 1),
-        Step.submit(:pad, :ab, 1),
-        Step.submit(:pad, :bc, 1),
+        Step.submit(:pad, :a, :one),
+        Step.submit(:pad, :ab, :one),
+        Step.submit(:pad, :bc, :one),
         Step.withdraw(:pad),
       )
     )
   }
 
-  run(steps + [:submit(:road, each(Ground.a, Ground.b, Ground.c), 1), :close(0)])
+  run(steps + [:submit(:road, each(Ground.a, Ground.b, Ground.c), :one), :close(0)])
 }
