@@ -2,7 +2,7 @@
 // and reads the whole history for each. The model uses none of the library's logic.
 import time { Date }
 import ./deadlines
-import ./entry { Action, Entry, Kind, Mistake, NewDueDate, Submission }
+import ./entry { Action, Entry, Kind, Mistake, NewDueDate, Periods, Submission }
 import ./helpers { day, depth, name, object, on_highway, plan, plot, raise, record_after, reply }
 import ./record { Record }
 import ./standing { Standing, standing_of }
@@ -43,6 +43,12 @@ table Ground | labels: Str {
   abc        | "A B C"
 }
 
+// A record starts with the usual periods.
+table Pace | review: Int | information: Int | survey: Int | discovery: Int {
+  usual    | 30          | 14               | 60          | 2
+  quick    | 10          | 5                | 20          | 1
+}
+
 data Plan { site: Site, ground: Ground, dig: Dig }
 
 // A step that holds an Int refers to the entry with that number. `aim` chooses one that exists.
@@ -59,6 +65,7 @@ type Step =
   | close(Int)
   | reschedule(Int)
   | void(Int)
+  | set_periods(Pace)
 
 fn Step.plans(self) -> List<Plan> {
   match self {
@@ -77,8 +84,17 @@ fn Step.withdrawn(self) -> List<Site> {
   if self is :replace(site, _) | :withdraw(site) { [site] } else { [] }
 }
 
-// Entry n happens on day n.
-data Fact { number: Int, step: Step }
+fn Step.changed(self) -> List<Site> { @plans().map(planned => planned.site) + @withdrawn() }
+
+type Lateness = Int where 0 <= it <= 5
+
+// Entry n is logged on day n, which may be some days after it happened.
+data Draw { step: Step, days_late: Lateness = 0 }
+
+data Fact { number: Int, on: Int, step: Step }
+
+// `reschedule` gives this many days from its own date.
+const notice = 3
 
 type Model { facts: List<Fact> = [] }
 
@@ -167,13 +183,17 @@ fn Model.unanswered(self, site: Site) -> List<Int> {
 
 fn Model.has(self, step: Step) -> Bool { @facts.any(fact => fact.step == step) }
 
-// The plots in an area's last submission up to this entry.
-fn Model.labels_at(self, site: Site, number: Int) -> Str {
-  var labels: Str = ""
+fn Model.up_to(self, number: Int) -> Model {
+  Model { facts: @facts.filter(fact => fact.number <= number) }
+}
+
+// The plots in an area's plans of this day or later, and in the last plans that it had before that.
+fn Model.labels_since(self, site: Site, on: Int) -> Text {
+  var labels = ""
   for fact in @facts {
-    if fact.number <= number and fact.step.plan_for(site) is some(planned) {
-      labels = planned.ground.labels
-    }
+    planned = fact.step.plan_for(site) else continue
+    if fact.on < on { labels.clear() }
+    labels.add(" {planned.ground.labels}")
   }
 
   labels
@@ -195,8 +215,11 @@ fn Model.open_kinds(self, site: Site) -> List<Kind> {
     }
 
     is_held = places.any(place => {
-      later = @submissions(place).filter(number => number > fact.number)
-      ground = (later + [fact.number, answered]).map(number => @labels_at(place, number)).join(" ")
+      var ground = @labels_since(place, fact.on) + @up_to(fact.number).labels_since(place, fact.on)
+      if @fact(answered)?.step.plan_for(place) is some(planned) {
+        ground.add(" {planned.ground.labels}")
+      }
+
       place == site or ground.words().any(label => @has_plot(site, label))
     })
 
@@ -220,23 +243,34 @@ fn Model.standing(self, site: Site) -> Standing {
   if kinds.has(:condition) { :conditional } else { :agreed }
 }
 
-// Each deadline's day and entry, in order. The periods are those in helpers.tests.
+// The periods that were last logged before this entry.
+fn Model.pace_at(self, number: Int) -> Pace {
+  var pace = Pace.usual
+  for fact in @up_to(number).facts {
+    if fact.step is :set_periods(logged) { pace = logged }
+  }
+
+  pace
+}
+
+// Each deadline's day and entry, in order.
 fn Model.deadlines(self) -> List<(Date, Int)> {
   var running = List<(Date, Int)>()
   for fact in @facts {
     number = fact.number
     reviews = fact.step.plans().count(planned => @unanswered(planned.site).has(number))
-    var due = number + match fact.step {
-      _ if reviews > 0 => 30
-      :raise(:information, _) => 14
-      :raise(:survey, _) => 60
-      :raise(:discovery, _) => 2
+    pace = @pace_at(number)
+    var due = fact.on + match fact.step {
+      _ if reviews > 0 => pace.review
+      :raise(:information, _) => pace.information
+      :raise(:survey, _) => pace.survey
+      :raise(:discovery, _) => pace.discovery
       else => continue
     }
 
     for later in @facts {
-      if later.step == :receive(number) { due = later.number + 30 }
-      if later.step == :reschedule(number) { due = later.number + 7 }
+      if later.step == :receive(number) { due = later.on + @pace_at(later.number).review }
+      if later.step == :reschedule(number) { due = later.on + notice }
     }
 
     if not @has(:close(number)) and not @has(:respond(number)) {
@@ -259,11 +293,28 @@ fn Model.open_kind(self, number: Int) -> Kind? {
   }
 }
 
-// Whether the rules let this step be logged next.
-fn Model.accepts(self, step: Step) -> Bool {
+// Whether this step can't be dated before that earlier fact.
+fn Model.follows(self, step: Step, earlier: Fact) -> Bool {
   match step {
+    :agree(sites, submission) | :object(sites, submission) => earlier.number == submission
+      or (earlier.step is :agree(others, number) | :object(others, number)
+        and number == submission
+        and @answered(others, number).any(site => @answered(sites, number).has(site)))
+    :receive(entry) | :respond(entry) | :close(entry) | :reschedule(entry) =>
+      earlier.number == entry or earlier.step == :receive(entry) or earlier.step == :respond(entry)
+    else => step.changed().any(site => earlier.step.changed().has(site))
+  }
+}
+
+// Whether the rules let this step be logged next, with this date.
+fn Model.accepts(self, step: Step, on: Int) -> Bool {
+  date = if step is :reschedule(_) { on + notice } else { on }
+  if @facts.any(earlier => date < earlier.on and @follows(step, earlier)) { return false }
+
+  match step {
+    :set_periods(_) => true
     :submit(_, _, _) | :submit_two(_, _) | :replace(_, _) | :withdraw(_) => is_each_once(
-      step.plans().map(planned => planned.site) + step.withdrawn()
+      step.changed()
     ) and step.withdrawn().all(site => all_spots().any(spot => @has_plot(site, spot.label)))
     :agree(sites, submission) | :object(sites, submission) => {
       answered = @answered(sites, submission)
@@ -280,8 +331,9 @@ fn Model.accepts(self, step: Step) -> Bool {
     :void(mistake) => {
       // Each of the other entries has to stand without it.
       others = @facts.filter(fact => fact.number != mistake)
-      @fact(mistake) is not none
-        and every at, fact in others { Model { facts: others[..at] }.accepts(fact.step) }
+      @fact(mistake) is some(target)
+        and target.step is not :set_periods(_)
+        and every at, fact in others { Model { facts: others[..at] }.accepts(fact.step, fact.on) }
     }
   }
 }
@@ -298,7 +350,7 @@ fn Model.aim(self, step: Step) -> Step? {
     :close(choice) => :close(try @pick(matters, choice))
     :reschedule(choice) => :reschedule(try @pick(submissions + matters, choice))
     :void(choice) => :void(try @pick(@facts, choice))
-    :submit(_, _, _) | :submit_two(_, _) | :replace(_, _) | :withdraw(_) | :raise(_, _) => step
+    else => step
   }
 }
 
@@ -308,7 +360,7 @@ fn Model.pick(self, likely: [Fact], choice: Int) -> Int? {
   if facts.is_empty() { none } else { facts[choice.floor_mod(facts.size)].number }
 }
 
-fn entry_for(step: Step, number: Int) -> Entry {
+fn entry_for(step: Step, on: Int) -> Entry {
   action: Action = match step {
     :submit(_, _, _) | :submit_two(_, _) | :replace(_, _) | :withdraw(_) => :submit(Submission {
       areas: step.plans()
@@ -321,14 +373,23 @@ fn entry_for(step: Step, number: Int) -> Entry {
     :receive(matter) => :receive(matter)
     :respond(matter) => :respond(matter)
     :close(matter) => :close(matter)
-    :reschedule(entry) => :reschedule(NewDueDate { entry, due: day(number + 7) })
+    :reschedule(entry) => :reschedule(NewDueDate { entry, due: day(on + notice) })
     :void(entry) => return Entry {
-      on: day(number),
+      on: day(on),
       event: :void(Mistake { project: name("Highway 9"), entry }),
+    }
+    :set_periods(pace) => return Entry {
+      on: day(on),
+      event: :set_periods(Periods {
+        review: pace.review,
+        information: pace.information,
+        survey: pace.survey,
+        discovery: pace.discovery,
+      }),
     }
   }
 
-  on_highway(number, action)
+  on_highway(on, action)
 }
 
 fn expect_same(record: Record, model: Model) {
@@ -355,22 +416,25 @@ fn expect_same(record: Record, model: Model) {
   }
 }
 
-fn run(steps: [Step]) {
+fn run(steps: [Step]) { run_drawn(steps.map(step => Draw { step })) }
+
+fn run_drawn(draws: [Draw]) {
   var record = record_after([]), model = Model {}
-  for drawn in steps {
-    step = model.aim(drawn) else continue
+  for drawn in draws {
+    step = model.aim(drawn.step) else continue
     number = record.lines.size + 1
+    on = number - drawn.days_late
     before = copy record
-    _ = record.log(entry_for(step, number), day(number)) catch _ {
-      expect not model.accepts(step) and record == before
+    _ = record.log(entry_for(step, on), day(number)) catch _ {
+      expect not model.accepts(step, on) and record == before
       continue
     }
 
-    expect model.accepts(step)
+    expect model.accepts(step, on)
     if step is :void(mistake) {
       model.facts.retain(fact => fact.number != mistake)
     } else {
-      model.facts.push(Fact { number, step })
+      model.facts.push(Fact { number, on, step })
     }
 
     expect_same(record, model)
@@ -379,9 +443,9 @@ fn run(steps: [Step]) {
   expect Record.from_json(record.to_json()) == record
 }
 
-test "standings, parts and deadlines match the model" (steps: List<Step>) {
+test "standings, parts and deadlines match the model" (draws: List<Draw>) {
   set_time_limit(120s)
-  run(steps)
+  run_drawn(draws)
 }
 
 // Open matters hide the standing that answers alone would give, so this test has none.
@@ -436,4 +500,21 @@ test "every two revisions under a matter, with two other areas on any ground, ma
   }
 
   run(steps + [:submit(:road, each(Ground.a, Ground.b, Ground.c), :one), :close(0)])
+}
+
+// Entries that are logged up to three days late fall before, on and after each other's dates.
+test "a stop and two revisions, in any order of logging and of dates, match the model" {
+  set_time_limit(120s)
+  var draws = [Step.submit(:pad, :b, :one), Step.submit(:pad, :c, :one)].map(step => Draw {
+    step,
+    days_late: each(0..=3),
+  })
+
+  draws.insert(each(0..=2), Draw { step: :raise(:stop_work, :pad), days_late: each(0..=3) })
+  opening: List<Draw> = [Draw { step: :submit(:pad, :a, :one), days_late: 5 }]
+  others = Step.submit_two(
+    Plan { site: :road, ground: :a, dig: :one },
+    Plan { site: :pit, ground: :b, dig: :one },
+  )
+  run_drawn(opening + draws + [Draw { step: others }])
 }
