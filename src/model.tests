@@ -2,10 +2,16 @@
 // and reads the whole history for each. The model uses none of the library's logic.
 import time { Date }
 import ./deadlines
-import ./entry { Action, Entry, Kind, Mistake, NewDueDate, Periods, Submission }
-import ./helpers { day, depth, name, object, on_highway, plan, plot, raise, record_after, reply }
+import ./entry { Action, Change, Entry, Kind, Mistake, NewDueDate, NewProject, Periods, Submission }
+import ./helpers { day, depth, name, object, plan, plot, raise, record_after, reply }
 import ./record { Record }
 import ./standing { Standing, standing_of }
+
+// Both projects use the same names for their areas and plots.
+table Job  | title: Str {
+  highway  | "Highway 9"
+  pipeline | "Pipeline"
+}
 
 type Site = pad | road | pit
 
@@ -89,13 +95,14 @@ fn Step.changed(self) -> List<Site> { @plans().map(planned => planned.site) + @w
 type Lateness = Int where 0 <= it <= 5
 
 // Entry n is logged on day n, which may be some days after it happened.
-data Draw { step: Step, days_late: Lateness = 0 }
+data Draw { step: Step, days_late: Lateness = 0, job: Job = :highway }
 
 data Fact { number: Int, on: Int, step: Step }
 
 // `reschedule` gives this many days from its own date.
 const notice = 3
 
+// The entries that count for one project, with those that set the periods.
 type Model { facts: List<Fact> = [] }
 
 data Spot { label: Text, dig: Dig }
@@ -253,15 +260,16 @@ fn Model.pace_at(self, number: Int) -> Pace {
   pace
 }
 
-// Each deadline's day and entry, in order.
-fn Model.deadlines(self) -> List<(Date, Int)> {
-  var running = List<(Date, Int)>()
+data Row { due: Date, entry: Int, areas: Text, is_ours: Bool }
+
+fn Model.deadlines(self) -> List<Row> {
+  var running = List<Row>()
   for fact in @facts {
     number = fact.number
-    reviews = fact.step.plans().count(planned => @unanswered(planned.site).has(number))
+    reviews = fact.step.changed().filter(site => @unanswered(site).has(number))
     pace = @pace_at(number)
     var due = fact.on + match fact.step {
-      _ if reviews > 0 => pace.review
+      _ if not reviews.is_empty() => pace.review
       :raise(:information, _) => pace.information
       :raise(:survey, _) => pace.survey
       :raise(:discovery, _) => pace.discovery
@@ -273,12 +281,25 @@ fn Model.deadlines(self) -> List<(Date, Int)> {
       if later.step == :reschedule(number) { due = later.on + notice }
     }
 
-    if not @has(:close(number)) and not @has(:respond(number)) {
-      running.grow_by(max(reviews, 1), (day(due), number))
+    for site in reviews {
+      running.push(Row { due: day(due), entry: number, areas: site.name, is_ours: true })
     }
+
+    :raise(kind, sites) = fact.step else continue
+    if @has(:close(number)) or @has(:respond(number)) { continue }
+    running.push(Row {
+      due: day(due),
+      entry: number,
+      areas: if sites is :all {
+        "whole project"
+      } else {
+        sites.listed().map(site => site.name).join(", ")
+      },
+      is_ours: kind is :discovery or @has(:receive(number)),
+    })
   }
 
-  running.sorted_by(deadline => deadline)
+  running
 }
 
 fn Model.fact(self, number: Int) -> Fact? { @facts.first_where(fact => fact.number == number) }
@@ -327,7 +348,7 @@ fn Model.accepts(self, step: Step, on: Int) -> Bool {
     :receive(matter) => @open_kind(matter) is some(:survey | :information) and not @has(step)
     :respond(matter) => @open_kind(matter) is some(:discovery) and not @has(step)
     :close(matter) => @open_kind(matter) is not none
-    :reschedule(entry) => @deadlines().any(deadline => deadline.1 == entry)
+    :reschedule(entry) => @deadlines().any(row => row.entry == entry)
     :void(mistake) => {
       // Each of the other entries has to stand without it.
       others = @facts.filter(fact => fact.number != mistake)
@@ -338,29 +359,35 @@ fn Model.accepts(self, step: Step, on: Int) -> Bool {
   }
 }
 
-// Points a step at one of the entries that it could be about, so that most steps are accepted.
-fn Model.aim(self, step: Step) -> Step? {
+// Points entry `number` at one of the entries that it could be about, so that most are accepted.
+fn Model.aim(self, step: Step, number: Int) -> Step? {
   submissions = @facts.filter(fact => not fact.step.plans().is_empty())
   matters = @facts.filter(fact => fact.step is :raise(_, _) | :object(_, _))
   match step {
-    :agree(sites, choice) => :agree(sites, try @pick(submissions, choice))
-    :object(sites, choice) => :object(sites, try @pick(submissions, choice))
-    :receive(choice) => :receive(try @pick(matters, choice))
-    :respond(choice) => :respond(try @pick(matters, choice))
-    :close(choice) => :close(try @pick(matters, choice))
-    :reschedule(choice) => :reschedule(try @pick(submissions + matters, choice))
-    :void(choice) => :void(try @pick(@facts, choice))
+    :agree(sites, choice) => :agree(sites, try pick(submissions, choice, number))
+    :object(sites, choice) => :object(sites, try pick(submissions, choice, number))
+    :receive(choice) => :receive(try pick(matters, choice, number))
+    :respond(choice) => :respond(try pick(matters, choice, number))
+    :close(choice) => :close(try pick(matters, choice, number))
+    :reschedule(choice) => :reschedule(try pick(submissions + matters, choice, number))
+    :void(choice) => :void(try pick(@facts.reversed(), choice, number))
     else => step
   }
 }
 
-// One choice in eight is of any entry at all, which may well have to be refused.
-fn Model.pick(self, likely: [Fact], choice: Int) -> Int? {
-  facts = if choice.floor_mod(8) == 7 { @facts[..] } else { likely }
-  if facts.is_empty() { none } else { facts[choice.floor_mod(facts.size)].number }
+// Entries 1 to 3 set the periods and add the projects.
+const first_step = 4
+
+// One choice in eight is of any entry since those, even a void or one of the other project's.
+fn pick(likely: [Fact], choice: Int, number: Int) -> Int? {
+  if choice.floor_mod(8) == 7 {
+    return first_step + choice.floor_div(8).floor_mod(number - first_step + 1)
+  }
+
+  if likely.is_empty() { none } else { likely[choice.floor_mod(likely.size)].number }
 }
 
-fn entry_for(step: Step, on: Int) -> Entry {
+fn entry_for(job: Job, step: Step, on: Int) -> Entry {
   action: Action = match step {
     :submit(_, _, _) | :submit_two(_, _) | :replace(_, _) | :withdraw(_) => :submit(Submission {
       areas: step.plans()
@@ -376,7 +403,7 @@ fn entry_for(step: Step, on: Int) -> Entry {
     :reschedule(entry) => :reschedule(NewDueDate { entry, due: day(on + notice) })
     :void(entry) => return Entry {
       on: day(on),
-      event: :void(Mistake { project: name("Highway 9"), entry }),
+      event: :void(Mistake { project: name(job.title), entry }),
     }
     :set_periods(pace) => return Entry {
       on: day(on),
@@ -389,13 +416,26 @@ fn entry_for(step: Step, on: Int) -> Entry {
     }
   }
 
-  on_highway(on, action)
+  Entry { on: day(on), event: :change(Change { project: name(job.title), action }) }
 }
 
-fn expect_same(record: Record, model: Model) {
-  expect deadlines.list(record.office).map(item => (item.due, item.entry)) == model.deadlines()
-  project = record.office.project(name("Highway 9"))
+fn expect_same_deadlines(record: Record, models: [Model]) {
+  items = deadlines.list(record.office)
+  expect items.map(item => (item.due, item.entry))
+    == models.flat_map(model => model.deadlines()).map(row => (row.due, row.entry)).sorted()
+  for job in Job.all {
+    rows = items.filter(item => item.project == name(job.title)).map(item => {
+      Row { due: item.due, entry: item.entry, areas: item.areas, is_ours: item.owed_by is :office }
+    })
+
+    expect Set.of(rows) == Set.of(models[Int(job)].deadlines())
+  }
+}
+
+fn expect_same_areas(record: Record, job: Job, model: Model) {
+  project = record.office.project(name(job.title))
   for site in Site.all {
+    expect project.areas.has(site.name) != model.submissions(site).is_empty()
     area = project.areas.get(site.name) else continue
     expect standing_of(project, area) == model.standing(site)
 
@@ -419,25 +459,30 @@ fn expect_same(record: Record, model: Model) {
 fn run(steps: [Step]) { run_drawn(steps.map(step => Draw { step })) }
 
 fn run_drawn(draws: [Draw]) {
-  var record = record_after([]), model = Model {}
+  var record = record_after([]), models = Job.all.map(_ => Model {})
+  pipeline = NewProject { name: name(Job.pipeline.title), agency: name("Army Corps") }
+  _ = record.log(Entry { on: day(1), event: :add_project(pipeline) }, day(1))
   for drawn in draws {
-    step = model.aim(drawn.step) else continue
+    job = drawn.job
     number = record.lines.size + 1
     on = number - drawn.days_late
+    step = models[Int(job)].aim(drawn.step, number) else continue
+    is_fair = models[Int(job)].accepts(step, on)
     before = copy record
-    _ = record.log(entry_for(step, on), day(number)) catch _ {
-      expect not model.accepts(step, on) and record == before
+    _ = record.log(entry_for(job, step, on), day(number)) catch _ {
+      expect not is_fair and record == before
       continue
     }
 
-    expect model.accepts(step, on)
-    if step is :void(mistake) {
-      model.facts.retain(fact => fact.number != mistake)
-    } else {
-      model.facts.push(Fact { number, on, step })
+    expect is_fair
+    match step {
+      :void(mistake) => models[Int(job)].facts.retain(fact => fact.number != mistake)
+      :set_periods(_) => for edit model in models { model.facts.push(Fact { number, on, step }) }
+      else => models[Int(job)].facts.push(Fact { number, on, step })
     }
 
-    expect_same(record, model)
+    expect_same_deadlines(record, models)
+    for checked in Job.all { expect_same_areas(record, checked, models[Int(checked)]) }
   }
 
   expect Record.from_json(record.to_json()) == record
