@@ -181,6 +181,27 @@ fn Model.reviewed_under(self, site: Site, spot: Spot) -> Int? {
   review
 }
 
+// What the agency should read beside this spot. The first agreement that covers it counts, and
+// otherwise an objection to the area's latest plans.
+fn Model.told_of(self, site: Site, spot: Spot) -> Text? {
+  review = try @reviewed_under(site, spot)
+  answers = @answers_since(site, review)
+  agreed = answers.keys().filter(submission => answers[submission]).min()
+  answered = agreed else try @submissions(site).last()
+  last_word = @facts.last_where(fact => {
+    fact.step is :agree(sites, number) | :object(sites, number)
+      and number == answered
+      and @answered(sites, number).has(site)
+  })
+
+  answer = match last_word {
+    none => "no answer given"
+    some(fact) => "{if agreed is none { "objected to" } else { "agreed" }} on {day(fact.on)}"
+  }
+
+  "{day((try @fact(review)).on)}): {answer}"
+}
+
 // The submissions whose review has no answer.
 fn Model.unanswered(self, site: Site) -> List<Int> {
   all_spots()
@@ -456,6 +477,44 @@ fn expect_same_areas(record: Record, job: Job, model: Model) {
   }
 }
 
+fn level_of(printed: Str) -> Int {
+  Dig.all.first_where(dig => dig.text == printed.replace(" ", ""))?.level
+    else panic("it was submitted")
+}
+
+// Reads ground such as "C to 2 m; A, B below 1 m to 2 m" as the agency would.
+fn takes_in(ground: Str, spot: Spot) -> Bool {
+  ground.split_text("; ").any(piece => {
+    (start, some(bottom)) = piece.cut_text(" to ") else panic("each piece has a depth")
+    (labels, top) = start.cut_text(" below ")
+    labels.contains(spot.label)
+      and spot.dig.level <= level_of(bottom)
+      and (top is not some(printed) or spot.dig.level > level_of(printed))
+  })
+}
+
+// The claims stop at the parts and the standing, so this reads the summary's own words.
+fn expect_same_summary(record: Record, job: Job, model: Model) {
+  for section in record.summary(name(job.title), day(1)).split_text("\n\n") {
+    lines = section.lines()
+    heading = lines[0].strip_prefix("Area: ") else continue
+    site = Site.from_name(heading) else panic("the area was submitted")
+    expect lines[1].trim() == model.standing(site).statement
+    expect lines
+        .filter_map(line => line.strip_prefix("  - Open: "))
+        .map(line => line.cut_text(" of ").0)
+      == model.open_kinds(site).map(kind => kind.title)
+    for spot in all_spots() {
+      told = lines.filter_map(line => {
+        (ground, rest) = line.trim_prefix("  - ").cut_text(" (received ")
+        if rest is some(words) and takes_in(ground, spot) { some(copy words) } else { none }
+      })
+
+      expect told == if model.told_of(site, spot) is some(words) { [words] } else { [] }
+    }
+  }
+}
+
 fn run(steps: [Step]) { run_drawn(steps.map(step => Draw { step })) }
 
 fn run_drawn(draws: [Draw]) {
@@ -483,6 +542,7 @@ fn run_drawn(draws: [Draw]) {
 
     expect_same_deadlines(record, models)
     for checked in Job.all { expect_same_areas(record, checked, models[Int(checked)]) }
+    expect_same_summary(record, job, models[Int(job)])
   }
 
   expect Record.from_json(record.to_json()) == record
