@@ -42,6 +42,8 @@ pub fn Record.log(edit self, entry: Entry, today: Date, confidential: Str = "") 
     result == @lines.size
       and identical(@lines[..result - 1], old @lines)
       and identical(@lines[result - 1].entry, entry)
+      and @lines[result - 1].logged_on == today
+      and @lines[result - 1].confidential == confidential
   }
 
   claim if succeeds and entry.event is not :void(_) {
