@@ -359,10 +359,6 @@ pub fn Area.parts(self) -> List<Part> {
         == (@extent.has(spot) and not (at > 0 and @versions[reviews[at - 1]].kept.has(spot)))
     }
 
-    invariant every i in 0..parts.size, j in 0..i {
-      every spot: Spot { not (parts[i].has(spot) and parts[j].has(spot)) }
-    }
-
     invariant answer is :silence
       or any i in at..reviews.size { @versions[reviews[i]].answer == answer }
     invariant every i in at..reviews.size {

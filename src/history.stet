@@ -78,13 +78,11 @@ pub proof fn agreed_ground_was_agreed_to(
     is_agreed_in(entries, submission, project_key, area_key, spot)
   }
 
-  prove identical(office_after(entries, entries.size), record.office)
   versions_are_logged(entries, entries.size, project_key, area_key)
   versions = versions_in(record.office, project_key, area_key)
   if versions.first_where(version => version.answer is :agreed(_) and version.kept.has(spot))
       is some(agreed) {
     prove is_logged(agreed, entries, project_key, area_key)
-    prove agreed.submitted.has(spot)
     prove is_agreed_in(entries, agreed.submission, project_key, area_key, spot)
   }
 }
@@ -98,8 +96,6 @@ pub proof fn answers_were_given(record: Record, project_key: Text, area_key: Tex
     version.answer == last_word(entries, entries.size, project_key, area_key, version.submission)
   }
 
-  prove entries.size == record.lines.size
-  prove identical(office_after(entries, entries.size), record.office)
   versions_are_logged(entries, entries.size, project_key, area_key)
 }
 
@@ -112,7 +108,6 @@ pub proof fn matters_stay_open(record: Record, project_key: Text, number: Int) {
     has_open_matter(record.office, entries, project_key, number)
   }
 
-  prove identical(office_after(entries, entries.size), record.office)
   matters_are_kept(entries, entries.size, project_key, number)
 }
 
@@ -236,11 +231,6 @@ proof fn one_entry(entries: [Entry], last: Int, project_key: Text, before: Offic
         and now is some(added)
         and added.areas.is_empty()
         and added.matters.is_empty())
-  }
-
-  if counts(entries, last) {
-    prove identical(before.after(last, entries[last - 1]), after)
-    prove follows_rules(before, last, entries[last - 1], after)
   }
 }
 

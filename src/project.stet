@@ -356,8 +356,6 @@ fn Project.reschedule(edit self, moved: NewDueDate) {
           == if version.submission == moved.entry { moved.due } else { version.due }
       }
   }
-
-  prove every matter in old @matters { matter.number != moved.entry }
 }
 
 fn Project.find_matter(self, number: Int) -> Int {

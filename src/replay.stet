@@ -34,10 +34,6 @@ pub spec fn counts(entries: [Entry], number: Int) -> Bool {
 // The office that comes of applying each entry that counts, in order, as far as entry `last`. It's
 // none if one of them is refused.
 pub spec fn office_after(entries: [Entry], last: Int) -> Office? {
-  claim if result is not none {
-    every earlier in 0..last { office_after(entries, earlier) is not none }
-  }
-
   if last <= 0 { return Office.new() }
   before = try office_after(entries, last - 1)
   if counts(entries, last) { before.after(last, entries[last - 1]) } else { before }
@@ -52,6 +48,7 @@ pub fn replay(entries: [Entry]) -> Office {
   for at, entry in entries {
     invariant identical(office_after(entries, at), office)
 
+    proof refusal_is_final(entries, at + 1, entries.size)
     if entry.event is :void(_) or voided.has(at + 1) { continue }
     office.apply(at + 1, entry) catch refusal { fail Refused { number: at + 1, refusal } }
   }
@@ -68,7 +65,6 @@ pub fn voided_entries(entries: [Entry]) -> Set<Int> {
 
   var voided = Set<Int>()
   for at, entry in entries {
-    invariant voids_are_sound(entries[..at])
     invariant every number: Int { voided.has(number) == is_voided(entries[..at], number) }
 
     :void(mistake) = entry.event else continue
@@ -97,8 +93,13 @@ pub proof fn earlier_entries_stand(entries: [Entry], longer: [Entry], last: Int)
 
   claim identical(office_after(longer, last), office_after(entries, last))
 
-  if last > 0 {
-    earlier_entries_stand(entries, longer, last - 1)
-    prove is_voided(longer, last) == is_voided(entries, last)
-  }
+  if last > 0 { earlier_entries_stand(entries, longer, last - 1) }
+}
+
+proof fn refusal_is_final(entries: [Entry], number: Int, last: Int) {
+  require 0 <= number <= last
+
+  claim if office_after(entries, number) is none { office_after(entries, last) is none }
+
+  if number < last { refusal_is_final(entries, number, last - 1) }
 }
