@@ -610,10 +610,10 @@ test "every two revisions under a matter, with two other areas on any ground, ma
 // Entries that are logged up to three days late fall before, on and after each other's dates.
 test "a stop and two revisions, in any order of logging and of dates, match the model" {
   set_time_limit(120s)
-  var draws = [Step.submit(:pad, :b, :one), Step.submit(:pad, :c, :one)].map(step => Draw {
-    step,
-    days_late: each(0..=3),
-  })
+  var draws = [
+    each(Step.submit(:pad, :b, :one), Step.withdraw(:pad)),
+    Step.submit(:pad, :c, :one),
+  ].map(step => Draw { step, days_late: each(0..=3) })
 
   draws.insert(each(0..=2), Draw { step: :raise(:stop_work, :pad), days_late: each(0..=3) })
   opening: List<Draw> = [Draw { step: :submit(:pad, :a, :one), days_late: 5 }]
