@@ -5,7 +5,7 @@ import ./entry { Action, Entry, Kind, NewMatter }
 import ./extent { Spot }
 import ./matter { Place }
 import ./names { has_key }
-import ./office { Office, follows_rules }
+import ./office { Office }
 import ./project { Project }
 import ./record { Record, entries_of }
 import ./replay { counts, office_after }

@@ -7,9 +7,10 @@ import ./matter { Matter, Place }
 import ./names { Name, Plot, has_key }
 import ./refusal { Refusal, check_not_before, due_date }
 import ./rules {
-  adds_plan, agrees_only_as_logged, agrees_to_no_more, answers_as_logged, plans_as_logged,
-  times_matters, times_reviews, opens_matters_as_logged, is_ground_of, is_where_objected, withdraws,
-  keeps_agreements, keeps_areas, keeps_every_rule, keeps_matters, remembers_ground,
+  adds_plan, agrees_only_as_logged, agrees_to_no_more, answers_as_logged, is_ground_of,
+  is_where_objected, keeps_agreements, keeps_areas, keeps_every_rule, keeps_matters,
+  opens_matters_as_logged, plans_as_logged, remembers_ground, times_matters, times_reviews,
+  withdraws,
 }
 
 pub type Project {
