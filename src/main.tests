@@ -135,6 +135,26 @@ test "a missing or damaged record is reported, and never replaced by an empty on
   })
 }
 
+// This has a dotless i with a hook under it, as Dene languages are often written.
+const dene_label = "T\u{142}\u{131}\u{328}ch\u{1eb}"
+
+test "a plot with a dotless i is the same plot once it's been saved" with scenarios {
+  with_highway(() => {
+    _ = consult("submit H9 Pit={dene_label}@1m")
+    _ = consult("raise H9 stop-work --area Pit")
+    expect consult("submit H9 Site={dene_label}@1m").contains("Site: WORK STOPPED")
+  })
+}
+
+test "a plot that's listed in small letters and in capitals leaves the record readable"
+    with scenarios {
+  with_highway(() => {
+    capitals = "T\u{141}\u{12e}CH\u{1ea}"
+    _ = consult("submit H9 Pit={dene_label},{capitals}@1m")
+    expect consult("deadlines").contains("review {capitals} to 1 m")
+  })
+}
+
 table Concurrent | arguments: Str {
   stop           | "raise H9 stop-work --area Pad"
   agree          | "agree H9 3 --all --by THPO"
