@@ -1,5 +1,8 @@
-import ./entry { NewDueDate }
-import ./helpers { day, object, on_highway, raise, record_after, reply, submit, withdraw }
+import unicode
+import ./entry { AreaPlan, NewDueDate, Submission }
+import ./extent { Depth, Extent }
+import ./helpers { day, object, on_highway, plan, raise, record_after, reply, submit, withdraw }
+import ./names { Plot }
 
 // Has every kind of entry.
 fn busy_record() -> Record {
@@ -23,6 +26,46 @@ test "a record reads back as it was saved" {
   record = busy_record()
   expect Record.from_json(record.to_json()) == record
   expect record.lines[12].confidential_text() == "A hearth,\n\"two\" paces north."
+}
+
+// Every character that has another case, or another way to be typed.
+fn changeable_letters() -> List<Text> {
+  var letters = List<Text>()
+  for code in 0..0x20000 {
+    letter = "{Char.of(u32(code)) else continue}"
+    is_fixed = unicode.upper(letter) == letter and unicode.name_key(letter) == letter
+    if not is_fixed and not unicode.trim(letter).is_empty() { letters.push(letter) }
+  }
+
+  letters
+}
+
+// Random text hardly ever puts an accent on the few letters that Unicode treats specially.
+test "a record reads back as it was saved, with any letter and accents in its names and plots" {
+  accents = each("", "\u{301}", "\u{307}", "\u{308}", "\u{328}", "\u{345}", "\u{328}\u{301}")
+  var areas = List<AreaPlan>()
+  for at, letter in changeable_letters() {
+    areas.push(plan("{letter}{accents} {at}", "{letter}{accents}", "1m"))
+  }
+
+  record = record_after([:submit(Submission { areas })])
+  expect Record.from_json(record.to_json()) == record
+}
+
+test "a record reads back as it was saved, with any text, depth and date" (
+  text: Text,
+  depth: Depth,
+  due: Date,
+) {
+  var record = record_after([raise(:survey, "all", text)])
+  moved = NewDueDate { entry: 3, due: max(due, day(3)) }
+  _ = record.log(on_highway(4, :reschedule(moved)), day(4), text)
+  if Name.read(text) is some(name) and Plot.read(text) is some(plot) {
+    planned = AreaPlan { name, extent: Extent { plots: Set.of([plot]), depth } }
+    _ = record.log(on_highway(5, :submit(Submission { areas: [planned] })), day(5))
+  }
+
+  expect Record.from_json(record.to_json()) == record
 }
 
 test "an entry can't be dated after the day that it's logged" {
