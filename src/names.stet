@@ -27,10 +27,12 @@ pub Plot is Shown, FromText {
 
   fn text(self) -> Text { @label }
 
-  fn read(text: Str) -> Plot? {
-    Plot { label: unicode.upper(unicode.name_key(try one_line(text))) }
-  }
+  // A saved label is read again, so reading it mustn't change it. One pass isn't enough: it leaves
+  // a dotless i and its accent as two characters, which the next pass joins.
+  fn read(text: Str) -> Plot? { Plot { label: in_capitals(in_capitals(try one_line(text))) } }
 }
+
+fn in_capitals(label: Str) -> Text { unicode.upper(unicode.name_key(label)) }
 
 pub fn plot_list(plots: Set<Plot>) -> Text { plots.map(plot => plot.label).join(", ") }
 
