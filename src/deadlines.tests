@@ -1,5 +1,5 @@
-import ./entry { Action, NewDueDate }
-import ./helpers { day, object, raise, record_after, reply, submit, withdraw }
+import ./entry { Action, Entry, Mistake, NewDueDate }
+import ./helpers { day, name, object, on_highway, raise, record_after, reply, submit, withdraw }
 
 // Pad is submitted by entry 3 on day 3, and each action follows a day later.
 fn office_after(actions: List<Action>) -> Office {
@@ -55,4 +55,17 @@ test "only a deadline that's running can be moved, and not to before it began" {
   expect due_after([:agree(reply(3, "Pad")), reschedule(3, 50)]) fails :no_deadline(3)
   expect due_after([reschedule(3, 2)]) fails :dated_before(_)
   expect due_after([raise(:survey, "Pad"), reschedule(4, 3)]) fails :dated_before(_)
+}
+
+test "an extension for the agency that's logged late doesn't put off the office's own review" {
+  var record = record_after([raise(:survey, "all")])
+  _ = record.log(on_highway(10, :receive(3)), day(10))
+  expect record.log(on_highway(9, reschedule(3, 99)), day(11)) fails :dated_before(_)
+  expect list(record.office).map(item => item.due) == [day(40)]
+}
+
+test "a void doesn't make the office's own due date the agency's" {
+  var record = record_after([raise(:survey, "all"), :receive(3), reschedule(3, 99)])
+  mistake = Mistake { project: name("Highway 9"), entry: 4 }
+  expect record.log(Entry { on: day(6), event: :void(mistake) }, day(6)) fails :depended_on(5)
 }
