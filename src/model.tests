@@ -348,9 +348,16 @@ fn Model.follows(self, step: Step, earlier: Fact) -> Bool {
   }
 }
 
+// Whether the deadline that this step would move is the office's. It's none for any other step.
+fn Model.moves_ours(self, step: Step) -> Bool? {
+  :reschedule(entry) = step else return none
+  @deadlines().first_where(row => row.entry == entry)?.is_ours
+}
+
 // Whether the rules let this step be logged next, with this date.
 fn Model.accepts(self, step: Step, on: Int) -> Bool {
-  date = if step is :reschedule(_) { on + notice } else { on }
+  // A review is always the office's, so it's only the new due date that can be too early for one.
+  date = if step is :reschedule(entry) and @open_kind(entry) is none { on + notice } else { on }
   if @facts.any(earlier => date < earlier.on and @follows(step, earlier)) { return false }
 
   match step {
@@ -371,11 +378,15 @@ fn Model.accepts(self, step: Step, on: Int) -> Bool {
     :close(matter) => @open_kind(matter) is not none
     :reschedule(entry) => @deadlines().any(row => row.entry == entry)
     :void(mistake) => {
-      // Each of the other entries has to stand without it.
+      // Each of the other entries has to stand without it, and to mean what it did.
       others = @facts.filter(fact => fact.number != mistake)
       @fact(mistake) is some(target)
         and target.step is not :set_periods(_)
-        and every at, fact in others { Model { facts: others[..at] }.accepts(fact.step, fact.on) }
+        and every at, fact in others {
+          without = Model { facts: others[..at] }
+          without.accepts(fact.step, fact.on)
+            and without.moves_ours(fact.step) == @up_to(fact.number - 1).moves_ours(fact.step)
+        }
     }
   }
 }
@@ -622,4 +633,23 @@ test "a stop and two revisions, in any order of logging and of dates, match the 
     Plan { site: :pit, ground: :b, dig: :one },
   )
   run_drawn(opening + draws + [Draw { step: others }])
+}
+
+// A deadline is moved before, on and after the day that the turn passes to the office.
+test "every four steps in a request, with voids and late entries, match the model" {
+  set_time_limit(120s)
+  var draws: List<Draw> = [Draw { step: :raise(:survey, :all) }]
+  for _ in 0..4 {
+    (step, days_late) = each(
+      (Step.receive(0), 0),
+      (Step.reschedule(0), 0),
+      (Step.reschedule(0), 1),
+      (Step.reschedule(0), 3),
+      (Step.void(0), 0),
+      (Step.void(1), 0),
+    )
+    draws.push(Draw { step, days_late })
+  }
+
+  run_drawn(draws)
 }
