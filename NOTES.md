@@ -55,6 +55,9 @@ None.
 - A deadline uses the periods that were last logged before its entry. It's overdue from the next day.
 - No entry can be dated in the future. Plans can't be dated before the area's last change, an answer
   before its submission or the last answer to it, or a step in a matter before the step that it follows.
+- A matter's new due date is for whoever's turn it is. So that entry can't be dated before the matter
+  was raised or its material arrived, and the arrival can't be voided while a later new due date counts.
+  That's checked on logging, and a saved record that breaks it still opens.
 - A voided entry stays in the history. One that a later entry depends on can't be voided until that
   one is, and periods and voids can't be voided.
 - `--today` only stands in for the clock. A report always counts every entry.

@@ -64,6 +64,8 @@ pub fn Matter.new(
 
 pub fn Matter.is_open(self) -> Bool { @closed_on is none }
 
+pub fn Matter.last_step_on(self) -> Date { @answered_on else @raised_on }
+
 // What the office asked for has arrived. The request stays open, and it's the office's turn.
 pub fn Matter.receive(edit self, on: Date, periods: Periods) {
   @check_open(on)
@@ -83,8 +85,9 @@ pub fn Matter.respond(edit self, on: Date) {
 }
 
 pub fn Matter.reschedule(edit self, due: Date) {
+  earliest = @last_step_on()
   edit deadline = @deadline else fail Refusal.no_deadline(@number)
-  check_not_before(due, @answered_on else @raised_on)
+  check_not_before(due, earliest)
   deadline.due = due
 }
 
@@ -96,5 +99,5 @@ pub fn Matter.close(edit self, on: Date) {
 
 fn Matter.check_open(self, on: Date) {
   if not @is_open() { fail Refusal.already_closed(@number) }
-  check_not_before(on, @answered_on else @raised_on)
+  check_not_before(on, @last_step_on())
 }

@@ -5,10 +5,10 @@
 // Project, and nothing that's written from those can hold it.
 import json { Json }
 import time { Date }
-import ./entry { Entry }
+import ./entry { Change, Entry }
 import ./names { Name }
 import ./office { Office, follows_rules }
-import ./refusal { Refusal }
+import ./refusal { Refusal, check_not_before }
 import ./replay { earlier_entries_stand, office_after, replay, voided_entries, voids_are_sound }
 import ./summary
 
@@ -54,12 +54,16 @@ pub fn Record.log(edit self, entry: Entry, today: Date, confidential: Str = "") 
   if entry.on > today { fail Refusal.in_the_future(entry.on) }
 
   number = @lines.size + 1
-  if entry.event is :void(_) {
-    @office = replay(entries_of(@lines) + [entry]) catch refused {
+  if entry.event is :void(mistake) {
+    office = replay(entries_of(@lines) + [entry]) catch refused {
       if refused.number == number { fail refused.refusal }
       fail Refusal.depended_on(refused.number)
     }
+
+    @check_not_rescheduled_since(mistake.entry)
+    @office = office
   } else {
+    @check_rescheduled_in_turn(entry)
     @office.apply(number, entry)
   }
 
@@ -71,6 +75,27 @@ pub fn Record.log(edit self, entry: Entry, today: Date, confidential: Str = "") 
   }
 
   number
+}
+
+// A request's deadline is the agency's until the material arrives, and then the office's. These two
+// checks keep a new due date with the side that it was meant for. They're made on logging and not
+// on loading, since a saved record may have entries that they would refuse.
+fn Record.check_rescheduled_in_turn(self, entry: Entry) {
+  :change(Change { project, action: :reschedule(moved) }) = entry.event else return
+  matters = @office.project(project).matters
+  matter = matters.first_where(matter => matter.number == moved.entry) else return
+  if matter.deadline is not none { check_not_before(entry.on, matter.last_step_on()) }
+}
+
+fn Record.check_not_rescheduled_since(self, number: Int) {
+  :change(Change { action: :receive(request), .. }) = @lines[number - 1].entry.event else return
+  voided = @voided()
+  for line in @lines[number..] {
+    :change(Change { action: :reschedule(moved), .. }) = line.entry.event else continue
+    if moved.entry == request and not voided.has(line.number) {
+      fail Refusal.depended_on(line.number)
+    }
+  }
 }
 
 // The numbers of the entries that no longer count.

@@ -1,7 +1,9 @@
 import unicode
-import ./entry { AreaPlan, NewDueDate, Submission }
+import ./entry { AreaPlan, Mistake, NewDueDate, Submission }
 import ./extent { Depth, Extent }
-import ./helpers { day, object, on_highway, plan, raise, record_after, reply, submit, withdraw }
+import ./helpers {
+  day, name, object, on_highway, plan, raise, record_after, reply, submit, withdraw,
+}
 import ./names { Plot }
 
 // Has every kind of entry.
@@ -60,8 +62,8 @@ test "a record reads back as it was saved, with any text, depth and date" (
   var record = record_after([raise(:survey, "all", text)])
   moved = NewDueDate { entry: 3, due: max(due, day(3)) }
   _ = record.log(on_highway(4, :reschedule(moved)), day(4), text)
-  if Name.read(text) is some(name) and Plot.read(text) is some(plot) {
-    planned = AreaPlan { name, extent: Extent { plots: Set.of([plot]), depth } }
+  if Name.read(text) is some(area) and Plot.read(text) is some(plot) {
+    planned = AreaPlan { name: area, extent: Extent { plots: Set.of([plot]), depth } }
     _ = record.log(on_highway(5, :submit(Submission { areas: [planned] })), day(5))
   }
 
@@ -72,6 +74,17 @@ test "an entry can't be dated after the day that it's logged" {
   var record = record_after([])
   expect record.log(on_highway(6, submit("Pad", "A", "1m")), day(5)) fails :in_the_future(_)
   expect record.log(on_highway(5, submit("Pad", "A", "1m")), day(5)) == 3
+}
+
+test "a saved record still opens if it has a new due date or a void that can't be logged" {
+  moved = NewDueDate { entry: 3, due: day(99) }
+  var lines = record_after([raise(:survey, "all"), :receive(3)]).lines
+  mistake = Mistake { project: name("Highway 9"), entry: 4 }
+  for entry in [on_highway(1, :reschedule(moved)), Entry { on: day(6), event: :void(mistake) }] {
+    lines.push(Line { number: lines.size + 1, logged_on: day(6), entry })
+  }
+
+  expect Record.from_json(json.encode(Saved { entries: lines })).lines == lines
 }
 
 test "a record that was cut or changed by hand isn't half read" {
