@@ -120,6 +120,15 @@ test "a refusal exits with 1, a mistyped command with 2, and neither touches the
   })
 }
 
+test "plans that run together aren't logged as one area at one depth" with scenarios {
+  plans = each("Pad=A@3m,B@1m", "Pad=A,B@3m,Pit=D@1m", "'Pad=A@3m Pit=D@1m'", "Pad=A,D,Pit=E@1m")
+  with_highway(() => {
+    before = read_file("office.json")
+    expect run_command(command("submit H9 {plans}")).exit_code == 2
+    expect read_file("office.json") == before
+  })
+}
+
 test "a missing or damaged record is reported, and never replaced by an empty one" with scenarios {
   scenarios.run(main, autostart: false, () => {
     add = command("add H9 --agency DOT")
