@@ -63,3 +63,5 @@ None.
 - `--today` only stands in for the clock. A report always counts every entry.
 - Case and surrounding space don't matter in names, and plots are shown in capitals.
 - A depth has at most three decimal places, and 0 means work on the surface, which is still reviewed.
+- A plan on the command line has one area and one depth. So there an area's name can't have `=` in it,
+  and a plot's label can't have `=`, `@` or a comma.

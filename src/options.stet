@@ -90,15 +90,17 @@ pub data RaiseOptions {
 pub type Plan { area: AreaPlan }
 
 pub Plan is Shown, FromText {
-  misfit = "must be like Pad=A1,A2@1.5m, with a depth in m, cm, ft or in"
+  misfit = "must each be like Pad=A1,A2@1.5m, with one area and one depth in m, cm, ft or in"
 
   fn text(self) -> Text {
     "{@area.name}={plot_list(@area.extent.plots)}@{@area.extent.depth}"
   }
 
   fn read(text: Str) -> Plan? {
-    (name, some(ground)) = text.cut_last('=') else return none
-    (labels, some(depth)) = ground.cut_last('@') else return none
+    // A second area or a second depth mustn't pass for part of a name or a label.
+    (name, some(ground)) = text.cut('=') else return none
+    if ground.has('=') { return none }
+    (labels, some(depth)) = ground.cut('@') else return none
     var plots = Set<Plot>()
     for label in labels.split(',') { plots.add(try Plot.read(label)) }
     extent = Extent { plots, depth: try Depth.read(depth.trim()) }
