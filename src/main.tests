@@ -129,6 +129,20 @@ test "plans that run together aren't logged as one area at one depth" with scena
   })
 }
 
+test "an option that's given twice is refused, so that neither value is lost" with scenarios {
+  arguments = each(
+    "raise H9 concern --all --confidential one --confidential two",
+    "--confidential one raise H9 concern --all --confidential two",
+    "raise H9 condition --all --public one --public two",
+    "agree H9 3 --all --by One --by Two",
+  )
+  with_highway(() => {
+    before = read_file("office.json")
+    expect run_command(command(arguments)).exit_code == 2
+    expect read_file("office.json") == before
+  })
+}
+
 test "a missing or damaged record is reported, and never replaced by an empty one" with scenarios {
   scenarios.run(main, autostart: false, () => {
     add = command("add H9 --agency DOT")
