@@ -18,7 +18,7 @@ fn main() -> u8 {
   // A new record holds confidential text, so only its owner may read it until they say otherwise.
   system.private_file_modes()
 
-  options = cli.read<Options>("consult") catch e { return cli.report(e) }
+  options = cli.read<Options>("consult", reject_repeats: true) catch e { return cli.report(e) }
   output = run(options) catch e {
     return match e {
       Refusal(refusal) => report_error(1, "{refusal}")
