@@ -1,0 +1,58 @@
+#!/bin/sh
+# Adds the library to a separate project, which then makes each call that README.md lists.
+set -eu
+
+library=$(cd "$(dirname "$0")/.." && pwd)
+work=$(mktemp -d)
+trap 'rm -rf "$work"' EXIT
+
+stet new "$work/caller" tool empty
+cd "$work/caller"
+stet add "$library" office/consult
+
+cat > src/main.stet <<'END'
+import time { Date }
+import office/consult {
+  AreaPlan, Change, Depth, Entry, Event, Extent, Name, NewMatter, NewProject, Periods, Plot, Record,
+  Submission,
+}
+
+fn name(text: Str) -> Name { Name.read(text) else panic("that's a name") }
+
+fn main() {
+  today = Date { year: 2027, month: 1, day: 7 }
+  highway = name("Highway 9")
+  plot = Plot.read("A1") else panic("that's a plot")
+  depth = Depth.read("1m") else panic("that's a depth")
+  plan = AreaPlan { name: name("Pad"), extent: Extent { plots: Set.of([plot]), depth } }
+  events: List<Event> = [
+    :set_periods(Periods { review: 30, information: 14, survey: 60, discovery: 2 }),
+    :add_project(NewProject { name: highway, agency: name("State DOT") }),
+    :change(Change { project: highway, action: :submit(Submission { areas: [plan] }) }),
+    :change(Change { project: highway, action: :raise(NewMatter { kind: :concern, scope: :all }) }),
+  ]
+
+  var first = Record.new()
+  for event in events { _ = first.log(Entry { on: today, event }, today, "a secret") }
+  record = Record.from_json(first.to_json())
+
+  project = record.office.project(highway)
+  pad = project.area(plan.name)
+  Console.print("standing: {consult.standing_of(project, pad).label}")
+  Console.print("part: {pad.parts()[0].ground()}")
+  Console.print("held: {project.holds(project.matters[0], pad)}")
+  Console.print("due: {consult.deadline_list(record.office)[0].due}")
+  Console.print(consult.deadline_report(record.office, today))
+  Console.print(record.summary(highway, today))
+  _ = first.log(Entry { on: today, event: events[1] }, today) catch refusal {
+    Console.print("refused: {refusal}")
+  }
+}
+END
+
+stet run src/main.stet > out
+for text in 'standing: concern' 'part: A1 to 1 m' 'held: true' 'due: 2027-02-06' 'in 30 days' \
+  'A concern is unresolved' "refused: there's already a project called Highway 9"; do
+  grep -qF -- "$text" out || { echo "expected '$text', but got: $(cat out)"; exit 1; }
+done
+if grep secret out; then exit 1; fi
