@@ -68,7 +68,7 @@ pub type Area {
   }
 
 // An area that has no ground until it's first submitted.
-pub fn Area.new(take name: Name, on: Date, depth: Depth) -> Area {
+internal fn Area.new(take name: Name, on: Date, depth: Depth) -> Area {
   claim result.versions.is_empty()
 
   Area { name, extent: Extent { plots: Set(), depth }, changed_on: on, versions: [] }
@@ -137,7 +137,7 @@ pub fn Area.has_had_any(self, plots: Set<Plot>, date: Date) -> Bool {
 }
 
 // Gives the area a new shape. `due` applies to whatever review these plans are owed.
-pub fn Area.submit(edit self, submission: Int, received: Date, due: Date, extent: Extent) {
+internal fn Area.submit(edit self, submission: Int, received: Date, due: Date, extent: Extent) {
   claim identical(@extent, extent)
 
   claim @versions.size == old @versions.size + 1 and keeps_plans(old @versions, @versions)
@@ -165,7 +165,7 @@ pub fn Area.submit(edit self, submission: Int, received: Date, due: Date, extent
   @versions.push(Version { submission, received, due, submitted: extent, kept: extent })
 }
 
-pub fn Area.withdraw(edit self, on: Date) {
+internal fn Area.withdraw(edit self, on: Date) {
   claim every spot: Spot { not @is_agreed_at(spot) and not @extent.has(spot) }
   claim @is_withdrawn()
   claim @versions.size == old @versions.size and keeps_plans(old @versions, @versions)
@@ -177,7 +177,7 @@ pub fn Area.withdraw(edit self, on: Date) {
 }
 
 // Records the tribe's answer to one submission, in place of any earlier answer to it.
-pub fn Area.answer(edit self, submission: Int, answer: Answer) {
+internal fn Area.answer(edit self, submission: Int, answer: Answer) {
   // Ground only becomes agreed by an agreement, and only if that very submission had it.
   claim every spot: Spot {
     if @is_agreed_at(spot) and not (old self).is_agreed_at(spot) {
@@ -196,7 +196,7 @@ pub fn Area.answer(edit self, submission: Int, answer: Answer) {
   }
 }
 
-pub fn Area.reschedule(edit self, submission: Int, due: Date) {
+internal fn Area.reschedule(edit self, submission: Int, due: Date) {
   claim @versions.size == old @versions.size and every at, was in old @versions {
     identical(@versions[at], Version {
       ..was,

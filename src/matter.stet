@@ -44,7 +44,7 @@ pub spec fn Matter.waits_on(self) -> Party? {
   }
 }
 
-pub fn Matter.new(
+internal fn Matter.new(
   number: Int,
   on: Date,
   kind: Kind,
@@ -67,7 +67,7 @@ pub fn Matter.is_open(self) -> Bool { @closed_on is none }
 pub fn Matter.last_step_on(self) -> Date { @answered_on else @raised_on }
 
 // What the office asked for has arrived. The request stays open, and it's the office's turn.
-pub fn Matter.receive(edit self, on: Date, periods: Periods) {
+internal fn Matter.receive(edit self, on: Date, periods: Periods) {
   @check_open(on)
   if @kind is not :survey | :information { fail Refusal.not_a_request(@number) }
   if @answered_on is not none { fail Refusal.already_answered(@number) }
@@ -76,7 +76,7 @@ pub fn Matter.receive(edit self, on: Date, periods: Periods) {
 }
 
 // The office has responded to a discovery. Work stays stopped.
-pub fn Matter.respond(edit self, on: Date) {
+internal fn Matter.respond(edit self, on: Date) {
   @check_open(on)
   if @kind is not :discovery { fail Refusal.not_a_discovery(@number) }
   if @answered_on is not none { fail Refusal.already_answered(@number) }
@@ -84,14 +84,14 @@ pub fn Matter.respond(edit self, on: Date) {
   @answered_on = on
 }
 
-pub fn Matter.reschedule(edit self, due: Date) {
+internal fn Matter.reschedule(edit self, due: Date) {
   earliest = @last_step_on()
   edit deadline = @deadline else fail Refusal.no_deadline(@number)
   check_not_before(due, earliest)
   deadline.due = due
 }
 
-pub fn Matter.close(edit self, on: Date) {
+internal fn Matter.close(edit self, on: Date) {
   @check_open(on)
   @deadline = none
   @closed_on = on

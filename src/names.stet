@@ -22,6 +22,8 @@ pub spec fn has_key(names: [Name], key: Str) -> Bool {
 // A fixed piece of ground, such as a parcel or a grid square. Its label is kept in capitals.
 pub type Plot { label: Text }
 
+pub Plot is Equal
+
 pub Plot is Shown, FromText {
   misfit = "must be a plot's label on one line"
 

@@ -10,9 +10,9 @@ pub type Office {
   pub readonly projects: Map<Text, Project> = Map(),  // by the key of the project's name
 }
 
-pub fn Office.new() -> Office { Office {} }
+internal fn Office.new() -> Office { Office {} }
 
-pub fn Office.project(self, name: Name) -> read Project {
+pub fn Office.project(self, name: Name) -> read Project fails Refusal {
   @projects.get(name.key()) else fail Refusal.no_such_project(name)
 }
 
@@ -38,7 +38,7 @@ pub spec fn follows_rules(before: Office, number: Int, entry: Entry, after: Offi
 }
 
 // Applies the entry that has this number, or fails with a Refusal.
-pub fn Office.apply(edit self, number: Int, entry: Entry) {
+internal fn Office.apply(edit self, number: Int, entry: Entry) {
   claim if succeeds { follows_rules(old self, number, entry, self) }
   claim if fails { identical(self, old self) }
 
@@ -59,7 +59,7 @@ pub fn Office.apply(edit self, number: Int, entry: Entry) {
 }
 
 // What `apply` would leave, or none if it would refuse. This is for claims, which can't edit.
-pub fn Office.after(self, number: Int, entry: Entry) -> Office? {
+internal fn Office.after(self, number: Int, entry: Entry) -> Office? {
   claim if result is some(next) { follows_rules(self, number, entry, next) }
 
   var next = copy self

@@ -21,9 +21,9 @@ pub type Project {
 }
   claim every key, area in @areas { area.name.key() == key }
 
-pub fn Project.new(take name: Name, take agency: Name) -> Project { Project { name, agency } }
+internal fn Project.new(take name: Name, take agency: Name) -> Project { Project { name, agency } }
 
-pub fn Project.area(self, name: Name) -> read Area {
+pub fn Project.area(self, name: Name) -> read Area fails Refusal {
   @areas.get(name.key()) else fail Refusal.no_such_area(name)
 }
 
@@ -77,7 +77,7 @@ pub fn Project.holds(self, matter: Matter, area: Area) -> Bool {
 }
 
 // Applies the entry that has this number. Each action checks everything before it changes anything.
-pub fn Project.apply(edit self, number: Int, on: Date, action: Action, periods: Periods) {
+internal fn Project.apply(edit self, number: Int, on: Date, action: Action, periods: Periods) {
   claim if succeeds {
     keeps_every_rule(old self, number, on, action, periods, self)
   }

@@ -35,7 +35,8 @@ pub type Record { pub readonly lines: List<Line>, pub readonly office: Office }
 pub fn Record.new() -> Record { Record { lines: [], office: Office.new() } }
 
 // Logs an entry and returns its number, or fails with a Refusal.
-pub fn Record.log(edit self, entry: Entry, today: Date, confidential: Str = "") -> Int {
+pub fn Record.log(edit self, entry: Entry, today: Date, confidential: Str = "") -> Int
+    fails Refusal {
   // Logging only ever adds to the end of the record.
   claim if fails { identical(self, old self) }
   claim if succeeds {
@@ -104,7 +105,7 @@ pub fn Record.voided(self) -> Set<Int> {
 }
 
 // The status summary that's fit to send to the project's agency.
-pub fn Record.summary(self, project: Name, today: Date) -> Text {
+pub fn Record.summary(self, project: Name, today: Date) -> Text fails Refusal {
   summary.write(@office.project(project), today)
 }
 
@@ -121,7 +122,7 @@ pub Damaged is Shown {
   fn text(self) -> Text { "the record can't be read: {@reason}" }
 }
 
-pub fn Record.from_json(saved: [u8]) -> Record {
+pub fn Record.from_json(saved: [u8]) -> Record fails Damaged {
   decoded = json.decode_saved<Saved>(saved) catch e { fail Damaged { reason: "{e}" } }
   Record.from_lines(take decoded.entries)
 }
