@@ -1,7 +1,22 @@
 # Notes
 
 ## Open questions about the spec
-None.
+- **Should labels and names that look alike be the same?** A stop on the plot `Lot 1` doesn't hold a
+  new area on `Lot 1` typed with two spaces, a no-break space or an invisible character, as pasted text
+  can have. A name with a dotless ı isn't found by its capitals. Treating these as the same is safer,
+  but a saved record that has both spellings could then change, or fail to open.
+- **Should closing an objection bring back an older agreement?** The tribe agrees to a pad, the agency
+  sends the same plans again, and the tribe objects to those. Smaller plans then get no deadline, and
+  once the objection is closed the agency is told "Agreed.", though the tribe's last word was no.
+  The other way is for an objection to end every earlier agreement to the same ground.
+- **Should a void be able to release stopped ground?** Pad grows onto A2, a discovery is raised on Pad,
+  and A2 is split off as East. Voiding the plans that added A2, say for a mistyped depth, lifts the
+  stop on East with no warning. The void could be refused, or its receipt could name the areas it frees.
+- **Should a matter follow an area that's renamed and later moved?** Here it doesn't, since a matter
+  spreads no further than its named areas' plots. A stopped Pad that becomes Site stays stopped, until
+  Site moves to other plots. Under its old name it would still be stopped.
+- **Should a discovery reach other projects on the same ground?** Here it doesn't, since a plot's
+  label only means something within its project.
 
 ## Rules that must always hold
 1. Silence is never recorded as the tribe's agreement. Only an agreement that staff logged makes an
@@ -61,7 +76,9 @@ None.
 - A voided entry stays in the history. One that a later entry depends on can't be voided until that
   one is, and periods and voids can't be voided.
 - `--today` only stands in for the clock. A report always counts every entry.
-- Case and surrounding space don't matter in names, and plots are shown in capitals.
+- Case and surrounding space don't matter in names, except that a dotless ı isn't a small I. Plots are
+  compared and shown in capitals.
 - A depth has at most three decimal places, and 0 means work on the surface, which is still reviewed.
 - A plan on the command line has one area and one depth. So there an area's name can't have `=` in it,
   and a plot's label can't have `=`, `@` or a comma.
+- An option that takes one value is refused if it's given twice.
