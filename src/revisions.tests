@@ -193,3 +193,59 @@ test "plans that are logged late take no ground away from a stop" {
   record.on(10, 10, revise([plan("Site", "B1", "1m")], withdrawn: "Pad"))
   expect record.stopped() == ["Pad", "Yard", "Site"]
 }
+
+const not_agreed = "The tribe has not agreed to the area as now planned."
+
+test "an objection to agreed plans that were sent again takes back the agreement" {
+  var record = opened()
+  record.on(10, 1, submit("Pad", "A1 A2", "1m"))
+  record.on(10, 10, :agree(reply(3, "all")))
+  record.on(11, 2, submit("Pad", "A1 A2", "1m"))
+  record.on(11, 10, object(5, "all"))
+  record.on(11, 15, :close(6))
+  expect record.due() == nothing_due
+  expect record.told("Pad")
+    == [not_agreed, "- A1, A2 to 1 m (received 2026-10-01): objected to on 2026-11-10"]
+
+  record.on(12, 14, submit("Pad", "A1", "1m"))
+  expect record.told("Pad")[0].starts_with("Under review.")
+  expect record.due() == ["2027-01-13 in 6 days office Highway 9 Pad 8 review A1 to 1 m"]
+
+  record.void(7)
+  record.void(6)
+  expect record.told("Pad")
+    == ["Agreed.", "- A1 to 1 m (received 2026-10-01): agreed on 2026-10-10"]
+  expect record.due() == nothing_due
+}
+
+test "an agreement that's logged after an objection is taken back, unless it's dated after it" {
+  var record = opened()
+  record.on(10, 1, submit("Pad", "A1 A2", "1m"))
+  record.on(11, 2, submit("Pad", "A1", "0.5m"))
+  record.on(11, 10, object(4, "all"))
+  record.on(11, 15, :close(5))
+  record.on(each(10, 11), 10, :agree(reply(3, "all")))
+  expect record.told("Pad")
+    == [not_agreed, "- A1 to 0.5 m (received 2026-10-01): objected to on 2026-11-10"]
+
+  record.on(12, 1, :agree(reply(3, "all")))
+  expect record.told("Pad")
+    == ["Agreed.", "- A1 to 0.5 m (received 2026-10-01): agreed on 2026-12-01"]
+}
+
+test "an objection to plans with other ground leaves an agreement, until it's objected to itself" {
+  var record = opened()
+  record.on(10, 1, submit("Pad", "A1", "1m"))
+  record.on(10, 10, :agree(reply(3, "all")))
+  record.on(11, 2, each(submit("Pad", "A1 A2", "1m"), submit("Pad", "A1", "2m")))
+  record.on(11, 5, submit("Pad", "A1", "1m"))
+  record.on(11, 10, object(5, "all"))
+  record.on(11, 15, :close(7))
+  expect record.told("Pad")
+    == ["Agreed.", "- A1 to 1 m (received 2026-10-01): agreed on 2026-10-10"]
+  expect record.due() == nothing_due
+
+  record.on(11, 20, object(3, "all"))
+  record.on(11, 25, :close(9))
+  expect record.told("Pad")[0].starts_with("Under review.")
+}
