@@ -103,7 +103,10 @@ data Fact { number: Int, on: Int, step: Step }
 const notice = 3
 
 // The entries that count for one project, with those that set the periods.
-type Model { facts: List<Fact> = [] }
+type Model { facts: List<Fact> = [], take_backs: List<TakeBack> = [] }
+
+// An objection to plans that had only agreed ground, as the entry `known_at` first showed.
+data TakeBack { site: Site, submission: Int, on: Int, known_at: Int }
 
 data Spot { label: Text, dig: Dig }
 
@@ -136,6 +139,66 @@ fn Model.answered(self, sites: Sites, submission: Int) -> List<Site> {
   Site.all.filter(site => @submissions(site).has(submission))
 }
 
+// The submission that this fact answers for the area, if it answers any.
+fn Model.subject(self, fact: Fact, site: Site) -> Int? {
+  if fact.step is :agree(sites, number) | :object(sites, number)
+      and @answered(sites, number).has(site) {
+    return number
+  }
+
+  none
+}
+
+// Whether the fact is an agreement that an objection to later plans took back, before this day.
+fn Model.is_taken_back(self, fact: Fact, site: Site, before: Int = Int.max_value()) -> Bool {
+  fact.step is :agree(_, number) and @take_backs.any(taken => {
+    taken.site == site and taken.submission > number and fact.on <= taken.on < before
+  })
+}
+
+// Whether each spot in these plans was agreed under an earlier submission, at some time that day.
+fn Model.had_only_agreed_ground(self, site: Site, submission: Int, on: Int) -> Bool {
+  as_sent = @up_to(submission)
+  all_spots().filter_map(spot => as_sent.in_area_since(site, spot)).all(since => {
+    @facts.any(fact => {
+      :agree(_, agreed) = fact.step else return false
+      since <= agreed < submission
+        and @subject(fact, site) == agreed
+        and fact.on <= on
+        and not @is_taken_back(fact, site, on)
+        and not @facts.any(later => {
+          later.step is :object(_, _)
+            and later.number > fact.number
+            and later.on < on
+            and @subject(later, site) == agreed
+        })
+    })
+  })
+}
+
+fn Model.add(edit self, fact: Fact) {
+  @facts.push(fact)
+  if fact.step is not :agree(_, _) | :object(_, _) { return }
+  for objection in @facts.sorted_by(earlier => earlier.on) {
+    :object(sites, submission) = objection.step else continue
+    for site in @answered(sites, submission) {
+      if @had_only_agreed_ground(site, submission, objection.on) {
+        @take_backs.push(TakeBack { site, submission, on: objection.on, known_at: fact.number })
+      }
+    }
+  }
+}
+
+// The model as if that entry had never been logged.
+fn Model.without(self, mistake: Int) -> Model {
+  var model = Model {}
+  for fact in @facts {
+    if fact.number != mistake { model.add(fact) }
+  }
+
+  model
+}
+
 fn Model.was_objected_to(self, site: Site, submission: Int) -> Bool {
   @facts.any(fact => {
     fact.step is :object(sites, number)
@@ -144,13 +207,15 @@ fn Model.was_objected_to(self, site: Site, submission: Int) -> Bool {
   })
 }
 
-// The tribe's last word on each submission, from `since` on. True is agreement.
+// The tribe's last word on each submission, from `since` on. True is agreement, and one that was
+// taken back is left out.
 fn Model.answers_since(self, site: Site, since: Int) -> Map<Int, Bool> {
   var answers = Map<Int, Bool>()
   for fact in @facts {
     if fact.step is :agree(sites, number) | :object(sites, number)
         and number >= since
-        and @answered(sites, number).has(site) {
+        and @answered(sites, number).has(site)
+        and not @is_taken_back(fact, site) {
       answers[number] = fact.step is :agree(_, _)
     }
   }
@@ -212,7 +277,10 @@ fn Model.unanswered(self, site: Site) -> List<Int> {
 fn Model.has(self, step: Step) -> Bool { @facts.any(fact => fact.step == step) }
 
 fn Model.up_to(self, number: Int) -> Model {
-  Model { facts: @facts.filter(fact => fact.number <= number) }
+  Model {
+    facts: @facts.filter(fact => fact.number <= number),
+    take_backs: @take_backs.filter(taken => taken.known_at <= number),
+  }
 }
 
 // The plots in an area's plans of this day or later, and in the last plans that it had before that.
@@ -379,11 +447,11 @@ fn Model.accepts(self, step: Step, on: Int) -> Bool {
     :reschedule(entry) => @deadlines().any(row => row.entry == entry)
     :void(mistake) => {
       // Each of the other entries has to stand without it, and to mean what it did.
-      others = @facts.filter(fact => fact.number != mistake)
+      others = @without(mistake)
       @fact(mistake) is some(target)
         and target.step is not :set_periods(_)
-        and every at, fact in others {
-          without = Model { facts: others[..at] }
+        and every fact in others.facts {
+          without = others.up_to(fact.number - 1)
           without.accepts(fact.step, fact.on)
             and without.moves_ours(fact.step) == @up_to(fact.number - 1).moves_ours(fact.step)
         }
@@ -546,9 +614,9 @@ fn run_drawn(draws: [Draw]) {
 
     expect is_fair
     match step {
-      :void(mistake) => models[Int(job)].facts.retain(fact => fact.number != mistake)
-      :set_periods(_) => for edit model in models { model.facts.push(Fact { number, on, step }) }
-      else => models[Int(job)].facts.push(Fact { number, on, step })
+      :void(mistake) => models[Int(job)] = models[Int(job)].without(mistake)
+      :set_periods(_) => for edit model in models { model.add(Fact { number, on, step }) }
+      else => models[Int(job)].add(Fact { number, on, step })
     }
 
     expect_same_deadlines(record, models)
@@ -598,6 +666,58 @@ test "every three revisions of an area, with any answer or none to each, match t
   }
 
   run(steps + answers)
+}
+
+// Pad is enlarged, and then sent again.
+const sent_again: List<Step> = [
+  :submit(:pad, :a, :one),
+  :submit(:pad, :ab, :one),
+  :submit(:pad, :ab, :hundred_cm),
+]
+
+test "every four answers to plans that were enlarged and sent again match the model" {
+  set_time_limit(120s)
+  var steps = copy sent_again
+  for _ in 0..4 {
+    submission = each(0..3)
+    steps.push(each(Step.agree(:pad, submission), Step.object(:pad, submission)))
+  }
+
+  run(steps)
+}
+
+test "an objection and two agreements, in any order of logging and of dates, match the model" {
+  set_time_limit(120s)
+  var draws = [Step.agree(:pad, each(0, 1)), Step.agree(:pad, 1)].map(step => Draw {
+    step,
+    days_late: each(0..=3),
+  })
+
+  draws.insert(each(0..=2), Draw { step: :object(:pad, 2), days_late: each(0..=3) })
+  run_drawn(sent_again.map(step => Draw { step, days_late: 5 }) + draws)
+}
+
+// With one area and few shapes, plans often have only ground that's agreed.
+type Exchange = send(is_wide: Bool, is_deep: Bool) | withdraw | agree(u8) | object(u8) | void(u8)
+
+test "any plans, answers and voids for one area match the model" (
+  exchanges: List<(Exchange, Lateness)>,
+) {
+  set_time_limit(120s)
+  run_drawn(
+    sent_again.map(step => Draw { step, days_late: 5 }) + exchanges.map(((sent, late)) => {
+      step: Step = match sent {
+        :send(is_wide, is_deep) =>
+          :submit(:pad, if is_wide { :ab } else { :a }, if is_deep { :one } else { :surface })
+        :withdraw => :withdraw(:pad)
+        :agree(choice) => :agree(:all, choice)
+        :object(choice) => :object(:all, choice)
+        :void(choice) => :void(choice)
+      }
+
+      Draw { step, days_late: late }
+    })
+  )
 }
 
 test "every two revisions under a matter, with two other areas on any ground, match the model" {

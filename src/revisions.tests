@@ -249,3 +249,26 @@ test "an objection to plans with other ground leaves an agreement, until it's ob
   record.on(11, 25, :close(9))
   expect record.told("Pad")[0].starts_with("Under review.")
 }
+
+// This says nothing of which agreements are taken back, and only reads what the agency is told.
+test "after an objection to agreed ground, only a later agreement tells the agency it's agreed" {
+  shapes = [submit("Pad", "A1", "1m"), submit("Pad", "A1", "2m"), submit("Pad", "A1 A2", "2m")]
+  var record = opened()
+  for day_of_month in 1..=3 { record.on(10, day_of_month, shapes[each(0..3)]) }
+  record.on(10, 10, :agree(reply(3, "all")))
+  record.on(10, 10, :agree(reply(each(3, 4), "all")))
+  if record.told("Pad")[0] != "Agreed." { return }
+
+  record.on(11, 10, object(5, "all"))
+  record.on(11, 15, :close(8))
+  for _ in 0..2 {
+    (month, day_of_month) = each((10, 20), (11, 10))
+    earlier = each(3, 4)
+    next = each(Action.agree(reply(earlier, "all")), object(earlier, "all"), shapes[0])
+    record.on(month, day_of_month, next) catch :dated_before(_) { continue }
+    expect not record.told("Pad").any(line => line.contains("agreed on"))
+  }
+
+  record.on(12, 1, :agree(reply(5, "all")))
+  expect record.told("Pad")[1].ends_with("agreed on 2026-12-01")
+}
