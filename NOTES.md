@@ -5,10 +5,10 @@
   new area on `Lot 1` typed with two spaces, a no-break space or an invisible character, as pasted text
   can have. A name with a dotless ı isn't found by its capitals. Treating these as the same is safer,
   but a saved record that has both spellings could then change, or fail to open.
-- **Should closing an objection bring back an older agreement?** The tribe agrees to a pad, the agency
-  sends the same plans again, and the tribe objects to those. Smaller plans then get no deadline, and
-  once the objection is closed the agency is told "Agreed.", though the tribe's last word was no.
-  The other way is for an objection to end every earlier agreement to the same ground.
+- **Should an objection to replaced plans take back an agreement to later ones?** The tribe agrees
+  to 3, the agency sends the same ground as 5 and again as 6, and the tribe agrees to 6 and then
+  objects to 5. Only agreements to earlier submissions are taken back, so the one to 6 counts as the
+  tribe agreeing again, and the area is agreed once the objection is closed. Objecting to 6 ends that.
 - **Should a void be able to release stopped ground?** Pad grows onto A2, a discovery is raised on Pad,
   and A2 is split off as East. Voiding the plans that added A2, say for a mistyped depth, lifts the
   stop on East with no warning. The void could be refused, or its receipt could name the areas it frees.
@@ -32,6 +32,8 @@
    one for any ground in an area that isn't agreed, unless the tribe has objected to that area's
    latest plans.
 7. An entry that was logged is never lost, and one that was refused changes nothing.
+8. Once the tribe objects to plans that had only agreed ground, that ground isn't agreed until the
+   tribe agrees again, or the objection is voided.
 
 ## Other rules
 - A boundary is a set of plots, and a label has to mean the same ground throughout a project.
@@ -59,7 +61,12 @@
 - A matter raised with `--all` also holds areas that are added later.
 - An agreement closes no matter, and closing a matter agrees to nothing.
 - An objection meets the review's deadline, and opens a matter. It replaces an agreement to the same
-  submission. An agreement to another submission stands again once the objection is closed.
+  submission. An agreement that it doesn't replace or take back stands again once it's closed.
+- An objection judges each of its areas separately. Ground counts as already agreed if an agreement
+  to an earlier submission stood at any time on the objection's date, and the ground had stayed in
+  the area from that submission to the one that's objected to.
+- Only a void brings back an agreement that was taken back. An earlier objection that's logged late
+  doesn't, even if it shows that some of the ground was no longer agreed.
 - `raise PROJECT objection` opens that matter without answering any submission.
 - A discovery stops work in its areas until it's closed, even after the office has responded.
 - Once requested material arrives, the office has its review period to look at it, and the request

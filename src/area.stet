@@ -18,19 +18,26 @@ pub type Version {
   pub readonly submission: Int,  // the number of the submission's entry
   pub readonly received: Date,
   pub readonly due: Date,
+  // The last one that was logged. An agreement may have been taken back since, so ask the area
+  // which one stands.
   pub readonly answer: Answer = :silence,
+  pub readonly answers: List<Answer> = [],  // every one that was logged, oldest first
   pub readonly submitted: Extent,
   // What has been part of the area ever since. An answer covers only this, so ground that's dropped
   // and later brought back has to be reviewed again. It lies within each later version's.
   pub readonly kept: Extent,
+  // The position of the first version that had kept all of this one's ground when it arrived. It's
+  // this one's own if it brought in any ground.
+  pub readonly repeats: Int,
 }
+  claim @answer == (@answers.last() else :silence)
   claim every spot: Spot {
     if @kept.has(spot) { @submitted.has(spot) }
   }
 
 // This is the other version, with nothing changed but its answer.
 pub spec fn Version.is_with(self, other: Version, answer: Answer) -> Bool {
-  identical(self, Version { ..other, answer })
+  identical(self, Version { ..other, answer, answers: @answers })
 }
 
 pub spec fn Version.is_of(self, submission: Int, received: Date, extent: Extent) -> Bool {
@@ -43,12 +50,23 @@ pub spec fn keeps_plans(earlier: [Version], later: [Version]) -> Bool {
     and every at, was in earlier { later[at].is_of(was.submission, was.received, was.submitted) }
 }
 
+// An objection to the version at this position.
+data Objected { position: Int, on: Date }
+
+// Whether an agreement of that date, to the version at that position, came before this objection.
+fn Objected.follows(self, position: Int, agreed_on: Date) -> Bool {
+  position < @position and agreed_on <= @on
+}
+
 pub type Area {
   pub readonly name: Name,
   pub readonly extent: Extent,  // This has no plots once the area is withdrawn.
   pub readonly changed_on: Date,
   pub readonly versions: List<Version>,       // oldest first
   pub readonly all_plots: Set<Plot> = Set(),  // every plot that any version had
+  // The objections to plans that had only agreed ground. Each takes back the agreements that it
+  // follows, even those that are logged after it.
+  take_backs: List<Objected> = [],
 }
   // The area is what its latest version has kept, and no earlier version has kept more.
   claim every spot: Spot {
@@ -74,8 +92,19 @@ internal fn Area.new(take name: Name, on: Date, depth: Depth) -> Area {
   Area { name, extent: Extent { plots: Set(), depth }, changed_on: on, versions: [] }
 }
 
+// The answer that stands for the version at this position. It's as if an agreement that was taken
+// back had never been given.
+pub fn Area.answer_at(self, position: Int) -> Answer {
+  version = @versions[position]
+  if version.answer is :agreed(on) and @take_backs.any(taken => taken.follows(position, on)) {
+    return version.answers.last_where(answer => answer is :objected(_)) else :silence
+  }
+
+  version.answer
+}
+
 pub spec fn Area.is_agreed_at(self, spot: Spot) -> Bool {
-  any version in @versions { version.answer is :agreed(_) and version.kept.has(spot) }
+  any at, version in @versions { @answer_at(at) is :agreed(_) and version.kept.has(spot) }
 }
 
 pub spec fn Area.is_in(self, submission: Int) -> Bool {
@@ -158,11 +187,12 @@ internal fn Area.submit(edit self, submission: Int, received: Date, due: Date, e
     if since <= received and (old self).has_had(plot, since) { @has_had(plot, since) }
   }
 
+  repeats = @versions.find_where(version => version.kept.includes(extent)) else @versions.size
   for edit version in @versions { version.kept.trim_to(extent) }
   @extent = extent
   @changed_on = received
   @all_plots.add_all(extent.plots)
-  @versions.push(Version { submission, received, due, submitted: extent, kept: extent })
+  @versions.push(Version { submission, received, due, submitted: extent, kept: extent, repeats })
 }
 
 internal fn Area.withdraw(edit self, on: Date) {
@@ -192,8 +222,50 @@ internal fn Area.answer(edit self, submission: Int, answer: Answer) {
   claim every plot: Plot, since: Date { @has_had(plot, since) == (old self).has_had(plot, since) }
 
   for edit version in @versions {
-    if version.submission == submission { version.answer = answer }
+    if version.submission == submission {
+      version.answer = answer
+      version.answers.push(answer)
+    }
   }
+
+  // An agreement that's logged late can show that an objection had only agreed ground. These are
+  // judged in order of date, since what one takes back doesn't count toward the next.
+  for objection in @objections_since(submission, answer.date() else return) {
+    if not @take_backs.has(objection) and @had_only_agreed_ground(objection) {
+      @take_backs.push(objection)
+    }
+  }
+}
+
+// The objections of this date or later, to this submission or a later one, earliest first.
+fn Area.objections_since(self, submission: Int, date: Date) -> List<Objected> {
+  var objections = List<Objected>()
+  for position, version in @versions {
+    if version.submission < submission { continue }
+    for answer in version.answers {
+      if answer is :objected(on) and on >= date { objections.push(Objected { position, on }) }
+    }
+  }
+
+  objections.sort_by(objection => objection.on)
+  objections
+}
+
+// Each version has kept all the ground that earlier ones have, so one agreement has to cover it.
+fn Area.had_only_agreed_ground(self, objection: Objected) -> Bool {
+  for position in reverse @versions[objection.position].repeats..objection.position {
+    if @was_agreed_on(position, objection.on) { return true }
+  }
+
+  false
+}
+
+// Whether an agreement to the version at this position stood at any time that day.
+fn Area.was_agreed_on(self, position: Int, day: Date) -> Bool {
+  answers = @versions[position].answers
+  if answers.has(:agreed(day)) { return true }
+  answers.last_where(answer => answer.date() is some(on) and on < day) is some(:agreed(agreed_on))
+    and not @take_backs.any(taken => taken.on < day and taken.follows(position, agreed_on))
 }
 
 internal fn Area.reschedule(edit self, submission: Int, due: Date) {
@@ -224,15 +296,16 @@ pub fn Area.is_agreed(self) -> Bool {
     or @is_withdrawn()
     or any spot: Spot { @extent.has(spot) and not @is_agreed_at(spot) }
 
-  // The last version that's agreed has all of the ground that any other does.
-  prove if @versions.find_last_where(version => version.answer is :agreed(_)) is some(last) {
-    every spot: Spot { @is_agreed_at(spot) == @versions[last].kept.has(spot) }
-  }
-
   prove every plot in @extent.plots { @extent.has(Spot { plot, depth: @extent.depth }) }
 
-  not @is_withdrawn()
-    and @versions.any(version => version.answer is :agreed(_) and version.kept.includes(@extent))
+  if @is_withdrawn() { return false }
+
+  // The last version that's agreed has all of the ground that any other does.
+  for at, version in reverse @versions {
+    if @answer_at(at) is :agreed(_) { return version.kept.includes(@extent) }
+  }
+
+  false
 }
 
 // The ground that's reviewed under one submission, as far as it's still in the area. It's what that
@@ -273,8 +346,8 @@ pub spec fn Part.is_within(self, extent: Extent) -> Bool {
 pub spec fn Area.bears_out(self, part: Part) -> Bool {
   part.is_within(@extent)
     and (any version in @versions { part.is_under(version) and part.is_within(version.kept) })
-    and (any version in @versions {
-      part.answer == version.answer and part.is_within(version.kept)
+    and (any at, version in @versions {
+      part.answer == @answer_at(at) and part.is_within(version.kept)
     })
     and every spot: Spot {
       if part.has(spot) { (part.answer is :agreed(_)) == @is_agreed_at(spot) }
@@ -296,27 +369,27 @@ fn Area.reviews(self) -> List<Int> {
   claim every i in 0..result.size, j in 0..i { result[j] < result[i] }
   claim if not @versions.is_empty() { result.last() == @versions.size - 1 }
   claim every position in result {
-    if @versions[position].answer is :objected(_) { position == @versions.size - 1 }
+    if @answer_at(position) is :objected(_) { position == @versions.size - 1 }
   }
 
-  claim every at, version in @versions {
-    if version.answer is :agreed(_) { result.has(at) }
+  claim every at in 0..@versions.size {
+    if @answer_at(at) is :agreed(_) { result.has(at) }
   }
 
   var reviews = List<Int>(), settled = 0
-  for at, version in @versions {
+  for at in 0..@versions.size {
     invariant 0 <= settled <= reviews.size
     invariant every i in 0..at {
-      if @versions[i].answer is :agreed(_) { reviews[..settled].has(i) }
+      if @answer_at(i) is :agreed(_) { reviews[..settled].has(i) }
     }
 
     invariant every i in 0..reviews.size {
-      if @versions[reviews[i]].answer is :objected(_) { reviews[i] == at - 1 and i >= settled }
+      if @answer_at(reviews[i]) is :objected(_) { reviews[i] == at - 1 and i >= settled }
     }
 
-    if at > 0 and @versions[at - 1].answer is :objected(_) { reviews.truncate(settled) }
+    if at > 0 and @answer_at(at - 1) is :objected(_) { reviews.truncate(settled) }
     reviews.push(at)
-    if version.answer is :agreed(_) { settled = reviews.size }
+    if @answer_at(at) is :agreed(_) { settled = reviews.size }
   }
 
   reviews
@@ -359,16 +432,16 @@ pub fn Area.parts(self) -> List<Part> {
         == (@extent.has(spot) and not (at > 0 and @versions[reviews[at - 1]].kept.has(spot)))
     }
 
-    invariant answer is :silence
-      or any i in at..reviews.size { @versions[reviews[i]].answer == answer }
+    invariant answer is :silence or any i in at..reviews.size { @answer_at(reviews[i]) == answer }
     invariant every i in at..reviews.size {
-      if @versions[reviews[i]].answer is :agreed(_) { answer is :agreed(_) }
+      if @answer_at(reviews[i]) is :agreed(_) { answer is :agreed(_) }
     }
 
     version = @versions[position]
 
     // A later submission had this ground in it too, so its answer also counts here.
-    if version.answer is :agreed(_) or answer is :silence { answer = version.answer }
+    own = @answer_at(position)
+    if own is :agreed(_) or answer is :silence { answer = own }
 
     kept = version.kept
     before = if at > 0 { @versions[reviews[at - 1]].kept } else { Extent { ..kept, plots: Set() } }

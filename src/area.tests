@@ -86,3 +86,56 @@ test "an objection to an enlargement leaves the earlier agreement, and one to it
   area.answer(1, :objected(day(4)))
   expect area.parts().all(part => part.answer is :objected(_))
 }
+
+// A is agreed under submission 1, and A and B under submission 2. Submission 3 repeats that one.
+fn sent_again() -> Area {
+  var area = agreed("A", "1m")
+  area.revise("A B", "1m")
+  area.answer(2, :agreed(day(2)))
+  area.revise("A B", "1m")
+  area
+}
+
+fn Area.agreed_ground(self) -> List<Text> {
+  @parts().filter(part => part.answer is :agreed(_)).map(part => part.ground())
+}
+
+test "an objection counts an agreement that ended on its own day, and none that ended earlier" {
+  var area = sent_again()
+  ended = each(9, 10)
+  area.answer(2, :objected(day(ended)))
+  area.answer(3, :objected(day(10)))
+  expect area.agreed_ground() == if ended == 10 { [] } else { ["A to 1 m"] }
+}
+
+test "ground whose agreement was taken back is other ground to the next objection" {
+  var area = sent_again()
+  area.answer(3, :objected(day(10)))
+  area.answer(1, :agreed(day(11)))
+  area.revise("A B", "1m")
+  area.answer(4, :objected(day(12)))
+  expect area.agreed_ground() == ["A to 1 m"]
+}
+
+test "ground that was dropped and brought back is other ground to an objection" {
+  var area = agreed("A B", "1m")
+  area.revise("A", "1m")
+  area.revise("A B", "1m")
+  area.answer(3, :objected(day(10)))
+  expect area.agreed_ground() == ["A to 1 m"]
+}
+
+test "an objection to plans that have been replaced leaves an agreement to the later ones" {
+  var area = sent_again()
+  area.revise("B", "1m")
+  area.answer(4, :agreed(day(9)))
+  area.answer(3, :objected(day(each(9, 10))))
+  expect area.parts().map(part => part.answer) == [:agreed(day(9))]
+}
+
+test "agreeing to the plans that were objected to doesn't bring back the older agreement's date" {
+  var area = sent_again()
+  area.answer(3, :objected(day(10)))
+  area.answer(3, :agreed(day(20)))
+  expect area.is_agreed() and area.parts().all(part => part.answer == :agreed(day(20)))
+}

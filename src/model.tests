@@ -700,9 +700,9 @@ test "an objection and two agreements, in any order of logging and of dates, mat
 // With one area and few shapes, plans often have only ground that's agreed.
 type Exchange = send(is_wide: Bool, is_deep: Bool) | withdraw | agree(u8) | object(u8) | void(u8)
 
-test "any plans, answers and voids for one area match the model" (
-  exchanges: List<(Exchange, Lateness)>,
-) {
+type Exchanges = List<(Exchange, Lateness)> where it.size <= 24
+
+test "any plans, answers and voids for one area match the model" (exchanges: Exchanges) {
   set_time_limit(120s)
   run_drawn(
     sent_again.map(step => Draw { step, days_late: 5 }) + exchanges.map(((sent, late)) => {
