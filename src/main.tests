@@ -178,6 +178,47 @@ test "a plot that's listed in small letters and in capitals leaves the record re
   })
 }
 
+// Pad grows onto A2 by entry 4, and is stopped by entry 5. A2 is then split off as East and agreed.
+fn with_split_stop(scene: fn()) {
+  scenarios.run(main, autostart: false, () => {
+    for arguments in [
+      "init {periods}",
+      "add H9 --agency DOT",
+      "submit H9 Pad=A1@1m --on 2026-10-01",
+      "submit H9 Pad=A1,A2@11m --on 2026-10-05",
+      "raise H9 discovery --area Pad --on 2026-10-10",
+      "submit H9 Pad=A1@1m East=A2@1m --on 2026-10-12",
+      "agree H9 6 --all --by THPO --on 2026-10-20",
+    ] {
+      _ = consult(arguments)
+    }
+
+    scene()
+  })
+}
+
+test "a void that would lift a stop is refused, and names the area and the matter" with scenarios {
+  with_split_stop(() => {
+    before = read_file("office.json")
+    expect run_command(command("void H9 4")) == CommandResult {
+      exit_code: 1,
+      stderr: "consult: that would release East from the matter in entry 5. If you mean it, void "
+        + "with --release\n",
+    }
+
+    expect read_file("office.json") == before
+  })
+}
+
+test "a void with --release lifts the stop, and its receipt says so" with scenarios {
+  with_split_stop(() => {
+    expect consult("void H9 4 --release")
+      == "Logged entry 8. Entry 4 voided\nReleased East from the matter in entry 5\n"
+    expect consult("summary H9").contains("Area: Pad\n  Work must stop.")
+    expect consult("summary H9").contains("Area: East\n  Agreed.\n")
+  })
+}
+
 table Concurrent | arguments: Str {
   stop           | "raise H9 stop-work --area Pad"
   agree          | "agree H9 3 --all --by THPO"

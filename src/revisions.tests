@@ -175,6 +175,18 @@ test "a stop reaches an area that its own area grows into, and no further" {
   expect record.stopped() == ["Pad"]
 }
 
+test "plans can be voided if no area is left on the ground that only they had" {
+  var record = opened()
+  record.on(10, 1, revise([plan("Pad", "A1", "1m"), plan("Road", "B1", "1m")]))
+  record.on(10, 5, raise(:stop_work, "Pad"))
+  record.on(10, 10, revise([plan("Pad", "A1 A22", "1m"), plan("Road", "A1", "1m")]))
+  expect record.stopped() == ["Pad", "Road"]
+
+  record.void(5)
+  expect record.stopped() == ["Pad"]
+  expect record.told("Road")[0].starts_with("Under review.")
+}
+
 test "plans that are logged late bring in the ground that the area still had on the stop's date" {
   var record = opened()
   record.on(10, 1, submit("Pad", "A1", "1m"))
