@@ -299,8 +299,11 @@ fn Model.has_plot(self, site: Site, label: Str) -> Bool {
   @in_area_since(site, Spot { label, dig: :surface }) is not none
 }
 
-fn Model.open_kinds(self, site: Site) -> List<Kind> {
-  var kinds = List<Kind>()
+// An open matter, with the areas that it names and the plots that it holds.
+data Hold { number: Int, kind: Kind, places: List<Site>, labels: Text }
+
+fn Model.holds(self) -> List<Hold> {
+  var holds = List<Hold>()
   for fact in @facts {
     if @has(:close(fact.number)) { continue }
     (kind, places, answered) = match fact.step {
@@ -310,19 +313,43 @@ fn Model.open_kinds(self, site: Site) -> List<Kind> {
       else => continue
     }
 
-    is_held = places.any(place => {
-      var ground = @labels_since(place, fact.on) + @up_to(fact.number).labels_since(place, fact.on)
+    var labels = ""
+    for place in places {
+      labels.add(@labels_since(place, fact.on) + @up_to(fact.number).labels_since(place, fact.on))
       if @fact(answered)?.step.plan_for(place) is some(planned) {
-        ground.add(" {planned.ground.labels}")
+        labels.add(" {planned.ground.labels}")
       }
+    }
 
-      place == site or ground.words().any(label => @has_plot(site, label))
-    })
-
-    if is_held { kinds.push(kind) }
+    holds.push(Hold { number: fact.number, kind, places, labels })
   }
 
-  kinds
+  holds
+}
+
+fn Model.is_on(self, site: Site, hold: Hold) -> Bool {
+  hold.labels.words().any(label => @has_plot(site, label))
+}
+
+fn Model.holds_on(self, site: Site) -> List<Hold> {
+  @holds().filter(hold => hold.places.has(site) or @is_on(site, hold))
+}
+
+fn Model.open_kinds(self, site: Site) -> List<Kind> { @holds_on(site).map(hold => hold.kind) }
+
+// Each area that this step, if it voids plans, would leave free of a matter while it has a plot
+// that the matter holds now. The number is the matter's.
+fn Model.released_by(self, step: Step) -> List<(Text, Int)> {
+  :void(mistake) = step else return []
+  if @fact(mistake) is not some(target) or target.step.changed().is_empty() { return [] }
+
+  after = @without(mistake)
+  @holds().flat_map(hold => {
+    Site.all
+      .filter(site => after.is_on(site, hold))
+      .filter(site => not after.holds_on(site).any(still => still.number == hold.number))
+      .map(site => (copy site.name, hold.number))
+  })
 }
 
 fn Model.standing(self, site: Site) -> Standing {
@@ -605,7 +632,7 @@ fn run_drawn(draws: [Draw]) {
     number = record.lines.size + 1
     on = number - drawn.days_late
     step = models[Int(job)].aim(drawn.step, number) else continue
-    is_fair = models[Int(job)].accepts(step, on)
+    is_fair = models[Int(job)].accepts(step, on) and models[Int(job)].released_by(step).is_empty()
     before = copy record
     _ = record.log(entry_for(job, step, on), day(number)) catch _ {
       expect not is_fair and record == before
@@ -736,6 +763,28 @@ test "every two revisions under a matter, with two other areas on any ground, ma
   }
 
   run(steps + [:submit(:road, each(Ground.a, Ground.b, Ground.c), :one), :close(0)])
+}
+
+test "voiding any of three revisions, with a matter anywhere among them, matches the model" {
+  set_time_limit(120s)
+  var steps = List<Step>()
+  for _ in 0..3 {
+    steps.push(
+      each(
+        Step.submit(:pad, :ab, :one),
+        Step.submit(:pad, :c, :one),
+        Step.submit(:road, :c, :one),
+        Step.replace(:pad, Plan { site: :pit, ground: :bc, dig: :one }),
+      )
+    )
+  }
+
+  steps.insert(each(0..=3), each(Step.raise(:discovery, :pad), Step.object(:pad, 0)))
+  first = Step.submit_two(
+    Plan { site: :pad, ground: :a, dig: :one },
+    Plan { site: :road, ground: :b, dig: :one },
+  )
+  run([first] + steps + [:void(each(0..4))])
 }
 
 // Entries that are logged up to three days late fall before, on and after each other's dates.

@@ -61,6 +61,13 @@ pub spec fn Project.is_under(self, matter: Matter, area: Area) -> Bool {
   }
 }
 
+// The plots that an open matter on named areas holds, under any name.
+pub spec fn Project.holds_plot(self, matter: Matter, plot: Plot) -> Bool {
+  matter.is_open()
+    and matter.place is :areas(named, ground)
+    and (ground.has(plot) or any name in named { @has_had(name.key(), plot, matter.raised_on) })
+}
+
 // Neither a new name nor a new shape gets an area out from under an open matter. The named areas'
 // later plots are read from their histories and not stored, since plans that are logged late can
 // change what an area had on the matter's date.

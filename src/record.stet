@@ -10,6 +10,7 @@ import ./names { Name }
 import ./office { Office, follows_rules }
 import ./refusal { Refusal, check_not_before }
 import ./replay { earlier_entries_stand, office_after, replay, voided_entries, voids_are_sound }
+import ./rules { frees_no_ground }
 import ./summary
 
 pub type Line {
@@ -49,6 +50,15 @@ pub fn Record.log(edit self, entry: Entry, today: Date, confidential: Str = "") 
 
   claim if succeeds and entry.event is not :void(_) {
     follows_rules(old @office, result, entry, @office)
+  }
+
+  claim if succeeds
+      and entry.event is :void(mistake)
+      and (old @lines).get(mistake.entry - 1) is some(target)
+      and target.entry.event is :change(Change { action: :submit(_), .. }) {
+    (old @office).projects.get(mistake.project.key()) is some(before)
+      and @office.projects.get(mistake.project.key()) is some(after)
+      and frees_no_ground(before, after)
   }
 
   // A slip in the year would otherwise put a deadline out of sight.

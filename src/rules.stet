@@ -288,3 +288,17 @@ spec fn takes_step(was: Matter, on: Date, action: Action, periods: Periods, now:
     else => false
   }
 }
+
+// A void of plans has this rule in place of those above. An area that's left with a plot which a
+// matter held is still under that matter.
+pub spec fn frees_no_ground(before: Project, after: Project) -> Bool {
+  every matter in before.matters {
+    every _, area in after.areas {
+      if any plot in area.extent.plots { before.holds_plot(matter, plot) } {
+        any later in after.matters {
+          later.number == matter.number and after.is_under(later, area)
+        }
+      }
+    }
+  }
+}
