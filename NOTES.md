@@ -9,9 +9,6 @@
   to 3, the agency sends the same ground as 5 and again as 6, and the tribe agrees to 6 and then
   objects to 5. Only agreements to earlier submissions are taken back, so the one to 6 counts as the
   tribe agreeing again, and the area is agreed once the objection is closed. Objecting to 6 ends that.
-- **Should a void be able to release stopped ground?** Pad grows onto A2, a discovery is raised on Pad,
-  and A2 is split off as East. Voiding the plans that added A2, say for a mistyped depth, lifts the
-  stop on East with no warning. The void could be refused, or its receipt could name the areas it frees.
 - **Should a matter follow an area that's renamed and later moved?** Here it doesn't, since a matter
   spreads no further than its named areas' plots. A stopped Pad that becomes Site stays stopped, until
   Site moves to other plots. Under its old name it would still be stopped.
@@ -25,7 +22,7 @@
    enlargement reopens that part, and the rest stays agreed.
 3. A concern, a request or a stop-work condition stays open through every revision until staff close
    it, and renaming or splitting an area doesn't shake it off. Ground that was in an area while an
-   open matter named that area stays held, under any name, until then.
+   open matter named that area stays held, under any name, until then, or until staff release it.
 4. An area is never shown as agreed while a stop, an objection, a concern or a request is open on it.
 5. Nothing from a confidential field gets into the summary for the agency.
 6. Every review that the office still owes is on the deadline list, even when it's overdue. It owes
@@ -34,6 +31,7 @@
 7. An entry that was logged is never lost, and one that was refused changes nothing.
 8. Once the tribe objects to plans that had only agreed ground, that ground isn't agreed until the
    tribe agrees again, or the objection is voided.
+9. Voiding plans never frees an area's ground from an open matter unless staff say so.
 
 ## Other rules
 - A boundary is a set of plots, and a label has to mean the same ground throughout a project.
@@ -82,6 +80,9 @@
   That's checked on logging, and a saved record that breaks it still opens.
 - A voided entry stays in the history. One that a later entry depends on can't be voided until that
   one is, and periods and voids can't be voided.
+- A void of plans is judged by the plots that each area would have afterward. So it also needs
+  `--release` if it puts an area back on a plot that the matter then no longer holds. The record
+  doesn't say whether a void had `--release`.
 - `--today` only stands in for the clock. A report always counts every entry.
 - Case and surrounding space don't matter in names, except that a dotless ı isn't a small I. Plots are
   compared and shown in capitals.

@@ -19,6 +19,7 @@ import ./src/standing
 pub type Record = record.Record
 pub type Line = record.Line
 pub type Refusal = refusal.Refusal
+pub type Release = refusal.Release
 pub type Damaged = record.Damaged
 
 // Names and ground. Make a Name, a Plot or a Depth with its `read`.

@@ -11,7 +11,7 @@ import ./deadlines
 import ./entry { Entry }
 import ./options { Options, Report }
 import ./record { Record }
-import ./refusal { Refusal }
+import ./refusal { Refusal, Release }
 import ./staff
 
 fn main() -> u8 {
@@ -21,6 +21,7 @@ fn main() -> u8 {
   options = cli.read<Options>("consult", reject_repeats: true) catch e { return cli.report(e) }
   output = run(options) catch e {
     return match e {
+      Refusal(:would_release(_)) => report_error(1, "{e}. If you mean it, void with --release")
       Refusal(refusal) => report_error(1, "{refusal}")
       else => report_error(2, "{e}")
     }
@@ -44,7 +45,10 @@ fn run(options: Options) -> Text {
   match options.command.request() {
     :start(periods) =>
       start(path, Entry { on, event: :set_periods(periods) }, today, confidential_text(options))
-    :log(event) => log(path, Entry { on, event }, today, confidential_text(options))
+    :log(event) => {
+      release = options.command is :void(_, _, given) and given.release
+      log(path, Entry { on, event }, today, confidential_text(options), release)
+    }
     :show(report) => {
       if options.on is not none or options.confidential is not none {
         fail error.other("--on and --confidential are for entries, and not for reports")
@@ -70,12 +74,20 @@ fn start(path: Path, first: Entry, today: Date, confidential: Str) -> Text {
 }
 
 // Runs that log at the same time take turns, so that each sees the other's entry.
-fn log(path: Path, entry: Entry, today: Date, confidential: Str) -> Text {
+fn log(path: Path, entry: Entry, today: Date, confidential: Str, release: Bool) -> Text {
   var receipt = ""
   io.update(path, saved => {
     var record = Record.from_json(saved else fail io.error(path, :missing))
-    number = record.log(entry, today, confidential)
-    receipt = staff.receipt(record, number)
+    var releases = List<Release>()
+    number = record.log(entry, today, confidential) catch :would_release(named) {
+      if not release { fail Refusal.would_release(named) }
+
+      // The receipt names just what the refusal would have.
+      releases = named
+      record.log(entry, today, confidential, release: true)
+    }
+
+    receipt = staff.receipt(record, number, releases)
     record.to_json().into_bytes()
   })
 

@@ -219,6 +219,17 @@ test "a void with --release lifts the stop, and its receipt says so" with scenar
   })
 }
 
+test "--release makes no difference to any other void" with scenarios {
+  entry = each(1..=7)
+  if entry == 4 { return }
+  with_split_stop(() => {
+    before = read_file("office.json") else panic("the record was started")
+    plain = (run_command(command("void H9 {entry}")), read_file("office.json"))
+    write_file("office.json", before)
+    expect (run_command(command("void H9 {entry} --release")), read_file("office.json")) == plain
+  })
+}
+
 table Concurrent | arguments: Str {
   stop           | "raise H9 stop-work --area Pad"
   agree          | "agree H9 3 --all --by THPO"

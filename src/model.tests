@@ -632,14 +632,25 @@ fn run_drawn(draws: [Draw]) {
     number = record.lines.size + 1
     on = number - drawn.days_late
     step = models[Int(job)].aim(drawn.step, number) else continue
-    is_fair = models[Int(job)].accepts(step, on) and models[Int(job)].released_by(step).is_empty()
+    is_fair = models[Int(job)].accepts(step, on)
+    entry = entry_for(job, step, on)
     before = copy record
-    _ = record.log(entry_for(job, step, on), day(number)) catch _ {
-      expect not is_fair and record == before
-      continue
+    var released = Set<(Text, Int)>()
+    _ = record.log(entry, day(number)) catch refusal {
+      expect record == before
+      :would_release(releases) = refusal else {
+        expect not is_fair and record.log(entry, day(number), release: true) fails _
+        continue
+      }
+
+      for release in releases {
+        released.extend(release.areas.map(area => ("{area}", release.matter)))
+      }
+
+      record.log(entry, day(number), release: true)
     }
 
-    expect is_fair
+    expect is_fair and released == Set.of(models[Int(job)].released_by(step))
     match step {
       :void(mistake) => models[Int(job)] = models[Int(job)].without(mistake)
       :set_periods(_) => for edit model in models { model.add(Fact { number, on, step }) }

@@ -39,7 +39,7 @@ pub type Command =
   | respond(project: Name, entry: Int)  // log the office's response to a discovery
   | close(project: Name, entry: Int)  // close a matter, or lift a stop
   | reschedule(project: Name, entry: Int, due: Date)  // move a deadline
-  | void(project: Name, entry: Int)  // take back an entry that was logged in error
+  | void(project: Name, entry: Int, ReleaseOption)  // take back an entry that was logged in error
   | deadlines  // for staff: list every deadline that's running
   | status(project: Name?)  // for staff: show where all projects stand, or one in full
   | history(project: Name)  // for staff: list a project's entries
@@ -65,6 +65,10 @@ pub data AgencyOption {
 
 pub data WithdrawOption {
   withdraw: List<Name>,  // an area that's no longer part of the project
+}
+
+pub data ReleaseOption {
+  release: Bool,  // void plans even if that frees an area's ground from an open matter
 }
 
 // There's no default scope, so that forgetting an option can't agree to every area.
@@ -138,7 +142,7 @@ pub fn Command.request(self) -> Request {
     :respond(project, entry) => change(project, :respond(entry))
     :close(project, entry) => change(project, :close(entry))
     :reschedule(project, entry, due) => change(project, :reschedule(NewDueDate { entry, due }))
-    :void(project, entry) => :log(:void(Mistake { project, entry }))
+    :void(project, entry, _) => :log(:void(Mistake { project, entry }))
     :deadlines => :show(:deadlines)
     :status(none) => :show(:overview)
     :status(some(project)) => :show(:status(project))

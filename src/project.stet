@@ -5,10 +5,10 @@ import ./entry { Action, NewDueDate, NewMatter, Objection, Periods, Reply, Submi
 import ./extent { Spot }
 import ./matter { Matter, Place }
 import ./names { Name, Plot, has_key }
-import ./refusal { Refusal, check_not_before, due_date }
+import ./refusal { Refusal, Release, check_not_before, due_date }
 import ./rules {
-  adds_plan, agrees_only_as_logged, agrees_to_no_more, answers_as_logged, is_ground_of,
-  is_where_objected, keeps_agreements, keeps_areas, keeps_every_rule, keeps_matters,
+  adds_plan, agrees_only_as_logged, agrees_to_no_more, answers_as_logged, frees_no_ground,
+  is_ground_of, is_where_objected, keeps_agreements, keeps_areas, keeps_every_rule, keeps_matters,
   opens_matters_as_logged, plans_as_logged, remembers_ground, times_matters, times_reviews,
   withdraws,
 }
@@ -81,6 +81,44 @@ pub fn Project.holds(self, matter: Matter, area: Area) -> Bool {
   ground.has_any(plots) or named.any(name => name.key() == key) or named.any(name => {
     @areas.get(name.key()) is some(named_area) and named_area.has_had_any(plots, matter.raised_on)
   })
+}
+
+fn Project.plots_held(self, matter: Matter) -> Set<Plot> {
+  claim every plot: Plot { result.has(plot) == @holds_plot(matter, plot) }
+
+  if not matter.is_open() { return Set() }
+  :areas(named, ground) = matter.place else return Set()
+  var plots = copy ground
+  for name in named {
+    if @areas.get(name.key()) is some(area) { plots.add_all(area.plots_since(matter.raised_on)) }
+  }
+
+  plots
+}
+
+// What would be freed if voiding some plans left the project as `after`. The areas are taken as
+// they'd be then, since a void can also put one back on held ground.
+internal fn Project.releases(self, after: Project) -> List<Release> {
+  claim result.is_empty() == frees_no_ground(self, after)
+
+  var releases = List<Release>()
+  for matter in @matters {
+    held = @plots_held(matter)
+    if held.is_empty() { continue }
+    var areas = List<Name>()
+    for _, area in after.areas {
+      if area.extent.plots.has_any(held)
+          and not after.matters.any(
+            later => later.number == matter.number and after.holds(later, area)
+          ) {
+        areas.push(area.name)
+      }
+    }
+
+    if not areas.is_empty() { releases.push(Release { matter: matter.number, areas }) }
+  }
+
+  releases
 }
 
 // Applies the entry that has this number. Each action checks everything before it changes anything.

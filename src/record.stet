@@ -5,7 +5,7 @@
 // Project, and nothing that's written from those can hold it.
 import json { Json }
 import time { Date }
-import ./entry { Change, Entry }
+import ./entry { Change, Entry, Mistake }
 import ./names { Name }
 import ./office { Office, follows_rules }
 import ./refusal { Refusal, check_not_before }
@@ -35,9 +35,15 @@ pub type Record { pub readonly lines: List<Line>, pub readonly office: Office }
 
 pub fn Record.new() -> Record { Record { lines: [], office: Office.new() } }
 
-// Logs an entry and returns its number, or fails with a Refusal.
-pub fn Record.log(edit self, entry: Entry, today: Date, confidential: Str = "") -> Int
-    fails Refusal {
+// Logs an entry and returns its number, or fails with a Refusal. `release` lets through a void that
+// would be refused with `would_release`, and makes no difference to any other entry.
+pub fn Record.log(
+  edit self,
+  entry: Entry,
+  today: Date,
+  confidential: Str = "",
+  release: Bool = false,
+) -> Int fails Refusal {
   // Logging only ever adds to the end of the record.
   claim if fails { identical(self, old self) }
   claim if succeeds {
@@ -53,6 +59,7 @@ pub fn Record.log(edit self, entry: Entry, today: Date, confidential: Str = "") 
   }
 
   claim if succeeds
+      and not release
       and entry.event is :void(mistake)
       and (old @lines).get(mistake.entry - 1) is some(target)
       and target.entry.event is :change(Change { action: :submit(_), .. }) {
@@ -72,6 +79,7 @@ pub fn Record.log(edit self, entry: Entry, today: Date, confidential: Str = "") 
     }
 
     @check_not_rescheduled_since(mistake.entry)
+    if not release { @check_releases_nothing(mistake, office) }
     @office = office
   } else {
     @check_rescheduled_in_turn(entry)
@@ -107,6 +115,16 @@ fn Record.check_not_rescheduled_since(self, number: Int) {
       fail Refusal.depended_on(line.number)
     }
   }
+}
+
+// This too is only checked on logging, so a void that's been saved stands.
+fn Record.check_releases_nothing(self, mistake: Mistake, after: Office) {
+  if @lines[mistake.entry - 1].entry.event is not :change(Change { action: :submit(_), .. }) {
+    return
+  }
+
+  releases = @office.project(mistake.project).releases(after.project(mistake.project))
+  if not releases.is_empty() { fail Refusal.would_release(releases) }
 }
 
 // The numbers of the entries that no longer count.

@@ -2,6 +2,15 @@
 import time { Date }
 import ./names { Name }
 
+// The areas that a void of plans frees from one open matter, though they have plots that it held.
+pub data Release { matter: Int, areas: List<Name> }
+
+pub Release is Shown {
+  fn text(self) -> Text {
+    "{@areas.map(area => "{area}").join(", ")} from the matter in entry {@matter}"
+  }
+}
+
 pub type Refusal =
   | no_periods
   | project_exists(Name)
@@ -22,6 +31,7 @@ pub type Refusal =
   | not_voidable(Int)
   | already_voided(Int)
   | depended_on(by: Int)
+  | would_release(List<Release>)
   | dated_before(Date)
   | in_the_future(Date)
   | due_out_of_range
@@ -49,6 +59,8 @@ pub Refusal is Shown {
       :already_voided(number) => "entry {number} has already been voided"
       :depended_on(number) =>
         "entry {number} depends on that one, and would have to be voided first"
+      :would_release(releases) =>
+        "that would release {releases.map(release => "{release}").join("; and ")}"
       :dated_before(date) => "the date can't be before {date}, when what it follows happened"
       :in_the_future(date) => "{date} is in the future"
       :due_out_of_range => "the deadline would be after the year 9999"

@@ -24,8 +24,9 @@ fn Record.on(edit self, month: Int, day_of_month: Int, action: Action) {
   _ = @log(Entry { ..on_highway(1, action), on: in_2026(month, day_of_month) }, today)
 }
 
-fn Record.void(edit self, entry: Int) {
-  _ = @log(Entry { on: today, event: :void(Mistake { project: highway, entry }) }, today)
+fn Record.void(edit self, entry: Int, release: Bool = false) {
+  mistake = Mistake { project: highway, entry }
+  _ = @log(Entry { on: today, event: :void(mistake) }, today, release: release)
 }
 
 // The deadline list's rows, with one space between words.
@@ -171,8 +172,26 @@ test "a stop reaches an area that its own area grows into, and no further" {
   expect record.stopped() == ["Pad", "Road"]
   expect record.told("Pit")[0].starts_with("Under review.")
 
-  record.void(5)
+  expect record.void(5) fails :would_release(_)
+  record.void(5, release: true)
   expect record.stopped() == ["Pad"]
+}
+
+test "a void's refusal names each area and matter, even an area that it would put back on the plot" {
+  var record = opened()
+  record.on(10, 1, revise([plan("Pad", "A1", "1m"), plan("Road", "B1", "1m")]))
+  record.on(10, 2, raise(:condition, "Pad"))
+  record.on(10, 3, raise(:stop_work, "all"))
+  record.on(10, 4, raise(:survey, "Pad"))
+  record.on(10, 5, raise(:concern, "Pad"))
+  record.on(10, 10, revise([plan("Pad", "A1 A2 B1", "1m"), plan("Road", "C1", "1m")]))
+  record.on(10, 11, submit("East", "A2", "1m"))
+  record.on(10, 12, :close(7))
+  var message = ""
+  record.void(8) catch refusal { message = "{refusal}" }
+  expect message
+    == "that would release Road, East from the matter in entry 4; "
+      + "and Road, East from the matter in entry 6"
 }
 
 test "plans can be voided if no area is left on the ground that only they had" {

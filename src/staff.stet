@@ -6,7 +6,7 @@ import ./names { Name, plot_list }
 import ./office { Office }
 import ./project { Project }
 import ./record { Line, Record }
-import ./refusal { Refusal }
+import ./refusal { Refusal, Release }
 import ./standing { Standing, standing_of }
 import ./summary { quoted }
 
@@ -71,10 +71,12 @@ fn part_state(part: Part) -> Text {
   }
 }
 
-// Confirms an entry that was just logged, and shows where any area that it submitted now stands.
-pub fn receipt(record: Record, number: Int) -> Text {
+// Confirms an entry that was just logged. It shows what a void released, and where any area that
+// was submitted now stands.
+pub fn receipt(record: Record, number: Int, releases: [Release] = []) -> Text {
   entry = record.lines[number - 1].entry
   var text = "Logged entry {number}. {describe(entry)}\n"
+  for release in releases { text.add("Released {release}\n") }
   if entry.event is :change(change) and change.action is :submit(submission) {
     project = record.office.project(change.project)
     for plan in submission.areas { text.add(area_status(project, project.area(plan.name))) }

@@ -13,8 +13,8 @@ stet add "$library" office/consult
 cat > src/main.stet <<'END'
 import time { Date }
 import office/consult {
-  AreaPlan, Change, Depth, Entry, Event, Extent, Name, NewMatter, NewProject, Periods, Plot, Record,
-  Submission,
+  AreaPlan, Change, Depth, Entry, Event, Extent, Mistake, Name, NewMatter, NewProject, Periods, Plot,
+  Record, Submission,
 }
 
 fn name(text: Str) -> Name { Name.read(text) else panic("that's a name") }
@@ -47,12 +47,30 @@ fn main() {
   _ = first.log(Entry { on: today, event: events[1] }, today) catch refusal {
     Console.print("refused: {refusal}")
   }
+
+  // Pad is stopped, and moves onto a plot that East has too. Then those plans are voided.
+  moved = Extent { plots: Set.of([Plot.read("A2") else panic("that's a plot")]), depth }
+  for action in [
+    consult.Action.raise(NewMatter { kind: :stop_work, scope: :areas([plan.name]) }),
+    consult.Action.submit(Submission { areas: [AreaPlan { ..plan, extent: moved }] }),
+    consult.Action.submit(Submission { areas: [AreaPlan { name: name("East"), extent: moved }] }),
+  ] {
+    _ = first.log(Entry { on: today, event: :change(Change { project: highway, action }) }, today)
+  }
+
+  void = Entry { on: today, event: :void(Mistake { project: highway, entry: 6 }) }
+  _ = first.log(void, today) catch :would_release(releases) {
+    Console.print("asked: {releases[0].areas[0]} {releases[0].matter}")
+  }
+
+  Console.print("released: {first.log(void, today, release: true)}")
 }
 END
 
 stet run src/main.stet > out
 for text in 'standing: concern' 'part: A1 to 1 m' 'held: true' 'due: 2027-02-06' 'in 30 days' \
-  'A concern is unresolved' "refused: there's already a project called Highway 9"; do
+  'A concern is unresolved' "refused: there's already a project called Highway 9" \
+  'asked: East 5' 'released: 8'; do
   grep -qF -- "$text" out || { echo "expected '$text', but got: $(cat out)"; exit 1; }
 done
 if grep secret out; then exit 1; fi
