@@ -78,6 +78,8 @@
 - A matter's new due date is for whoever's turn it is. So that entry can't be dated before the matter
   was raised or its material arrived, and the arrival can't be voided while a later new due date counts.
   That's checked on logging, and a saved record that breaks it still opens.
+- Only a review that's running can be given a new due date, and that too is only checked on logging.
+  A saved one for a submission that has no review of its own applies if it's later owed one.
 - A voided entry stays in the history. One that a later entry depends on can't be voided until that
   one is, and periods and voids can't be voided.
 - A void of plans is judged by the plots that each area would have afterward. So it also needs

@@ -389,10 +389,8 @@ fn Project.reschedule(edit self, moved: NewDueDate) {
     return matter.reschedule(moved.due)
   }
 
-  parts = @areas.values().flat_map(area => area.parts())
-  waiting = parts.first_where(part => part.submission == moved.entry and part.answer is :silence)
-    else fail Refusal.no_deadline(moved.entry)
-  check_not_before(moved.due, waiting.received)
+  // Whether its review is still running is only checked on logging.
+  check_not_before(moved.due, @received_on(moved.entry) else fail Refusal.no_deadline(moved.entry))
   for _, edit area in @areas { area.reschedule(moved.entry, moved.due) }
   prove every key, was in old @areas {
     @areas.get(key) is some(now)
@@ -402,6 +400,22 @@ fn Project.reschedule(edit self, moved: NewDueDate) {
           == if version.submission == moved.entry { moved.due } else { version.due }
       }
   }
+}
+
+fn Project.received_on(self, submission: Int) -> Date? {
+  for _, area in @areas {
+    if area.version(submission) is some(version) { return version.received }
+  }
+
+  none
+}
+
+// Whether this action gives a new due date to a submission that has no review running.
+internal fn Project.is_idle_reschedule(self, action: Action) -> Bool {
+  :reschedule(moved) = action else return false
+  @received_on(moved.entry) is not none and not @areas.any((_, area) => {
+    area.parts().any(part => part.submission == moved.entry and part.answer is :silence)
+  })
 }
 
 fn Project.find_matter(self, number: Int) -> Int {

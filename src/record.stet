@@ -9,7 +9,9 @@ import ./entry { Change, Entry, Mistake }
 import ./names { Name }
 import ./office { Office, follows_rules }
 import ./refusal { Refusal, check_not_before }
-import ./replay { earlier_entries_stand, office_after, replay, voided_entries, voids_are_sound }
+import ./replay {
+  earlier_entries_stand, idle_reschedules, office_after, replay, voided_entries, voids_are_sound,
+}
 import ./rules { frees_no_ground }
 import ./summary
 
@@ -73,6 +75,7 @@ pub fn Record.log(
 
   number = @lines.size + 1
   if entry.event is :void(mistake) {
+    @check_rescheduled_reviews_still_run(mistake)
     office = replay(entries_of(@lines) + [entry]) catch refused {
       if refused.number == number { fail refused.refusal }
       fail Refusal.depended_on(refused.number)
@@ -82,6 +85,7 @@ pub fn Record.log(
     if not release { @check_releases_nothing(mistake, office) }
     @office = office
   } else {
+    @check_review_is_running(entry)
     @check_rescheduled_in_turn(entry)
     @office.apply(number, entry)
   }
@@ -94,6 +98,29 @@ pub fn Record.log(
   }
 
   number
+}
+
+// Only a review that's running can be given a new due date. These two checks are made on logging
+// and not on loading. A saved entry may have moved the review of a plot that's now read as the same
+// as an earlier one, and so has no review of its own.
+fn Record.check_review_is_running(self, entry: Entry) {
+  if entry.event is :change(change)
+      and change.action is :reschedule(moved)
+      and @office.project(change.project).is_idle_reschedule(change.action) {
+    fail Refusal.no_deadline(moved.entry)
+  }
+}
+
+fn Record.check_rescheduled_reviews_still_run(self, mistake: Mistake) {
+  entries = entries_of(@lines)
+  voided = @voided()
+  idle = idle_reschedules(entries, voided.union(Set.of([mistake.entry])), mistake.project)
+  if idle.is_empty() { return }
+
+  already_idle = idle_reschedules(entries, voided, mistake.project)
+  if idle.first_where(number => not already_idle.has(number)) is some(number) {
+    fail Refusal.depended_on(number)
+  }
 }
 
 // A request's deadline is the agency's until the material arrives, and then the office's. These two

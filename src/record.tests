@@ -24,6 +24,10 @@ fn busy_record() -> Record {
   record
 }
 
+fn void(entry: Int) -> Entry {
+  Entry { on: day(6), event: :void(Mistake { project: name("Highway 9"), entry }) }
+}
+
 test "a record reads back as it was saved" {
   record = busy_record()
   expect Record.from_json(record.to_json()) == record
@@ -79,12 +83,36 @@ test "an entry can't be dated after the day that it's logged" {
 test "a saved record still opens if it has a new due date or a void that can't be logged" {
   moved = NewDueDate { entry: 3, due: day(99) }
   var lines = record_after([raise(:survey, "all"), :receive(3)]).lines
-  mistake = Mistake { project: name("Highway 9"), entry: 4 }
-  for entry in [on_highway(1, :reschedule(moved)), Entry { on: day(6), event: :void(mistake) }] {
+  for entry in [on_highway(1, :reschedule(moved)), void(4)] {
     lines.push(Line { number: lines.size + 1, logged_on: day(6), entry })
   }
 
   expect Record.from_json(json.encode(Saved { entries: lines })).lines == lines
+}
+
+test "a saved new due date for a review that isn't running blocks no void but its submission's" {
+  var lines = record_after([submit("Pad", "A", "1m"), submit("Pad", "A", "1m")]).lines
+  moved = on_highway(5, :reschedule(NewDueDate { entry: 4, due: day(99) }))
+  lines.push(Line { number: 5, logged_on: day(5), entry: moved })
+  var record = Record.from_json(json.encode(Saved { entries: lines }))
+  expect record.log(moved, day(5)) fails :no_deadline(4)
+  expect record.log(void(4), day(9)) fails :depended_on(5)
+
+  _ = record.log(on_highway(6, :agree(reply(3, "all"))), day(6))
+  expect record.log(void(6), day(9)) == 7
+}
+
+test "a void can't take away a review that was rescheduled, and names the first entry in its way" {
+  var record = record_after([
+    submit("Pad", "A", "1m"),
+    object(3, "all"),
+    submit("Pad", "A", "1m"),
+    :reschedule(NewDueDate { entry: 5, due: day(99) }),
+    :close(4),
+  ])
+  expect record.log(void(4), day(9)) fails :depended_on(6)
+  _ = record.log(void(6), day(9))
+  expect record.log(void(4), day(9)) fails :depended_on(7)
 }
 
 test "a record that was cut or changed by hand isn't half read" {
