@@ -178,6 +178,26 @@ test "a plot that's listed in small letters and in capitals leaves the record re
   })
 }
 
+test "a pasted label doesn't escape a stop" with scenarios {
+  with_highway(() => {
+    _ = consult("submit H9 'Pit=Lot 1@1m' --on 2026-11-02")
+    _ = consult("raise H9 discovery --area Pit --on 2026-11-03")
+    pasted = "'East=Lot  1@1m' 'West=Lot\u{a0}1@1m' 'North=Lot 1\u{200b}@1m' South=Lot1@1m"
+    _ = consult("submit H9 {pasted} --on 2026-11-04")
+    summary = consult("summary H9")
+    for area in ["East", "West", "North"] {
+      expect summary.contains("""
+        Area: {area}
+          Work must stop. It may not resume until the office says so.
+          - LOT 1 to 1 m (
+        """)
+    }
+
+    expect summary.contains("Area: South\n  Under review.")
+    expect run_command(command("submit H9 'Yard=\u{200b}@1m'")).exit_code == 2
+  })
+}
+
 // Pad grows onto A2 by entry 4, and is stopped by entry 5. A2 is then split off as East and agreed.
 fn with_split_stop(scene: fn()) {
   scenarios.run(main, autostart: false, () => {

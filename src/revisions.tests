@@ -303,3 +303,25 @@ test "after an objection to agreed ground, only a later agreement tells the agen
   record.on(12, 1, :agree(reply(5, "all")))
   expect record.told("Pad")[1].ends_with("agreed on 2026-12-01")
 }
+
+// The program saved this when a second space made another plot.
+const saved_with_two_spellings: Str = embed "two_spellings.json"
+
+test "a saved record that has one plot in two spellings opens, and gives the corrected answers" {
+  var record = Record.from_json(saved_with_two_spellings)
+  expect record.due() == nothing_due
+  expect record.told("Pad")
+    == ["Agreed.", "- LOT 1 to 1 m (received 2026-10-01): agreed on 2026-10-10"]
+
+  record.void(4)
+  expect record.lines.size == 7
+  expect record.due() == ["2026-10-31 OVERDUE 68 days office Highway 9 Pad 3 review LOT 1 to 1 m"]
+}
+
+test "saved labels with nothing to see in them are one plot, which is still owed its review" {
+  saved = saved_with_two_spellings.replace(`"LOT  1"`, "\"\u{200b}\", \"\u{2060} \u{ad}\"")
+  record = Record.from_json(saved)
+  expect record.office.project(highway).area(name("Pad")).extent.plots.size == 2
+  expect record.due() == ["2027-02-01 in 25 days office Highway 9 Pad 5 review to 1 m"]
+  expect Record.from_json(record.to_json()) == record
+}
