@@ -16,3 +16,78 @@ test "a name can't be blank or span lines" {
 test "a plot's label reads back as the same plot" (text: Text) {
   if Plot.read(text) is some(first) { expect Plot.read("{first}") == first }
 }
+
+// Unicode's White_Space and Default_Ignorable_Code_Point, written out apart from the library's.
+const spaces = [
+  (0x9, 0xd),
+  (0x20, 0x20),
+  (0x85, 0x85),
+  (0xa0, 0xa0),
+  (0x1680, 0x1680),
+  (0x2000, 0x200a),
+  (0x2028, 0x2029),
+  (0x202f, 0x202f),
+  (0x205f, 0x205f),
+  (0x3000, 0x3000),
+]
+
+const invisibles = [
+  (0xad, 0xad),
+  (0x34f, 0x34f),
+  (0x61c, 0x61c),
+  (0x115f, 0x1160),
+  (0x17b4, 0x17b5),
+  (0x180b, 0x180f),
+  (0x200b, 0x200f),
+  (0x202a, 0x202e),
+  (0x2060, 0x206f),
+  (0x3164, 0x3164),
+  (0xfe00, 0xfe0f),
+  (0xfeff, 0xfeff),
+  (0xffa0, 0xffa0),
+  (0xfff0, 0xfff8),
+  (0x1bca0, 0x1bca3),
+  (0x1d173, 0x1d17a),
+  (0xe0000, 0xe0fff),
+]
+
+fn is_among(ranges: [(Int, Int)], c: Char) -> Bool {
+  ranges.any(((first, last)) => first <= Int(c) <= last)
+}
+
+test "in a label, any character is a space, or invisible, or refused, or makes another plot" {
+  set_time_limit(120s)
+  for code in 0..0x110000 {
+    c = Char.of(u32(code)) else continue
+    label = Plot.read("Lot{c}1")?.label
+    if c.is_unsafe_to_print() {
+      expect label is none
+    } else if is_among(spaces, c) {
+      expect label == "LOT 1"
+    } else if is_among(invisibles, c) {
+      expect label == "LOT1"
+    } else {
+      expect label is some(other) and other != "LOT 1" and other != "LOT1"
+    }
+  }
+}
+
+// What pasting can add. Both ends of a range are tried, if they aren't refused.
+fn pasted(ranges: [(Int, Int)]) -> List<Text> {
+  ranges
+    .flat_map(((first, last)) => [first, last])
+    .filter_map(code => Char.of(u32(code)))
+    .filter(c => not c.is_unsafe_to_print())
+    .map(c => "{c}")
+}
+
+test "spaces and invisible characters together make no other plot, and no plot by themselves" {
+  (space, unseen) = (each(pasted(spaces)), each(pasted(invisibles)))
+  gap = "{unseen}{space}{unseen} {space}{unseen}"
+  expect "{plot("{gap}Can{unseen}\u{303}on{gap}4{gap}")}" == "CA\u{d1}ON 4"
+  expect Plot.read(gap) is none and Plot.read(unseen) is none
+}
+
+test "spaces and invisible characters still count in a name" {
+  expect name(each("Pad  1", "Pad\u{a0}1", "Pad 1\u{200b}")).key() != name("Pad 1").key()
+}
