@@ -1,19 +1,10 @@
 # Notes
 
 ## Open questions about the spec
-- **Should labels and names that look alike be the same?** A stop on the plot `Lot 1` doesn't hold a
-  new area on `Lot 1` typed with two spaces, a no-break space or an invisible character, as pasted text
-  can have. A name with a dotless ı isn't found by its capitals. Treating these as the same is safer,
-  but a saved record that has both spellings could then change, or fail to open.
 - **Should an objection to replaced plans take back an agreement to later ones?** The tribe agrees
   to 3, the agency sends the same ground as 5 and again as 6, and the tribe agrees to 6 and then
   objects to 5. Only agreements to earlier submissions are taken back, so the one to 6 counts as the
   tribe agreeing again, and the area is agreed once the objection is closed. Objecting to 6 ends that.
-- **Should a matter follow an area that's renamed and later moved?** Here it doesn't, since a matter
-  spreads no further than its named areas' plots. A stopped Pad that becomes Site stays stopped, until
-  Site moves to other plots. Under its old name it would still be stopped.
-- **Should a discovery reach other projects on the same ground?** Here it doesn't, since a plot's
-  label only means something within its project.
 
 ## Rules that must always hold
 1. Silence is never recorded as the tribe's agreement. Only an agreement that staff logged makes an
@@ -32,9 +23,12 @@
 8. Once the tribe objects to plans that had only agreed ground, that ground isn't agreed until the
    tribe agrees again, or the objection is voided.
 9. Voiding plans never frees an area's ground from an open matter unless staff say so.
+10. Labels that differ only in the kind or number of spaces between words, or in invisible
+    characters, are one plot.
 
 ## Other rules
 - A boundary is a set of plots, and a label has to mean the same ground throughout a project.
+- A discovery, like any matter, doesn't reach another project, even on plots with the same labels.
 - Ground that's dropped from an area and brought back is reviewed again.
 - A request for information or a survey doesn't pause a review period.
 - A stop-work condition can be logged as an order, which stops work, or as a standing term, which is
@@ -86,8 +80,11 @@
   `--release` if it puts an area back on a plot that the matter then no longer holds. The record
   doesn't say whether a void had `--release`.
 - `--today` only stands in for the clock. A report always counts every entry.
-- Case and surrounding space don't matter in names, except that a dotless ı isn't a small I. Plots are
-  compared and shown in capitals.
+- Case and surrounding space don't matter in names, except that a dotless ı isn't a small I. Spaces
+  inside a name, and invisible characters, do matter. Plots are compared and shown in capitals.
+- A label can't have a tab, a line break or another control character inside it, or a mark that
+  changes the direction of text. Saved labels that had only invisible characters are all one plot,
+  which is shown with an empty label.
 - A depth has at most three decimal places, and 0 means work on the surface, which is still reviewed.
 - A plan on the command line has one area and one depth. So there an area's name can't have `=` in it,
   and a plot's label can't have `=`, `@` or a comma.

@@ -1,5 +1,5 @@
 // How much ground a piece of work disturbs: which plots, and how deep.
-import ./names { Plot }
+import ./names { Plot, SavedPlot }
 
 table Unit | tenths_of_mm: u16 {
   cm       | 100
@@ -35,6 +35,19 @@ pub fn Depth.reach(self) -> i128 { i128(@amount.units) * i128(@unit.tenths_of_mm
 
 // Each of the plots, from the surface down to the depth.
 pub data Extent { plots: Set<Plot>, depth: Depth }
+
+// A saved list may have one plot in two spellings, which a Set would refuse to read.
+pub data SavedExtent { plots: List<SavedPlot>, depth: Depth }
+
+pub Extent is StandIn {
+  fn stand_in(self) -> SavedExtent {
+    SavedExtent { plots: @plots.map(plot => SavedPlot { plot }), depth: @depth }
+  }
+
+  fn from_stand_in(take saved: SavedExtent) -> Extent? {
+    Extent { plots: Set.of(saved.plots.map(listed => listed.plot)), depth: saved.depth }
+  }
+}
 
 // A point in the ground. The rules are claimed for every spot.
 pub data Spot { plot: Plot, depth: Depth }

@@ -19,7 +19,9 @@ pub spec fn has_key(names: [Name], key: Str) -> Bool {
   any name in names { name.key() == key }
 }
 
-// A fixed piece of ground, such as a parcel or a grid square. Its label is kept in capitals.
+// A fixed piece of ground, such as a parcel or a grid square. Its label is kept in capitals, with
+// one ordinary space between words and no invisible characters, so that pasting it makes no other
+// plot.
 pub type Plot { label: Text }
 
 pub Plot is Equal
@@ -29,9 +31,38 @@ pub Plot is Shown, FromText {
 
   fn text(self) -> Text { @label }
 
+  fn read(text: Str) -> Plot? {
+    plot = (try SavedPlot.read(text)).plot
+    if plot.label.is_empty() { none } else { plot }
+  }
+}
+
+// A plot as the record's file has it. There its label may be empty, since one that had only
+// invisible characters could once be logged.
+pub data SavedPlot { plot: Plot }
+
+pub SavedPlot is Shown, FromText {
+  misfit = "must be a plot's label on one line"
+
+  fn text(self) -> Text {
+    if @plot.label.is_empty() { "\u{200b}" } else { @plot.label }
+  }
+
+  fn read(text: Str) -> SavedPlot? {
+    SavedPlot { plot: Plot { label: tidied(try one_line(text)) } }
+  }
+}
+
+// Takes a label that's trimmed and on one line.
+fn tidied(label: Str) -> Text {
+  // Each label is read whenever the record is, and most are plain.
+  if label.is_ascii() and not label.contains("  ") { return label.upper_ascii() }
+
+  visible = unicode.split_where(label, c => unicode.is_default_ignorable(c)).join("")
+
   // A saved label is read again, so reading it mustn't change it. One pass isn't enough: it leaves
   // a dotless i and its accent as two characters, which the next pass joins.
-  fn read(text: Str) -> Plot? { Plot { label: in_capitals(in_capitals(try one_line(text))) } }
+  in_capitals(in_capitals(unicode.words(visible).join(" ")))
 }
 
 fn in_capitals(label: Str) -> Text { unicode.upper(unicode.name_key(label)) }

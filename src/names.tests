@@ -91,3 +91,8 @@ test "spaces and invisible characters together make no other plot, and no plot b
 test "spaces and invisible characters still count in a name" {
   expect name(each("Pad  1", "Pad\u{a0}1", "Pad 1\u{200b}")).key() != name("Pad 1").key()
 }
+
+test "any number of ordinary spaces counts as one" {
+  expect "{plot("Lot{" ".repeat(each(1..=4))}1 North{" ".repeat(each(1..=4))}End")}"
+    == "LOT 1 NORTH END"
+}
