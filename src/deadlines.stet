@@ -3,7 +3,7 @@ import time { Date }
 import unicode
 import ./area { Area, Part }
 import ./extent { Spot }
-import ./matter { Matter, Party }
+import ./matter { Matter, Party, Place }
 import ./names { Name }
 import ./office { Office }
 import ./project { Project }
@@ -12,8 +12,8 @@ pub data Item {
   due: Date,
   owed_by: Party,
   project: Name,
-  entry: Int,  // the submission or the matter
-  areas: Text,
+  entry: Int,   // the submission or the matter
+  areas: Text,  // their names, or their count if a matter names more than three
   task: Text,
 }
 
@@ -140,7 +140,7 @@ fn matter_item(project: Project, matter: Matter) -> Item? {
     owed_by: deadline.owed_by,
     project: project.name,
     entry: matter.number,
-    areas: "{matter.place}",
+    areas: in_brief(matter.place),
     task: match (matter.kind, deadline.owed_by) {
       (:discovery, _) => "respond to the discovery"
       (:survey, :agency) => "send the survey report"
@@ -150,6 +150,11 @@ fn matter_item(project: Project, matter: Matter) -> Item? {
       (:stop_work | :objection | :concern | :condition, _) => panic("this kind has no deadline")
     },
   }
+}
+
+// A long list of names would widen every row.
+fn in_brief(place: Place) -> Text {
+  if place is :areas(named, _) and named.size > 3 { "{named.size} areas" } else { "{place}" }
 }
 
 pub fn report(office: Office, today: Date) -> Text {

@@ -325,3 +325,17 @@ test "saved labels with nothing to see in them are one plot, which is still owed
   expect record.due() == ["2027-02-01 in 25 days office Highway 9 Pad 5 review to 1 m"]
   expect Record.from_json(record.to_json()) == record
 }
+
+test "only the deadline list counts a matter's areas, and only if it names more than three" {
+  var record = opened()
+  record.on(12, 14, revise([1, 2, 3, 4].map(tower => plan("T{tower}", "A{tower}", "1m"))))
+  record.on(12, 15, raise(:survey, "T1 T2 T3 T4"))
+  record.on(12, 15, raise(:information, "T1 T2 T3"))
+  expect record.due().filter(row => row.contains(" agency ")) == [
+    "2026-12-29 OVERDUE 9 days agency Highway 9 T1, T2, T3 5 send the information",
+    "2027-02-13 in 37 days agency Highway 9 4 areas 4 send the survey report",
+  ]
+  for report in [record.summary(highway, today), staff.status(record, highway)] {
+    expect report.contains("Survey request of 2026-12-15 (T1, T2, T3, T4)")
+  }
+}
