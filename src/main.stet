@@ -99,6 +99,7 @@ fn show(record: Record, report: Report, today: Date) -> Text {
     :deadlines => deadlines.report(record.office, today)
     :overview => staff.overview(record.office)
     :status(project) => staff.status(record, project)
+    :periods => staff.periods_history(record)
     :history(project) => staff.history(record, project)
     :summary(project) => record.summary(project, today)
   }

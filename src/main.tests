@@ -94,6 +94,24 @@ test "confidential text on any entry reaches staff, and never the summary" with 
   })
 }
 
+test "the history with no project has the periods alone, and their confidential text"
+    with scenarios {
+  with_highway(() => {
+    _ = consult("raise H9 survey --all --confidential 'A camp.'")
+    longer = periods.replace("30", "45")
+    _ = consult("periods {longer} --on 2026-12-20 --confidential 'Council resolution 12'")
+    expect consult("history") == """
+      STAFF ONLY. This may hold confidential text. Don't send it to the agency.
+
+      1. 2027-03-01 Periods in days: review 30, information 14, survey 60, discovery 2
+      5. 2026-12-20 (logged 2027-03-01) Periods in days: review 45, information 14, survey 60, discovery 2
+        CONFIDENTIAL: Council resolution 12
+
+      """
+    expect not (consult("history H9") + consult("summary H9")).contains("resolution")
+  })
+}
+
 test "a refusal exits with 1, a mistyped command with 2, and neither touches the record"
     with scenarios {
   with_highway(() => {

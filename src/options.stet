@@ -42,7 +42,7 @@ pub type Command =
   | void(project: Name, entry: Int, ReleaseOption)  // take back an entry that was logged in error
   | deadlines  // for staff: list every deadline that's running
   | status(project: Name?)  // for staff: show where all projects stand, or one in full
-  | history(project: Name)  // for staff: list a project's entries
+  | history(project: Name?)  // for staff: list a project's entries, or those that set the periods
   | summary(project: Name)  // for the agency: show where a project stands
 
 pub data PeriodOptions {
@@ -114,7 +114,7 @@ pub Plan is Shown, FromText {
 
 pub type Request = start(Periods) | log(Event) | show(Report)
 
-pub type Report = deadlines | overview | status(Name) | history(Name) | summary(Name)
+pub type Report = deadlines | overview | status(Name) | periods | history(Name) | summary(Name)
 
 pub fn Command.request(self) -> Request {
   match self {
@@ -146,7 +146,8 @@ pub fn Command.request(self) -> Request {
     :deadlines => :show(:deadlines)
     :status(none) => :show(:overview)
     :status(some(project)) => :show(:status(project))
-    :history(project) => :show(:history(project))
+    :history(none) => :show(:periods)
+    :history(some(project)) => :show(:history(project))
     :summary(project) => :show(:summary(project))
   }
 }

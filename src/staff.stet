@@ -1,4 +1,4 @@
-// Reports that stay in the office. A project's status and history include confidential text.
+// Reports that stay in the office. A project's status and each history include confidential text.
 import unicode
 import ./area { Area, Part }
 import ./entry { Action, Change, Entry, Reply, Scope, Submission }
@@ -89,7 +89,15 @@ pub fn receipt(record: Record, number: Int, releases: [Release] = []) -> Text {
 pub fn history(record: Record, project: Name) -> Text {
   lines = record.lines.filter(line => line.entry.is_about(project))
   if lines.is_empty() { fail Refusal.no_such_project(project) }
+  list_entries(record, lines)
+}
 
+// Every entry that set the office's periods.
+pub fn periods_history(record: Record) -> Text {
+  list_entries(record, record.lines.filter(line => line.entry.event is :set_periods(_)))
+}
+
+fn list_entries(record: Record, lines: [Line]) -> Text {
   voided = record.voided()
   var text = "{warning}\n"
   for line in lines {
