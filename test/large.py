@@ -44,12 +44,13 @@ def save():
         json.dump({"entries": entries}, file)
 
 
-def consult(*arguments):
+def consult(*arguments, exit_code=0):
     started = time.monotonic()
-    output = subprocess.run([os.environ["PROGRAM"], "office.json", "--today", DAY, *arguments],
-                            check=True, stdout=subprocess.PIPE, text=True).stdout
+    ran = subprocess.run([os.environ["PROGRAM"], "office.json", "--today", DAY, *arguments],
+                         capture_output=True, text=True)
     print(f"{arguments[0]}: {time.monotonic() - started:.2f} s")
-    return output
+    assert ran.returncode == exit_code, ran.stderr
+    return ran.stderr if exit_code else ran.stdout
 
 
 log({"set_periods": {"review": 30, "information": 14, "survey": 60, "discovery": 2}})
@@ -90,3 +91,30 @@ rows = [row.split() for row in consult("deadlines").splitlines() if "Pipeline" i
 assert sum(row[8] == str(latest) for row in rows) == PIPELINE_AREAS
 assert consult("summary", "Pipeline").count("Work must stop.") == 2 * len(held)
 assert consult("status", "Pipeline").count("WORK STOPPED") == 2 * len(held)
+
+# Each area moves onto a plot that a new one then shares. Voiding the move would free the new ones.
+moved = change("Pipeline", {"submit": {"areas": [plan("Area", area, [99], 1)
+                                                 for area in range(PIPELINE_AREAS)]}})
+plans = [plan("Yard", area, [99], 1) for area in range(PIPELINE_AREAS)]
+latest = change("Pipeline", {"submit": {"areas": plans}})
+change("Pipeline", {"reschedule": {"entry": latest, "due": "2027-06-01"}})
+change("Pipeline", {"raise": {"kind": "survey", "scope": {"areas": held}}})
+
+# The same plans are agreed, sent again and objected to, again and again.
+for _ in range(PIPELINE_REVISIONS):
+    plans = [plan("Pit", area, [100], 1) for area in range(PIPELINE_AREAS)]
+    reply = {"scope": "all", "by": "THPO"}
+    reply["submission"] = change("Pipeline", {"submit": {"areas": plans}})
+    change("Pipeline", {"agree": dict(reply)})
+    reply["submission"] = change("Pipeline", {"submit": {"areas": plans}})
+    change("Pipeline", {"close": change("Pipeline", {"object": {"reply": reply}})})
+save()
+
+assert "Agreed." not in consult("summary", "Pipeline")
+assert f" {len(held)} areas " in consult("deadlines")
+assert consult("history").count("secret") == 1
+
+# Ten stops and the survey are on half of the areas, and the last concern is still open on one.
+released = 11 * len(held) + 1
+assert consult("void", "Pipeline", str(moved), exit_code=1).count("Yard") == released
+assert consult("void", "Pipeline", str(moved), "--release").count("Yard") == released
