@@ -2,6 +2,7 @@
 import time { Date }
 import ./extent { Depth, Extent, Spot }
 import ./names { Name, Plot }
+import ./take_backs { Objected }
 
 // No passing of time changes an answer, so silence stays silence.
 pub type Answer = silence | objected(on: Date) | agreed(on: Date)
@@ -28,7 +29,7 @@ pub type Version {
   pub readonly kept: Extent,
   // The position of the first version that had kept all of this one's ground when it arrived. It's
   // this one's own if it brought in any ground.
-  pub readonly repeats: Int,
+  pub readonly repeats: Size,
 }
   claim @answer == (@answers.last() else :silence)
   claim every spot: Spot {
@@ -48,14 +49,6 @@ pub spec fn Version.is_of(self, submission: Int, received: Date, extent: Extent)
 pub spec fn keeps_plans(earlier: [Version], later: [Version]) -> Bool {
   later.size >= earlier.size
     and every at, was in earlier { later[at].is_of(was.submission, was.received, was.submitted) }
-}
-
-// An objection to the version at this position.
-data Objected { position: Int, on: Date }
-
-// Whether an agreement of that date, to the version at that position, came before this objection.
-fn Objected.follows(self, position: Int, agreed_on: Date) -> Bool {
-  position < @position and agreed_on <= @on
 }
 
 pub type Area {
@@ -85,6 +78,27 @@ pub type Area {
     }
   }
 
+  // A version repeats just those that had all of its ground, and have kept it since.
+  claim every at, version in @versions, earlier in 0..at {
+    if earlier >= version.repeats {
+      @versions[earlier].submitted.includes(version.submitted)
+    } else {
+      not @versions[earlier].kept.includes(version.submitted)
+    }
+  }
+
+  // Only an objection to plans that repeat agreed ones takes anything back. And whichever was
+  // logged first, no agreement stands against an objection of its date or later to plans that
+  // repeat it.
+  claim every taken in @take_backs { taken.has_grounds(@versions) }
+  claim every objection: Objected {
+    if objection.is_among(@versions) { objection.is_heeded(@versions, @take_backs) }
+  }
+
+  claim every method {
+    every taken in old @take_backs { @take_backs.has(taken) }
+  }
+
 // An area that has no ground until it's first submitted.
 internal fn Area.new(take name: Name, on: Date, depth: Depth) -> Area {
   claim result.versions.is_empty()
@@ -92,9 +106,33 @@ internal fn Area.new(take name: Name, on: Date, depth: Depth) -> Area {
   Area { name, extent: Extent { plots: Set(), depth }, changed_on: on, versions: [] }
 }
 
+spec fn Area.is_taken_back(self, position: Int) -> Bool {
+  @versions.get(position)?.answer is some(:agreed(on))
+    and any taken in @take_backs { position < taken.position and on <= taken.on }
+}
+
+// An agreement to an earlier submission stands, with this date or an earlier one, and that
+// submission had kept all of these plans' ground when they arrived.
+spec fn Area.has_only_agreed_ground(self, plans: Version, position: Int, on: Date) -> Bool {
+  any earlier, version in @versions {
+    plans.repeats <= earlier < position
+      and version.submission < plans.submission
+      and @answer_at(earlier) is :agreed(agreed_on)
+      and agreed_on <= on
+  }
+}
+
 // The answer that stands for the version at this position. It's as if an agreement that was taken
 // back had never been given.
 pub fn Area.answer_at(self, position: Int) -> Answer {
+  require 0 <= position < @versions.size
+
+  claim if @is_taken_back(position) {
+    result is not :agreed(_)
+  } else {
+    result == @versions[position].answer
+  }
+
   version = @versions[position]
   if version.answer is :agreed(on) and @take_backs.any(taken => taken.follows(position, on)) {
     return version.answers.last_where(answer => answer is :objected(_)) else :silence
@@ -178,6 +216,10 @@ internal fn Area.submit(edit self, submission: Int, received: Date, due: Date, e
     @versions[at].answer == was.answer and @versions[at].due == was.due
   }
 
+  claim every at, was in old @versions {
+    (at >= @versions[@versions.size - 1].repeats) == was.kept.includes(extent)
+  }
+
   // What was agreed and is still in the area stays agreed, and nothing else is.
   claim every spot: Spot {
     @is_agreed_at(spot) == ((old self).is_agreed_at(spot) and extent.has(spot))
@@ -215,12 +257,22 @@ internal fn Area.answer(edit self, submission: Int, answer: Answer) {
     }
   }
 
+  // An objection to plans that had only agreed ground takes back the agreements before it.
+  claim every position, plans in old @versions {
+    if plans.submission == submission
+        and answer is :objected(on)
+        and (old self).has_only_agreed_ground(plans, position, on) {
+      @take_backs.has(Objected { position, on })
+    }
+  }
+
   claim @versions.size == old @versions.size and every at, was in old @versions {
     @versions[at].is_with(was, if was.submission == submission { answer } else { was.answer })
   }
 
   claim every plot: Plot, since: Date { @has_had(plot, since) == (old self).has_had(plot, since) }
 
+  first = @versions.find_where(version => version.submission == submission) else return
   for edit version in @versions {
     if version.submission == submission {
       version.answer = answer
@@ -228,44 +280,7 @@ internal fn Area.answer(edit self, submission: Int, answer: Answer) {
     }
   }
 
-  // An agreement that's logged late can show that an objection had only agreed ground. These are
-  // judged in order of date, since what one takes back doesn't count toward the next.
-  for objection in @objections_since(submission, answer.date() else return) {
-    if not @take_backs.has(objection) and @had_only_agreed_ground(objection) {
-      @take_backs.push(objection)
-    }
-  }
-}
-
-// The objections of this date or later, to this submission or a later one, earliest first.
-fn Area.objections_since(self, submission: Int, date: Date) -> List<Objected> {
-  var objections = List<Objected>()
-  for position, version in @versions {
-    if version.submission < submission { continue }
-    for answer in version.answers {
-      if answer is :objected(on) and on >= date { objections.push(Objected { position, on }) }
-    }
-  }
-
-  objections.sort_by(objection => objection.on)
-  objections
-}
-
-// Each version has kept all the ground that earlier ones have, so one agreement has to cover it.
-fn Area.had_only_agreed_ground(self, objection: Objected) -> Bool {
-  for position in reverse @versions[objection.position].repeats..objection.position {
-    if @was_agreed_on(position, objection.on) { return true }
-  }
-
-  false
-}
-
-// Whether an agreement to the version at this position stood at any time that day.
-fn Area.was_agreed_on(self, position: Int, day: Date) -> Bool {
-  answers = @versions[position].answers
-  if answers.has(:agreed(day)) { return true }
-  answers.last_where(answer => answer.date() is some(on) and on < day) is some(:agreed(agreed_on))
-    and not @take_backs.any(taken => taken.on < day and taken.follows(position, agreed_on))
+  take_backs.add_new(edit @take_backs, @versions, first, answer.date() else return)
 }
 
 internal fn Area.reschedule(edit self, submission: Int, due: Date) {
@@ -287,7 +302,7 @@ internal fn Area.reschedule(edit self, submission: Int, due: Date) {
 // Whether the tribe has agreed to all of the area as it now stands.
 pub fn Area.is_agreed(self) -> Bool {
   claim if result {
-    every spot: Spot {
+    not @is_withdrawn() and every spot: Spot {
       if @extent.has(spot) { @is_agreed_at(spot) }
     }
   }

@@ -8,9 +8,9 @@ import ./names { Name, Plot, has_key }
 import ./refusal { Refusal, Release, check_not_before, due_date }
 import ./rules {
   adds_plan, agrees_only_as_logged, agrees_to_no_more, answers_as_logged, frees_no_ground,
-  is_ground_of, is_where_objected, keeps_agreements, keeps_areas, keeps_every_rule, keeps_matters,
-  opens_matters_as_logged, plans_as_logged, remembers_ground, times_matters, times_reviews,
-  withdraws,
+  is_ground_of, is_where_objected, keeps_agreements, keeps_areas, keeps_every_rule, keeps_hold,
+  stays_held, keeps_matters, opens_matters_as_logged, plans_as_logged, remembers_ground,
+  times_matters, times_reviews, withdraws,
 }
 
 pub type Project {
@@ -89,7 +89,13 @@ fn Project.plots_held(self, matter: Matter) -> Set<Plot> {
   if not matter.is_open() { return Set() }
   :areas(named, ground) = matter.place else return Set()
   var plots = copy ground
-  for name in named {
+  for at, name in named {
+    invariant every plot: Plot {
+      plots.has(plot)
+        == (ground.has(plot)
+          or any done in named[..at] { @has_had(done.key(), plot, matter.raised_on) })
+    }
+
     if @areas.get(name.key()) is some(area) { plots.add_all(area.plots_since(matter.raised_on)) }
   }
 
@@ -102,23 +108,33 @@ internal fn Project.releases(self, after: Project) -> List<Release> {
   claim result.is_empty() == frees_no_ground(self, after)
 
   var releases = List<Release>()
-  for matter in @matters {
-    held = @plots_held(matter)
-    if held.is_empty() { continue }
-    var areas = List<Name>()
-    for _, area in after.areas {
-      if area.extent.plots.has_any(held)
-          and not after.matters.any(
-            later => later.number == matter.number and after.holds(later, area)
-          ) {
-        areas.push(area.name)
-      }
-    }
+  for at, matter in @matters {
+    invariant releases.is_empty() == every done in @matters[..at] { keeps_hold(self, done, after) }
 
+    areas = @areas_freed(matter, after)
     if not areas.is_empty() { releases.push(Release { matter: matter.number, areas }) }
   }
 
   releases
+}
+
+fn Project.areas_freed(self, matter: Matter, after: Project) -> List<Name> {
+  claim result.is_empty() == keeps_hold(self, matter, after)
+
+  held = @plots_held(matter)
+  if held.is_empty() { return [] }
+  var freed = List<Name>()
+  for _, area in after.areas {
+    invariant freed.is_empty()
+      == every key, done in after.areas { _rest.has(key) or stays_held(self, matter, after, done) }
+
+    if not area.extent.plots.has_any(held) { continue }
+    if not after.matters.any(later => later.number == matter.number and after.holds(later, area)) {
+      freed.push(area.name)
+    }
+  }
+
+  freed
 }
 
 // Applies the entry that has this number. Each action checks everything before it changes anything.
@@ -299,12 +315,29 @@ spec fn marks_answers(
   }
 }
 
+// Ground has only become agreed in the named areas, by an agreement to a submission that had it.
+spec fn agrees_only_to(
+  before: Project,
+  named: [Name],
+  submission: Int,
+  answer: Answer,
+  after: Project,
+) -> Bool {
+  every key: Text, spot: Spot {
+    if after.is_agreed_at(key, spot) and not before.is_agreed_at(key, spot) {
+      answer is :agreed(_) and has_key(named, key) and before.was_submitted(key, submission, spot)
+    }
+  }
+}
+
 fn Project.answer(edit self, named: [Name], submission: Int, answer: Answer) {
   claim marks_answers(old self, named, submission, answer, self)
+  claim agrees_only_to(old self, named, submission, answer, self)
   claim keeps_areas(old self, self)
 
   for at, name in named {
     invariant marks_answers(old self, named[..at], submission, answer, self)
+    invariant agrees_only_to(old self, named[..at], submission, answer, self)
 
     edit area = @areas.get(name.key()) else panic("the area was checked")
     area.answer(submission, answer)

@@ -289,16 +289,19 @@ spec fn takes_step(was: Matter, on: Date, action: Action, periods: Periods, now:
   }
 }
 
-// A void of plans has this rule in place of those above. An area that's left with a plot which a
-// matter held is still under that matter.
+// A void of plans has this rule in place of those above.
 pub spec fn frees_no_ground(before: Project, after: Project) -> Bool {
-  every matter in before.matters {
-    every _, area in after.areas {
-      if any plot in area.extent.plots { before.holds_plot(matter, plot) } {
-        any later in after.matters {
-          later.number == matter.number and after.is_under(later, area)
-        }
-      }
+  every matter in before.matters { keeps_hold(before, matter, after) }
+}
+
+pub spec fn keeps_hold(before: Project, matter: Matter, after: Project) -> Bool {
+  every _, area in after.areas { stays_held(before, matter, after, area) }
+}
+
+// If the area is left with a plot that the matter held, it's still under that matter.
+pub spec fn stays_held(before: Project, matter: Matter, after: Project, area: Area) -> Bool {
+  (every plot in area.extent.plots { not before.holds_plot(matter, plot) })
+    or any later in after.matters {
+      later.number == matter.number and after.is_under(later, area)
     }
-  }
 }
