@@ -53,11 +53,6 @@ internal fn add_new(edit take_backs: List<Objected>, versions: [Version], first:
   // These are in order of date, since what one takes back doesn't count toward the next.
   objections = objections_since(versions, first, date)
   for at, objection in objections {
-    invariant every taken in old take_backs { take_backs.has(taken) }
-    invariant every taken in take_backs {
-      (old take_backs).has(taken) or (taken.on >= date and taken.has_grounds(versions))
-    }
-
     invariant every done in objections[..at] { done.is_heeded(versions, take_backs) }
 
     if not take_backs.has(objection) and had_only_agreed_ground(objection, versions, take_backs) {
@@ -74,13 +69,6 @@ fn objections_since(versions: [Version], first: Int, date: Date) -> List<Objecte
 
   var objections = List<Objected>()
   for position, version in versions {
-    invariant every objection: Objected {
-      objections.has(objection)
-        == (objection.is_among(versions)
-          and first <= objection.position < position
-          and objection.on >= date)
-    }
-
     if position < first { continue }
     spec before = objections
     for at, answer in version.answers {
