@@ -1,10 +1,10 @@
 # Notes
 
 ## Open questions about the spec
-- **Should an objection to replaced plans take back an agreement to later ones?** The tribe agrees
-  to 3, the agency sends the same ground as 5 and again as 6, and the tribe agrees to 6 and then
-  objects to 5. Only agreements to earlier submissions are taken back, so the one to 6 counts as the
-  tribe agreeing again, and the area is agreed once the objection is closed. Objecting to 6 ends that.
+- **Does an agreement to the objected plans themselves make their ground "already agreed"?** The
+  tribe agrees to A1 to 1 m in 3 and to 2 m in 5, and then objects to A1 in 5. As for a whole area,
+  only agreements to earlier submissions count. So the objection replaces the agreement to 5, and A1
+  stays agreed to 1 m under 3. Objecting to A1 in 3 ends that.
 
 ## Rules that must always hold
 1. Silence is never recorded as the tribe's agreement. Only an agreement that staff logged makes an
@@ -17,14 +17,19 @@
 4. An area is never shown as agreed while a stop, an objection, a concern or a request is open on it.
 5. Nothing from a confidential field gets into the summary for the agency.
 6. Every review that the office still owes is on the deadline list, even when it's overdue. It owes
-   one for any ground in an area that isn't agreed, unless the tribe has objected to that area's
-   latest plans.
+   one for any ground in an area that isn't agreed, unless the tribe has objected to that plot in
+   the area's latest plans.
 7. An entry that was logged is never lost, and one that was refused changes nothing.
-8. Once the tribe objects to plans that had only agreed ground, that ground isn't agreed until the
-   tribe agrees again, or the objection is voided.
+8. Once the tribe objects to ground that was all agreed, that ground isn't agreed until the tribe
+   agrees again, or the objection is voided. An agreement to later plans counts as agreeing again.
 9. Voiding plans never frees an area's ground from an open matter unless staff say so.
 10. Labels that differ only in the kind or number of spaces between words, or in invisible
     characters, are one plot.
+11. An agreement never makes ground agreed that it left out, or takes that ground off the deadline
+    list.
+12. A plot's statement says "Agreed" only if its whole depth is agreed, and nothing but a condition
+    holds it.
+13. A matter on plots holds them through every revision until staff close it.
 
 ## Other rules
 - A boundary is a set of plots, and a label has to mean the same ground throughout a project.
@@ -39,24 +44,40 @@
 - Once a submission is objected to for an area, that area's next submission is owed a review,
   whatever its size, and whether the objection is open, closed or logged later. The review is one
   part, with that submission's number, date and deadline, also once it's answered. It takes in all
-  of that submission's ground that has stayed in the area and isn't agreed.
+  of that submission's ground that has stayed in the area and isn't agreed. After an objection to
+  some plots, it takes in only those, and the others keep their own deadlines.
 - Ground that's agreed under an earlier submission is shown under that one, even if the agreement
   was logged after the later review began or was answered.
 - An answer to a submission also answers for earlier ground that's still in it.
-- An answer covers an area as it was submitted. To agree to less, raise a condition or ask for new plans.
+- An answer covers an area as it was submitted, unless it's limited. An agreement for one area can be
+  limited to some plots, to all but some, and to a depth from the surface. An objection for one area
+  can be limited to some plots, at every depth. The rest stays as it was.
+- A limit is checked against the submission that's answered, and not against the area as it is now.
+  It's refused if it lists a plot that wasn't there, leaves no plot, or is deeper than those plans.
+- Where answers to one submission overlap, the last one counts there, with its date. Where agreements
+  to several submissions do, the one to the earliest submission is shown.
+- Each part has one line for each answer and date: agreements by date, then an objection, and then
+  ground with no answer. In a line, plots with the same depths go together, by shallowest start and
+  then shallowest end. A review's row lists only the ground with no answer.
 - An agreement belongs to its area's name. A renamed area is reviewed afresh, even on the same plots.
 - A matter's date, and not when it was logged, decides which plots its areas have had since. Both the
   old and the new plots count for a revision on that very day, and an area that was already withdrawn
   counts as having its last plots. Plans that are logged late never take away a plot that the matter
   held when it was logged.
-- An objection also holds the plots in the submission that it answers.
+- An objection also holds the plots in the submission that it answers. One that's limited to some
+  plots is a matter on those plots alone.
+- A matter on plots holds them at every depth, under any area's name. It doesn't grow with an area,
+  and an area with none of them is free of it. Reports name all of its plots, in the order typed.
+- Each plot of such a matter has to be in plans that were logged before it, even replaced or withdrawn
+  ones. The last plans that had one of them can't be voided while the matter's entry counts.
 - A matter raised with `--all` also holds areas that are added later.
 - An agreement closes no matter, and closing a matter agrees to nothing.
-- An objection meets the review's deadline, and opens a matter. It replaces an agreement to the same
-  submission. An agreement that it doesn't replace or take back stands again once it's closed.
+- An objection meets the review's deadline, and opens a matter. It replaces agreements to the same
+  submission, on its own plots. An agreement that it doesn't replace or take back stands again once it's closed.
 - An objection judges each of its areas separately. Ground counts as already agreed if an agreement
   to an earlier submission stood at any time on the objection's date, and the ground had stayed in
-  the area from that submission to the one that's objected to.
+  the area from that submission to the one that's objected to. Several agreements can add up to that.
+  An objection to some plots judges those together, and takes agreements back on them alone.
 - Only a void brings back an agreement that was taken back. An earlier objection that's logged late
   doesn't, even if it shows that some of the ground was no longer agreed.
 - `raise PROJECT objection` opens that matter without answering any submission.
@@ -65,10 +86,14 @@
   stays open until it's closed.
 - When several things are true of an area, its standing is the first of: stopped, objection, concern,
   survey needed, information needed, withdrawn, under review, not agreed, agreed with conditions, agreed.
+- A plot's standing comes in the same way from its own ground, the matters on plots that list it, and
+  every matter on areas or on the whole project that holds its area. The summary gives a line for each
+  standing only if a matter on plots holds the area, and its plots differ.
 - The summary doesn't show the office's own deadlines, or say that one has passed.
 - A deadline uses the periods that were last logged before its entry. It's overdue from the next day.
 - No entry can be dated in the future. Plans can't be dated before the area's last change, an answer
-  before its submission or the last answer to it, or a step in a matter before the step that it follows.
+  before its submission or that area's last answer to it, even on other plots, or a step in a matter
+  before the step that it follows.
 - A matter's new due date is for whoever's turn it is. So that entry can't be dated before the matter
   was raised or its material arrived, and the arrival can't be voided while a later new due date counts.
   That's checked on logging, and a saved record that breaks it still opens.
@@ -88,4 +113,5 @@
 - A depth has at most three decimal places, and 0 means work on the surface, which is still reviewed.
 - A plan on the command line has one area and one depth. So there an area's name can't have `=` in it,
   and a plot's label can't have `=`, `@` or a comma.
-- An option that takes one value is refused if it's given twice.
+- An option that takes one value is refused if it's given twice. So are `--plots` and `--except`,
+  which each take one list with commas.
