@@ -25,6 +25,7 @@ pub type Damaged = record.Damaged
 // Names and ground. Make a Name, a Plot or a Depth with its `read`.
 pub type Name = names.Name
 pub type Plot = names.Plot
+pub type Plots = names.Plots
 pub type Depth = extent.Depth
 pub type Extent = extent.Extent
 pub type Spot = extent.Spot

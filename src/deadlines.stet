@@ -13,7 +13,7 @@ pub data Item {
   owed_by: Party,
   project: Name,
   entry: Int,   // the submission or the matter
-  areas: Text,  // their names, or their count if a matter names more than three
+  areas: Text,  // their names or a matter's plots, or a count if it has more than three
   task: Text,
 }
 
@@ -154,7 +154,11 @@ fn matter_item(project: Project, matter: Matter) -> Item? {
 
 // A long list of names would widen every row.
 fn in_brief(place: Place) -> Text {
-  if place is :areas(named, _) and named.size > 3 { "{named.size} areas" } else { "{place}" }
+  match place {
+    :areas(named, _) if named.size > 3 => "{named.size} areas"
+    :plots(plots) if plots.size > 3 => "{plots.size} plots"
+    else => "{place}"
+  }
 }
 
 pub fn report(office: Office, today: Date) -> Text {

@@ -2,7 +2,7 @@
 // number.
 import time { Date }
 import ./extent { Extent }
-import ./names { Name, has_key }
+import ./names { Name, Plots, has_key }
 
 // `on` is the day that it happened, which may be before the day that it's logged.
 pub data Entry { on: Date, event: Event }
@@ -60,12 +60,14 @@ pub data AreaPlan { name: Name, extent: Extent }
 // areas.
 pub data Reply { submission: Int, scope: Scope, by: Name }
 
-pub type Scope = all | areas(List<Name>)
+// Only a matter can be on `:plots`, since an answer is always for some area.
+pub type Scope = all | areas(List<Name>) | plots(Plots)
 
 pub spec fn Scope.takes_in(self, area_key: Str) -> Bool {
   match self {
     :all => true
     :areas(named) => has_key(named, area_key)
+    :plots(_) => false
   }
 }
 

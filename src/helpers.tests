@@ -5,7 +5,7 @@ import ./entry {
   Submission,
 }
 import ./extent { Depth, Extent }
-import ./names { Name, Plot }
+import ./names { Name, Plot, Plots }
 import ./record { Record }
 
 pub fn name(text: Str) -> Name { Name.read(text) else panic("the test's name is valid") }
@@ -15,8 +15,12 @@ pub fn plot(text: Str) -> Plot { Plot.read(text) else panic("the test's plot is 
 pub fn depth(text: Str) -> Depth { Depth.read(text) else panic("the test's depth is valid") }
 
 // `plots` has a space between labels.
+pub fn listed(plots: Str) -> Plots {
+  Plots { listed: Set.of(plots.words().map(label => plot(label))) }
+}
+
 pub fn dig(plots: Str, deepest: Str) -> Extent {
-  Extent { plots: Set.of(plots.words().map(label => plot(label))), depth: depth(deepest) }
+  Extent { plots: listed(plots).listed, depth: depth(deepest) }
 }
 
 // Day 1 is 2027-01-01.
@@ -64,6 +68,10 @@ pub fn object(submission: Int, areas: Str) -> Action {
 
 pub fn raise(kind: Kind, areas: Str, public_text: Str = "") -> Action {
   :raise(NewMatter { kind, scope: scope(areas), public_text })
+}
+
+pub fn raise_on(kind: Kind, plots: Str) -> Action {
+  :raise(NewMatter { kind, scope: :plots(listed(plots)) })
 }
 
 // After the opening entries, entry n is on day n. So the first action is entry 3.

@@ -158,6 +158,7 @@ spec fn is_from(kind: Kind, place: Place, action: Action) -> Bool {
     :whole_project => raised.scope is :all
     :areas(named, _) => raised.scope is :areas(listed)
       and every key: Text { has_key(named, key) == has_key(listed, key) }
+    :plots(held) => raised.scope is :plots(plots) and identical(held, plots.listed)
   }
 }
 

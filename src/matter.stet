@@ -1,18 +1,20 @@
 // Something that the office has raised about a project, and that stays open until staff close it.
 import time { Date }
 import ./entry { Kind, Periods }
-import ./names { Name, Plot }
+import ./names { Name, Plot, plot_phrase }
 import ./refusal { Refusal, check_not_before, due_date }
 
-// The areas that a matter was raised on, and the plots that it was put on when it was logged. It
-// reaches further as those areas change, so ask `Project.holds` which areas are under it.
-pub type Place = whole_project | areas(names: List<Name>, ground: Set<Plot>)
+// What a matter is on. `:areas` has the areas that it was raised on, and the plots that it was put
+// on when it was logged. That reaches further as those areas change, while `:plots` never does. Ask
+// `Project.holds` which areas are under it.
+pub type Place = whole_project | areas(names: List<Name>, ground: Set<Plot>) | plots(Set<Plot>)
 
 pub Place is Shown {
   fn text(self) -> Text {
     match self {
       :whole_project => "whole project"
       :areas(named, _) => named.map(name => "{name}").join(", ")
+      :plots(plots) => plot_phrase(plots)
     }
   }
 }

@@ -3,7 +3,7 @@
 import time { Date }
 import ./deadlines
 import ./entry { Action, Change, Entry, Kind, Mistake, NewDueDate, NewProject, Periods, Submission }
-import ./helpers { day, depth, name, object, plan, plot, raise, record_after, reply }
+import ./helpers { day, depth, name, object, plan, plot, raise, raise_on, record_after, reply }
 import ./record { Record }
 import ./standing { Standing, standing_of }
 
@@ -49,6 +49,10 @@ table Ground | labels: Str {
   abc        | "A B C"
 }
 
+fn Ground.phrase(self) -> Text {
+  if @labels.size == 1 { "plot {@labels}" } else { "plots {@labels.replace(" ", ", ")}" }
+}
+
 // A record starts with the usual periods.
 table Pace | review: Int | information: Int | survey: Int | discovery: Int {
   usual    | 30          | 14               | 60          | 2
@@ -66,6 +70,7 @@ type Step =
   | agree(Sites, Int)
   | object(Sites, Int)
   | raise(Kind, Sites)
+  | raise_on(Kind, Ground)
   | receive(Int)
   | respond(Int)
   | close(Int)
@@ -88,6 +93,14 @@ fn Step.plan_for(self, site: Site) -> Plan? {
 
 fn Step.withdrawn(self) -> List<Site> {
   if self is :replace(site, _) | :withdraw(site) { [site] } else { [] }
+}
+
+fn Step.raised(self) -> Kind? {
+  match self {
+    :raise(kind, _) | :raise_on(kind, _) => kind
+    :object(_, _) => Kind.objection
+    else => none
+  }
 }
 
 fn Step.changed(self) -> List<Site> { @plans().map(planned => planned.site) + @withdrawn() }
@@ -299,13 +312,18 @@ fn Model.has_plot(self, site: Site, label: Str) -> Bool {
   @in_area_since(site, Spot { label, dig: :surface }) is not none
 }
 
-// An open matter, with the areas that it names and the plots that it holds.
+// An open matter, with the areas that it names and the plots that it holds. One on plots names
+// none.
 data Hold { number: Int, kind: Kind, places: List<Site>, labels: Text }
 
 fn Model.holds(self) -> List<Hold> {
   var holds = List<Hold>()
   for fact in @facts {
     if @has(:close(fact.number)) { continue }
+    if fact.step is :raise_on(kind, ground) {
+      holds.push(Hold { number: fact.number, kind, places: [], labels: ground.labels })
+    }
+
     (kind, places, answered) = match fact.step {
       :raise(kind, :all) => (kind, copy Site.all[..], fact.number)
       :raise(kind, sites) => (kind, sites.listed(), fact.number)
@@ -384,11 +402,11 @@ fn Model.deadlines(self) -> List<Row> {
     number = fact.number
     reviews = fact.step.changed().filter(site => @unanswered(site).has(number))
     pace = @pace_at(number)
-    var due = fact.on + match fact.step {
+    var due = fact.on + match fact.step.raised() {
       _ if not reviews.is_empty() => pace.review
-      :raise(:information, _) => pace.information
-      :raise(:survey, _) => pace.survey
-      :raise(:discovery, _) => pace.discovery
+      some(:information) => pace.information
+      some(:survey) => pace.survey
+      some(:discovery) => pace.discovery
       else => continue
     }
 
@@ -401,15 +419,16 @@ fn Model.deadlines(self) -> List<Row> {
       running.push(Row { due: day(due), entry: number, areas: site.name, is_ours: true })
     }
 
-    :raise(kind, sites) = fact.step else continue
+    kind = fact.step.raised() else continue
     if @has(:close(number)) or @has(:respond(number)) { continue }
     running.push(Row {
       due: day(due),
       entry: number,
-      areas: if sites is :all {
-        "whole project"
-      } else {
-        sites.listed().map(site => site.name).join(", ")
+      areas: match fact.step {
+        :raise(_, :all) => "whole project"
+        :raise(_, sites) => sites.listed().map(site => site.name).join(", ")
+        :raise_on(_, ground) => ground.phrase()
+        else => panic("no other matter has a deadline")
       },
       is_ours: kind is :discovery or @has(:receive(number)),
     })
@@ -423,11 +442,7 @@ fn Model.fact(self, number: Int) -> Fact? { @facts.first_where(fact => fact.numb
 // The kind of the matter that this entry raised, if it's still open.
 fn Model.open_kind(self, number: Int) -> Kind? {
   if @has(:close(number)) { return none }
-  match (try @fact(number)).step {
-    :raise(kind, _) => kind
-    :object(_, _) => Kind.objection
-    else => none
-  }
+  (try @fact(number)).step.raised()
 }
 
 // Whether this step can't be dated before that earlier fact.
@@ -468,6 +483,9 @@ fn Model.accepts(self, step: Step, on: Int) -> Bool {
     }
     :raise(_, sites) =>
       is_each_once(sites.listed()) and sites.listed().all(site => not @submissions(site).is_empty())
+    :raise_on(_, ground) => ground.labels.words().all(label => {
+      @facts.any(fact => fact.step.plans().any(planned => planned.ground.labels.contains(label)))
+    })
     :receive(matter) => @open_kind(matter) is some(:survey | :information) and not @has(step)
     :respond(matter) => @open_kind(matter) is some(:discovery) and not @has(step)
     :close(matter) => @open_kind(matter) is not none
@@ -489,7 +507,7 @@ fn Model.accepts(self, step: Step, on: Int) -> Bool {
 // Points entry `number` at one of the entries that it could be about, so that most are accepted.
 fn Model.aim(self, step: Step, number: Int) -> Step? {
   submissions = @facts.filter(fact => not fact.step.plans().is_empty())
-  matters = @facts.filter(fact => fact.step is :raise(_, _) | :object(_, _))
+  matters = @facts.filter(fact => fact.step.raised() is not none)
   match step {
     :agree(sites, choice) => :agree(sites, try pick(submissions, choice, number))
     :object(sites, choice) => :object(sites, try pick(submissions, choice, number))
@@ -524,6 +542,7 @@ fn entry_for(job: Job, step: Step, on: Int) -> Entry {
     :agree(sites, submission) => :agree(reply(submission, sites.names))
     :object(sites, submission) => object(submission, sites.names)
     :raise(kind, sites) => raise(kind, sites.names)
+    :raise_on(kind, ground) => raise_on(kind, ground.labels)
     :receive(matter) => :receive(matter)
     :respond(matter) => :respond(matter)
     :close(matter) => :close(matter)
@@ -761,7 +780,9 @@ test "any plans, answers and voids for one area match the model" (exchanges: Exc
 test "every two revisions under a matter, with two other areas on any ground, match the model" {
   set_time_limit(120s)
   var steps: List<Step> = [:submit(:pad, :a, :one), :submit(:pit, each(Ground.b, Ground.bc), :one)]
-  steps.push(each(Step.raise(:stop_work, :pad), Step.object(:pad, 0)))
+  steps.push(
+    each(Step.raise(:stop_work, :pad), Step.raise_on(:stop_work, :a), Step.object(:pad, 0))
+  )
   for _ in 0..2 {
     steps.push(
       each(
@@ -790,7 +811,8 @@ test "voiding any of three revisions, with a matter anywhere among them, matches
     )
   }
 
-  steps.insert(each(0..=3), each(Step.raise(:discovery, :pad), Step.object(:pad, 0)))
+  matter = each(Step.raise(:discovery, :pad), Step.raise_on(:discovery, :c), Step.object(:pad, 0))
+  steps.insert(each(0..=3), matter)
   first = Step.submit_two(
     Plan { site: :pad, ground: :a, dig: :one },
     Plan { site: :road, ground: :b, dig: :one },

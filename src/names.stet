@@ -53,6 +53,17 @@ pub SavedPlot is Shown, FromText {
   }
 }
 
+// The plots that an entry lists.
+pub data Plots { listed: Set<Plot> }
+
+pub Plots is StandIn {
+  fn stand_in(self) -> List<SavedPlot> { @listed.map(plot => SavedPlot { plot }) }
+
+  fn from_stand_in(take saved: List<SavedPlot>) -> Plots? {
+    Plots { listed: Set.of(saved.map(item => item.plot)) }
+  }
+}
+
 // Takes a label that's trimmed and on one line.
 fn tidied(label: Str) -> Text {
   // Each label is read whenever the record is, and most are plain.
@@ -68,6 +79,11 @@ fn tidied(label: Str) -> Text {
 fn in_capitals(label: Str) -> Text { unicode.upper(unicode.name_key(label)) }
 
 pub fn plot_list(plots: Set<Plot>) -> Text { plots.map(plot => plot.label).join(", ") }
+
+// Gives "plot A2" or "plots A2, A3".
+pub fn plot_phrase(plots: Set<Plot>) -> Text {
+  "{if plots.size == 1 { "plot" } else { "plots" }} {plot_list(plots)}"
+}
 
 // Returns the text without surrounding space, or none if it's blank or could break a report's
 // lines.

@@ -6,7 +6,7 @@ import ./entry {
   Objection, Periods, Reply, Scope, Submission,
 }
 import ./extent { Depth, Extent }
-import ./names { Name, Plot, plot_list }
+import ./names { Name, Plot, Plots, plot_list }
 
 // Keeps a tribal preservation office's record of project consultations.
 pub data Options {
@@ -88,8 +88,27 @@ pub data ObjectOptions {
 pub data RaiseOptions {
   area: List<Name>,   // an area that it's about
   all: Bool,          // the whole project, including areas that are added later
+  plots: PlotList?,   // just these plots, as in A1,A2, which the agency will see
   public: Text = "",  // text that the agency will see
-} where all == area.is_empty(), "give either --area or --all"
+}
+  where [not area.is_empty(), all, plots is not none].count(is_given => is_given) == 1,
+    "give one of --area, --all and --plots"
+
+pub type PlotList { plots: Plots }
+
+pub PlotList is Shown, FromText {
+  misfit = "must be plots' labels with commas between them, like A1,A2"
+
+  fn text(self) -> Text { plot_list(@plots.listed) }
+
+  fn read(text: Str) -> PlotList? { PlotList { plots: Plots { listed: try read_plots(text) } } }
+}
+
+fn read_plots(labels: Str) -> Set<Plot>? {
+  var plots = Set<Plot>()
+  for label in labels.split(',') { plots.add(try Plot.read(label)) }
+  plots
+}
 
 pub type Plan { area: AreaPlan }
 
@@ -105,9 +124,7 @@ pub Plan is Shown, FromText {
     (name, some(ground)) = text.cut('=') else return none
     if ground.has('=') { return none }
     (labels, some(depth)) = ground.cut('@') else return none
-    var plots = Set<Plot>()
-    for label in labels.split(',') { plots.add(try Plot.read(label)) }
-    extent = Extent { plots, depth: try Depth.read(depth.trim()) }
+    extent = Extent { plots: try read_plots(labels), depth: try Depth.read(depth.trim()) }
     Plan { area: AreaPlan { name: try Name.read(name), extent } }
   }
 }
@@ -135,8 +152,8 @@ pub fn Command.request(self) -> Request {
       change(project, :object(Objection { reply, public_text: given.public }))
     }
     :raise(project, kind, given) => {
-      raised = NewMatter { kind, scope: scope(given.all, given.area), public_text: given.public }
-      change(project, :raise(raised))
+      subject = given.plots.map(list => Scope.plots(list.plots)) else scope(given.all, given.area)
+      change(project, :raise(NewMatter { kind, scope: subject, public_text: given.public }))
     }
     :receive(project, entry) => change(project, :receive(entry))
     :respond(project, entry) => change(project, :respond(entry))

@@ -50,7 +50,7 @@ pub spec fn Project.has_had(self, area_key: Str, plot: Plot, since: Date) -> Boo
 }
 
 // An open matter holds the areas that it names, and those that have a plot which it was put on or
-// which a named area has had since its date. It holds no others.
+// which a named area has had since its date. It holds no others. One on plots names no area.
 pub spec fn Project.is_under(self, matter: Matter, area: Area) -> Bool {
   matter.is_open() and match matter.place {
     :whole_project => true
@@ -58,14 +58,18 @@ pub spec fn Project.is_under(self, matter: Matter, area: Area) -> Bool {
       or any plot in area.extent.plots {
         ground.has(plot) or any name in named { @has_had(name.key(), plot, matter.raised_on) }
       }
+    :plots(held) => any plot in area.extent.plots { held.has(plot) }
   }
 }
 
-// The plots that an open matter on named areas holds, under any name.
+// The plots that an open matter on named areas or on plots holds, under any name.
 pub spec fn Project.holds_plot(self, matter: Matter, plot: Plot) -> Bool {
-  matter.is_open()
-    and matter.place is :areas(named, ground)
-    and (ground.has(plot) or any name in named { @has_had(name.key(), plot, matter.raised_on) })
+  matter.is_open() and match matter.place {
+    :whole_project => false
+    :areas(named, ground) => ground.has(plot)
+      or any name in named { @has_had(name.key(), plot, matter.raised_on) }
+    :plots(held) => held.has(plot)
+  }
 }
 
 // Neither a new name nor a new shape gets an area out from under an open matter. The named areas'
@@ -75,8 +79,9 @@ pub fn Project.holds(self, matter: Matter, area: Area) -> Bool {
   claim result == @is_under(matter, area)
 
   if not matter.is_open() { return false }
-  :areas(named, ground) = matter.place else return true
   plots = area.extent.plots
+  if matter.place is :plots(held) { return held.has_any(plots) }
+  :areas(named, ground) = matter.place else return true
   key = area.name.key()
   ground.has_any(plots) or named.any(name => name.key() == key) or named.any(name => {
     @areas.get(name.key()) is some(named_area) and named_area.has_had_any(plots, matter.raised_on)
@@ -87,6 +92,7 @@ fn Project.plots_held(self, matter: Matter) -> Set<Plot> {
   claim every plot: Plot { result.has(plot) == @holds_plot(matter, plot) }
 
   if not matter.is_open() { return Set() }
+  if matter.place is :plots(held) { return held }
   :areas(named, ground) = matter.place else return Set()
   var plots = copy ground
   for at, name in named {
@@ -257,6 +263,7 @@ fn Project.areas_answered(self, reply: Reply, on: Date) -> List<Name> {
   named = match reply.scope {
     :all => submitted
     :areas(listed) => listed
+    :plots(_) => fail Refusal.no_areas
   }
 
   check_names(named)
@@ -368,6 +375,7 @@ fn Project.raise(edit self, number: Int, on: Date, raised: NewMatter, periods: P
   place: Place = match raised.scope {
     :all => :whole_project
     :areas(named) => @place(named, on)
+    :plots(plots) => @place_on(plots.listed)
   }
 
   @matters.push(Matter.new(number, on, raised.kind, place, raised.public_text, periods))
@@ -397,6 +405,16 @@ fn Project.place(self, named: [Name], on: Date, submission: Int? = none) -> Plac
   }
 
   :areas(spellings, ground)
+}
+
+// Plans that were replaced or withdrawn count too, since the ground is still there.
+fn Project.place_on(self, plots: Set<Plot>) -> Place {
+  if plots.is_empty() { fail Refusal.no_plots_left }
+  for plot in plots {
+    if not @areas.any((_, area) => area.all_plots.has(plot)) { fail Refusal.no_such_plot(plot) }
+  }
+
+  :plots(plots)
 }
 
 fn Project.reschedule(edit self, moved: NewDueDate) {

@@ -1,6 +1,8 @@
 import ./entry { Kind }
 import ./matter { Deadline }
-import ./helpers { day, name, object, periods, plan, raise, reply, submit, withdraw }
+import ./helpers {
+  day, listed, name, object, periods, plan, raise, raise_on, reply, submit, withdraw,
+}
 
 // Entry n happens on day n.
 fn Project.log(edit self, number: Int, action: Action) {
@@ -112,6 +114,32 @@ test "a matter on the whole project holds areas that are added later" {
   project.log(11, raise(:condition, "all"))
   project.log(12, submit("Yard", "Y", "1m"))
   expect project.held_areas() == ["Pad", "Road", "Yard"]
+}
+
+test "a matter on plots follows them under any name, and doesn't grow with an area" {
+  var project = highway()
+  project.log(11, raise_on(each(Kind.all), "b"))
+  project.log(12, submit("Pad", "A B C", "9m"))
+  expect project.held_areas() == ["Pad"]
+  project.log(13, submit("Pad", "A C", "1m"))
+  expect project.held_areas() == []
+  project.log(14, submit("Yard", "B X", "0m"))
+  expect project.held_areas() == ["Yard"]
+  project.log(15, :close(11))
+  expect project.held_areas() == []
+}
+
+test "a matter can be on any plots that the project has had, and an answer needs an area" {
+  var project = highway()
+  project.log(11, withdraw("Road"))
+  before = copy project
+  expect project.log(12, raise_on(:concern, "A Z")) fails :no_such_plot(_)
+  expect project.log(12, raise_on(:concern, "")) fails :no_plots_left
+  no_area = Reply { ..reply(10, "all"), scope: :plots(listed("A")) }
+  expect project.log(12, :agree(no_area)) fails :no_areas
+  expect project == before
+  project.log(12, raise_on(:concern, "A C"))
+  expect project.held_areas() == ["Pad"]
 }
 
 test "a survey report passes the turn to the office, and leaves the request open" {

@@ -1,6 +1,6 @@
 // Why an entry can't be logged. An entry that's refused changes nothing.
 import time { Date }
-import ./names { Name }
+import ./names { Name, Plot }
 
 // The areas that a void of plans frees from one open matter, though they have plots that it held.
 pub data Release { matter: Int, areas: List<Name> }
@@ -16,7 +16,9 @@ pub type Refusal =
   | project_exists(Name)
   | no_such_project(Name)
   | no_such_area(Name)
+  | no_such_plot(Plot)
   | no_areas
+  | no_plots_left
   | no_plots(area: Name)
   | named_twice(area: Name)
   | already_withdrawn(area: Name)
@@ -43,7 +45,9 @@ pub Refusal is Shown {
       :project_exists(name) => "there's already a project called {name}"
       :no_such_project(name) => "there's no project called {name}"
       :no_such_area(name) => "the project has no area called {name}"
+      :no_such_plot(plot) => "none of the project's plans have had plot {plot}"
       :no_areas => "no area is named"
+      :no_plots_left => "that leaves no plot"
       :no_plots(area) => "{area} has no plots"
       :named_twice(area) => "{area} is named twice"
       :already_withdrawn(area) => "{area} has already been withdrawn"

@@ -1,8 +1,9 @@
 // What staff and the agency are told as plans are revised. Today is 2027-01-07.
 import time { Date }
 import ./deadlines
-import ./entry { Action, AreaPlan, Entry, Mistake, NewDueDate, Submission }
+import ./entry { Action, AreaPlan, Entry, Mistake, NewDueDate, NewMatter, Submission }
 import ./helpers { day, name, object, on_highway, opening, plan, raise, reply, submit }
+import ./names { Plots }
 import ./record { Record }
 import ./staff
 import ./standing { standing_of }
@@ -323,6 +324,13 @@ test "saved labels with nothing to see in them are one plot, which is still owed
   record = Record.from_json(saved)
   expect record.office.project(highway).area(name("Pad")).extent.plots.size == 2
   expect record.due() == ["2027-02-01 in 25 days office Highway 9 Pad 5 review to 1 m"]
+  expect Record.from_json(record.to_json()) == record
+}
+
+test "a library's caller can list a saved plot that has no label, and the record still opens" {
+  var record = Record.from_json(saved_with_two_spellings.replace(`"LOT  1"`, "\"\u{200b}\""))
+  plots = Plots { listed: record.office.project(highway).area(name("Pad")).extent.plots }
+  record.on(12, 1, :raise(NewMatter { kind: :concern, scope: :plots(plots) }))
   expect Record.from_json(record.to_json()) == record
 }
 

@@ -98,13 +98,14 @@ pub spec fn opens_matters_as_logged(
   }
 }
 
-// A matter is put on the areas that its entry names, and on their plots.
+// A matter is put on the areas that its entry names and on their plots, or on just those it lists.
 pub spec fn is_where_raised(project: Project, scope: Scope, on: Date, place: Place) -> Bool {
   match (scope, place) {
     (:all, :whole_project) => true
     (:areas(listed), :areas(named, ground)) => (every key: Text {
       has_key(named, key) == has_key(listed, key)
     }) and is_ground_of(project, named, on, none, ground)
+    (:plots(plots), :plots(held)) => identical(held, plots.listed)
     else => false
   }
 }

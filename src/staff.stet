@@ -2,7 +2,7 @@
 import unicode
 import ./area { Area, Part }
 import ./entry { Action, Change, Entry, Reply, Scope, Submission }
-import ./names { Name, plot_list }
+import ./names { Name, plot_list, plot_phrase }
 import ./office { Office }
 import ./project { Project }
 import ./record { Line, Record }
@@ -160,5 +160,6 @@ fn describe_scope(scope: Scope) -> Text {
   match scope {
     :all => "all areas"
     :areas(named) => named.map(name => "{name}").join(", ")
+    :plots(plots) => plot_phrase(plots.listed)
   }
 }

@@ -38,7 +38,8 @@ fn area_section(project: Project, area: Area) -> Text {
 
   for matter in project.matters {
     if project.holds(matter, area) {
-      text.add("  - Open: {matter.kind.title} of {matter.raised_on}\n")
+      plots = if matter.place is :plots(_) { " ({matter.place})" } else { "" }
+      text.add("  - Open: {matter.kind.title} of {matter.raised_on}{plots}\n")
     }
   }
 
