@@ -10,6 +10,7 @@ import ./src/extent
 import ./src/matter
 import ./src/names
 import ./src/office as offices
+import ./src/part
 import ./src/project as projects
 import ./src/record
 import ./src/refusal
@@ -27,6 +28,7 @@ pub type Name = names.Name
 pub type Plot = names.Plot
 pub type Plots = names.Plots
 pub type Depth = extent.Depth
+pub type Layer = extent.Layer
 pub type Extent = extent.Extent
 pub type Spot = extent.Spot
 
@@ -54,8 +56,8 @@ pub type Project = projects.Project
 pub type Area = areas.Area
 pub type Version = areas.Version
 pub type Answer = areas.Answer
-pub type Part = areas.Part
-pub type Deepening = areas.Deepening
+pub type Part = part.Part
+pub type Band = part.Band
 pub type Matter = matter.Matter
 pub type Place = matter.Place
 pub type Deadline = matter.Deadline

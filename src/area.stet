@@ -2,6 +2,7 @@
 import time { Date }
 import ./extent { Depth, Extent, Spot }
 import ./names { Name, Plot }
+import ./part { Part, parts_of }
 import ./take_backs { Objected }
 
 // No passing of time changes an answer, so silence stays silence.
@@ -323,39 +324,6 @@ pub fn Area.is_agreed(self) -> Bool {
   false
 }
 
-// The ground that's reviewed under one submission, as far as it's still in the area. It's what that
-// submission added, or after an objection, all of its ground that wasn't agreed.
-pub data Part {
-  submission: Int,
-  received: Date,
-  due: Date,
-  answer: Answer,
-  depth: Depth,
-  added: Set<Plot>,  // plots that no earlier part has, from the surface down
-  deepened: Deepening?,
-}
-
-// Plots that earlier parts have, but only down to `below`.
-pub data Deepening { plots: Set<Plot>, below: Depth }
-
-pub spec fn Part.has(self, spot: Spot) -> Bool {
-  spot.depth.reach() <= @depth.reach()
-    and (@added.has(spot.plot)
-      or (@deepened is some(deepened)
-        and deepened.plots.has(spot.plot)
-        and spot.depth.reach() > deepened.below.reach()))
-}
-
-pub spec fn Part.is_under(self, version: Version) -> Bool {
-  @submission == version.submission and @received == version.received and @due == version.due
-}
-
-pub spec fn Part.is_within(self, extent: Extent) -> Bool {
-  every spot: Spot {
-    if @has(spot) { extent.has(spot) }
-  }
-}
-
 // A part has the number and dates of one version that has all of its ground, and the answer of one.
 // It's shown as agreed exactly when its ground is.
 pub spec fn Area.bears_out(self, part: Part) -> Bool {
@@ -377,40 +345,7 @@ pub spec fn Area.is_owed_review_at(self, spot: Spot) -> Bool {
     and not (@versions.last() is some(latest) and latest.answer is :objected(_))
 }
 
-// The positions of the versions that still have a review of their own, oldest first. Plans that
-// follow an objection take over the review of every version since the last one that's agreed.
-fn Area.reviews(self) -> List<Int> {
-  claim every position in result { 0 <= position < @versions.size }
-  claim every i in 0..result.size, j in 0..i { result[j] < result[i] }
-  claim if not @versions.is_empty() { result.last() == @versions.size - 1 }
-  claim every position in result {
-    if @answer_at(position) is :objected(_) { position == @versions.size - 1 }
-  }
-
-  claim every at in 0..@versions.size {
-    if @answer_at(at) is :agreed(_) { result.has(at) }
-  }
-
-  var reviews = List<Int>(), settled = 0
-  for at in 0..@versions.size {
-    invariant 0 <= settled <= reviews.size
-    invariant every i in 0..at {
-      if @answer_at(i) is :agreed(_) { reviews[..settled].has(i) }
-    }
-
-    invariant every i in 0..reviews.size {
-      if @answer_at(reviews[i]) is :objected(_) { reviews[i] == at - 1 and i >= settled }
-    }
-
-    if at > 0 and @answer_at(at - 1) is :objected(_) { reviews.truncate(settled) }
-    reviews.push(at)
-    if @answer_at(at) is :agreed(_) { settled = reviews.size }
-  }
-
-  reviews
-}
-
-// Splits the area into the parts that are reviewed separately, oldest first.
+// Splits the area into a part for each review and each answer to it, oldest review first.
 pub fn Area.parts(self) -> List<Part> {
   claim every spot: Spot {
     if @is_owed_review_at(spot) {
@@ -431,75 +366,5 @@ pub fn Area.parts(self) -> List<Part> {
     every spot: Spot { not (result[i].has(spot) and result[j].has(spot)) }
   }
 
-  reviews = @reviews()
-  var parts = List<Part>(), answer = Answer.silence
-  for at, position in reverse reviews {
-    invariant every spot: Spot {
-      if @is_owed_review_at(spot) {
-        (any part in parts { part.has(spot) and part.answer is :silence })
-          or (answer is :silence and at > 0 and @versions[reviews[at - 1]].kept.has(spot))
-      }
-    }
-
-    invariant every part in parts { @bears_out(part) }
-    invariant every spot: Spot {
-      (any part in parts { part.has(spot) })
-        == (@extent.has(spot) and not (at > 0 and @versions[reviews[at - 1]].kept.has(spot)))
-    }
-
-    invariant answer is :silence or any i in at..reviews.size { @answer_at(reviews[i]) == answer }
-    invariant every i in at..reviews.size {
-      if @answer_at(reviews[i]) is :agreed(_) { answer is :agreed(_) }
-    }
-
-    version = @versions[position]
-
-    // A later submission had this ground in it too, so its answer also counts here.
-    own = @answer_at(position)
-    if own is :agreed(_) or answer is :silence { answer = own }
-
-    kept = version.kept
-    before = if at > 0 { @versions[reviews[at - 1]].kept } else { Extent { ..kept, plots: Set() } }
-    if before.includes(kept) { continue }
-    parts.push(version.part_beyond(before, answer))
-  }
-
-  parts.reverse()
-  parts
-}
-
-// The ground that this version has kept, less the ground that earlier parts have.
-fn Version.part_beyond(self, before: Extent, answer: Answer) -> Part {
-  proved require every spot: Spot {
-    if before.has(spot) { @kept.has(spot) }
-  }
-
-  claim every spot: Spot {
-    result.has(spot) == (@kept.has(spot) and not before.has(spot))
-  }
-
-  claim result.is_under(self) and result.answer == answer
-
-  prove every plot in before.plots { @kept.has(Spot { plot, depth: before.depth }) }
-  is_deeper = not before.plots.is_empty() and before.depth.reach() < @kept.depth.reach()
-  Part {
-    submission: @submission,
-    received: @received,
-    due: @due,
-    answer,
-    depth: @kept.depth,
-    added: @kept.plots.difference(before.plots),
-    deepened: if is_deeper { Deepening { plots: before.plots, below: before.depth } } else { none },
-  }
-}
-
-// Says which ground this is, as in "A3 to 2 m; A1, A2 below 1 m to 2 m".
-pub fn Part.ground(self) -> Text {
-  var pieces = List<Text>()
-  if not @added.is_empty() { pieces.push("{names.plot_list(@added)} to {@depth}") }
-  if @deepened is some(deepened) {
-    pieces.push("{names.plot_list(deepened.plots)} below {deepened.below} to {@depth}")
-  }
-
-  pieces.join("; ")
+  parts_of(self)
 }

@@ -37,6 +37,19 @@ test "going wider and deeper reopens just the new ground" {
   expect area.unanswered() == ["C to 2 m; A, B below 1 m to 2 m by 2027-02-01"]
 }
 
+test "ground is shown in the units and the order of the plans that it's reviewed under or deepens" {
+  var area = submitted("A B", "1m")
+  area.revise("B A", "100cm")
+  area.revise("D A C B", "200cm")
+  area.revise("A B C D", "2m")
+  expect area.parts().map(part => part.ground())
+    == ["A, B to 1 m", "D, C to 200 cm; B, A below 100 cm to 200 cm"]
+
+  area.answer(2, :objected(day(5)))
+  area.answer(1, :agreed(day(6)))
+  expect area.parts()[1].ground() == "D, C to 200 cm; A, B below 1 m to 200 cm"
+}
+
 test "the same shape or a smaller one stays agreed" {
   var area = agreed("A B", "1m")
   area.revise(each("A B", "B"), each("100cm", "2ft"))

@@ -1,11 +1,12 @@
 // The deadline list for staff.
 import time { Date }
 import unicode
-import ./area { Area, Part }
+import ./area { Area }
 import ./extent { Spot }
 import ./matter { Matter, Party, Place }
 import ./names { Name }
 import ./office { Office }
+import ./part { Part }
 import ./project { Project }
 
 pub data Item {

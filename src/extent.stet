@@ -33,6 +33,22 @@ pub Depth is Shown, FromText {
 // The depth in a unit so fine that nothing is rounded. Compare depths by this.
 pub fn Depth.reach(self) -> i128 { i128(@amount.units) * i128(@unit.tenths_of_mm) }
 
+// The depths from just under `below`, or else from the surface, down to `to`.
+pub data Layer { below: Depth?, to: Depth }
+
+pub Layer is Shown {
+  fn text(self) -> Text {
+    if @below is some(below) { "below {below} to {@to}" } else { "to {@to}" }
+  }
+}
+
+pub fn Layer.has(self, depth: Depth) -> Bool {
+  depth.reach() <= @to.reach() and (@below is not some(below) or below.reach() < depth.reach())
+}
+
+// Compare and sort layers by this. One that starts at the surface comes before one below 0 m.
+pub fn Layer.span(self) -> (i128, i128) { (@below?.reach() else -1, @to.reach()) }
+
 // Each of the plots, from the surface down to the depth.
 pub data Extent { plots: Set<Plot>, depth: Depth }
 

@@ -589,10 +589,11 @@ fn expect_same_areas(record: Record, job: Job, model: Model) {
     for spot in all_spots() {
       (label, reach) = (plot(spot.label), depth(spot.dig.text).reach())
       parts = area.parts().filter(part => {
-        is_deepened = part.deepened is some(deepened)
-          and deepened.plots.has(label)
-          and reach > deepened.below.reach()
-        reach <= part.depth.reach() and (part.added.has(label) or is_deepened)
+        part.bands.any(band => {
+          band.plots.has(label)
+            and reach <= band.layer.to.reach()
+            and (band.layer.below is not some(below) or reach > below.reach())
+        })
       })
 
       expect parts.map(part => part.submission)

@@ -1,9 +1,10 @@
 // Reports that stay in the office. A project's status and each history include confidential text.
 import unicode
-import ./area { Area, Part }
+import ./area { Area }
 import ./entry { Action, Change, Entry, Reply, Scope, Submission }
 import ./names { Name, plot_list, plot_phrase }
 import ./office { Office }
+import ./part { Part }
 import ./project { Project }
 import ./record { Line, Record }
 import ./refusal { Refusal, Release }
