@@ -31,6 +31,8 @@ pub type Depth = extent.Depth
 pub type Layer = extent.Layer
 pub type Extent = extent.Extent
 pub type Spot = extent.Spot
+pub type Limit = extent.Limit
+pub type PlotChoice = extent.PlotChoice
 
 // What can be logged.
 pub type Entry = entry.Entry
@@ -56,6 +58,7 @@ pub type Project = projects.Project
 pub type Area = areas.Area
 pub type Version = areas.Version
 pub type Answer = areas.Answer
+pub type Given = areas.Given
 pub type Part = part.Part
 pub type Band = part.Band
 pub type Matter = matter.Matter

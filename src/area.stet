@@ -1,8 +1,9 @@
 // One work area through all its revisions, and how much of it the tribe has answered for.
 import time { Date }
-import ./extent { Depth, Extent, Spot }
+import ./extent { Depth, Extent, Limit, Spot }
 import ./names { Name, Plot }
 import ./part { Part, parts_of }
+import ./reviews { Review, is_review_of, layers_of }
 import ./take_backs { Objected }
 
 // No passing of time changes an answer, so silence stays silence.
@@ -15,31 +16,41 @@ pub fn Answer.date(self) -> Date? {
   }
 }
 
+// An answer as it was logged, with the ground that it was for.
+pub data Given { answer: Answer, limit: Limit }
+
 // The area as one submission described it.
 pub type Version {
   pub readonly submission: Int,  // the number of the submission's entry
   pub readonly received: Date,
   pub readonly due: Date,
-  // The last one that was logged. An agreement may have been taken back since, so ask the area
-  // which one stands.
-  pub readonly answer: Answer = :silence,
-  pub readonly answers: List<Answer> = [],  // every one that was logged, oldest first
+  pub readonly answers: List<Given> = [],  // every one that was logged, oldest first
   pub readonly submitted: Extent,
   // What has been part of the area ever since. An answer covers only this, so ground that's dropped
   // and later brought back has to be reviewed again. It lies within each later version's.
   pub readonly kept: Extent,
-  // The position of the first version that had kept all of this one's ground when it arrived. It's
-  // this one's own if it brought in any ground.
-  pub readonly repeats: Size,
+  pub readonly starts_afresh: Bool,  // The area was new, or had been withdrawn.
 }
-  claim @answer == (@answers.last() else :silence)
   claim every spot: Spot {
     if @kept.has(spot) { @submitted.has(spot) }
   }
 
-// This is the other version, with nothing changed but its answer.
-pub spec fn Version.is_with(self, other: Version, answer: Answer) -> Bool {
-  identical(self, Version { ..other, answer, answers: @answers })
+// The last answer that was logged for this spot. An agreement may have been taken back since, so
+// ask the area which one stands.
+pub fn Version.answer_for(self, spot: Spot) -> Answer {
+  @answers.last_where(given => given.limit.covers(spot))?.answer else :silence
+}
+
+// This is the other version, with nothing changed but its answers.
+pub spec fn Version.has_plans_of(self, other: Version) -> Bool {
+  identical(self, Version { ..other, answers: @answers })
+}
+
+// The spot was in the area without a break, from the plans at one position to those at the other.
+pub spec fn has_stayed(versions: [Version], from: Int, to: Int, spot: Spot) -> Bool {
+  0 <= from <= to < versions.size and every at in from..to + 1 {
+    versions[at].submitted.has(spot) and (at == from or not versions[at].starts_afresh)
+  }
 }
 
 pub spec fn Version.is_of(self, submission: Int, received: Date, extent: Extent) -> Bool {
@@ -79,18 +90,17 @@ pub type Area {
     }
   }
 
-  // A version repeats just those that had all of its ground, and have kept it since.
-  claim every at, version in @versions, earlier in 0..at {
-    if earlier >= version.repeats {
-      @versions[earlier].submitted.includes(version.submitted)
-    } else {
-      not @versions[earlier].kept.includes(version.submitted)
+  // A version keeps just the ground that has stayed in the area since it arrived.
+  claim every at, version in @versions {
+    every spot: Spot {
+      version.kept.has(spot)
+        == (not @extent.plots.is_empty() and has_stayed(@versions, at, @versions.size - 1, spot))
     }
   }
 
-  // Only an objection to plans that repeat agreed ones takes anything back. And whichever was
-  // logged first, no agreement stands against an objection of its date or later to plans that
-  // repeat it.
+  // Only an objection to ground that had all been agreed takes anything back. And whichever was
+  // logged first, no objection is left against ground that's all under agreements of its date or
+  // before.
   claim every taken in @take_backs { taken.has_grounds(@versions) }
   claim every objection: Objected {
     if objection.is_among(@versions) { objection.is_heeded(@versions, @take_backs) }
@@ -107,43 +117,53 @@ internal fn Area.new(take name: Name, on: Date, depth: Depth) -> Area {
   Area { name, extent: Extent { plots: Set(), depth }, changed_on: on, versions: [] }
 }
 
-spec fn Area.is_taken_back(self, position: Int) -> Bool {
-  @versions.get(position)?.answer is some(:agreed(on))
+spec fn Area.is_taken_back(self, position: Int, spot: Spot) -> Bool {
+  @versions.get(position)?.answer_for(spot) is some(:agreed(on))
     and any taken in @take_backs { position < taken.position and on <= taken.on }
 }
 
-// An agreement to an earlier submission stands, with this date or an earlier one, and that
-// submission had kept all of these plans' ground when they arrived.
+// Each spot in these plans has stayed in the area since some earlier submission, and an agreement
+// to that one stands there, with this date or an earlier one.
 spec fn Area.has_only_agreed_ground(self, plans: Version, position: Int, on: Date) -> Bool {
-  any earlier, version in @versions {
-    plans.repeats <= earlier < position
-      and version.submission < plans.submission
-      and @answer_at(earlier) is :agreed(agreed_on)
-      and agreed_on <= on
+  every spot: Spot {
+    if plans.submitted.has(spot) {
+      any earlier, version in @versions {
+        earlier < position
+          and has_stayed(@versions, earlier, position, spot)
+          and version.submission < plans.submission
+          and @answer_at(earlier, spot) is :agreed(agreed_on)
+          and agreed_on <= on
+      }
+    }
   }
 }
 
-// The answer that stands for the version at this position. It's as if an agreement that was taken
-// back had never been given.
-pub fn Area.answer_at(self, position: Int) -> Answer {
+// The answer that stands at this spot, for the version at this position. It's as if an agreement
+// that was taken back had never been given.
+pub fn Area.answer_at(self, position: Int, spot: Spot) -> Answer {
   require 0 <= position < @versions.size
 
-  claim if @is_taken_back(position) {
+  claim if @is_taken_back(position, spot) {
     result is not :agreed(_)
   } else {
-    result == @versions[position].answer
+    result == @versions[position].answer_for(spot)
   }
 
   version = @versions[position]
-  if version.answer is :agreed(on) and @take_backs.any(taken => taken.follows(position, on)) {
-    return version.answers.last_where(answer => answer is :objected(_)) else :silence
+  answer = version.answer_for(spot)
+  if answer is :agreed(on) and @take_backs.any(taken => taken.follows(position, on)) {
+    objection =
+      version.answers.last_where(given => given.answer is :objected(_) and given.limit.covers(spot))
+    return objection?.answer else :silence
   }
 
-  version.answer
+  answer
 }
 
 pub spec fn Area.is_agreed_at(self, spot: Spot) -> Bool {
-  any at, version in @versions { @answer_at(at) is :agreed(_) and version.kept.has(spot) }
+  any at, version in @versions {
+    @answer_at(at, spot) is :agreed(_) and version.kept.has(spot)
+  }
 }
 
 pub spec fn Area.is_in(self, submission: Int) -> Bool {
@@ -211,14 +231,10 @@ internal fn Area.submit(edit self, submission: Int, received: Date, due: Date, e
   claim @versions.size == old @versions.size + 1 and keeps_plans(old @versions, @versions)
   claim @versions.last() is some(latest)
     and latest.is_of(submission, received, extent)
-    and latest.answer is :silence
+    and latest.answers.is_empty()
     and latest.due == due
   claim every at, was in old @versions {
-    @versions[at].answer == was.answer and @versions[at].due == was.due
-  }
-
-  claim every at, was in old @versions {
-    (at >= @versions[@versions.size - 1].repeats) == was.kept.includes(extent)
+    identical(@versions[at].answers, was.answers) and @versions[at].due == was.due
   }
 
   // What was agreed and is still in the area stays agreed, and nothing else is.
@@ -230,12 +246,19 @@ internal fn Area.submit(edit self, submission: Int, received: Date, due: Date, e
     if since <= received and (old self).has_had(plot, since) { @has_had(plot, since) }
   }
 
-  repeats = @versions.find_where(version => version.kept.includes(extent)) else @versions.size
+  starts_afresh = @is_withdrawn()
   for edit version in @versions { version.kept.trim_to(extent) }
   @extent = extent
   @changed_on = received
   @all_plots.add_all(extent.plots)
-  @versions.push(Version { submission, received, due, submitted: extent, kept: extent, repeats })
+  @versions.push(Version {
+    submission,
+    received,
+    due,
+    submitted: extent,
+    kept: extent,
+    starts_afresh,
+  })
 }
 
 internal fn Area.withdraw(edit self, on: Date) {
@@ -249,13 +272,19 @@ internal fn Area.withdraw(edit self, on: Date) {
   for edit version in @versions { version.kept.plots.clear() }
 }
 
-// Records the tribe's answer to one submission, in place of any earlier answer to it.
-internal fn Area.answer(edit self, submission: Int, answer: Answer) {
-  // Ground only becomes agreed by an agreement, and only if that very submission had it.
+// Records the tribe's answer to one submission. Within its limit, it takes the place of any earlier
+// answer to it.
+internal fn Area.answer(edit self, submission: Int, answer: Answer, limit: Limit = Limit {}) {
+  // Ground only becomes agreed by an agreement that covers it, and only if that very submission had
+  // it.
   claim every spot: Spot {
     if @is_agreed_at(spot) and not (old self).is_agreed_at(spot) {
-      answer is :agreed(_) and (old self).was_submitted(submission, spot)
+      answer is :agreed(_) and limit.covers(spot) and (old self).was_submitted(submission, spot)
     }
+  }
+
+  claim every spot: Spot {
+    if (old self).is_owed_review_at(spot) and not limit.covers(spot) { @is_owed_review_at(spot) }
   }
 
   // An objection to plans that had only agreed ground takes back the agreements before it.
@@ -268,17 +297,17 @@ internal fn Area.answer(edit self, submission: Int, answer: Answer) {
   }
 
   claim @versions.size == old @versions.size and every at, was in old @versions {
-    @versions[at].is_with(was, if was.submission == submission { answer } else { was.answer })
+    @versions[at].has_plans_of(was) and every spot: Spot {
+      is_answered = was.submission == submission and limit.covers(spot)
+      @versions[at].answer_for(spot) == if is_answered { answer } else { was.answer_for(spot) }
+    }
   }
 
   claim every plot: Plot, since: Date { @has_had(plot, since) == (old self).has_had(plot, since) }
 
   first = @versions.find_where(version => version.submission == submission) else return
   for edit version in @versions {
-    if version.submission == submission {
-      version.answer = answer
-      version.answers.push(answer)
-    }
+    if version.submission == submission { version.answers.push(Given { answer, limit }) }
   }
 
   take_backs.add_new(edit @take_backs, @versions, first, answer.date() else return)
@@ -312,37 +341,53 @@ pub fn Area.is_agreed(self) -> Bool {
     or @is_withdrawn()
     or any spot: Spot { @extent.has(spot) and not @is_agreed_at(spot) }
 
-  prove every plot in @extent.plots { @extent.has(Spot { plot, depth: @extent.depth }) }
-
-  if @is_withdrawn() { return false }
-
-  // The last version that's agreed has all of the ground that any other does.
-  for at, version in reverse @versions {
-    if @answer_at(at) is :agreed(_) { return version.kept.includes(@extent) }
-  }
-
-  false
+  not @is_withdrawn() and @extent.plots.all(plot => @is_agreed_on(plot))
 }
 
-// A part has the number and dates of one version that has all of its ground, and the answer of one.
-// It's shown as agreed exactly when its ground is.
+// Whether the tribe has agreed to the whole depth of one of the area's plots.
+pub fn Area.is_agreed_on(self, plot: Plot) -> Bool {
+  require @extent.plots.has(plot)
+
+  claim result == every spot: Spot {
+    if spot.plot == plot and @extent.has(spot) { @is_agreed_at(spot) }
+  }
+
+  layers_of(self, plot).all(found => found.review.answer is :agreed(_))
+}
+
+// Whether any depth of one of the area's plots has no answer.
+pub fn Area.is_unanswered_on(self, plot: Plot) -> Bool {
+  require @extent.plots.has(plot)
+
+  layers_of(self, plot).any(found => found.review.answer is :silence)
+}
+
+// A part has the number and dates of the version that all of its ground is reviewed under, and the
+// answer that all of it has. It's shown as agreed exactly when its ground is, and as unanswered
+// exactly when that's owed a review.
 pub spec fn Area.bears_out(self, part: Part) -> Bool {
   part.is_within(@extent)
-    and (any version in @versions { part.is_under(version) and part.is_within(version.kept) })
-    and (any at, version in @versions {
-      part.answer == @answer_at(at) and part.is_within(version.kept)
+    and (any position, version in @versions {
+      part.is_under(version) and part.is_within(version.kept) and every spot: Spot {
+        if part.has(spot) {
+          is_review_of(self, spot, Review { position, answer: part.answer })
+        }
+      }
     })
     and every spot: Spot {
-      if part.has(spot) { (part.answer is :agreed(_)) == @is_agreed_at(spot) }
+      if part.has(spot) {
+        (part.answer is :agreed(_)) == @is_agreed_at(spot)
+          and (part.answer is :silence) == @is_owed_review_at(spot)
+      }
     }
 }
 
-// The office owes a review of all ground that isn't agreed, unless the tribe has objected to the
-// area's latest plans.
+// The office owes a review of all ground that isn't agreed, unless the tribe has objected to it in
+// the area's latest plans.
 pub spec fn Area.is_owed_review_at(self, spot: Spot) -> Bool {
   @extent.has(spot)
     and not @is_agreed_at(spot)
-    and not (@versions.last() is some(latest) and latest.answer is :objected(_))
+    and not (@versions.last() is some(latest) and latest.answer_for(spot) is :objected(_))
 }
 
 // Splits the area into a part for each review and each answer to it, oldest review first.

@@ -1,7 +1,7 @@
 // What staff can log. Entries are numbered from 1, and a later one refers to an earlier one by its
 // number.
 import time { Date }
-import ./extent { Extent }
+import ./extent { Extent, Limit, Spot }
 import ./names { Name, Plots, has_key }
 
 // `on` is the day that it happened, which may be before the day that it's logged.
@@ -57,8 +57,16 @@ pub spec fn Submission.mentions(self, area_key: Str) -> Bool {
 pub data AreaPlan { name: Name, extent: Extent }
 
 // The tribe's answer to a submission. `by` is who gave it, and `:all` means that submission's
-// areas.
-pub data Reply { submission: Int, scope: Scope, by: Name }
+// areas. An agreement that names exactly one area can have a limit.
+pub data Reply { submission: Int, scope: Scope, by: Name, limit: Limit? = none }
+
+// The spot isn't on the plots that the reply lists, or is on one that it excepts, or is too deep.
+pub spec fn Reply.leaves_out(self, spot: Spot) -> Bool {
+  @limit is some(limit)
+    and ((limit.plots is :only(plots) and not plots.listed.has(spot.plot))
+      or (limit.plots is :except(plots) and plots.listed.has(spot.plot))
+      or (limit.to is some(to) and spot.depth.reach() > to.reach()))
+}
 
 // Only a matter can be on `:plots`, since an answer is always for some area.
 pub type Scope = all | areas(List<Name>) | plots(Plots)
@@ -73,6 +81,10 @@ pub spec fn Scope.takes_in(self, area_key: Str) -> Bool {
 
 pub spec fn Reply.is_to(self, area_key: Str, submission: Int) -> Bool {
   @submission == submission and @scope.takes_in(area_key)
+}
+
+pub spec fn Reply.is_for(self, area_key: Str, submission: Int, spot: Spot) -> Bool {
+  @is_to(area_key, submission) and not @leaves_out(spot)
 }
 
 // An objection answers the submission, and also opens a matter.

@@ -1,5 +1,5 @@
 // How much ground a piece of work disturbs: which plots, and how deep.
-import ./names { Plot, SavedPlot }
+import ./names { Plot, Plots, SavedPlot }
 
 table Unit | tenths_of_mm: u16 {
   cm       | 100
@@ -91,4 +91,22 @@ pub fn Extent.trim_to(edit self, other: Extent) {
 
   @plots.retain_all(other.plots)
   if other.depth.reach() < @depth.reach() { @depth = other.depth }
+}
+
+pub type PlotChoice = all | only(Plots) | except(Plots)
+
+pub fn PlotChoice.has(self, plot: Plot) -> Bool {
+  match self {
+    :all => true
+    :only(plots) => plots.listed.has(plot)
+    :except(plots) => not plots.listed.has(plot)
+  }
+}
+
+// How much of some plans an answer is for: these of their plots, from the surface down to `to`. By
+// default it's for all of them.
+pub data Limit { plots: PlotChoice = :all, to: Depth? = none }
+
+pub fn Limit.covers(self, spot: Spot) -> Bool {
+  (@to is not some(to) or spot.depth.reach() <= to.reach()) and @plots.has(spot.plot)
 }

@@ -22,32 +22,33 @@ spec fn action_in(entries: [Entry], number: Int, project_key: Str) -> Action? {
   if change.project.key() == project_key { change.action } else { none }
 }
 
-// The tribe's last word on one area's plans in one submission, as far as entry `last`.
+// The tribe's last word on one spot in one area's plans in one submission, as far as entry `last`.
 spec fn last_word(
   entries: [Entry],
   last: Int,
   project_key: Str,
   area_key: Str,
   submission: Int,
+  spot: Spot,
 ) -> Answer {
   // Any word but silence was logged after the submission, with that date.
   claim result is :silence or any at, entry in entries {
     at >= submission
       and action_in(entries, at + 1, project_key) is some(action)
-      and answer_given(entry.on, action, area_key, submission) == result
+      and answer_given(entry.on, action, area_key, submission, spot) == result
   }
 
   if last <= max(submission, 0) { return :silence }
   if action_in(entries, last, project_key) is some(action)
-      and answer_given(entries[last - 1].on, action, area_key, submission) is some(answer) {
+      and answer_given(entries[last - 1].on, action, area_key, submission, spot) is some(answer) {
     return answer
   }
 
-  last_word(entries, last - 1, project_key, area_key, submission)
+  last_word(entries, last - 1, project_key, area_key, submission, spot)
 }
 
-// The entry with this number submitted this ground in this area, and the tribe's last word on those
-// plans is an agreement.
+// The entry with this number submitted this ground in this area, and the tribe's last word on it in
+// those plans is an agreement.
 spec fn is_agreed_in(
   entries: [Entry],
   number: Int,
@@ -59,7 +60,7 @@ spec fn is_agreed_in(
 
   action_in(entries, number, project_key) is some(:submit(submission))
     and (any plan in submission.areas { plan.name.key() == area_key and plan.extent.has(spot) })
-    and last_word(entries, entries.size, project_key, area_key, number) is :agreed(_)
+    and last_word(entries, entries.size, project_key, area_key, number, spot) is :agreed(_)
 }
 
 // Silence is never agreement, and an agreement covers only what it answers.
@@ -78,25 +79,27 @@ pub proof fn agreed_ground_was_agreed_to(
     is_agreed_in(entries, submission, project_key, area_key, spot)
   }
 
-  versions_are_logged(entries, entries.size, project_key, area_key)
+  versions_are_logged(entries, entries.size, project_key, area_key, spot)
   versions = versions_in(record.office, project_key, area_key)
-  if versions.first_where(version => version.answer is :agreed(_) and version.kept.has(spot))
-      is some(agreed) {
+  if versions.first_where(
+    version => version.answer_for(spot) is :agreed(_) and version.kept.has(spot)
+  ) is some(agreed) {
     prove is_logged(agreed, entries, project_key, area_key)
     prove is_agreed_in(entries, agreed.submission, project_key, area_key, spot)
   }
 }
 
-// Each answer on record is the one that was last logged for those plans. So a review never drops
-// off the deadline list for an objection that the tribe didn't make.
-pub proof fn answers_were_given(record: Record, project_key: Text, area_key: Text) {
+// Each answer on record is the one that was last logged for that ground in those plans. So a review
+// never drops off the deadline list for an objection that the tribe didn't make.
+pub proof fn answers_were_given(record: Record, project_key: Text, area_key: Text, spot: Spot) {
   spec entries = entries_of(record.lines)
 
   claim every version in versions_in(record.office, project_key, area_key) {
-    version.answer == last_word(entries, entries.size, project_key, area_key, version.submission)
+    version.answer_for(spot)
+      == last_word(entries, entries.size, project_key, area_key, version.submission, spot)
   }
 
-  versions_are_logged(entries, entries.size, project_key, area_key)
+  versions_are_logged(entries, entries.size, project_key, area_key, spot)
 }
 
 // A matter that was raised, or an objection, is open until an entry closes it, whatever else is
@@ -174,35 +177,51 @@ spec fn is_logged(version: Version, entries: [Entry], project_key: Str, area_key
     }
 }
 
-// Each of these versions is what a submission up to entry `last` had, with the last word on it.
+// Each of these versions is what a submission up to entry `last` had, with the last word on this
+// spot.
 spec fn are_logged(
   versions: [Version],
   entries: [Entry],
   last: Int,
   project_key: Str,
   area_key: Str,
+  spot: Spot,
 ) -> Bool {
   every version in versions {
     version.submission <= last
       and is_logged(version, entries, project_key, area_key)
-      and version.answer == last_word(entries, last, project_key, area_key, version.submission)
+      and version.answer_for(spot)
+        == last_word(entries, last, project_key, area_key, version.submission, spot)
   }
 }
 
-proof fn versions_are_logged(entries: [Entry], last: Int, project_key: Text, area_key: Text) {
+proof fn versions_are_logged(
+  entries: [Entry],
+  last: Int,
+  project_key: Text,
+  area_key: Text,
+  spot: Spot,
+) {
   claim if office_after(entries, last) is some(office) {
-    are_logged(versions_in(office, project_key, area_key), entries, last, project_key, area_key)
+    are_logged(
+      versions_in(office, project_key, area_key),
+      entries,
+      last,
+      project_key,
+      area_key,
+      spot,
+    )
   }
 
   if last > 0
       and office_after(entries, last) is some(after)
       and office_after(entries, last - 1) is some(before) {
-    versions_are_logged(entries, last - 1, project_key, area_key)
+    versions_are_logged(entries, last - 1, project_key, area_key, spot)
     one_entry(entries, last, project_key, before, after)
     if action_in(entries, last, project_key) is some(action)
         and before.projects.get(project_key) is some(was)
         and after.projects.get(project_key) is some(now) {
-      versions_stay_logged(entries, last, project_key, area_key, was, action, now)
+      versions_stay_logged(entries, last, project_key, area_key, spot, was, action, now)
     } else {
       prove identical(
         versions_in(after, project_key, area_key),
@@ -240,23 +259,25 @@ proof fn versions_stay_logged(
   last: Int,
   project_key: Text,
   area_key: Text,
+  spot: Spot,
   was: Project,
   action: Action,
   now: Project,
 ) {
   require 0 < last <= entries.size, identical(action_in(entries, last, project_key), action)
-  require are_logged(was.versions(area_key), entries, last - 1, project_key, area_key)
+  require are_logged(was.versions(area_key), entries, last - 1, project_key, area_key, spot)
   require plans_as_logged(was, last, entries[last - 1].on, action, now)
   require answers_as_logged(was, entries[last - 1].on, action, now)
 
-  claim are_logged(now.versions(area_key), entries, last, project_key, area_key)
+  claim are_logged(now.versions(area_key), entries, last, project_key, area_key, spot)
 
   spec earlier = was.versions(area_key)
   spec later = now.versions(area_key)
   prove keeps_plans(earlier, later)
   prove every at in 0..earlier.size { is_logged(later[at], entries, project_key, area_key) }
   prove every at in 0..earlier.size {
-    later[at].answer == last_word(entries, last, project_key, area_key, later[at].submission)
+    later[at].answer_for(spot)
+      == last_word(entries, last, project_key, area_key, later[at].submission, spot)
   }
 
   prove later.size <= earlier.size + 1

@@ -5,7 +5,7 @@ import ./entry {
   Action, AreaPlan, Change, Days, Event, Kind, Mistake, NewDueDate, NewMatter, NewProject,
   Objection, Periods, Reply, Scope, Submission,
 }
-import ./extent { Depth, Extent }
+import ./extent { Depth, Extent, Limit, PlotChoice }
 import ./names { Name, Plot, Plots, plot_list }
 
 // Keeps a tribal preservation office's record of project consultations.
@@ -73,10 +73,17 @@ pub data ReleaseOption {
 
 // There's no default scope, so that forgetting an option can't agree to every area.
 pub data AgreeOptions {
-  area: List<Name>,  // an area that's agreed
-  all: Bool,         // every area in that submission
-  by: Name,          // who answered for the tribe
-} where all == area.is_empty(), "give either --area or --all"
+  area: List<Name>,   // an area that's agreed
+  all: Bool,          // every area in that submission
+  plots: PlotList?,   // only these plots of one area, as in A1,A2
+  except: PlotList?,  // all of one area's plots but these
+  to: Depth?,         // only down to this depth, in one area
+  by: Name,           // who answered for the tribe
+}
+  where all == area.is_empty(), "give either --area or --all",
+    plots is none or except is none, "give --plots or --except, and not both",
+    area.size == 1 or (plots is none and except is none and to is none),
+    "--plots, --except and --to need exactly one --area"
 
 pub data ObjectOptions {
   area: List<Name>,   // an area that's objected to
@@ -146,6 +153,7 @@ pub fn Command.request(self) -> Request {
       submission,
       scope: scope(given.all, given.area),
       by: given.by,
+      limit: limit(given.plots, given.except, given.to),
     }))
     :object(project, submission, given) => {
       reply = Reply { submission, scope: scope(given.all, given.area), by: given.by }
@@ -177,4 +185,14 @@ fn change(project: Name, action: Action) -> Request { :log(:change(Change { proj
 
 fn scope(all: Bool, areas: List<Name>) -> Scope {
   if all { :all } else { :areas(areas) }
+}
+
+fn limit(only: PlotList?, except: PlotList?, to: Depth?) -> Limit? {
+  plots: PlotChoice = match (only, except) {
+    (some(list), _) => :only(list.plots)
+    (none, some(list)) => :except(list.plots)
+    (none, none) => :all
+  }
+
+  if plots is :all and to is none { none } else { Limit { plots, to } }
 }

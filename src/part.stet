@@ -85,7 +85,8 @@ fn as_submitted(area: Area, position: Int, band: Band) -> Band {
   var layer = band.layer
   if own.depth.reach() == layer.to.reach() { layer.to = own.depth }
   if layer.below is some(below)
-      and plans_before(area, position) is some(before)
+      and plans_before(area, position, Spot { plot: band.plots.key_at(0), depth: below })
+        is some(before)
       and before.depth.reach() == below.reach()
       and before.plots.has_all(band.plots) {
     layer.below = before.depth
@@ -95,10 +96,10 @@ fn as_submitted(area: Area, position: Int, band: Band) -> Band {
   Band { plots: own.plots.filter(plot => band.plots.has(plot)), layer }
 }
 
-// The last plans before these whose review wasn't taken over after an objection.
-fn plans_before(area: Area, position: Int) -> read Extent? {
+// The last plans before these whose review of this spot wasn't taken over after an objection.
+fn plans_before(area: Area, position: Int, spot: Spot) -> read Extent? {
   for earlier in reverse 0..position {
-    answer = area.answer_at(earlier)
+    answer = area.answer_at(earlier, spot)
     if answer is :agreed(_) or (answer is :silence and earlier == position - 1) {
       return area.versions[earlier].kept
     }

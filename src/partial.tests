@@ -96,3 +96,125 @@ test "a matter's plots have to be in the project's plans, and it depends on thos
     expect run_command(command("void P 4")).stderr.contains("entry 5 depends on that one")
   })
 }
+
+const under_review = "Under review. The tribe has not agreed to the area as now planned."
+
+fn agree(month_and_day: Str, submission: Int, limit: Str = "") {
+  on(month_and_day, "agree P {submission} --area Line {limit} --by THPO")
+}
+
+test "what an agreement leaves out stays under review, until the plans drop it" with scenarios {
+  with_project(() => {
+    on("12-14", "submit P Line=A1,A2,A3,A4@2m")
+    agree("12-20", 3, "--except A3 --to 1m")
+    expect told() == [
+      under_review,
+      "- A1, A2, A4 to 1 m (received 2026-12-14): agreed on 2026-12-20",
+      "- A3 to 2 m; A1, A2, A4 below 1 m to 2 m (received 2026-12-14): no answer given",
+    ]
+    expect due()
+      == ["2027-01-13 in 6 days office P Line 3 review A3 to 2 m; A1, A2, A4 below 1 m to 2 m"]
+
+    on("12-28", "submit P Line=A1,A2,A4@1m")
+    expect told()[0] == "Agreed." and due() == []
+  })
+}
+
+test "agreements add up, and a void takes away only its own" with scenarios {
+  with_project(() => {
+    on("12-14", "submit P Line=A1,A2@2m")
+    agree("12-15", 3, "--plots A1 --to 3ft")
+    agree("12-15", 3, "--plots A2 --to 0.5m")
+    expect due()
+      == ["2027-01-13 in 6 days office P Line 3 review A2 below 0.5 m to 2 m; A1 below 3 ft to 2 m"]
+    expect told()[1] == "- A2 to 0.5 m; A1 to 3 ft (received 2026-12-14): agreed on 2026-12-15"
+
+    agree("12-18", 3, "--plots A1")
+    agree("12-20", 3, "--plots A2")
+    expect told() == [
+      "Agreed.",
+      "- A1 to 2 m (received 2026-12-14): agreed on 2026-12-18",
+      "- A2 to 2 m (received 2026-12-14): agreed on 2026-12-20",
+    ]
+
+    _ = consult("void P 7")
+    expect due() == ["2027-01-13 in 6 days office P Line 3 review A2 below 0.5 m to 2 m"]
+  })
+}
+
+test "a smaller agreement narrows nothing, and gives its date to its own ground" with scenarios {
+  with_project(() => {
+    on("12-14", "submit P Line=A1,A2,A3@2m")
+    agree("12-15", 3)
+    agree("12-16", 3, "--plots A3 --to 0m")
+    agree("12-16", 3, "--plots A3,A1 --to 1m")
+    agree("12-16", 3, "--plots A2 --to 100cm")
+    expect told() == [
+      "Agreed.",
+      "- A1, A2, A3 below 1 m to 2 m (received 2026-12-14): agreed on 2026-12-15",
+      "- A1, A2, A3 to 1 m (received 2026-12-14): agreed on 2026-12-16",
+    ]
+  })
+}
+
+test "an agreement to part replaces that much of an objection, and no dropped ground"
+    with scenarios {
+  with_project(() => {
+    on("11-02", "submit P Line=A1,A2@1m")
+    on("11-10", "object P 3 --area Line --by THPO")
+    agree("11-20", 3, "--plots A1")
+    expect told() == [
+      "The tribe objects.",
+      "- A1 to 1 m (received 2026-11-02): agreed on 2026-11-20",
+      "- A2 to 1 m (received 2026-11-02): objected to on 2026-11-10",
+      "- Open: Objection of 2026-11-10",
+    ]
+
+    on("11-25", "close P 4")
+    expect consult("status P").contains("Line: not agreed\n") and due() == []
+
+    on("12-01", "submit P Line=A2@1m")
+    on("12-14", "submit P Line=A1,A2@1m")
+    agree("12-20", 3, "--plots A1")
+    expect not told().any(line => line.contains("agreed on"))
+    expect due() == [
+      "2026-12-31 OVERDUE 7 days office P Line 7 review A2 to 1 m",
+      "2027-01-13 in 6 days office P Line 8 review A1 to 1 m",
+    ]
+  })
+}
+
+test "an agreement's limit has to fit the plans that it answers, in one area" with scenarios {
+  with_two_submissions(() => {
+    expect_exit_code(1, [
+      "agree P 3 --area Line --by THPO --plots A3",
+      "agree P 3 --area Line --by THPO --except A3",
+      "agree P 3 --area Line --by THPO --except A1,A2",
+      "agree P 3 --area Line --by THPO --to 101cm",
+    ])
+    expect_exit_code(2, [
+      "agree P 3 --area Line --by THPO --plots A1 --except A2",
+      "agree P 3 --area Line --by THPO --to 1",
+      "agree P 3 --all --by THPO --to 1m",
+      "agree P 3 --all --by THPO --plots A1",
+      "agree P 3 --by THPO --plots A1",
+      "agree P 3 --area Line --area Pit --by THPO --except A1",
+    ])
+
+    agree("12-20", 3, "--plots A1 --to 100cm")
+    expect_exit_code(1, ["agree P 3 --area Line --by THPO --plots A2 --on 2026-12-19"])
+  })
+}
+
+test "an agreement's receipt and history show its limit" with scenarios {
+  (limit, shown) = each(
+    ("--plots a1,A2", "Line, plots A1, A2"),
+    ("--except A3 --to 3ft", "Line, except plot A3, to 3 ft"),
+    ("--to 0m", "Line, to 0 m"),
+  )
+  with_two_submissions(() => {
+    described = "Agreement to submission 4 ({shown}), by THPO\n"
+    expect consult("agree P 4 --area Line {limit} --by THPO") == "Logged entry 5. {described}"
+    expect consult("history P").ends_with(described)
+  })
+}

@@ -2,7 +2,7 @@
 import time { Date }
 import ./area { Answer, Area, Version, keeps_plans }
 import ./entry { Action, NewDueDate, NewMatter, Objection, Periods, Reply, Submission }
-import ./extent { Spot }
+import ./extent { Extent, Limit, Spot }
 import ./matter { Matter, Place }
 import ./names { Name, Plot, has_key }
 import ./refusal { Refusal, Release, check_not_before, due_date }
@@ -33,6 +33,10 @@ pub spec fn Project.versions(self, area_key: Str) -> [Version] {
 
 pub spec fn Project.is_agreed_at(self, area_key: Str, spot: Spot) -> Bool {
   @areas.get(area_key) is some(area) and area.is_agreed_at(spot)
+}
+
+pub spec fn Project.is_owed_review_at(self, area_key: Str, spot: Spot) -> Bool {
+  @areas.get(area_key) is some(area) and area.is_owed_review_at(spot)
 }
 
 pub spec fn Project.was_submitted(self, area_key: Str, submission: Int, spot: Spot) -> Bool {
@@ -153,7 +157,7 @@ internal fn Project.apply(edit self, number: Int, on: Date, action: Action, peri
 
   match action {
     :submit(submission) => @submit(number, on, due_date(on, periods.review), submission)
-    :agree(reply) => @answer(@areas_answered(reply, on), reply.submission, :agreed(on))
+    :agree(reply) => @answer(@areas_answered(reply, on), reply, :agreed(on))
     :object(objection) => @object(number, on, objection, periods)
     :raise(raised) => @raise(number, on, raised, periods)
     :receive(matter) => @matters[@find_matter(matter)].receive(on, periods)
@@ -259,6 +263,8 @@ fn Project.areas_answered(self, reply: Reply, on: Date) -> List<Name> {
     every key: Text { has_key(result, key) == @is_answered_by(reply, key) }
   }
 
+  if reply.limit is not none and reply.scope is not :areas([_]) { fail Refusal.misplaced_limit }
+
   submitted = @areas_in(reply.submission)
   named = match reply.scope {
     :all => submitted
@@ -274,10 +280,24 @@ fn Project.areas_answered(self, reply: Reply, on: Date) -> List<Name> {
 
     version = @area(name).version(reply.submission)
       else fail Refusal.not_in_submission(name, reply.submission)
-    check_not_before(on, version.answer.date() else version.received)
+    check_not_before(on, version.answers.last()?.answer.date() else version.received)
+    if reply.limit is some(limit) { check_limit(limit, version.submitted, reply.submission) }
   }
 
   named
+}
+
+fn check_limit(limit: Limit, plans: Extent, submission: Int) {
+  if limit.plots is :only(plots) | :except(plots) {
+    for plot in plots.listed {
+      if not plans.plots.has(plot) { fail Refusal.plot_not_in_submission(plot, submission) }
+    }
+  }
+
+  if not plans.plots.any(plot => limit.plots.has(plot)) { fail Refusal.no_plots_left }
+  if limit.to is some(to) and to.reach() > plans.depth.reach() {
+    fail Refusal.deeper_than_submitted(plans.depth)
+  }
 }
 
 fn Project.areas_in(self, submission: Int) -> List<Name> {
@@ -300,11 +320,12 @@ fn Project.areas_in(self, submission: Int) -> List<Name> {
   found
 }
 
-// The named areas have this answer to the submission, and nothing else about any area has changed.
+// The named areas have this answer wherever the reply doesn't leave it out, and nothing else about
+// any area has changed.
 spec fn marks_answers(
   before: Project,
   named: [Name],
-  submission: Int,
+  reply: Reply,
   answer: Answer,
   after: Project,
 ) -> Bool {
@@ -313,8 +334,13 @@ spec fn marks_answers(
       (some(was), some(now)) => identical(now.extent, was.extent)
         and now.versions.size == was.versions.size
         and every at, version in was.versions {
-          is_answered = has_key(named, key) and version.submission == submission
-          now.versions[at].is_with(version, if is_answered { answer } else { version.answer })
+          now.versions[at].has_plans_of(version) and every spot: Spot {
+            is_answered = has_key(named, key)
+              and version.submission == reply.submission
+              and not reply.leaves_out(spot)
+            now.versions[at].answer_for(spot)
+              == if is_answered { answer } else { version.answer_for(spot) }
+          }
         }
       (none, none) => true
       else => false
@@ -323,31 +349,37 @@ spec fn marks_answers(
 }
 
 // Ground has only become agreed in the named areas, by an agreement to a submission that had it.
+// What the reply leaves out is still owed any review that it was.
 spec fn agrees_only_to(
   before: Project,
   named: [Name],
-  submission: Int,
+  reply: Reply,
   answer: Answer,
   after: Project,
 ) -> Bool {
   every key: Text, spot: Spot {
-    if after.is_agreed_at(key, spot) and not before.is_agreed_at(key, spot) {
-      answer is :agreed(_) and has_key(named, key) and before.was_submitted(key, submission, spot)
-    }
+    is_answered = has_key(named, key) and not reply.leaves_out(spot)
+    (if after.is_agreed_at(key, spot) and not before.is_agreed_at(key, spot) {
+      answer is :agreed(_) and is_answered and before.was_submitted(key, reply.submission, spot)
+    })
+      and if before.is_owed_review_at(key, spot) and not is_answered {
+        after.is_owed_review_at(key, spot)
+      }
   }
 }
 
-fn Project.answer(edit self, named: [Name], submission: Int, answer: Answer) {
-  claim marks_answers(old self, named, submission, answer, self)
-  claim agrees_only_to(old self, named, submission, answer, self)
+fn Project.answer(edit self, named: [Name], reply: Reply, answer: Answer) {
+  claim marks_answers(old self, named, reply, answer, self)
+  claim agrees_only_to(old self, named, reply, answer, self)
   claim keeps_areas(old self, self)
 
+  limit = reply.limit else Limit {}
   for at, name in named {
-    invariant marks_answers(old self, named[..at], submission, answer, self)
-    invariant agrees_only_to(old self, named[..at], submission, answer, self)
+    invariant marks_answers(old self, named[..at], reply, answer, self)
+    invariant agrees_only_to(old self, named[..at], reply, answer, self)
 
     edit area = @areas.get(name.key()) else panic("the area was checked")
-    area.answer(submission, answer)
+    area.answer(reply.submission, answer, limit)
   }
 }
 
@@ -358,11 +390,12 @@ fn Project.object(edit self, number: Int, on: Date, objection: Objection, period
 
   claim if fails { identical(self, old self) }
 
-  submission = objection.reply.submission
-  named = @areas_answered(objection.reply, on)
-  place = @place(named, on, submission)
+  reply = objection.reply
+  if reply.limit is not none { fail Refusal.misplaced_limit }
+  named = @areas_answered(reply, on)
+  place = @place(named, on, reply.submission)
   @matters.push(Matter.new(number, on, :objection, place, objection.public_text, periods))
-  @answer(named, submission, :objected(on))
+  @answer(named, reply, :objected(on))
 }
 
 fn Project.raise(edit self, number: Int, on: Date, raised: NewMatter, periods: Periods) {

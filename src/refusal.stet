@@ -1,5 +1,6 @@
 // Why an entry can't be logged. An entry that's refused changes nothing.
 import time { Date }
+import ./extent { Depth }
 import ./names { Name, Plot }
 
 // The areas that a void of plans frees from one open matter, though they have plots that it held.
@@ -24,6 +25,9 @@ pub type Refusal =
   | already_withdrawn(area: Name)
   | no_such_submission(Int)
   | not_in_submission(area: Name, submission: Int)
+  | misplaced_limit
+  | plot_not_in_submission(plot: Plot, submission: Int)
+  | deeper_than_submitted(Depth)
   | no_such_matter(Int)
   | not_a_request(Int)
   | not_a_discovery(Int)
@@ -53,6 +57,10 @@ pub Refusal is Shown {
       :already_withdrawn(area) => "{area} has already been withdrawn"
       :no_such_submission(number) => "entry {number} didn't submit any area of this project"
       :not_in_submission(area, submission) => "{area} wasn't in submission {submission}"
+      :misplaced_limit => "only an agreement that names exactly one area can be limited"
+      :plot_not_in_submission(plot, submission) =>
+        "plot {plot} wasn't in that area in submission {submission}"
+      :deeper_than_submitted(depth) => "those plans only go down to {depth}"
       :no_such_matter(number) => "entry {number} didn't raise a matter in this project"
       :not_a_request(number) => "entry {number} isn't a request for information or a survey"
       :not_a_discovery(number) => "entry {number} isn't a discovery"

@@ -10,9 +10,9 @@ pub data Review { position: Int, answer: Answer }
 // it while it isn't agreed. A later submission had it too, so the answer to that also counts.
 pub spec fn is_review_of(area: Area, spot: Spot, review: Review) -> Bool {
   starts_review(area, spot, review.position) and any last in review.position..area.versions.size {
-    area.answer_at(last) == review.answer
+    area.answer_at(last, spot) == review.answer
       and (review.answer is :agreed(_) or last == area.versions.size - 1)
-      and every at in review.position..last { area.answer_at(at) is :silence }
+      and every at in review.position..last { area.answer_at(at, spot) is :silence }
   }
 }
 
@@ -21,7 +21,8 @@ spec fn starts_review(area: Area, spot: Spot, position: Int) -> Bool {
     and area.versions[position].kept.has(spot)
     and every at in 0..position {
       if area.versions[at].kept.has(spot) {
-        area.answer_at(at) is not :agreed(_) and area.answer_at(position - 1) is :objected(_)
+        area.answer_at(at, spot) is not :agreed(_)
+          and area.answer_at(position - 1, spot) is :objected(_)
       }
     }
 }
@@ -35,7 +36,7 @@ fn review_at(area: Area, spot: Spot) -> Review {
     else panic("the latest plans have all of the area")
   var position = first
   for at in first..area.versions.size {
-    answer = area.answer_at(at)
+    answer = area.answer_at(at, spot)
     if answer is :agreed(_) or at == area.versions.size - 1 { return Review { position, answer } }
     if answer is :objected(_) { position = at + 1 }
   }
@@ -61,7 +62,7 @@ pub fn layers_of(area: Area, plot: Plot) -> List<ReviewedLayer> {
 
   var layers = List<ReviewedLayer>(), below: Depth? = none
   loop {
-    to = next_boundary(area, below)
+    to = next_boundary(area, plot, below)
     review = review_at(area, Spot { plot, depth: to })
     if edit layers.last() is some(above) and above.review == review {
       above.layer.to = to
@@ -74,11 +75,17 @@ pub fn layers_of(area: Area, plot: Plot) -> List<ReviewedLayer> {
   }
 }
 
-// The next depth down at which any plans end. Nothing changes on the way there.
-fn next_boundary(area: Area, below: Depth?) -> Depth {
+// The next depth down at which any plans end, or any answer for this plot. Nothing changes on the
+// way there.
+fn next_boundary(area: Area, plot: Plot, below: Depth?) -> Depth {
   var layer = Layer { below, to: area.extent.depth }
   for version in area.versions {
     if layer.has(version.kept.depth) { layer.to = version.kept.depth }
+    for given in version.answers {
+      if given.limit.to is some(to) and layer.has(to) and given.limit.plots.has(plot) {
+        layer.to = to
+      }
+    }
   }
 
   layer.to

@@ -20,6 +20,7 @@ pub spec fn keeps_every_rule(
   opaque
 
   agrees_only_as_logged(before, action, after)
+    and leaves_the_rest_owed(before, action, after)
     and answers_as_logged(before, on, action, after)
     and plans_as_logged(before, number, on, action, after)
     and (action is not :submit(_) or keeps_agreements(before, after))
@@ -31,33 +32,52 @@ pub spec fn keeps_every_rule(
 }
 
 // Ground only becomes agreed by an agreement for that area, to a submission that had that ground in
-// that area.
+// that area, and only if the agreement doesn't leave it out.
 pub spec fn agrees_only_as_logged(before: Project, action: Action, after: Project) -> Bool {
   every key: Text, spot: Spot {
     if after.is_agreed_at(key, spot) and not before.is_agreed_at(key, spot) {
       action is :agree(reply)
         and reply.is_to(key, reply.submission)
+        and not reply.leaves_out(spot)
         and before.was_submitted(key, reply.submission, spot)
     }
   }
 }
 
-// What this action says to one area's plans in one submission, if it answers them at all.
-pub spec fn answer_given(on: Date, action: Action, area_key: Str, submission: Int) -> Answer? {
+// Ground that an agreement leaves out is still owed its review, and so stays on the deadline list.
+pub spec fn leaves_the_rest_owed(before: Project, action: Action, after: Project) -> Bool {
+  :agree(reply) = action else return true
+  every key: Text, spot: Spot {
+    if before.is_owed_review_at(key, spot)
+        and (reply.leaves_out(spot) or not reply.scope.takes_in(key)) {
+      after.is_owed_review_at(key, spot)
+    }
+  }
+}
+
+// What this action says of one spot in one area's plans in one submission, if it answers for it.
+pub spec fn answer_given(
+  on: Date,
+  action: Action,
+  area_key: Str,
+  submission: Int,
+  spot: Spot,
+) -> Answer? {
   match action {
-    :agree(reply) if reply.is_to(area_key, submission) => :agreed(on)
-    :object(objection) if objection.reply.is_to(area_key, submission) => :objected(on)
+    :agree(reply) if reply.is_for(area_key, submission, spot) => :agreed(on)
+    :object(objection) if objection.reply.is_for(area_key, submission, spot) => :objected(on)
     else => none
   }
 }
 
-// An agreement or an objection marks all of the plans that it answers, and no others. Nothing else
-// changes an answer, and new plans have none.
+// An agreement or an objection marks all of the ground that it answers for, and no other. Nothing
+// else changes an answer, and new plans have none.
 pub spec fn answers_as_logged(before: Project, on: Date, action: Action, after: Project) -> Bool {
-  every key: Text {
+  every key: Text, spot: Spot {
     every at, version in after.versions(key) {
-      earlier = if before.versions(key).get(at) is some(was) { was.answer } else { Answer.silence }
-      version.answer == (answer_given(on, action, key, version.submission) else earlier)
+      earlier = before.versions(key).get(at)?.answer_for(spot) else Answer.silence
+      version.answer_for(spot)
+        == (answer_given(on, action, key, version.submission, spot) else earlier)
     }
   }
 }

@@ -2,6 +2,7 @@
 import unicode
 import ./area { Area }
 import ./entry { Action, Change, Entry, Reply, Scope, Submission }
+import ./extent { Limit }
 import ./names { Name, plot_list, plot_phrase }
 import ./office { Office }
 import ./part { Part }
@@ -154,7 +155,18 @@ fn describe_plans(submission: Submission) -> Text {
 }
 
 fn describe_reply(reply: Reply) -> Text {
-  "to submission {reply.submission} ({describe_scope(reply.scope)}), by {reply.by}"
+  ground = describe_scope(reply.scope) + describe_limit(reply.limit else Limit {})
+  "to submission {reply.submission} ({ground}), by {reply.by}"
+}
+
+fn describe_limit(limit: Limit) -> Text {
+  plots = match limit.plots {
+    :all => ""
+    :only(plots) => ", {plot_phrase(plots.listed)}"
+    :except(plots) => ", except {plot_phrase(plots.listed)}"
+  }
+
+  if limit.to is some(to) { "{plots}, to {to}" } else { plots }
 }
 
 fn describe_scope(scope: Scope) -> Text {

@@ -62,5 +62,9 @@ pub fn standing_of(project: Project, area: Area) -> Standing {
 fn review_standing(area: Area) -> Standing {
   if area.is_withdrawn() { return :withdrawn }
   if area.is_agreed() { return :agreed }
-  if area.parts().any(part => part.answer is :silence) { :under_review } else { :not_agreed }
+  if area.extent.plots.any(plot => area.is_unanswered_on(plot)) {
+    :under_review
+  } else {
+    :not_agreed
+  }
 }

@@ -1,7 +1,8 @@
 // Which of an area's objections take back earlier agreements. One does if its plans had only ground
 // that was already agreed.
 import time { Date }
-import ./area { Version }
+import ./area { Given, Version, has_stayed }
+import ./extent { Spot }
 
 // An objection to the area's version at this position.
 pub data Objected { position: Int, on: Date }
@@ -11,24 +12,55 @@ pub fn Objected.follows(self, position: Int, agreed_on: Date) -> Bool {
   position < @position and agreed_on <= @on
 }
 
-pub spec fn Objected.is_among(self, versions: [Version]) -> Bool {
-  0 <= @position < versions.size and versions[@position].answers.has(:objected(@on))
+spec fn Objected.is_in(self, answers: [Given]) -> Bool {
+  any given in answers { given.answer == :objected(@on) }
 }
 
-// The tribe made this objection, and by then had agreed to plans that the objected ones repeat.
+pub spec fn Objected.is_among(self, versions: [Version]) -> Bool {
+  0 <= @position < versions.size and @is_in(versions[@position].answers)
+}
+
+spec fn Objected.is_to(self, versions: [Version], spot: Spot) -> Bool {
+  0 <= @position < versions.size and versions[@position].submitted.has(spot)
+}
+
+// The tribe made this objection, and by then had agreed to each spot of its ground.
 pub spec fn Objected.has_grounds(self, versions: [Version]) -> Bool {
-  @is_among(versions) and any earlier, version in versions {
-    versions[@position].repeats <= earlier < @position
-      and any answer in version.answers { answer is :agreed(on) and on <= @on }
+  @is_among(versions) and every spot: Spot {
+    if @is_to(versions, spot) { @follows_agreement(versions, spot) }
   }
 }
 
-// If the last answer to plans that the objected ones repeat is an agreement of that date or before,
-// then this objection took it back, or one of an earlier date did.
+// By its date the tribe had agreed to this spot in earlier plans, and it has been in the area
+// since.
+spec fn Objected.follows_agreement(self, versions: [Version], spot: Spot) -> Bool {
+  any earlier, version in versions {
+    earlier < @position
+      and has_stayed(versions, earlier, @position, spot)
+      and any given in version.answers {
+        given.limit.covers(spot) and given.answer is :agreed(on) and on <= @on
+      }
+  }
+}
+
+// Either this objection takes agreements back, or some of its ground has none against it.
 pub spec fn Objected.is_heeded(self, versions: [Version], take_backs: [Objected]) -> Bool {
-  take_backs.has(self) or every earlier, version in versions {
-    if versions[@position].repeats <= earlier
-        and version.answer is :agreed(on)
+  take_backs.has(self) or any spot: Spot {
+    @is_to(versions, spot) and @is_unopposed(versions, take_backs, spot)
+  }
+}
+
+// If the last answer for this spot in earlier plans is an agreement of this date or before, and the
+// spot has been in the area since, then an objection of an earlier date took that back.
+spec fn Objected.is_unopposed(
+  self,
+  versions: [Version],
+  take_backs: [Objected],
+  spot: Spot,
+) -> Bool {
+  every earlier, version in versions {
+    if has_stayed(versions, earlier, @position, spot)
+        and version.answer_for(spot) is :agreed(on)
         and @follows(earlier, on) {
       any taken in take_backs { taken.on < @on and taken.follows(earlier, on) }
     }
@@ -71,16 +103,16 @@ fn objections_since(versions: [Version], first: Int, date: Date) -> List<Objecte
   for position, version in versions {
     if position < first { continue }
     spec before = objections
-    for at, answer in version.answers {
+    for at, given in version.answers {
       invariant every objection: Objected {
         objections.has(objection)
           == (before.has(objection)
             or (objection.position == position
               and objection.on >= date
-              and version.answers[..at].has(:objected(objection.on))))
+              and objection.is_in(version.answers[..at])))
       }
 
-      if answer is :objected(on) and on >= date { objections.push(Objected { position, on }) }
+      if given.answer is :objected(on) and on >= date { objections.push(Objected { position, on }) }
     }
   }
 
@@ -88,7 +120,7 @@ fn objections_since(versions: [Version], first: Int, date: Date) -> List<Objecte
   objections
 }
 
-// Each version has kept all the ground that earlier ones have, so one agreement has to cover it.
+// An agreement starts at the surface, so it's enough to look at the bottom of each plot.
 fn had_only_agreed_ground(
   objection: Objected,
   versions: [Version],
@@ -102,12 +134,41 @@ fn had_only_agreed_ground(
     objection.is_heeded(versions, take_backs)
   }
 
+  plans = versions[objection.position].submitted
+  plans.plots.all(
+    plot => was_agreed(Spot { plot, depth: plans.depth }, objection, versions, take_backs)
+  )
+}
+
+fn was_agreed(
+  spot: Spot,
+  objection: Objected,
+  versions: [Version],
+  take_backs: [Objected],
+) -> Bool {
+  proved require objection.is_to(versions, spot)
+
+  claim if result {
+    objection.follows_agreement(versions, spot)
+  } else {
+    objection.is_unopposed(versions, take_backs, spot)
+  }
+
   day = objection.on
-  for earlier in reverse versions[objection.position].repeats..objection.position {
+  for earlier in reverse 0..objection.position {
+    if versions[earlier + 1].starts_afresh or not versions[earlier].submitted.has(spot) { break }
+
     // An agreement counts if it stood at any time that day.
     answers = versions[earlier].answers
-    if answers.has(:agreed(day)) { return true }
-    if answers.last_where(answer => answer.date() is some(on) and on < day) is some(:agreed(on))
+    if answers.any(given => given.answer == :agreed(day) and given.limit.covers(spot)) {
+      return true
+    }
+
+    before = answers.last_where(given => {
+      given.answer.date() is some(on) and on < day and given.limit.covers(spot)
+    })
+
+    if before?.answer is some(:agreed(on))
         and not take_backs.any(taken => taken.on < day and taken.follows(earlier, on)) {
       return true
     }
