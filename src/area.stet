@@ -69,7 +69,7 @@ pub type Area {
   pub readonly changed_on: Date,
   pub readonly versions: List<Version>,       // oldest first
   pub readonly all_plots: Set<Plot> = Set(),  // every plot that any version had
-  // The objections to plans that had only agreed ground. Each takes back the agreements that it
+  // The objections to ground that was all agreed. Each takes back the agreements that it
   // follows, even those that are logged after it.
   take_backs: List<Objected> = [],
 }
@@ -118,21 +118,22 @@ internal fn Area.new(take name: Name, on: Date, depth: Depth) -> Area {
 }
 
 spec fn Area.is_taken_back(self, position: Int, spot: Spot) -> Bool {
-  @versions.get(position)?.answer_for(spot) is some(:agreed(on))
-    and any taken in @take_backs { position < taken.position and on <= taken.on }
+  @versions.get(position)?.answer_for(spot) is some(:agreed(on)) and any taken in @take_backs {
+    position < taken.position and on <= taken.on and taken.plots.has(spot.plot)
+  }
 }
 
-// Each spot in these plans has stayed in the area since some earlier submission, and an agreement
-// to that one stands there, with this date or an earlier one.
-spec fn Area.has_only_agreed_ground(self, plans: Version, position: Int, on: Date) -> Bool {
+// Each spot that's objected to in these plans has stayed in the area since some earlier submission,
+// and an agreement to that one stands there, with the objection's date or an earlier one.
+spec fn Area.has_only_agreed_ground(self, plans: Version, objection: Objected) -> Bool {
   every spot: Spot {
-    if plans.submitted.has(spot) {
+    if plans.submitted.has(spot) and objection.plots.has(spot.plot) {
       any earlier, version in @versions {
-        earlier < position
-          and has_stayed(@versions, earlier, position, spot)
+        earlier < objection.position
+          and has_stayed(@versions, earlier, objection.position, spot)
           and version.submission < plans.submission
           and @answer_at(earlier, spot) is :agreed(agreed_on)
-          and agreed_on <= on
+          and agreed_on <= objection.on
       }
     }
   }
@@ -151,7 +152,7 @@ pub fn Area.answer_at(self, position: Int, spot: Spot) -> Answer {
 
   version = @versions[position]
   answer = version.answer_for(spot)
-  if answer is :agreed(on) and @take_backs.any(taken => taken.follows(position, on)) {
+  if answer is :agreed(on) and @take_backs.any(taken => taken.follows(position, on, spot.plot)) {
     objection =
       version.answers.last_where(given => given.answer is :objected(_) and given.limit.covers(spot))
     return objection?.answer else :silence
@@ -287,12 +288,11 @@ internal fn Area.answer(edit self, submission: Int, answer: Answer, limit: Limit
     if (old self).is_owed_review_at(spot) and not limit.covers(spot) { @is_owed_review_at(spot) }
   }
 
-  // An objection to plans that had only agreed ground takes back the agreements before it.
+  // An objection to ground that was all agreed takes back the agreements before it, on its plots.
   claim every position, plans in old @versions {
-    if plans.submission == submission
-        and answer is :objected(on)
-        and (old self).has_only_agreed_ground(plans, position, on) {
-      @take_backs.has(Objected { position, on })
+    if plans.submission == submission and answer is :objected(on) {
+      objection = Objected { position, on, plots: limit.plots }
+      if (old self).has_only_agreed_ground(plans, objection) { @take_backs.has(objection) }
     }
   }
 

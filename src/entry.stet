@@ -57,7 +57,7 @@ pub spec fn Submission.mentions(self, area_key: Str) -> Bool {
 pub data AreaPlan { name: Name, extent: Extent }
 
 // The tribe's answer to a submission. `by` is who gave it, and `:all` means that submission's
-// areas. An agreement that names exactly one area can have a limit.
+// areas. One that names exactly one area can have a limit.
 pub data Reply { submission: Int, scope: Scope, by: Name, limit: Limit? = none }
 
 // The spot isn't on the plots that the reply lists, or is on one that it excepts, or is too deep.
@@ -87,7 +87,8 @@ pub spec fn Reply.is_for(self, area_key: Str, submission: Int, spot: Spot) -> Bo
   @is_to(area_key, submission) and not @leaves_out(spot)
 }
 
-// An objection answers the submission, and also opens a matter.
+// An objection answers the submission, and also opens a matter. Its limit can only list plots, and
+// then the matter is on those alone.
 pub data Objection { reply: Reply, public_text: Text = "" }
 
 // `:all` means the whole project, including areas that are added later. `public_text` is written

@@ -88,9 +88,12 @@ pub data AgreeOptions {
 pub data ObjectOptions {
   area: List<Name>,   // an area that's objected to
   all: Bool,          // every area in that submission
+  plots: PlotList?,   // only these plots of one area, as in A1,A2, which the agency will see
   by: Name,           // who answered for the tribe
   public: Text = "",  // text that the agency will see
-} where all == area.is_empty(), "give either --area or --all"
+}
+  where all == area.is_empty(), "give either --area or --all",
+    area.size == 1 or plots is none, "--plots needs exactly one --area"
 
 pub data RaiseOptions {
   area: List<Name>,   // an area that it's about
@@ -156,7 +159,13 @@ pub fn Command.request(self) -> Request {
       limit: limit(given.plots, given.except, given.to),
     }))
     :object(project, submission, given) => {
-      reply = Reply { submission, scope: scope(given.all, given.area), by: given.by }
+      reply = Reply {
+        submission,
+        scope: scope(given.all, given.area),
+        by: given.by,
+        limit: limit(given.plots),
+      }
+
       change(project, :object(Objection { reply, public_text: given.public }))
     }
     :raise(project, kind, given) => {
@@ -187,7 +196,7 @@ fn scope(all: Bool, areas: List<Name>) -> Scope {
   if all { :all } else { :areas(areas) }
 }
 
-fn limit(only: PlotList?, except: PlotList?, to: Depth?) -> Limit? {
+fn limit(only: PlotList?, except: PlotList? = none, to: Depth? = none) -> Limit? {
   plots: PlotChoice = match (only, except) {
     (some(list), _) => :only(list.plots)
     (none, some(list)) => :except(list.plots)

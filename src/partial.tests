@@ -218,3 +218,90 @@ test "an agreement's receipt and history show its limit" with scenarios {
     expect consult("history P").ends_with(described)
   })
 }
+
+fn object(month_and_day: Str, submission: Int, limit: Str = "") {
+  on(month_and_day, "object P {submission} --area Line {limit} --by THPO")
+}
+
+test "an objection to one plot holds that plot alone, and only it is reviewed afresh"
+    with scenarios {
+  with_project(() => {
+    on("11-02", "submit P Line=A1,A2,A3@1m")
+    agree("11-10", 3, "--plots A1")
+    object("11-10", 3, "--plots A2")
+    expect told().has("- Open: Objection of 2026-11-10 (plot A2)")
+
+    on("12-14", "submit P Line=A1,A2,A3@1m")
+    expect due() == [
+      "2026-12-02 OVERDUE 36 days office P Line 3 review A3 to 1 m",
+      "2027-01-13 in 6 days office P Line 6 review A2 to 1 m",
+    ]
+
+    on("12-20", "submit P Line=A1@1m")
+    expect told() == ["Agreed.", "- A1 to 1 m (received 2026-11-02): agreed on 2026-11-10"]
+    expect due() == []
+    expect consult("summary P").ends_with("Open matters:\n  - Objection of 2026-11-10 (plot A2)\n")
+  })
+}
+
+// A1 and A2 are agreed, and entry 5 adds A3.
+fn with_longer_line(scene: fn()) {
+  with_project(() => {
+    on("10-01", "submit P Line=A1,A2@1m")
+    agree("10-10", 3)
+    on("12-14", "submit P Line=A1,A2,A3@1m")
+    scene()
+  })
+}
+
+test "an objection to agreed plots takes the agreement back on those alone" with scenarios {
+  with_longer_line(() => {
+    object("12-20", 5, "--plots A2")
+    on("12-22", "close P 6")
+    expect told() == [
+      under_review,
+      "- A1 to 1 m (received 2026-10-01): agreed on 2026-10-10",
+      "- A2 to 1 m (received 2026-10-01): objected to on 2026-12-20",
+      "- A3 to 1 m (received 2026-12-14): no answer given",
+    ]
+  })
+}
+
+test "an objection to plots that weren't all agreed takes nothing back" with scenarios {
+  with_longer_line(() => {
+    object("12-20", 5, "--plots A2,A3")
+    on("12-22", "close P 6")
+    expect told()[1..] == [
+      "- A1, A2 to 1 m (received 2026-10-01): agreed on 2026-10-10",
+      "- A3 to 1 m (received 2026-12-14): objected to on 2026-12-20",
+    ]
+    expect due() == []
+  })
+}
+
+test "several agreements add up to the ground that an objection takes back" with scenarios {
+  with_project(() => {
+    for _ in 3..=5 { on("10-01", "submit P Line=A1,A2@1m") }
+    agree("10-10", 3, "--plots A1")
+    is_whole = each(true, false)
+    agree("10-10", 4, if is_whole { "--except A1" } else { "--except A1 --to 99cm" })
+    object("12-20", 5, each("", "--plots A1,A2"))
+    expect told().any(line => line.contains("agreed on")) != is_whole
+  })
+}
+
+test "an objection's plots have to be in the plans that it answers, and its receipt shows them"
+    with scenarios {
+  with_two_submissions(() => {
+    expect_exit_code(1, ["object P 3 --area Line --by THPO --plots A3"])
+    expect_exit_code(2, [
+      "object P 3 --area Line --by THPO --to 1m",
+      "object P 3 --area Line --by THPO --except A1",
+      "object P 3 --all --by THPO --plots A1",
+      "object P 3 --area Line --area Pit --by THPO --plots A1",
+      "object P 3 --by THPO --plots A1",
+    ])
+    expect consult("object P 4 --area Line --by THPO --plots A3")
+      == "Logged entry 5. Objection to submission 4 (Line, plot A3), by THPO\n"
+  })
+}

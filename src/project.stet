@@ -391,9 +391,13 @@ fn Project.object(edit self, number: Int, on: Date, objection: Objection, period
   claim if fails { identical(self, old self) }
 
   reply = objection.reply
-  if reply.limit is not none { fail Refusal.misplaced_limit }
   named = @areas_answered(reply, on)
-  place = @place(named, on, reply.submission)
+  place: Place = match reply.limit {
+    none => @place(named, on, reply.submission)
+    some(Limit { plots: :only(plots), to: none }) => :plots(plots.listed)
+    else => fail Refusal.misplaced_limit
+  }
+
   @matters.push(Matter.new(number, on, :objection, place, objection.public_text, periods))
   @answer(named, reply, :objected(on))
 }

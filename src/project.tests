@@ -1,7 +1,7 @@
 import ./entry { Kind }
 import ./matter { Deadline }
 import ./helpers {
-  day, listed, name, object, periods, plan, raise, raise_on, reply, submit, withdraw,
+  day, depth, listed, name, object, periods, plan, raise, raise_on, reply, submit, withdraw,
 }
 
 // Entry n happens on day n.
@@ -52,6 +52,27 @@ test "an answer has to follow a submission of that area" {
   expect project.log(12, :agree(reply(10, "Pad Yard"))) fails :not_in_submission(_, 10)
   expect project.log(12, :agree(reply(10, ""))) fails :no_areas
   expect project.log(9, :agree(reply(10, "Pad"))) fails :dated_before(_)
+  expect project == before
+}
+
+test "a limit needs exactly one area and some ground, and an objection's can only list plots" {
+  var project = highway()
+  before = copy project
+  only_a = Limit { plots: :only(listed("A")) }
+  several = Reply { ..reply(10, each("all", "Pad Road", "")), limit: only_a }
+  expect project.log(11, :agree(several)) fails :misplaced_limit
+  expect project.log(11, :object(Objection { reply: several })) fails :misplaced_limit
+
+  pad = reply(10, "Pad")
+  no_plots = Reply { ..pad, limit: Limit { plots: :only(listed("")) } }
+  expect project.log(11, :agree(no_plots)) fails :no_plots_left
+  expect project.log(11, :object(Objection { reply: no_plots })) fails :no_plots_left
+
+  for limit in [Limit { plots: :except(listed("A")) }, Limit { ..only_a, to: depth("1m") }] {
+    objection = Objection { reply: Reply { ..pad, limit } }
+    expect project.log(11, :object(objection)) fails :misplaced_limit
+  }
+
   expect project == before
 }
 

@@ -57,7 +57,7 @@ pub Refusal is Shown {
       :already_withdrawn(area) => "{area} has already been withdrawn"
       :no_such_submission(number) => "entry {number} didn't submit any area of this project"
       :not_in_submission(area, submission) => "{area} wasn't in submission {submission}"
-      :misplaced_limit => "only an agreement that names exactly one area can be limited"
+      :misplaced_limit => "a limit needs exactly one area, and an objection's can only list plots"
       :plot_not_in_submission(plot, submission) =>
         "plot {plot} wasn't in that area in submission {submission}"
       :deeper_than_submitted(depth) => "those plans only go down to {depth}"

@@ -130,8 +130,13 @@ pub spec fn is_where_raised(project: Project, scope: Scope, on: Date, place: Pla
   }
 }
 
-// An objection is put on the areas that it answers for, and on their plots.
+// An objection is put on the areas that it answers for and on their plots, or on just those it
+// lists.
 pub spec fn is_where_objected(project: Project, reply: Reply, on: Date, place: Place) -> Bool {
+  if reply.limit is some(limit) {
+    return limit.plots is :only(plots) and place is :plots(held) and identical(held, plots.listed)
+  }
+
   place is :areas(named, ground)
     and (every key: Text { has_key(named, key) == project.is_answered_by(reply, key) })
     and is_ground_of(project, named, on, reply.submission, ground)

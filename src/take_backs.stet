@@ -1,19 +1,23 @@
-// Which of an area's objections take back earlier agreements. One does if its plans had only ground
-// that was already agreed.
+// Which of an area's objections take back earlier agreements. One does if all the ground that it
+// objects to was already agreed.
 import time { Date }
 import ./area { Given, Version, has_stayed }
-import ./extent { Spot }
+import ./extent { PlotChoice, Spot }
+import ./names { Plot }
 
-// An objection to the area's version at this position.
-pub data Objected { position: Int, on: Date }
+// An objection to these plots of the area's version at this position.
+pub data Objected { position: Int, on: Date, plots: PlotChoice }
 
-// Whether an agreement of that date, to the version at that position, came before this objection.
-pub fn Objected.follows(self, position: Int, agreed_on: Date) -> Bool {
-  position < @position and agreed_on <= @on
+// Whether an agreement of that date, to the version at that position, came before this objection on
+// that plot.
+pub fn Objected.follows(self, position: Int, agreed_on: Date, plot: Plot) -> Bool {
+  position < @position and agreed_on <= @on and @plots.has(plot)
 }
 
 spec fn Objected.is_in(self, answers: [Given]) -> Bool {
-  any given in answers { given.answer == :objected(@on) }
+  any given in answers {
+    given.answer == :objected(@on) and given.limit.plots == @plots
+  }
 }
 
 pub spec fn Objected.is_among(self, versions: [Version]) -> Bool {
@@ -21,7 +25,9 @@ pub spec fn Objected.is_among(self, versions: [Version]) -> Bool {
 }
 
 spec fn Objected.is_to(self, versions: [Version], spot: Spot) -> Bool {
-  0 <= @position < versions.size and versions[@position].submitted.has(spot)
+  0 <= @position < versions.size
+    and versions[@position].submitted.has(spot)
+    and @plots.has(spot.plot)
 }
 
 // The tribe made this objection, and by then had agreed to each spot of its ground.
@@ -61,8 +67,8 @@ spec fn Objected.is_unopposed(
   every earlier, version in versions {
     if has_stayed(versions, earlier, @position, spot)
         and version.answer_for(spot) is :agreed(on)
-        and @follows(earlier, on) {
-      any taken in take_backs { taken.on < @on and taken.follows(earlier, on) }
+        and @follows(earlier, on, spot.plot) {
+      any taken in take_backs { taken.on < @on and taken.follows(earlier, on, spot.plot) }
     }
   }
 }
@@ -112,7 +118,9 @@ fn objections_since(versions: [Version], first: Int, date: Date) -> List<Objecte
               and objection.is_in(version.answers[..at])))
       }
 
-      if given.answer is :objected(on) and on >= date { objections.push(Objected { position, on }) }
+      if given.answer is :objected(on) and on >= date {
+        objections.push(Objected { position, on, plots: given.limit.plots })
+      }
     }
   }
 
@@ -135,9 +143,10 @@ fn had_only_agreed_ground(
   }
 
   plans = versions[objection.position].submitted
-  plans.plots.all(
-    plot => was_agreed(Spot { plot, depth: plans.depth }, objection, versions, take_backs)
-  )
+  plans.plots.all(plot => {
+    not objection.plots.has(plot)
+      or was_agreed(Spot { plot, depth: plans.depth }, objection, versions, take_backs)
+  })
 }
 
 fn was_agreed(
@@ -169,7 +178,7 @@ fn was_agreed(
     })
 
     if before?.answer is some(:agreed(on))
-        and not take_backs.any(taken => taken.on < day and taken.follows(earlier, on)) {
+        and not take_backs.any(taken => taken.on < day and taken.follows(earlier, on, spot.plot)) {
       return true
     }
   }
