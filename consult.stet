@@ -70,6 +70,11 @@ pub type DeadlineItem = deadlines.Item
 
 pub fn standing_of(project: Project, area: Area) -> Standing { standing.standing_of(project, area) }
 
+// The standing of each of the area's plots.
+pub fn plot_standings(project: Project, area: Area) -> Map<Plot, Standing> {
+  standing.plot_standings(project, area)
+}
+
 // Every deadline that's running, earliest first.
 pub fn deadline_list(office: Office) -> List<DeadlineItem> { deadlines.list(office) }
 

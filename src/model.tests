@@ -5,7 +5,7 @@ import ./deadlines
 import ./entry { Action, Change, Entry, Kind, Mistake, NewDueDate, NewProject, Periods, Submission }
 import ./helpers { day, depth, name, object, plan, plot, raise, raise_on, record_after, reply }
 import ./record { Record }
-import ./standing { Standing, standing_of }
+import ./standing { Standing, plot_standings, standing_of }
 
 // Both projects use the same names for their areas and plots.
 table Job  | title: Str {
@@ -123,9 +123,11 @@ data TakeBack { site: Site, submission: Int, on: Int, known_at: Int }
 
 data Spot { label: Text, dig: Dig }
 
+const all_labels: List<Text> = ["A", "B", "C"]
+
 fn all_spots() -> List<Spot> {
   digs = Dig.all.filter(dig => dig is not :hundred_cm)
-  ["A", "B", "C"].flat_map(label => digs.map(dig => Spot { label, dig }))
+  all_labels.flat_map(label => digs.map(dig => Spot { label, dig }))
 }
 
 fn is_each_once(sites: [Site]) -> Bool {
@@ -280,11 +282,14 @@ fn Model.told_of(self, site: Site, spot: Spot) -> Text? {
   "{day((try @fact(review)).on)}): {answer}"
 }
 
-// The submissions whose review has no answer.
+// The submission that this spot is reviewed under, if it has no answer.
+fn Model.unanswered_at(self, site: Site, spot: Spot) -> Int? {
+  review = try @reviewed_under(site, spot)
+  if @answers_since(site, review).is_empty() { review } else { none }
+}
+
 fn Model.unanswered(self, site: Site) -> List<Int> {
-  all_spots()
-    .filter_map(spot => @reviewed_under(site, spot))
-    .filter(review => @answers_since(site, review).is_empty())
+  all_spots().filter_map(spot => @unanswered_at(site, spot))
 }
 
 fn Model.has(self, step: Step) -> Bool { @facts.any(fact => fact.step == step) }
@@ -371,15 +376,49 @@ fn Model.released_by(self, step: Step) -> List<(Text, Int)> {
 }
 
 fn Model.standing(self, site: Site) -> Standing {
-  kinds = @open_kinds(site)
-  spots = all_spots().filter(spot => @in_area_since(site, spot) is not none)
+  @standing_among(site, all_spots(), @open_kinds(site))
+}
+
+// A plot is judged by its own ground, the matters on it, and those that hold its area in other
+// ways.
+fn Model.plot_standing(self, site: Site, label: Str) -> Standing {
+  holds = @holds_on(site).filter(hold => not hold.places.is_empty() or hold.labels.contains(label))
+  @standing_among(
+    site,
+    all_spots().filter(spot => spot.label == label),
+    holds.map(hold => hold.kind),
+  )
+}
+
+fn Model.labels(self, site: Site) -> List<Text> {
+  all_labels.filter(label => @has_plot(site, label))
+}
+
+fn Model.statements(self, site: Site) -> List<Text> {
+  standings = @labels(site).map(label => (label, @plot_standing(site, label)))
+  is_split = @holds_on(site).any(hold => hold.places.is_empty())
+    and standings.any(((_, standing)) => standing != standings[0].1)
+  if not is_split { return [@standing(site).statement] }
+
+  var lines = List<Text>()
+  for standing in Standing.all {
+    labels = standings.filter(pair => pair.1 == standing).map(pair => pair.0).join(", ")
+    words = standing.statement.replace("he area", "his ground")
+    if labels != "" { lines.push("{labels}: {words}") }
+  }
+
+  lines
+}
+
+fn Model.standing_among(self, site: Site, among: [Spot], kinds: [Kind]) -> Standing {
+  spots = among.filter(spot => @in_area_since(site, spot) is not none)
   if kinds.has(:discovery) or kinds.has(:stop_work) { return :stopped }
   if kinds.has(:objection) { return :objection }
   if kinds.has(:concern) { return :concern }
   if kinds.has(:survey) { return :survey }
   if kinds.has(:information) { return :information }
   if spots.is_empty() { return :withdrawn }
-  if not @unanswered(site).is_empty() { return :under_review }
+  if spots.any(spot => @unanswered_at(site, spot) is not none) { return :under_review }
   if not spots.all(spot => @is_agreed(site, spot)) { return :not_agreed }
   if kinds.has(:condition) { :conditional } else { :agreed }
 }
@@ -584,6 +623,8 @@ fn expect_same_areas(record: Record, job: Job, model: Model) {
     expect project.areas.has(site.name) != model.submissions(site).is_empty()
     area = project.areas.get(site.name) else continue
     expect standing_of(project, area) == model.standing(site)
+    expect plot_standings(project, area)
+      == Map.of(model.labels(site), label => (plot(label), model.plot_standing(site, label)))
 
     // Each spot of the area is in exactly one of the parts that the reports print.
     for spot in all_spots() {
@@ -625,7 +666,8 @@ fn expect_same_summary(record: Record, job: Job, model: Model) {
     lines = section.lines()
     heading = lines[0].strip_prefix("Area: ") else continue
     site = Site.from_name(heading) else panic("the area was submitted")
-    expect lines[1].trim() == model.standing(site).statement
+    expect lines[1..].filter(line => not line.starts_with("  - ")).map(line => copy line.trim())
+      == model.statements(site)
     expect lines
         .filter_map(line => line.strip_prefix("  - Open: "))
         .map(line => line.cut_text(" of ").0)

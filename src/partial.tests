@@ -229,7 +229,15 @@ test "an objection to one plot holds that plot alone, and only it is reviewed af
     on("11-02", "submit P Line=A1,A2,A3@1m")
     agree("11-10", 3, "--plots A1")
     object("11-10", 3, "--plots A2")
-    expect told().has("- Open: Objection of 2026-11-10 (plot A2)")
+    expect told() == [
+      "A2: The tribe objects.",
+      "A3: Under review. The tribe has not agreed to this ground as now planned.",
+      "A1: Agreed.",
+      "- A1 to 1 m (received 2026-11-02): agreed on 2026-11-10",
+      "- A2 to 1 m (received 2026-11-02): objected to on 2026-11-10",
+      "- A3 to 1 m (received 2026-11-02): no answer given",
+      "- Open: Objection of 2026-11-10 (plot A2)",
+    ]
 
     on("12-14", "submit P Line=A1,A2,A3@1m")
     expect due() == [
@@ -303,5 +311,57 @@ test "an objection's plots have to be in the plans that it answers, and its rece
     ])
     expect consult("object P 4 --area Line --by THPO --plots A3")
       == "Logged entry 5. Objection to submission 4 (Line, plot A3), by THPO\n"
+  })
+}
+
+fn statements(area: Str = "Line") -> List<Text> {
+  told(area).filter(line => not line.starts_with("- "))
+}
+
+test "a find stops its own plot, in whichever area that's later planned" with scenarios {
+  stop = "A2: Work must stop. It may not resume until the office says so."
+  with_project(() => {
+    on("10-01", "submit P Line=A1,A2,A3@1m")
+    agree("10-10", 3)
+    _ = consult("raise P discovery --plots A2 --on 2027-01-06")
+    expect consult("status P").contains("Line: WORK STOPPED\n")
+    expect statements() == [stop, "A1, A3: Agreed."]
+    expect due() == ["2027-01-08 in 1 day office P plot A2 5 respond to the discovery"]
+
+    _ = consult("submit P Line=A1,A3@1m Pit=A2,A4@3m")
+    expect statements() == ["Agreed."]
+    expect statements("Pit")
+      == [stop, "A4: Under review. The tribe has not agreed to this ground as now planned."]
+  })
+}
+
+test "plots have their own statements only while they differ in standing" with scenarios {
+  with_project(() => {
+    on("12-14", "submit P Line=A1,A2,A3,A4,A5@1m")
+    agree("12-15", 3)
+    on("12-16", "raise P survey --plots A1,A2,A3,A4")
+    on("12-16", "raise P concern --area Line")
+    expect statements() == ["A concern is unresolved. The area is not cleared."]
+
+    on("12-18", "close P 6")
+    expect statements()
+      == ["A1, A2, A3, A4: A survey request is open. This ground is not cleared.", "A5: Agreed."]
+    expect due() == ["2027-02-14 in 38 days agency P 4 plots 5 send the survey report"]
+  })
+}
+
+test "a plot that's agreed only near the surface isn't stated to be agreed" with scenarios {
+  with_project(() => {
+    on("12-14", "submit P Line=A1,A2,A3@2m")
+    agree("12-15", 3, "--except A2")
+    agree("12-15", 3, "--to 1.999m")
+    expect statements() == [under_review]
+
+    on("12-16", "raise P condition --plots A1,A2")
+    expect statements() == [
+      "A2: Under review. The tribe has not agreed to this ground as now planned.",
+      "A1: Agreed, on the conditions listed.",
+      "A3: Agreed.",
+    ]
   })
 }

@@ -4,8 +4,9 @@ import time { Date }
 import unicode
 import ./area { Answer, Area }
 import ./matter { Matter }
+import ./names { plot_list }
 import ./project { Project }
-import ./standing { standing_of }
+import ./standing { Standing, plot_standings, standing_of }
 
 pub fn write(project: Project, today: Date) -> Text {
   var text = """
@@ -31,7 +32,8 @@ pub fn write(project: Project, today: Date) -> Text {
 }
 
 fn area_section(project: Project, area: Area) -> Text {
-  var text = "\nArea: {area.name}\n  {standing_of(project, area).statement}\n"
+  var text = "\nArea: {area.name}\n"
+  for statement in statements(project, area) { text.add("  {statement}\n") }
   for part in area.parts() {
     text.add("  - {part.ground()} (received {part.received}): {answer_text(part.answer)}\n")
   }
@@ -44,6 +46,21 @@ fn area_section(project: Project, area: Area) -> Text {
   }
 
   text
+}
+
+// An area has one statement, unless a matter on plots holds it and its plots differ in standing.
+fn statements(project: Project, area: Area) -> List<Text> {
+  if project.matters.any(matter => matter.place is :plots(_) and project.holds(matter, area)) {
+    standings = plot_standings(project, area)
+    lines = Standing.all.filter_map(standing => {
+      plots = area.extent.plots.filter(plot => standings[plot] == standing)
+      if plots.is_empty() { none } else { some("{plot_list(plots)}: {standing.plot_statement()}") }
+    })
+
+    if lines.size > 1 { return lines }
+  }
+
+  [standing_of(project, area).statement]
 }
 
 fn answer_text(answer: Answer) -> Text {
