@@ -2,8 +2,12 @@
 // and reads the whole history for each. The model uses none of the library's logic.
 import time { Date }
 import ./deadlines
-import ./entry { Action, Change, Entry, Kind, Mistake, NewDueDate, NewProject, Periods, Submission }
-import ./helpers { day, depth, name, object, plan, plot, raise, raise_on, record_after, reply }
+import ./entry {
+  Action, Change, Entry, Kind, Mistake, NewDueDate, NewProject, Objection, Periods, Reply,
+  Submission,
+}
+import ./extent { Limit }
+import ./helpers { day, depth, listed, name, plan, plot, raise, raise_on, record_after, reply }
 import ./record { Record }
 import ./standing { Standing, plot_standings, standing_of }
 
@@ -61,6 +65,8 @@ table Pace | review: Int | information: Int | survey: Int | discovery: Int {
 
 data Plan { site: Site, ground: Ground, dig: Dig }
 
+type Picked = all | only(Ground) | except(Ground)
+
 // A step that holds an Int refers to the entry with that number. `aim` chooses one that exists.
 type Step =
   | submit(Site, Ground, Dig)
@@ -69,6 +75,8 @@ type Step =
   | withdraw(Site)
   | agree(Sites, Int)
   | object(Sites, Int)
+  | agree_part(Sites, Int, Picked, Dig?)
+  | object_part(Sites, Int, Ground)
   | raise(Kind, Sites)
   | raise_on(Kind, Ground)
   | receive(Int)
@@ -98,12 +106,67 @@ fn Step.withdrawn(self) -> List<Site> {
 fn Step.raised(self) -> Kind? {
   match self {
     :raise(kind, _) | :raise_on(kind, _) => kind
-    :object(_, _) => Kind.objection
+    :object(_, _) | :object_part(_, _, _) => Kind.objection
     else => none
   }
 }
 
 fn Step.changed(self) -> List<Site> { @plans().map(planned => planned.site) + @withdrawn() }
+
+// What an agreement or an objection says.
+data Word {
+  is_agreement: Bool,
+  sites: Sites,
+  submission: Int,
+  picked: Picked = :all,
+  to: Dig? = none,
+}
+
+fn Step.word(self) -> Word? {
+  match self {
+    :agree(sites, submission) => Word { is_agreement: true, sites, submission }
+    :object(sites, submission) => Word { is_agreement: false, sites, submission }
+    :agree_part(sites, submission, picked, to) => Word {
+      is_agreement: true,
+      sites,
+      submission,
+      picked,
+      to,
+    }
+    :object_part(sites, submission, ground) => Word {
+      is_agreement: false,
+      sites,
+      submission,
+      picked: :only(ground),
+    }
+    else => none
+  }
+}
+
+fn Word.is_limited(self) -> Bool { @picked is not :all or @to is not none }
+
+fn Picked.has(self, label: Str) -> Bool {
+  match self {
+    :all => true
+    :only(ground) => ground.labels.contains(label)
+    :except(ground) => not ground.labels.contains(label)
+  }
+}
+
+fn Word.covers(self, spot: Spot) -> Bool {
+  @picked.has(spot.label) and spot.dig.level <= (@to?.level else spot.dig.level)
+}
+
+// Whether the limit lists only plots that these plans have, leaves one, and goes no deeper.
+fn Word.fits(self, planned: Plan) -> Bool {
+  labels = planned.ground.labels
+  if @picked is :only(ground) | :except(ground)
+      and ground.labels.words().any(label => not labels.contains(label)) {
+    return false
+  }
+
+  labels.words().any(label => @picked.has(label)) and (@to?.level else 0) <= planned.dig.level
+}
 
 type Lateness = Int where 0 <= it <= 5
 
@@ -118,8 +181,8 @@ const notice = 3
 // The entries that count for one project, with those that set the periods.
 type Model { facts: List<Fact> = [], take_backs: List<TakeBack> = [] }
 
-// An objection to plans that had only agreed ground, as the entry `known_at` first showed.
-data TakeBack { site: Site, submission: Int, on: Int, known_at: Int }
+// An objection to ground that was all agreed, as the entry `known_at` first showed.
+data TakeBack { site: Site, word: Word, on: Int, known_at: Int }
 
 data Spot { label: Text, dig: Dig }
 
@@ -154,38 +217,47 @@ fn Model.answered(self, sites: Sites, submission: Int) -> List<Site> {
   Site.all.filter(site => @submissions(site).has(submission))
 }
 
-// The submission that this fact answers for the area, if it answers any.
-fn Model.subject(self, fact: Fact, site: Site) -> Int? {
-  if fact.step is :agree(sites, number) | :object(sites, number)
-      and @answered(sites, number).has(site) {
-    return number
-  }
-
-  none
+// What this fact says of the spot in the area, if it answers for it.
+fn Model.word_on(self, fact: Fact, site: Site, spot: Spot) -> Word? {
+  word = try fact.step.word()
+  if word.covers(spot) and @answered(word.sites, word.submission).has(site) { word } else { none }
 }
 
-// Whether the fact is an agreement that an objection to later plans took back, before this day.
-fn Model.is_taken_back(self, fact: Fact, site: Site, before: Int = Int.max_value()) -> Bool {
-  fact.step is :agree(_, number) and @take_backs.any(taken => {
-    taken.site == site and taken.submission > number and fact.on <= taken.on < before
+// Whether the fact is an agreement that an objection to later plans took back at this spot, before
+// this day.
+fn Model.is_taken_back(
+  self,
+  fact: Fact,
+  site: Site,
+  spot: Spot,
+  before: Int = Int.max_value(),
+) -> Bool {
+  fact.step.word() is some(word) and word.is_agreement and @take_backs.any(taken => {
+    taken.site == site
+      and taken.word.submission > word.submission
+      and taken.word.covers(spot)
+      and fact.on <= taken.on < before
   })
 }
 
-// Whether each spot in these plans was agreed under an earlier submission, at some time that day.
-fn Model.had_only_agreed_ground(self, site: Site, submission: Int, on: Int) -> Bool {
-  as_sent = @up_to(submission)
-  all_spots().filter_map(spot => as_sent.in_area_since(site, spot)).all(since => {
+// Whether each spot that's objected to was agreed under an earlier submission, at some time that
+// day.
+fn Model.had_only_agreed_ground(self, site: Site, objection: Word, on: Int) -> Bool {
+  as_sent = @up_to(objection.submission)
+  all_spots().filter(spot => objection.covers(spot)).all(spot => {
+    since = as_sent.in_area_since(site, spot) else return true
     @facts.any(fact => {
-      :agree(_, agreed) = fact.step else return false
-      since <= agreed < submission
-        and @subject(fact, site) == agreed
+      agreed = @word_on(fact, site, spot) else return false
+      agreed.is_agreement
+        and since <= agreed.submission < objection.submission
         and fact.on <= on
-        and not @is_taken_back(fact, site, on)
+        and not @is_taken_back(fact, site, spot, on)
         and not @facts.any(later => {
-          later.step is :object(_, _)
-            and later.number > fact.number
+          later.number > fact.number
             and later.on < on
-            and @subject(later, site) == agreed
+            and @word_on(later, site, spot) is some(word)
+            and not word.is_agreement
+            and word.submission == agreed.submission
         })
     })
   })
@@ -193,12 +265,13 @@ fn Model.had_only_agreed_ground(self, site: Site, submission: Int, on: Int) -> B
 
 fn Model.add(edit self, fact: Fact) {
   @facts.push(fact)
-  if fact.step is not :agree(_, _) | :object(_, _) { return }
+  if fact.step.word() is none { return }
   for objection in @facts.sorted_by(earlier => earlier.on) {
-    :object(sites, submission) = objection.step else continue
-    for site in @answered(sites, submission) {
-      if @had_only_agreed_ground(site, submission, objection.on) {
-        @take_backs.push(TakeBack { site, submission, on: objection.on, known_at: fact.number })
+    word = objection.step.word() else continue
+    if word.is_agreement { continue }
+    for site in @answered(word.sites, word.submission) {
+      if @had_only_agreed_ground(site, word, objection.on) {
+        @take_backs.push(TakeBack { site, word, on: objection.on, known_at: fact.number })
       }
     }
   }
@@ -214,24 +287,22 @@ fn Model.without(self, mistake: Int) -> Model {
   model
 }
 
-fn Model.was_objected_to(self, site: Site, submission: Int) -> Bool {
+fn Model.was_objected_to(self, site: Site, submission: Int, spot: Spot) -> Bool {
   @facts.any(fact => {
-    fact.step is :object(sites, number)
-      and number == submission
-      and @answered(sites, number).has(site)
+    @word_on(fact, site, spot) is some(word)
+      and word.submission == submission
+      and not word.is_agreement
   })
 }
 
-// The tribe's last word on each submission, from `since` on. True is agreement, and one that was
-// taken back is left out.
-fn Model.answers_since(self, site: Site, since: Int) -> Map<Int, Bool> {
+// The tribe's last word on this spot in each submission, from `since` on. True is agreement, and
+// one that was taken back is left out.
+fn Model.answers_since(self, site: Site, since: Int, spot: Spot) -> Map<Int, Bool> {
   var answers = Map<Int, Bool>()
   for fact in @facts {
-    if fact.step is :agree(sites, number) | :object(sites, number)
-        and number >= since
-        and @answered(sites, number).has(site)
-        and not @is_taken_back(fact, site) {
-      answers[number] = fact.step is :agree(_, _)
+    word = @word_on(fact, site, spot) else continue
+    if word.submission >= since and not @is_taken_back(fact, site, spot) {
+      answers[word.submission] = word.is_agreement
     }
   }
 
@@ -239,7 +310,7 @@ fn Model.answers_since(self, site: Site, since: Int) -> Map<Int, Bool> {
 }
 
 fn Model.is_agreed(self, site: Site, spot: Spot) -> Bool {
-  @in_area_since(site, spot) is some(since) and @answers_since(site, since).values().has(true)
+  @in_area_since(site, spot) is some(since) and @answers_since(site, since, spot).values().has(true)
 }
 
 fn Model.submissions(self, site: Site) -> List<Int> {
@@ -250,12 +321,14 @@ fn Model.submissions(self, site: Site) -> List<Int> {
 // another follows an objection while the spot isn't agreed.
 fn Model.reviewed_under(self, site: Site, spot: Spot) -> Int? {
   since = try @in_area_since(site, spot)
-  answers = @answers_since(site, since)
+  answers = @answers_since(site, since, spot)
   submissions = @submissions(site).filter(number => number >= since)
   var review = since
   for at in 1..submissions.size {
     was_agreed = answers.any((number, is_agreement) => is_agreement and number < submissions[at])
-    if @was_objected_to(site, submissions[at - 1]) and not was_agreed { review = submissions[at] }
+    if @was_objected_to(site, submissions[at - 1], spot) and not was_agreed {
+      review = submissions[at]
+    }
   }
 
   review
@@ -265,15 +338,10 @@ fn Model.reviewed_under(self, site: Site, spot: Spot) -> Int? {
 // otherwise an objection to the area's latest plans.
 fn Model.told_of(self, site: Site, spot: Spot) -> Text? {
   review = try @reviewed_under(site, spot)
-  answers = @answers_since(site, review)
+  answers = @answers_since(site, review, spot)
   agreed = answers.keys().filter(submission => answers[submission]).min()
   answered = agreed else try @submissions(site).last()
-  last_word = @facts.last_where(fact => {
-    fact.step is :agree(sites, number) | :object(sites, number)
-      and number == answered
-      and @answered(sites, number).has(site)
-  })
-
+  last_word = @facts.last_where(fact => @word_on(fact, site, spot)?.submission == answered)
   answer = match last_word {
     none => "no answer given"
     some(fact) => "{if agreed is none { "objected to" } else { "agreed" }} on {day(fact.on)}"
@@ -285,7 +353,7 @@ fn Model.told_of(self, site: Site, spot: Spot) -> Text? {
 // The submission that this spot is reviewed under, if it has no answer.
 fn Model.unanswered_at(self, site: Site, spot: Spot) -> Int? {
   review = try @reviewed_under(site, spot)
-  if @answers_since(site, review).is_empty() { review } else { none }
+  if @answers_since(site, review, spot).is_empty() { review } else { none }
 }
 
 fn Model.unanswered(self, site: Site) -> List<Int> {
@@ -325,7 +393,8 @@ fn Model.holds(self) -> List<Hold> {
   var holds = List<Hold>()
   for fact in @facts {
     if @has(:close(fact.number)) { continue }
-    if fact.step is :raise_on(kind, ground) {
+    if fact.step is :raise_on(_, ground) | :object_part(_, _, ground)
+        and fact.step.raised() is some(kind) {
       holds.push(Hold { number: fact.number, kind, places: [], labels: ground.labels })
     }
 
@@ -486,11 +555,15 @@ fn Model.open_kind(self, number: Int) -> Kind? {
 
 // Whether this step can't be dated before that earlier fact.
 fn Model.follows(self, step: Step, earlier: Fact) -> Bool {
+  if step.word() is some(word) {
+    number = word.submission
+    return earlier.number == number
+      or (earlier.step.word() is some(other)
+        and other.submission == number
+        and @answered(other.sites, number).any(site => @answered(word.sites, number).has(site)))
+  }
+
   match step {
-    :agree(sites, submission) | :object(sites, submission) => earlier.number == submission
-      or (earlier.step is :agree(others, number) | :object(others, number)
-        and number == submission
-        and @answered(others, number).any(site => @answered(sites, number).has(site)))
     :receive(entry) | :respond(entry) | :close(entry) | :reschedule(entry) =>
       earlier.number == entry or earlier.step == :receive(entry) or earlier.step == :respond(entry)
     else => step.changed().any(site => earlier.step.changed().has(site))
@@ -514,11 +587,15 @@ fn Model.accepts(self, step: Step, on: Int) -> Bool {
     :submit(_, _, _) | :submit_two(_, _) | :replace(_, _) | :withdraw(_) => is_each_once(
       step.changed()
     ) and step.withdrawn().all(site => all_spots().any(spot => @has_plot(site, spot.label)))
-    :agree(sites, submission) | :object(sites, submission) => {
-      answered = @answered(sites, submission)
+    :agree(_, _) | :object(_, _) | :agree_part(_, _, _, _) | :object_part(_, _, _) => {
+      word = step.word() else panic("that's an answer")
+      answered = @answered(word.sites, word.submission)
       not answered.is_empty()
         and is_each_once(answered)
-        and answered.all(site => @submissions(site).has(submission))
+        and (word.sites.listed().size == 1 or not word.is_limited())
+        and answered.all(site => {
+          @fact(word.submission)?.step.plan_for(site) is some(planned) and word.fits(planned)
+        })
     }
     :raise(_, sites) =>
       is_each_once(sites.listed()) and sites.listed().all(site => not @submissions(site).is_empty())
@@ -550,6 +627,10 @@ fn Model.aim(self, step: Step, number: Int) -> Step? {
   match step {
     :agree(sites, choice) => :agree(sites, try pick(submissions, choice, number))
     :object(sites, choice) => :object(sites, try pick(submissions, choice, number))
+    :agree_part(sites, choice, picked, to) =>
+      :agree_part(sites, try pick(submissions, choice, number), picked, to)
+    :object_part(sites, choice, ground) =>
+      :object_part(sites, try pick(submissions, choice, number), ground)
     :receive(choice) => :receive(try pick(matters, choice, number))
     :respond(choice) => :respond(try pick(matters, choice, number))
     :close(choice) => :close(try pick(matters, choice, number))
@@ -571,6 +652,24 @@ fn pick(likely: [Fact], choice: Int, number: Int) -> Int? {
   if likely.is_empty() { none } else { likely[choice.floor_mod(likely.size)].number }
 }
 
+fn action_for(word: Word) -> Action {
+  limit = Limit {
+    plots: match word.picked {
+      :all => :all
+      :only(ground) => :only(listed(ground.labels))
+      :except(ground) => :except(listed(ground.labels))
+    },
+    to: word.to.map(dig => depth(dig.text)),
+  }
+
+  given = Reply {
+    ..reply(word.submission, word.sites.names),
+    limit: if word.is_limited() { limit } else { none },
+  }
+
+  if word.is_agreement { :agree(given) } else { :object(Objection { reply: given }) }
+}
+
 fn entry_for(job: Job, step: Step, on: Int) -> Entry {
   action: Action = match step {
     :submit(_, _, _) | :submit_two(_, _) | :replace(_, _) | :withdraw(_) => :submit(Submission {
@@ -578,8 +677,8 @@ fn entry_for(job: Job, step: Step, on: Int) -> Entry {
         .map(planned => plan(planned.site.name, planned.ground.labels, planned.dig.text)),
       withdrawn: step.withdrawn().map(site => name(site.name)),
     })
-    :agree(sites, submission) => :agree(reply(submission, sites.names))
-    :object(sites, submission) => object(submission, sites.names)
+    :agree(_, _) | :object(_, _) | :agree_part(_, _, _, _) | :object_part(_, _, _) =>
+      action_for(step.word() else panic("that's an answer"))
     :raise(kind, sites) => raise(kind, sites.names)
     :raise_on(kind, ground) => raise_on(kind, ground.labels)
     :receive(matter) => :receive(matter)
@@ -615,6 +714,16 @@ fn expect_same_deadlines(record: Record, models: [Model]) {
 
     expect Set.of(rows) == Set.of(models[Int(job)].deadlines())
   }
+
+  // A review's row lists just the ground that has no answer.
+  for item in items {
+    site = Site.from_name(item.areas) else continue
+    if item.task.starts_with("review the") or not item.task.starts_with("review") { continue }
+    model = models[if item.project == name(Job.highway.title) { 0 } else { 1 }]
+    for spot in all_spots() {
+      expect takes_in(item.task, spot) == (model.unanswered_at(site, spot) == item.entry)
+    }
+  }
 }
 
 fn expect_same_areas(record: Record, job: Job, model: Model) {
@@ -626,10 +735,14 @@ fn expect_same_areas(record: Record, job: Job, model: Model) {
     expect plot_standings(project, area)
       == Map.of(model.labels(site), label => (plot(label), model.plot_standing(site, label)))
 
+    all_parts = area.parts()
+    expect Set.of(all_parts.map(part => (part.submission, part.answer))).size == all_parts.size
+    for part in all_parts { expect_tidy(part.ground()) }
+
     // Each spot of the area is in exactly one of the parts that the reports print.
     for spot in all_spots() {
       (label, reach) = (plot(spot.label), depth(spot.dig.text).reach())
-      parts = area.parts().filter(part => {
+      parts = all_parts.filter(part => {
         part.bands.any(band => {
           band.plots.has(label)
             and reach <= band.layer.to.reach()
@@ -649,15 +762,38 @@ fn level_of(printed: Str) -> Int {
     else panic("it was submitted")
 }
 
+// `top` is the level that it's below, which is -1 from the surface.
+data Piece { labels: Text, top: Int, bottom: Int }
+
 // Reads ground such as "C to 2 m; A, B below 1 m to 2 m" as the agency would.
-fn takes_in(ground: Str, spot: Spot) -> Bool {
-  ground.split_text("; ").any(piece => {
+fn pieces_of(ground: Str) -> List<Piece> {
+  ground.split_text("; ").map(piece => {
     (start, some(bottom)) = piece.cut_text(" to ") else panic("each piece has a depth")
     (labels, top) = start.cut_text(" below ")
-    labels.contains(spot.label)
-      and spot.dig.level <= level_of(bottom)
-      and (top is not some(printed) or spot.dig.level > level_of(printed))
+    Piece { labels, top: top.map(printed => level_of(printed)) else -1, bottom: level_of(bottom) }
   })
+}
+
+fn takes_in(ground: Str, spot: Spot) -> Bool {
+  pieces_of(ground).any(piece => {
+    piece.labels.contains(spot.label) and piece.top < spot.dig.level <= piece.bottom
+  })
+}
+
+// Plots with the same depths go together, in order of those, and no plot is cut where it needn't
+// be.
+fn expect_tidy(ground: Str) {
+  pieces = pieces_of(ground)
+  for at, piece in pieces {
+    expect piece.top < piece.bottom and piece.labels.words().list().is_sorted()
+    for earlier in pieces[..at] {
+      expect (earlier.top, earlier.bottom) < (piece.top, piece.bottom)
+      expect earlier.bottom < piece.top
+        or not all_labels.any(
+          label => earlier.labels.contains(label) and piece.labels.contains(label)
+        )
+    }
+  }
 }
 
 // The claims stop at the parts and the standing, so this reads the summary's own words.
@@ -818,6 +954,69 @@ test "any plans, answers and voids for one area match the model" (exchanges: Exc
       Draw { step, days_late: late }
     })
   )
+}
+
+// The same, with answers to part of the area. Its plans are wide enough for most limits to fit.
+type PartExchange =
+  | send(is_wide: Bool, is_deep: Bool)
+  | agree(u8, Picked, Dig?)
+  | object(u8, Ground?)
+  | close(u8)
+  | void(u8)
+
+type PartExchanges = List<(PartExchange, Lateness)> where it.size <= 24
+
+test "any plans, answers to parts and voids for one area match the model" (
+  exchanges: PartExchanges,
+) {
+  set_time_limit(120s)
+  var draws = [Step.submit(:pad, :abc, :two); 2].map(step => Draw { step, days_late: 5 })
+  for (sent, days_late) in exchanges {
+    step: Step = match sent {
+      :send(is_wide, is_deep) =>
+        :submit(:pad, if is_wide { :abc } else { :ab }, if is_deep { :two } else { :one })
+      :agree(choice, picked, to) => :agree_part(:pad, choice, picked, to)
+      :object(choice, some(ground)) => :object_part(:pad, choice, ground)
+      :object(choice, none) => :object(:pad, choice)
+      :close(choice) => :close(choice)
+      :void(choice) => :void(choice)
+    }
+
+    draws.push(Draw { step, days_late })
+  }
+
+  run_drawn(draws)
+}
+
+test "every three answers to parts of plans that were sent again match the model" {
+  set_time_limit(120s)
+  var steps: List<Step> = [:submit(:pad, :ab, :two), :submit(:pad, :ab, :two)]
+  for _ in 0..3 {
+    submission = each(0, 1)
+    steps.push(
+      each(
+        Step.agree_part(:pad, submission, :only(:a), none),
+        Step.agree_part(:pad, submission, :except(:a), none),
+        Step.agree_part(:pad, submission, :all, :one),
+        Step.object_part(:pad, submission, :a),
+        Step.object(:pad, submission),
+      )
+    )
+  }
+
+  run(steps + [:submit(:pad, :abc, :two)])
+}
+
+test "an objection and two agreements to parts, in any order of logging and of dates, match the model" {
+  set_time_limit(120s)
+  var draws = [
+    Step.agree_part(:pad, 1, :only(:a), none),
+    Step.agree_part(:pad, 1, :only(:b), each(Dig.surface, Dig.one)),
+  ].map(step => Draw { step, days_late: each(0..=3) })
+
+  objection = each(Step.object(:pad, 2), Step.object_part(:pad, 2, :b))
+  draws.insert(each(0..=2), Draw { step: objection, days_late: each(0..=3) })
+  run_drawn(sent_again.map(step => Draw { step, days_late: 5 }) + draws)
 }
 
 test "every two revisions under a matter, with two other areas on any ground, match the model" {
