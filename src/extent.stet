@@ -72,6 +72,11 @@ pub fn Extent.has(self, spot: Spot) -> Bool {
   @plots.has(spot.plot) and spot.depth.reach() <= @depth.reach()
 }
 
+// Whether this has any of the plot's ground under that depth, or any at all if there's no depth.
+pub fn Extent.goes_below(self, plot: Plot, below: Depth?) -> Bool {
+  Layer { below, to: @depth }.has(@depth) and @plots.has(plot)
+}
+
 // Whether `other` is neither wider nor deeper than this extent.
 pub fn Extent.includes(self, other: Extent) -> Bool {
   claim if result {

@@ -1,5 +1,5 @@
 // Which submission each spot of an area is reviewed under, and what the tribe has said of it.
-import ./area { Answer, Area }
+import ./area { Answer, Area, Version }
 import ./extent { Depth, Layer, Spot }
 import ./names { Plot }
 
@@ -27,13 +27,14 @@ spec fn starts_review(area: Area, spot: Spot, position: Int) -> Bool {
     }
 }
 
-fn review_at(area: Area, spot: Spot) -> Review {
-  proved require area.extent.has(spot)
+// `first` is the position of the first version that has kept the spot.
+fn review_at(area: Area, spot: Spot, first: Int) -> Review {
+  proved require 0 <= first < area.versions.size
+    and area.versions[first].kept.has(spot)
+    and every at in 0..first { not area.versions[at].kept.has(spot) }
 
   claim is_review_of(area, spot, result)
 
-  first = area.versions.find_where(version => version.kept.has(spot))
-    else panic("the latest plans have all of the area")
   var position = first
   for at in first..area.versions.size {
     answer = area.answer_at(at, spot)
@@ -61,26 +62,28 @@ pub fn layers_of(area: Area, plot: Plot) -> List<ReviewedLayer> {
   }
 
   var layers = List<ReviewedLayer>(), below: Depth? = none
-  loop {
-    to = next_boundary(area, plot, below)
-    review = review_at(area, Spot { plot, depth: to })
-    if edit layers.last() is some(above) and above.review == review {
-      above.layer.to = to
-    } else {
-      layers.push(ReviewedLayer { layer: Layer { below, to }, review })
-    }
+  for first, version in area.versions {
+    // This goes through the depths that no earlier version has kept.
+    while version.kept.goes_below(plot, below) {
+      to = next_boundary(area.versions[first..], plot, Layer { below, to: version.kept.depth })
+      review = review_at(area, Spot { plot, depth: to }, first)
+      if edit layers.last() is some(above) and above.review == review {
+        above.layer.to = to
+      } else {
+        layers.push(ReviewedLayer { layer: Layer { below, to }, review })
+      }
 
-    if to.reach() == area.extent.depth.reach() { return layers }
-    below = to
+      below = to
+    }
   }
+
+  layers
 }
 
-// The next depth down at which any plans end, or any answer for this plot. Nothing changes on the
-// way there.
-fn next_boundary(area: Area, plot: Plot, below: Depth?) -> Depth {
-  var layer = Layer { below, to: area.extent.depth }
-  for version in area.versions {
-    if layer.has(version.kept.depth) { layer.to = version.kept.depth }
+// The first depth in the layer at which an answer for this plot stops, or else the layer's end.
+fn next_boundary(versions: [Version], plot: Plot, whole: Layer) -> Depth {
+  var layer = whole
+  for version in versions {
     for given in version.answers {
       if given.limit.to is some(to) and layer.has(to) and given.limit.plots.has(plot) {
         layer.to = to
