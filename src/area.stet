@@ -3,7 +3,7 @@ import time { Date }
 import ./extent { Depth, Extent, Limit, Spot }
 import ./names { Name, Plot }
 import ./part { Part, parts_of }
-import ./reviews { Review, is_review_of, layers_of }
+import ./reviews { Review, is_review_of, layers_of, reviews_are_truthful }
 import ./take_backs { Objected }
 
 // No passing of time changes an answer, so silence stays silence.
@@ -39,6 +39,40 @@ pub type Version {
 // ask the area which one stands.
 pub fn Version.answer_for(self, spot: Spot) -> Answer {
   @answers.last_where(given => given.limit.covers(spot))?.answer else :silence
+}
+
+fn Version.add_answer(edit self, given: Given) {
+  claim @follows_from(old self, given)
+
+  @answers.push(given)
+}
+
+// This is the other version, with one more answer.
+pub spec fn Version.follows_from(self, was: Version, given: Given) -> Bool {
+  @has_plans_of(was)
+    and @answers.size == was.answers.size + 1
+    and identical(@answers[was.answers.size], given)
+    and (every at, earlier in was.answers { identical(@answers[at], earlier) })
+    and every spot: Spot {
+      @answer_for(spot)
+        == if given.limit.covers(spot) { given.answer } else { was.answer_for(spot) }
+    }
+}
+
+// The versions of this submission have one more answer, and nothing else has changed.
+pub spec fn adds_answer(
+  before: [Version],
+  submission: Int,
+  given: Given,
+  after: [Version],
+) -> Bool {
+  after.size == before.size and every at, was in before {
+    if was.submission == submission {
+      after[at].follows_from(was, given)
+    } else {
+      identical(after[at], was)
+    }
+  }
 }
 
 // This is the other version, with nothing changed but its answers.
@@ -164,6 +198,12 @@ pub fn Area.answer_at(self, position: Int, spot: Spot) -> Answer {
 pub spec fn Area.is_agreed_at(self, spot: Spot) -> Bool {
   any at, version in @versions {
     @answer_at(at, spot) is :agreed(_) and version.kept.has(spot)
+  }
+}
+
+pub spec fn Area.is_all_agreed_on(self, plot: Plot) -> Bool {
+  every spot: Spot {
+    if spot.plot == plot and @extent.has(spot) { @is_agreed_at(spot) }
   }
 }
 
@@ -306,11 +346,113 @@ internal fn Area.answer(edit self, submission: Int, answer: Answer, limit: Limit
   claim every plot: Plot, since: Date { @has_had(plot, since) == (old self).has_had(plot, since) }
 
   first = @versions.find_where(version => version.submission == submission) else return
-  for edit version in @versions {
-    if version.submission == submission { version.answers.push(Given { answer, limit }) }
+  given = Given { answer, limit }
+  add_answers(edit @versions, submission, given)
+  proof plans_stay_put(old @versions, submission, given, @versions)
+  prove every taken in @take_backs { taken.has_grounds(@versions) } by {
+    take_backs.grounds_remain(taken, old @versions, submission, given, @versions)
   }
 
-  take_backs.add_new(edit @take_backs, @versions, first, answer.date() else return)
+  prove every objection: Objected {
+    if objection.is_among(@versions)
+        and (objection.position < first or answer.date() is not some(date) or objection.on < date) {
+      objection.is_heeded(@versions, @take_backs)
+    }
+  } by {
+    take_backs.stays_heeded(
+      objection,
+      old @versions,
+      submission,
+      given,
+      @versions,
+      @take_backs,
+      first,
+    )
+  }
+
+  spec known = @take_backs
+  if answer.date() is some(date) { take_backs.add_new(edit @take_backs, @versions, first, date) }
+
+  prove every taken in @take_backs { taken.has_grounds(@versions) }
+  prove every objection: Objected {
+    if objection.is_among(@versions) and objection.is_heeded(@versions, known) {
+      objection.is_heeded(@versions, @take_backs)
+    }
+  } by {
+    take_backs.more_keeps_heeded(objection, @versions, known, @take_backs)
+  }
+
+  prove every at, was in old @versions, spot: Spot {
+    if (old self).is_taken_back(at, spot)
+        and not (was.submission == submission and limit.covers(spot)) {
+      @is_taken_back(at, spot)
+    }
+  }
+
+  prove every position, plans in old @versions {
+    if plans.submission == submission
+        and answer is :objected(on)
+        and (old self).has_only_agreed_ground(plans, Objected {
+          position,
+          on,
+          plots: limit.plots,
+        }) {
+      @take_backs.has(Objected { position, on, plots: limit.plots })
+    }
+  } by {
+    prove position >= first
+    if answer is :objected(day) {
+      agreed_ground_is_taken_back(old self, position, limit, day, @versions, @take_backs)
+    }
+  }
+}
+
+fn add_answers(edit versions: List<Version>, submission: Int, given: Given) {
+  claim adds_answer(old versions, submission, given, versions)
+
+  for edit version in versions {
+    if version.submission == submission { version.add_answer(given) }
+  }
+}
+
+proof fn agreed_ground_is_taken_back(
+  before: Area,
+  position: Int,
+  limit: Limit,
+  on: Date,
+  versions: [Version],
+  take_backs: [Objected],
+) {
+  require 0 <= position < before.versions.size
+
+  spec plans = before.versions[position]
+  spec given = Given { answer: :objected(on), limit }
+  spec objection = Objected { position, on, plots: limit.plots }
+
+  require adds_answer(before.versions, plans.submission, given, versions)
+  require before.has_only_agreed_ground(plans, objection)
+  require if objection.is_among(versions) { objection.is_heeded(versions, take_backs) }
+  require every taken in take_backs { before.take_backs.has(taken) or taken.on >= on }
+
+  claim take_backs.has(objection)
+
+  plans_stay_put(before.versions, plans.submission, given, versions)
+  prove identical(versions[position].answers[plans.answers.size], given)
+  prove objection.is_among(versions)
+  prove every spot: Spot {
+    if objection.is_to(versions, spot) { not objection.is_unopposed(versions, take_backs, spot) }
+  } by {
+    prove plans.submitted.has(spot) and objection.plots.has(spot.plot)
+  }
+}
+
+pub proof fn plans_stay_put(before: [Version], submission: Int, given: Given, after: [Version]) {
+  require adds_answer(before, submission, given, after)
+
+  claim every at, was in before { after[at].has_plans_of(was) }
+  claim every from: Int, to: Int, spot: Spot {
+    has_stayed(after, from, to, spot) == has_stayed(before, from, to, spot)
+  }
 }
 
 internal fn Area.reschedule(edit self, submission: Int, due: Date) {
@@ -348,11 +490,19 @@ pub fn Area.is_agreed(self) -> Bool {
 pub fn Area.is_agreed_on(self, plot: Plot) -> Bool {
   require @extent.plots.has(plot)
 
-  claim result == every spot: Spot {
-    if spot.plot == plot and @extent.has(spot) { @is_agreed_at(spot) }
+  claim result == @is_all_agreed_on(plot)
+
+  layers = layers_of(self, plot)
+  prove every found in layers, depth: Depth {
+    if found.layer.has(depth) {
+      @extent.has(Spot { plot, depth })
+        and (found.review.answer is :agreed(_)) == @is_agreed_at(Spot { plot, depth })
+    }
+  } by {
+    reviews_are_truthful(self, Spot { plot, depth }, found.review)
   }
 
-  layers_of(self, plot).all(found => found.review.answer is :agreed(_))
+  layers.all(found => found.review.answer is :agreed(_))
 }
 
 // Whether any depth of one of the area's plots has no answer.

@@ -4,7 +4,7 @@ import ./area { Answer, Area, Version, keeps_plans }
 import ./entry { Action, Entry, Kind, NewMatter }
 import ./extent { Spot }
 import ./matter { Place }
-import ./names { has_key }
+import ./names { Plot, has_key }
 import ./office { Office }
 import ./project { Project }
 import ./record { Record, entries_of }
@@ -13,7 +13,7 @@ import ./rules {
   answer_given, answers_as_logged, keeps_every_rule, keeps_matters, opens_matters_as_logged,
   plans_as_logged,
 }
-import ./standing { standing_of }
+import ./standing { bears_on, plot_standings, standing_of }
 
 // What the entry with this number did to the project, unless it's been voided.
 spec fn action_in(entries: [Entry], number: Int, project_key: Str) -> Action? {
@@ -138,6 +138,49 @@ pub proof fn open_matters_show(
   matters_stay_open(record, project_key, number)
 }
 
+// A matter on plots holds each of them until it's closed, in whatever area has it. That goes for an
+// objection to some plots too.
+pub proof fn plots_stay_held(
+  record: Record,
+  project: Project,
+  area: Area,
+  project_key: Text,
+  number: Int,
+  action: Action,
+  plot: Plot,
+) {
+  spec entries = entries_of(record.lines)
+
+  require identical(record.office.projects.get(project_key), project)
+  require identical(action_in(entries, number, project_key), action)
+  require is_left_open(entries, entries.size, project_key, number)
+  require plots_listed(action) is some(plots) and plots.has(plot), area.extent.plots.has(plot)
+
+  claim any matter in project.matters {
+    matter.number == number
+      and project.is_under(matter, area)
+      and bears_on(project, matter, area, plot)
+  }
+
+  claim if plot_standings(project, area) returns standings {
+    standings.get(plot) is some(standing) and standing is not :agreed and match action {
+      :raise(NewMatter { kind: :condition, .. }) => true
+      :raise(NewMatter { kind: :stop_work | :discovery, .. }) => standing is :stopped
+      else => standing is not :conditional
+    }
+  }
+
+  matters_stay_open(record, project_key, number)
+}
+
+spec fn plots_listed(action: Action) -> Set<Plot>? {
+  match action {
+    :raise(raised) if raised.scope is :plots(plots) => plots.listed
+    :object(objection) if objection.reply.limit?.plots is some(:only(plots)) => plots.listed
+    else => none
+  }
+}
+
 // This entry raised a matter or objected, and none as far as entry `last` has closed it.
 spec fn is_left_open(entries: [Entry], last: Int, project_key: Str, number: Int) -> Bool {
   number <= last
@@ -156,12 +199,17 @@ spec fn has_open_matter(office: Office, entries: [Entry], project_key: Str, numb
 }
 
 spec fn is_from(kind: Kind, place: Place, action: Action) -> Bool {
+  if plots_listed(action) is some(plots)
+      and not (place is :plots(held) and identical(held, plots)) {
+    return false
+  }
+
   :raise(raised) = action else return kind is :objection
   kind == raised.kind and match place {
     :whole_project => raised.scope is :all
     :areas(named, _) => raised.scope is :areas(listed)
       and every key: Text { has_key(named, key) == has_key(listed, key) }
-    :plots(held) => raised.scope is :plots(plots) and identical(held, plots.listed)
+    :plots(_) => raised.scope is :plots(_)
   }
 }
 

@@ -446,6 +446,8 @@ fn Project.place(self, named: [Name], on: Date, submission: Int? = none) -> Plac
 
 // Plans that were replaced or withdrawn count too, since the ground is still there.
 fn Project.place_on(self, plots: Set<Plot>) -> Place {
+  claim if succeeds { result is :plots(held) and identical(held, plots) }
+
   if plots.is_empty() { fail Refusal.no_plots_left }
   for plot in plots {
     if not @areas.any((_, area) => area.all_plots.has(plot)) { fail Refusal.no_such_plot(plot) }

@@ -161,6 +161,8 @@ pub fn Record.voided(self) -> Set<Int> {
 
 // The status summary that's fit to send to the project's agency.
 pub fn Record.summary(self, project: Name, today: Date) -> Text fails Refusal {
+  claim succeeds == @office.projects.has(project.key())
+
   summary.write(@office.project(project), today)
 }
 
@@ -215,7 +217,7 @@ pub fn every_record_loads(record: Record) -> ProofOnly<Bool> {
 pub proof fn summary_needs_only_the_office(a: Record, b: Record, project: Name, today: Date) {
   require identical(a.office, b.office), a.office.projects.has(project.key())
 
-  claim a.summary(project, today) == b.summary(project, today)
+  claim if a.summary(project, today) returns text { b.summary(project, today) == text }
 }
 
 pub fn logging_ignores_confidential_text(

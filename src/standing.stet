@@ -3,9 +3,9 @@
 import ./area { Area }
 import ./entry { Kind }
 import ./extent { Spot }
-import ./matter { Matter }
 import ./names { Plot }
 import ./project { Project }
+import ./matter { Matter }
 
 // The most pressing comes first. `label` is for staff, and `statement` is for the agency.
 pub table Standing | label: Str               | statement: Str {
@@ -89,20 +89,19 @@ pub spec fn bears_on(project: Project, matter: Matter, area: Area, plot: Plot) -
 // A plot is shown as agreed exactly when its whole depth is, and nothing but a condition holds it.
 // Nothing at all hides a stop.
 pub spec fn is_true_of(standing: Standing, project: Project, area: Area, plot: Plot) -> Bool {
-  is_agreed = every spot: Spot {
-    if spot.plot == plot and area.extent.has(spot) { area.is_agreed_at(spot) }
+  is_agreed = area.is_all_agreed_on(plot)
+  is_free = every matter in project.matters { not bears_on(project, matter, area, plot) }
+  has_only_conditions = every matter in project.matters {
+    if bears_on(project, matter, area, plot) { matter.kind is :condition }
   }
 
-  (standing is :agreed | :conditional)
-      == (is_agreed and every matter in project.matters {
-        if bears_on(project, matter, area, plot) { matter.kind is :condition }
-      })
-    and (standing is :agreed)
-      == (is_agreed
-        and every matter in project.matters { not bears_on(project, matter, area, plot) })
-    and (standing is :stopped) == any matter in project.matters {
-      bears_on(project, matter, area, plot) and matter.kind is :discovery | :stop_work
-    }
+  is_stopped = any matter in project.matters {
+    bears_on(project, matter, area, plot) and matter.kind is :discovery | :stop_work
+  }
+
+  (standing is :agreed | :conditional) == (is_agreed and has_only_conditions)
+    and (standing is :agreed) == (is_agreed and is_free)
+    and (standing is :stopped) == is_stopped
 }
 
 // The standing of each of the area's plots, in the area's own order.
@@ -110,14 +109,29 @@ pub fn plot_standings(project: Project, area: Area) -> Map<Plot, Standing> {
   claim every plot: Plot { result.has(plot) == area.extent.plots.has(plot) }
   claim every plot, standing in result { is_true_of(standing, project, area, plot) }
 
-  holding = project.matters.filter(matter => project.holds(matter, area))
+  // Finding these can take a look at every plot, so it's done once.
+  is_held = project.matters.map(matter => project.holds(matter, area))
   var standings = Map<Plot, Standing>()
-  for plot in area.extent.plots { standings[plot] = plot_standing(area, plot, holding) }
+  for plot in area.extent.plots {
+    invariant every done, standing in standings { is_true_of(standing, project, area, done) }
+    invariant every done: Plot {
+      standings.has(done) == (area.extent.plots.has(done) and not _rest.has(done))
+    }
+
+    standings[plot] = plot_standing(project, area, plot, is_held)
+  }
+
   standings
 }
 
-fn plot_standing(area: Area, plot: Plot, holding: [Matter]) -> Standing {
-  require area.extent.plots.has(plot)
+// `is_held` says whether each of the project's matters holds the area.
+fn plot_standing(project: Project, area: Area, plot: Plot, is_held: [Bool]) -> Standing {
+  proved require area.extent.plots.has(plot) and is_held.size == project.matters.size
+  proved require every at, matter in project.matters {
+    is_held[at] == project.is_under(matter, area)
+  }
+
+  claim is_true_of(result, project, area, plot)
 
   var standing: Standing = if area.is_agreed_on(plot) {
     :agreed
@@ -127,8 +141,23 @@ fn plot_standing(area: Area, plot: Plot, holding: [Matter]) -> Standing {
     :not_agreed
   }
 
-  for matter in holding {
-    if matter.place is :plots(held) and not held.has(plot) { continue }
+  spec is_agreed = area.is_all_agreed_on(plot)
+  for at, matter in project.matters {
+    invariant (standing is :agreed | :conditional)
+      == (is_agreed and every done in project.matters[..at] {
+        if bears_on(project, done, area, plot) { done.kind is :condition }
+      })
+
+    invariant (standing is :agreed)
+      == (is_agreed
+        and every done in project.matters[..at] { not bears_on(project, done, area, plot) })
+    invariant (standing is :stopped) == any done in project.matters[..at] {
+      bears_on(project, done, area, plot) and done.kind is :discovery | :stop_work
+    }
+
+    prove bears_on(project, matter, area, plot)
+      == (is_held[at] and not (matter.place is :plots(held) and not held.has(plot)))
+    if not is_held[at] or (matter.place is :plots(held) and not held.has(plot)) { continue }
     if Int(ceiling(matter.kind)) < Int(standing) { standing = ceiling(matter.kind) }
   }
 

@@ -1,7 +1,7 @@
 // Which of an area's objections take back earlier agreements. One does if all the ground that it
 // objects to was already agreed.
 import time { Date }
-import ./area { Given, Version, has_stayed }
+import ./area { Given, Version, adds_answer, has_stayed, plans_stay_put }
 import ./extent { PlotChoice, Spot }
 import ./names { Plot }
 
@@ -24,7 +24,7 @@ pub spec fn Objected.is_among(self, versions: [Version]) -> Bool {
   0 <= @position < versions.size and @is_in(versions[@position].answers)
 }
 
-spec fn Objected.is_to(self, versions: [Version], spot: Spot) -> Bool {
+pub spec fn Objected.is_to(self, versions: [Version], spot: Spot) -> Bool {
   0 <= @position < versions.size
     and versions[@position].submitted.has(spot)
     and @plots.has(spot.plot)
@@ -32,6 +32,8 @@ spec fn Objected.is_to(self, versions: [Version], spot: Spot) -> Bool {
 
 // The tribe made this objection, and by then had agreed to each spot of its ground.
 pub spec fn Objected.has_grounds(self, versions: [Version]) -> Bool {
+  opaque
+
   @is_among(versions) and every spot: Spot {
     if @is_to(versions, spot) { @follows_agreement(versions, spot) }
   }
@@ -51,6 +53,8 @@ spec fn Objected.follows_agreement(self, versions: [Version], spot: Spot) -> Boo
 
 // Either this objection takes agreements back, or some of its ground has none against it.
 pub spec fn Objected.is_heeded(self, versions: [Version], take_backs: [Objected]) -> Bool {
+  opaque
+
   take_backs.has(self) or any spot: Spot {
     @is_to(versions, spot) and @is_unopposed(versions, take_backs, spot)
   }
@@ -58,7 +62,7 @@ pub spec fn Objected.is_heeded(self, versions: [Version], take_backs: [Objected]
 
 // If the last answer for this spot in earlier plans is an agreement of this date or before, and the
 // spot has been in the area since, then an objection of an earlier date took that back.
-spec fn Objected.is_unopposed(
+pub spec fn Objected.is_unopposed(
   self,
   versions: [Version],
   take_backs: [Objected],
@@ -79,7 +83,8 @@ spec fn Objected.is_unopposed(
 internal fn add_new(edit take_backs: List<Objected>, versions: [Version], first: Int, date: Date) {
   claim every taken in old take_backs { take_backs.has(taken) }
   claim every taken in take_backs {
-    (old take_backs).has(taken) or (taken.on >= date and taken.has_grounds(versions))
+    (any was in old take_backs { identical(was, taken) })
+      or (taken.on >= date and taken.has_grounds(versions))
   }
 
   claim every objection: Objected {
@@ -184,4 +189,75 @@ fn was_agreed(
   }
 
   false
+}
+
+// A new answer takes nothing away from an objection's grounds.
+pub proof fn grounds_remain(
+  taken: Objected,
+  before: [Version],
+  submission: Int,
+  given: Given,
+  after: [Version],
+) {
+  require adds_answer(before, submission, given, after), taken.has_grounds(before)
+
+  claim taken.has_grounds(after)
+
+  plans_stay_put(before, submission, given, after)
+  prove every at, was in before {
+    every index, earlier in was.answers {
+      index < after[at].answers.size and identical(after[at].answers[index], earlier)
+    }
+  }
+
+  prove taken.is_among(after)
+  prove every spot: Spot {
+    if taken.follows_agreement(before, spot) { taken.follows_agreement(after, spot) }
+  }
+}
+
+// An answer makes no difference to objections of an earlier date, or to earlier plans.
+pub proof fn stays_heeded(
+  objection: Objected,
+  before: [Version],
+  submission: Int,
+  given: Given,
+  after: [Version],
+  take_backs: [Objected],
+  first: Int,
+) {
+  require adds_answer(before, submission, given, after), objection.is_among(after)
+  require every at, was in before {
+    if at < first { was.submission != submission }
+  }
+
+  require objection.position < first or given.answer.date() is not some(date) or objection.on < date
+  require if objection.is_among(before) { objection.is_heeded(before, take_backs) }
+
+  claim objection.is_heeded(after, take_backs)
+
+  plans_stay_put(before, submission, given, after)
+  prove objection.is_among(before)
+  prove every spot: Spot {
+    if objection.is_to(before, spot) and objection.is_unopposed(before, take_backs, spot) {
+      objection.is_to(after, spot) and objection.is_unopposed(after, take_backs, spot)
+    }
+  }
+}
+
+pub proof fn more_keeps_heeded(
+  objection: Objected,
+  versions: [Version],
+  fewer: [Objected],
+  more: [Objected],
+) {
+  require objection.is_heeded(versions, fewer), every taken in fewer { more.has(taken) }
+
+  claim objection.is_heeded(versions, more)
+
+  prove every spot: Spot {
+    if objection.is_unopposed(versions, fewer, spot) {
+      objection.is_unopposed(versions, more, spot)
+    }
+  }
 }
