@@ -118,3 +118,36 @@ assert consult("history").count("secret") == 1
 released = 11 * len(held) + 1
 assert consult("void", "Pipeline", str(moved), exit_code=1).count("Yard") == released
 assert consult("void", "Pipeline", str(moved), "--release").count("Yard") == released
+
+# One area of 2,000 plots is deepened 30 times. Each time, the tribe agrees to 20 stretches, each to
+# its own depth, and objects to one plot. Then there are finds on 200 plots.
+del entries[1:]
+PLOTS, STRETCHES, FINDS = 2000, 20, 200
+labels = [f"0-{plot}" for plot in range(PLOTS)]
+log({"add_project": {"name": "Long", "agency": "Corps"}})
+for feet in range(1, PIPELINE_REVISIONS + 1):
+    latest = change("Long", {"submit": {"areas": [plan("Line", 0, range(PLOTS), feet)]}})
+    reply = {"submission": latest, "scope": {"areas": ["Line 0"]}, "by": "THPO"}
+    for stretch in range(STRETCHES):
+        limit = {"plots": {"only": labels[stretch::STRETCHES]}, "to": f"{feet * 12 - stretch / 2} in"}
+        change("Long", {"agree": {**reply, "limit": limit}})
+    objection = {**reply, "limit": {"plots": {"only": [labels[feet]]}}}
+    change("Long", {"close": change("Long", {"object": {"reply": objection}})})
+for label in labels[-FINDS:]:
+    change("Long", {"raise": {"kind": "discovery", "scope": {"plots": [label]}}})
+save()
+
+rows = consult("deadlines")
+assert rows.count("respond to the discovery") == FINDS and rows.count(" review ") == 1
+answer = ["Long", str(latest), "--area", "Line 0", "--by", "THPO"]
+consult("agree", *answer, "--except", ",".join(labels[:100]))
+consult("object", *answer, "--plots", ",".join(labels[:100]))
+consult("raise", "Long", "survey", "--plots", ",".join(labels[100:200]))
+summary = consult("summary", "Long")
+assert f"  {', '.join(labels[-FINDS:])}: Work must stop." in summary
+assert f"  {', '.join(labels[:100])}: The tribe objects." in summary
+assert f"  {', '.join(labels[200:-FINDS])}: Agreed.\n" in summary
+assert " 100 plots " in consult("deadlines")
+assert "Line 0: WORK STOPPED" in consult("status", "Long")
+consult("void", "Long", str(len(entries) + 1))
+assert ": Agreed.\n" in consult("summary", "Long")

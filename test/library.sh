@@ -13,8 +13,8 @@ stet add "$library" office/consult
 cat > src/main.stet <<'END'
 import time { Date }
 import office/consult {
-  AreaPlan, Change, Depth, Entry, Event, Extent, Mistake, Name, NewMatter, NewProject, Periods, Plot,
-  Record, Submission,
+  AreaPlan, Change, Depth, Entry, Event, Extent, Limit, Mistake, Name, NewMatter, NewProject,
+  Objection, Periods, Plot, Plots, Record, Reply, Submission,
 }
 
 fn name(text: Str) -> Name { Name.read(text) else panic("that's a name") }
@@ -64,13 +64,36 @@ fn main() {
   }
 
   Console.print("released: {first.log(void, today, release: true)}")
+
+  // The tribe agrees to shallow digging on all but A1, and objects to A1, where there's then a find.
+  line = AreaPlan { name: name("Line"), extent: Extent { plots: moved.plots.union(plan.extent.plots), depth } }
+  a1 = Plots { listed: Set.of([plot]) }
+  reply = Reply { submission: 9, scope: :areas([line.name]), by: name("THPO") }
+  for action in [
+    consult.Action.submit(Submission { areas: [line] }),
+    consult.Action.agree(Reply { ..reply, limit: Limit { plots: :except(a1), to: Depth.read("1ft") } }),
+    consult.Action.object(Objection { reply: Reply { ..reply, limit: Limit { plots: :only(a1) } } }),
+    consult.Action.raise(NewMatter { kind: :discovery, scope: :plots(a1) }),
+    consult.Action.close(5),
+  ] {
+    _ = first.log(Entry { on: today, event: :change(Change { project: highway, action }) }, today)
+  }
+
+  now = first.office.project(highway)
+  for label, standing in consult.plot_standings(now, now.area(line.name)) {
+    Console.print("plot: {label} {standing.label}")
+  }
+
+  agreed = now.area(line.name).parts()[0]
+  Console.print("agreed: {agreed.ground()}, in {agreed.bands.size} band")
 }
 END
 
 stet run src/main.stet > out
 for text in 'standing: concern' 'part: A1 to 1 m' 'held: true' 'due: 2027-02-06' 'in 30 days' \
   'A concern is unresolved' "refused: there's already a project called Highway 9" \
-  'asked: East 5' 'released: 8'; do
+  'asked: East 5' 'released: 8' 'plot: A1 WORK STOPPED' 'plot: A2 concern' \
+  'agreed: A2 to 1 ft, in 1 band'; do
   grep -qF -- "$text" out || { echo "expected '$text', but got: $(cat out)"; exit 1; }
 done
 if grep secret out; then exit 1; fi
