@@ -3,7 +3,7 @@ import time { Date }
 import ./extent { Depth, Extent, Limit, Spot }
 import ./names { Name, Plot }
 import ./part { Part, parts_of }
-import ./reviews { Review, is_review_of, layers_of, reviews_are_truthful }
+import ./reviews { Review, is_review_of, layers_of }
 import ./take_backs { Objected }
 
 // No passing of time changes an answer, so silence stays silence.
@@ -498,8 +498,6 @@ pub fn Area.is_agreed_on(self, plot: Plot) -> Bool {
       @extent.has(Spot { plot, depth })
         and (found.review.answer is :agreed(_)) == @is_agreed_at(Spot { plot, depth })
     }
-  } by {
-    reviews_are_truthful(self, Spot { plot, depth }, found.review)
   }
 
   layers.all(found => found.review.answer is :agreed(_))

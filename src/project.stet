@@ -400,6 +400,10 @@ fn Project.object(edit self, number: Int, on: Date, objection: Objection, period
 
   @matters.push(Matter.new(number, on, :objection, place, objection.public_text, periods))
   @answer(named, reply, :objected(on))
+
+  // These are the two rules that an objection has a part in.
+  prove opens_matters_as_logged(old self, number, on, :object(objection), self)
+  prove answers_as_logged(old self, on, :object(objection), self)
 }
 
 fn Project.raise(edit self, number: Int, on: Date, raised: NewMatter, periods: Periods) {

@@ -87,9 +87,6 @@ fn review_at(area: Area, spot: Spot, first: Int) -> Review {
 
   var position = first
   for at in first..area.versions.size {
-    invariant first <= position <= at
-      and at < area.versions.size
-      and starts_review(area, spot, position)
     invariant every passed in position..at { area.answer_at(passed, spot) is :silence }
 
     answer = area.answer_at(at, spot)
@@ -175,13 +172,8 @@ fn next_boundary(versions: [Version], plot: Plot, whole: Layer) -> Depth {
   claim whole.has(result) and is_answered_alike(versions, plot, Layer { ..whole, to: result })
 
   var layer = whole
-  for at, version in versions {
-    invariant layer.below == whole.below and whole.has(layer.to)
-    invariant is_answered_alike(versions[..at], plot, layer)
-
+  for version in versions {
     for index, given in version.answers {
-      invariant layer.below == whole.below and whole.has(layer.to)
-      invariant is_answered_alike(versions[..at], plot, layer)
       invariant every done in version.answers[..index] {
         if done.limit.to is some(to) and layer.has(to) and done.limit.plots.has(plot) {
           to.reach() == layer.to.reach()

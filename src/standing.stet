@@ -155,8 +155,6 @@ fn plot_standing(project: Project, area: Area, plot: Plot, is_held: [Bool]) -> S
       bears_on(project, done, area, plot) and done.kind is :discovery | :stop_work
     }
 
-    prove bears_on(project, matter, area, plot)
-      == (is_held[at] and not (matter.place is :plots(held) and not held.has(plot)))
     if not is_held[at] or (matter.place is :plots(held) and not held.has(plot)) { continue }
     if Int(ceiling(matter.kind)) < Int(standing) { standing = ceiling(matter.kind) }
   }

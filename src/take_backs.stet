@@ -102,6 +102,27 @@ internal fn add_new(edit take_backs: List<Objected>, versions: [Version], first:
       take_backs.push(objection)
     }
   }
+
+  // The list may have an objection with its plots in another order.
+  prove every objection: Objected {
+    if objections.has(objection) { objection.is_heeded(versions, take_backs) }
+  } by {
+    if objections.first_where(listed => listed == objection) is some(listed) {
+      equals_are_heeded(listed, objection, versions, take_backs)
+    }
+  }
+}
+
+proof fn equals_are_heeded(a: Objected, b: Objected, versions: [Version], take_backs: [Objected]) {
+  require a == b, a.is_heeded(versions, take_backs)
+
+  claim b.is_heeded(versions, take_backs)
+
+  // Equal choices have the same plots.
+  prove every spot: Spot {
+    a.is_to(versions, spot) == b.is_to(versions, spot)
+      and a.is_unopposed(versions, take_backs, spot) == b.is_unopposed(versions, take_backs, spot)
+  }
 }
 
 fn objections_since(versions: [Version], first: Int, date: Date) -> List<Objected> {
@@ -204,16 +225,7 @@ pub proof fn grounds_remain(
   claim taken.has_grounds(after)
 
   plans_stay_put(before, submission, given, after)
-  prove every at, was in before {
-    every index, earlier in was.answers {
-      index < after[at].answers.size and identical(after[at].answers[index], earlier)
-    }
-  }
-
   prove taken.is_among(after)
-  prove every spot: Spot {
-    if taken.follows_agreement(before, spot) { taken.follows_agreement(after, spot) }
-  }
 }
 
 // An answer makes no difference to objections of an earlier date, or to earlier plans.
@@ -237,7 +249,6 @@ pub proof fn stays_heeded(
   claim objection.is_heeded(after, take_backs)
 
   plans_stay_put(before, submission, given, after)
-  prove objection.is_among(before)
   prove every spot: Spot {
     if objection.is_to(before, spot) and objection.is_unopposed(before, take_backs, spot) {
       objection.is_to(after, spot) and objection.is_unopposed(after, take_backs, spot)
