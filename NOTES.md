@@ -20,7 +20,7 @@
    one for any ground in an area that isn't agreed, unless the tribe has objected to that plot in
    the area's latest plans.
 7. An entry that was logged is never lost, and one that was refused changes nothing.
-8. Once the tribe objects to ground that was all agreed, that ground isn't agreed until the tribe
+8. Once the tribe objects to ground that was all already agreed, it isn't agreed until the tribe
    agrees again, or the objection is voided. An agreement to later plans counts as agreeing again.
 9. Voiding plans never frees an area's ground from an open matter unless staff say so.
 10. Labels that differ only in the kind or number of spaces between words, or in invisible
