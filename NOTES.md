@@ -1,10 +1,14 @@
 # Notes
 
 ## Open questions about the spec
-- **Does an agreement to the objected plans themselves make their ground "already agreed"?** The
-  tribe agrees to A1 to 1 m in 3 and to 2 m in 5, and then objects to A1 in 5. As for a whole area,
-  only agreements to earlier submissions count. So the objection replaces the agreement to 5, and A1
-  stays agreed to 1 m under 3. Objecting to A1 in 3 ends that.
+- **Should archiving hide a review that the office still owes?** The ticket leaves an archived project
+  out of `deadlines`, but rule 6 says that every such review is listed, and the ticket doesn't name that
+  rule. So rule 6 wins: those rows stay, whether they were owed before the archiving or arose after it.
+  That goes for reviews of plans, and of information or a survey report that has arrived. To clear an
+  abandoned project's rows, withdraw its areas and close its requests.
+- **Should an archived project's discovery stay on the deadline list too?** A response isn't a review,
+  so it's left out, as the ticket says, even if the discovery is logged after the archiving. Work is
+  still stopped, and `status PROJECT` has the due date, but neither everyday list shows it.
 
 ## Rules that must always hold
 1. Silence is never recorded as the tribe's agreement. Only an agreement that staff logged makes an
@@ -18,7 +22,7 @@
 5. Nothing from a confidential field gets into the summary for the agency.
 6. Every review that the office still owes is on the deadline list, even when it's overdue. It owes
    one for any ground in an area that isn't agreed, unless the tribe has objected to that plot in
-   the area's latest plans.
+   the area's latest plans. That goes for an archived project too.
 7. An entry that was logged is never lost, and one that was refused changes nothing.
 8. Once the tribe objects to ground that was all already agreed, it isn't agreed until the tribe
    agrees again, or the objection is voided. An agreement to later plans counts as agreeing again.
@@ -30,6 +34,9 @@
 12. A plot's statement says "Agreed" only if its whole depth is agreed, and nothing but a condition
     holds it.
 13. A matter on plots holds them through every revision until staff close it.
+14. Archiving never changes the agency's summary.
+15. Saved records, and any record with nothing archived, give the same answers as they did before
+    projects could be archived.
 
 ## Other rules
 - A boundary is a set of plots, and a label has to mean the same ground throughout a project.
@@ -78,6 +85,8 @@
   to an earlier submission stood at any time on the objection's date, and the ground had stayed in
   the area from that submission to the one that's objected to. Several agreements can add up to that.
   An objection to some plots judges those together, and takes agreements back on them alone.
+- An agreement to the objected plans themselves doesn't make their ground already agreed. If the tribe
+  agrees to A1 to 1 m in 3 and to 2 m in 5, and then objects to A1 in 5, A1 stays agreed to 1 m under 3.
 - Only a void brings back an agreement that was taken back. An earlier objection that's logged late
   doesn't, even if it shows that some of the ground was no longer agreed.
 - `raise PROJECT objection` opens that matter without answering any submission.
@@ -104,6 +113,9 @@
 - A void of plans is judged by the plots that each area would have afterward. So it also needs
   `--release` if it puts an area back on a plot that the matter then no longer holds. The record
   doesn't say whether a void had `--release`.
+- A project can be archived whatever is open or owed in it, and with any date that isn't in the future.
+  It's archived as soon as that's logged. Later entries don't bring it back, and only a void does.
+- An archived project is left out of `status` with no project, even while it has rows in `deadlines`.
 - `--today` only stands in for the clock. A report always counts every entry.
 - Case and surrounding space don't matter in names, except that a dotless ı isn't a small I. Spaces
   inside a name, and invisible characters, do matter. Plots are compared and shown in capitals.
