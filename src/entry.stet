@@ -7,7 +7,12 @@ import ./names { Name, Plots, has_key }
 // `on` is the day that it happened, which may be before the day that it's logged.
 pub data Entry { on: Date, event: Event }
 
-pub type Event = set_periods(Periods) | add_project(NewProject) | change(Change) | void(Mistake)
+pub type Event =
+  | set_periods(Periods)
+  | add_project(NewProject)
+  | change(Change)
+  | void(Mistake)
+  | archive(Name)  // puts away the project with this name
 
 pub fn Entry.is_about(self, project: Name) -> Bool {
   match @event {
@@ -15,6 +20,7 @@ pub fn Entry.is_about(self, project: Name) -> Bool {
     :add_project(added) => added.name.key() == project.key()
     :change(change) => change.project.key() == project.key()
     :void(mistake) => mistake.project.key() == project.key()
+    :archive(name) => name.key() == project.key()
   }
 }
 

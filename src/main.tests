@@ -272,6 +272,7 @@ table Concurrent | arguments: Str {
   stop           | "raise H9 stop-work --area Pad"
   agree          | "agree H9 3 --all --by THPO"
   void           | "void H9 3"
+  archive        | "archive H9"
   summary        | "summary H9"
 }
 

@@ -1,4 +1,5 @@
 // Where all of an office's projects stand, after some entries.
+import time { Date }
 import ./entry { Entry, Periods }
 import ./names { Name }
 import ./project { Project }
@@ -8,6 +9,9 @@ import ./rules { keeps_every_rule }
 pub type Office {
   pub readonly periods: Periods? = none,  // There's no default, since the office supplies its own.
   pub readonly projects: Map<Text, Project> = Map(),  // by the key of the project's name
+  // When projects were archived, by the same keys. A Project doesn't know, so the agency's summary,
+  // which is written from one, can't depend on it.
+  pub readonly archived: Map<Text, Date> = Map(),
 }
 
 internal fn Office.new() -> Office { Office {} }
@@ -15,6 +19,9 @@ internal fn Office.new() -> Office { Office {} }
 pub fn Office.project(self, name: Name) -> read Project fails Refusal {
   @projects.get(name.key()) else fail Refusal.no_such_project(name)
 }
+
+// The date of the entry that archived the project, or none if it isn't archived.
+pub fn Office.archived_on(self, project: Name) -> Date? { @archived.get(project.key()) }
 
 // An entry changes only the project that it names, and keeps that project's rules, with the periods
 // that were last logged. A project that's new has no areas, so nothing in it is agreed.
@@ -53,6 +60,11 @@ internal fn Office.apply(edit self, number: Int, entry: Entry) {
       edit project =
         @projects.get(change.project.key()) else fail Refusal.no_such_project(change.project)
       project.apply(number, entry.on, change.action, periods)
+    }
+    :archive(name) => {
+      if not @projects.has(name.key()) { fail Refusal.no_such_project(name) }
+      if @archived.has(name.key()) { fail Refusal.already_archived(name) }
+      @archived[name.key()] = entry.on
     }
     :void(_) => panic("a void takes a replay of the other entries, so log it through a Record")
   }

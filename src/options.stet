@@ -39,6 +39,7 @@ pub type Command =
   | respond(project: Name, entry: Int)  // log the office's response to a discovery
   | close(project: Name, entry: Int)  // close a matter, or lift a stop
   | reschedule(project: Name, entry: Int, due: Date)  // move a deadline
+  | archive(project: Name)  // put away a project that's over
   | void(project: Name, entry: Int, ReleaseOption)  // take back an entry that was logged in error
   | deadlines  // for staff: list every deadline that's running
   | status(project: Name?)  // for staff: show where all projects stand, or one in full
@@ -176,6 +177,7 @@ pub fn Command.request(self) -> Request {
     :respond(project, entry) => change(project, :respond(entry))
     :close(project, entry) => change(project, :close(entry))
     :reschedule(project, entry, due) => change(project, :reschedule(NewDueDate { entry, due }))
+    :archive(project) => :log(:archive(project))
     :void(project, entry, _) => :log(:void(Mistake { project, entry }))
     :deadlines => :show(:deadlines)
     :status(none) => :show(:overview)

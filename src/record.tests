@@ -21,6 +21,7 @@ fn busy_record() -> Record {
     raise(:discovery, "all"),
   ])
   _ = record.log(on_highway(20, :respond(12)), day(21), "A hearth,\n\"two\" paces north.")
+  _ = record.log(Entry { on: day(22), event: :archive(name("Highway 9")) }, day(22))
   record
 }
 

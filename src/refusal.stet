@@ -16,6 +16,7 @@ pub type Refusal =
   | no_periods
   | project_exists(Name)
   | no_such_project(Name)
+  | already_archived(Name)
   | no_such_area(Name)
   | no_such_plot(Plot)
   | no_areas
@@ -48,6 +49,7 @@ pub Refusal is Shown {
       :no_periods => "the office's periods haven't been set"
       :project_exists(name) => "there's already a project called {name}"
       :no_such_project(name) => "there's no project called {name}"
+      :already_archived(name) => "{name} has already been archived"
       :no_such_area(name) => "the project has no area called {name}"
       :no_such_plot(plot) => "none of the project's plans have had plot {plot}"
       :no_areas => "no area is named"

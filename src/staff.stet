@@ -35,7 +35,9 @@ pub fn overview(office: Office) -> Text {
 
 pub fn status(record: Record, name: Name) -> Text {
   project = record.office.project(name)
-  var text = "{warning}\n{project.name} ({project.agency})\n"
+  var text = "{warning}\n{project.name} ({project.agency})"
+  if record.office.archived_on(name) is some(on) { text.add(", archived on {on}") }
+  text.add("\n")
   for _, area in project.areas { text.add("\n{area_status(project, area)}") }
   for matter in project.matters {
     if not matter.is_open() { continue }
@@ -130,6 +132,7 @@ fn describe(entry: Entry) -> Text {
     :add_project(added) => "Project {added.name} added, for {added.agency}"
     :change(change) => describe_action(change.action)
     :void(mistake) => "Entry {mistake.entry} voided"
+    :archive(_) => "Project archived"
   }
 }
 

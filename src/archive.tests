@@ -1,0 +1,95 @@
+// Archiving a project, through the real main. Today is 2027-01-07.
+import server/scenarios { CommandResult, read_file, run_command }
+import ./main
+
+fn command(arguments: Str) -> Text { "office.json --today 2027-01-07 {arguments}" }
+
+// Runs a command that has to succeed, and returns what it prints.
+fn consult(arguments: Str) -> Text {
+  ran = run_command(command(arguments))
+  expect ran.stderr == "" and ran.exit_code == 0
+  ran.stdout
+}
+
+// Logs an entry that's dated in 2026.
+fn on(month_and_day: Str, arguments: Str) { _ = consult("{arguments} --on 2026-{month_and_day}") }
+
+// The scene's first entry is number 3.
+fn with_highway(scene: fn()) {
+  scenarios.run(main.main, autostart: false, () => {
+    _ = consult("init --review 30 --information 14 --survey 60 --discovery 2")
+    _ = consult("add Highway --agency DOT")
+    scene()
+  })
+}
+
+// Pad is submitted by entry 3 and agreed by entry 4, and entry 5 archives Highway.
+fn with_archived_highway(scene: fn()) {
+  with_highway(() => {
+    on("10-01", "submit Highway Pad=A1@1m")
+    on("10-10", "agree Highway 3 --all --by THPO")
+    summary = consult("summary Highway")
+    expect consult("archive Highway --on 2026-12-01") == "Logged entry 5. Project archived\n"
+    expect consult("summary Highway") == summary
+    scene()
+  })
+}
+
+fn heading() -> Text { consult("status Highway").lines()[2] }
+
+test "staff still see all of an archived project, and the agency sees no trace of the archiving"
+    with scenarios {
+  with_highway(() => {
+    on("10-01", "submit Highway Pad=A1@1m")
+    on("10-20", "submit Highway --withdraw Pad")
+    on("11-01", "archive Highway --confidential 'Funding fell through'")
+    expect consult("status Highway").lines()[2..]
+      == ["Highway (DOT), archived on 2026-11-01", "", "Pad: withdrawn"]
+    expect consult("history Highway").ends_with("""
+      5. 2026-11-01 (logged 2027-01-07) Project archived
+        CONFIDENTIAL: Funding fell through
+
+      """)
+    summary = consult("summary Highway").lower_ascii()
+    expect not summary.contains("funding") and not summary.contains("archived")
+  })
+}
+
+test "a void brings a project back, and it can be archived again" with scenarios {
+  with_archived_highway(() => {
+    summary = consult("summary Highway")
+    expect consult("void Highway 5") == "Logged entry 6. Entry 5 voided\n"
+    expect heading() == "Highway (DOT)" and consult("summary Highway") == summary
+
+    on("12-20", "archive Highway")
+    expect heading() == "Highway (DOT), archived on 2026-12-20"
+  })
+}
+
+test "an archived project keeps its name and its entries, and isn't archived twice" with scenarios {
+  with_highway(() => {
+    on("12-01", "archive Highway")
+    before = read_file("office.json")
+    for (arguments, reason) in [
+      ("archive highway", "highway has already been archived"),
+      ("archive Nowhere", "there's no project called Nowhere"),
+      ("add HIGHWAY --agency DOT", "there's already a project called HIGHWAY"),
+      ("void Highway 2", "entry 3 depends on that one, and would have to be voided first"),
+      ("void Nowhere 3", "this project has no entry 3 that can be voided"),
+    ] {
+      expect run_command(command(arguments))
+        == CommandResult { exit_code: 1, stderr: "consult: {reason}\n" }
+    }
+
+    expect read_file("office.json") == before
+  })
+}
+
+test "late paperwork is logged with no extra step, and the project stays archived" with scenarios {
+  with_archived_highway(() => {
+    expect consult("agree Highway 3 --all --by THPO --on 2026-10-15").starts_with("Logged entry 6.")
+    expect consult("summary Highway")
+      .contains("A1 to 1 m (received 2026-10-01): agreed on 2026-10-15\n")
+    expect heading() == "Highway (DOT), archived on 2026-12-01"
+  })
+}
