@@ -35,6 +35,13 @@ fn with_archived_highway(scene: fn()) {
   })
 }
 
+// A report's lines, with one space between words.
+fn rows(report: Str) -> List<Text> {
+  consult(report).lines().map(line => line.words().list().join(" "))
+}
+
+const columns = "Project Agency Open matters Areas"
+
 fn heading() -> Text { consult("status Highway").lines()[2] }
 
 test "staff still see all of an archived project, and the agency sees no trace of the archiving"
@@ -60,6 +67,8 @@ test "a void brings a project back, and it can be archived again" with scenarios
     summary = consult("summary Highway")
     expect consult("void Highway 5") == "Logged entry 6. Entry 5 voided\n"
     expect heading() == "Highway (DOT)" and consult("summary Highway") == summary
+    expect rows("status") == [columns, "Highway DOT 0 1 agreed"]
+    expect rows("status --archived") == [columns]
 
     on("12-20", "archive Highway")
     expect heading() == "Highway (DOT), archived on 2026-12-20"
@@ -81,6 +90,7 @@ test "an archived project keeps its name and its entries, and isn't archived twi
         == CommandResult { exit_code: 1, stderr: "consult: {reason}\n" }
     }
 
+    expect run_command(command("status Highway --archived")).exit_code == 2
     expect read_file("office.json") == before
   })
 }
@@ -91,5 +101,33 @@ test "late paperwork is logged with no extra step, and the project stays archive
     expect consult("summary Highway")
       .contains("A1 to 1 m (received 2026-10-01): agreed on 2026-10-15\n")
     expect heading() == "Highway (DOT), archived on 2026-12-01"
+  })
+}
+
+test "the everyday status counts an archived project, and --archived lists it alone"
+    with scenarios {
+  with_archived_highway(() => {
+    highway = """
+      Project  Agency  Open matters  Areas
+      Highway  DOT     0             1 agreed
+
+      """
+    expect consult("status") == "Project  Agency  Open matters  Areas\nArchived, and not shown: 1\n"
+    expect consult("status --archived") == highway
+
+    _ = consult("add Pipe --agency Corps")
+    on("12-14", "submit Pipe Line=B1@2m")
+    expect rows("status") == [columns, "Pipe Corps 0 1 under review", "Archived, and not shown: 1"]
+    expect consult("status --archived") == highway
+  })
+}
+
+test "archived projects are listed in the order that they were added" with scenarios {
+  with_highway(() => {
+    for project in ["Pipe", "Dam"] { _ = consult("add {project} --agency Corps") }
+    on("11-01", "archive DAM")
+    on("12-01", "archive Highway")
+    expect rows("status") == [columns, "Pipe Corps 0 none", "Archived, and not shown: 2"]
+    expect rows("status --archived") == [columns, "Highway DOT 0 none", "Dam Corps 0 none"]
   })
 }

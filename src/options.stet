@@ -42,7 +42,7 @@ pub type Command =
   | archive(project: Name)  // put away a project that's over
   | void(project: Name, entry: Int, ReleaseOption)  // take back an entry that was logged in error
   | deadlines  // for staff: list every deadline that's running
-  | status(project: Name?)  // for staff: show where all projects stand, or one in full
+  | status(StatusOptions)  // for staff: show where all projects stand, or one in full
   | history(project: Name?)  // for staff: list a project's entries, or those that set the periods
   | summary(project: Name)  // for the agency: show where a project stands
 
@@ -71,6 +71,13 @@ pub data WithdrawOption {
 pub data ReleaseOption {
   release: Bool,  // void plans even if that frees an area's ground from an open matter
 }
+
+pub data StatusOptions {
+  project: Name?,
+  archived: Bool,  // list only the archived projects
+} where project is none or not archived, "give a project or --archived, and not both"
+
+StatusOptions is cli.Cli { project as "PROJECT" }
 
 // There's no default scope, so that forgetting an option can't agree to every area.
 pub data AgreeOptions {
@@ -142,7 +149,13 @@ pub Plan is Shown, FromText {
 
 pub type Request = start(Periods) | log(Event) | show(Report)
 
-pub type Report = deadlines | overview | status(Name) | periods | history(Name) | summary(Name)
+pub type Report =
+  | deadlines
+  | overview(archived: Bool)
+  | status(Name)
+  | periods
+  | history(Name)
+  | summary(Name)
 
 pub fn Command.request(self) -> Request {
   match self {
@@ -180,8 +193,8 @@ pub fn Command.request(self) -> Request {
     :archive(project) => :log(:archive(project))
     :void(project, entry, _) => :log(:void(Mistake { project, entry }))
     :deadlines => :show(:deadlines)
-    :status(none) => :show(:overview)
-    :status(some(project)) => :show(:status(project))
+    :status(StatusOptions { project: none, archived }) => :show(:overview(archived))
+    :status(StatusOptions { project: some(project), .. }) => :show(:status(project))
     :history(none) => :show(:periods)
     :history(some(project)) => :show(:history(project))
     :summary(project) => :show(:summary(project))

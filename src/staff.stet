@@ -14,10 +14,12 @@ import ./summary { quoted }
 
 const warning = "STAFF ONLY. This may hold confidential text. Don't send it to the agency.\n"
 
-// A line for each project, which counts its areas by standing.
-pub fn overview(office: Office) -> Text {
+// A line for each project, which counts its areas by standing. It lists either the archived
+// projects or the others.
+pub fn overview(office: Office, archived: Bool = false) -> Text {
   var rows: List<List<Text>> = [["Project", "Agency", "Open matters", "Areas"]]
-  for _, project in office.projects {
+  for key, project in office.projects {
+    if office.archived.has(key) != archived { continue }
     standings = project.areas.map((_, area) => standing_of(project, area))
     counts = Standing.all
       .filter(standing => standings.has(standing))
@@ -30,7 +32,9 @@ pub fn overview(office: Office) -> Text {
     ])
   }
 
-  unicode.format_table(rows, [])
+  text = unicode.format_table(rows, [])
+  if archived or office.archived.is_empty() { return text }
+  "{text}Archived, and not shown: {office.archived.size}\n"
 }
 
 pub fn status(record: Record, name: Name) -> Text {
