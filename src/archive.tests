@@ -119,6 +119,7 @@ test "the everyday status counts an archived project, and --archived lists it al
     on("12-14", "submit Pipe Line=B1@2m")
     expect rows("status") == [columns, "Pipe Corps 0 1 under review", "Archived, and not shown: 1"]
     expect consult("status --archived") == highway
+    expect rows("deadlines")[1..] == ["2027-01-13 in 6 days office Pipe Line 7 review B1 to 2 m"]
   })
 }
 
@@ -129,5 +130,53 @@ test "archived projects are listed in the order that they were added" with scena
     on("12-01", "archive Highway")
     expect rows("status") == [columns, "Pipe Corps 0 none", "Archived, and not shown: 2"]
     expect rows("status --archived") == [columns, "Highway DOT 0 none", "Dam Corps 0 none"]
+  })
+}
+
+const no_deadlines = "No deadlines are running.\n"
+
+test "an archived project's requests and discoveries leave the deadline list, until a void"
+    with scenarios {
+  kind = each("survey", "information", "discovery")
+  with_highway(() => {
+    _ = consult("add Pipe --agency Corps")
+    on("11-01", "raise Pipe {kind} --all")
+    pipe_alone = consult("deadlines")
+    on("11-02", "raise Highway {kind} --all")
+    both = consult("deadlines")
+    expect pipe_alone.contains("Pipe") and both.contains("Highway")
+
+    on("12-01", "archive Highway")
+    expect consult("deadlines") == pipe_alone
+    expect consult("status Highway").contains(", due from the ")
+    _ = consult("void Highway 6")
+    expect consult("deadlines") == both
+  })
+}
+
+test "archiving doesn't hide a review that the office owes, until the plans are withdrawn"
+    with scenarios {
+  with_highway(() => {
+    on("10-01", "submit Highway Pad=A1@1m")
+    on("12-01", "archive Highway")
+    expect rows("deadlines")[1..]
+      == ["2026-10-31 OVERDUE 68 days office Highway Pad 3 review A1 to 1 m"]
+    expect rows("status") == [columns, "Archived, and not shown: 1"]
+    on("12-02", "submit Highway --withdraw Pad")
+    expect consult("deadlines") == no_deadlines
+  })
+}
+
+test "a review that's owed only after the archiving is listed too" with scenarios {
+  (arguments, row) = each(
+    ("submit Highway Road=B1@1m", "2027-02-06 in 30 days office Highway Road 7 review B1 to 1 m"),
+    ("void Highway 4", "2026-10-31 OVERDUE 68 days office Highway Pad 3 review A1 to 1 m"),
+    ("receive Highway 6", "2027-02-06 in 30 days office Highway Pad 6 review the survey report"),
+  )
+  with_archived_highway(() => {
+    on("11-01", "raise Highway survey --area Pad")
+    expect consult("deadlines") == no_deadlines
+    _ = consult(arguments)
+    expect rows("deadlines")[1..] == [row]
   })
 }

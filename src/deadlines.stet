@@ -37,23 +37,37 @@ spec fn lists_part(items: [Item], project: Project, area: Area, part: Part) -> B
   any item in items { item.is_for_part(project, area, part) }
 }
 
-// Each open request has a row, and so does each discovery that has had no response.
-spec fn lists_matters(items: [Item], project: Project) -> Bool {
+// Each open request has a row, and so does each discovery that has had no response. In an archived
+// project, only a request whose material has arrived has one, since the office owes that a review.
+spec fn has_row(matter: Matter, is_archived: Bool) -> Bool {
+  if is_archived {
+    matter.is_open() and matter.kind is :survey | :information and matter.answered_on is not none
+  } else {
+    matter.waits_on() is not none
+  }
+}
+
+spec fn lists_matters(items: [Item], project: Project, is_archived: Bool) -> Bool {
   every matter in project.matters {
-    if matter.waits_on() is not none {
+    if has_row(matter, is_archived) {
       any item in items { item.is_for_matter(project, matter) }
     }
   }
 }
 
-// The row is for a part that has no answer, or for a matter that's waiting on someone.
-spec fn Item.is_owed_in(self, project: Project) -> Bool {
-  (any matter in project.matters { @is_for_matter(project, matter) })
-    or any _, area in project.areas {
-      any part in area.parts() {
-        part.answer is :silence and @is_for_part(project, area, part)
-      }
+// The row is for a part that has no answer, or for a matter that's meant to have one.
+spec fn Item.is_owed_in(self, project: Project, is_archived: Bool) -> Bool {
+  (any matter in project.matters {
+    has_row(matter, is_archived) and @is_for_matter(project, matter)
+  }) or @is_for_review_in(project)
+}
+
+spec fn Item.is_for_review_in(self, project: Project) -> Bool {
+  any _, area in project.areas {
+    any part in area.parts() {
+      part.answer is :silence and @is_for_part(project, area, part)
     }
+  }
 }
 
 // All ground that's owed a review is in a part that has a row among these items.
@@ -66,22 +80,26 @@ spec fn lists_reviews(items: [Item], project: Project, area: Area) -> Bool {
 }
 
 // Every deadline that's running, earliest first. One that has passed stays until it's dealt with.
+// An archived project is left out, apart from the reviews that the office still owes it.
 pub fn list(office: Office) -> List<Item> {
   claim every _, project in office.projects {
     every _, area in project.areas { lists_reviews(result, project, area) }
   }
 
-  claim every _, project in office.projects { lists_matters(result, project) }
+  claim every key, project in office.projects {
+    lists_matters(result, project, office.archived.has(key))
+  }
+
   claim every item in result {
-    any _, project in office.projects { item.is_owed_in(project) }
+    any key, project in office.projects { item.is_owed_in(project, office.archived.has(key)) }
   }
 
   claim every i in 1..result.size { result[i - 1].due <= result[i].due }
 
   var items = List<Item>()
-  for _, project in office.projects {
+  for key, project in office.projects {
     items.append(review_items(project))
-    items.append(matter_items(project))
+    items.append(matter_items(project, office.archived.has(key)))
   }
 
   items.sort_by(item => (item.due, item.entry))
@@ -90,7 +108,7 @@ pub fn list(office: Office) -> List<Item> {
 
 fn review_items(project: Project) -> List<Item> {
   claim every _, area in project.areas { lists_reviews(result, project, area) }
-  claim every item in result { item.is_owed_in(project) }
+  claim every item in result { item.is_for_review_in(project) }
 
   var items = List<Item>()
   for _, area in project.areas {
@@ -121,21 +139,20 @@ fn review_items(project: Project) -> List<Item> {
   items
 }
 
-fn matter_items(project: Project) -> List<Item> {
-  claim lists_matters(result, project)
-  claim every item in result { item.is_owed_in(project) }
+fn matter_items(project: Project, is_archived: Bool) -> List<Item> {
+  claim lists_matters(result, project, is_archived)
+  claim every item in result { item.is_owed_in(project, is_archived) }
 
-  project.matters.filter_map(matter => matter_item(project, matter))
+  project.matters.filter_map(matter => matter_item(project, matter, is_archived))
 }
 
-fn matter_item(project: Project, matter: Matter) -> Item? {
-  claim if result is some(item) {
-    item.is_for_matter(project, matter)
-  } else {
-    matter.waits_on() is none
-  }
+fn matter_item(project: Project, matter: Matter, is_archived: Bool) -> Item? {
+  claim (result is not none) == has_row(matter, is_archived)
+  claim if result is some(item) { item.is_for_matter(project, matter) }
 
   deadline = try matter.deadline
+  is_review = deadline.owed_by is :office and matter.kind is not :discovery
+  if is_archived and not is_review { return none }
   Item {
     due: deadline.due,
     owed_by: deadline.owed_by,
