@@ -9,6 +9,7 @@ import ./entry {
 import ./extent { Limit }
 import ./helpers { day, depth, listed, name, plan, plot, raise, raise_on, record_after, reply }
 import ./record { Record }
+import ./staff
 import ./standing { Standing, plot_standings, standing_of }
 
 // Both projects use the same names for their areas and plots.
@@ -85,6 +86,7 @@ type Step =
   | reschedule(Int)
   | void(Int)
   | set_periods(Pace)
+  | archive
 
 fn Step.plans(self) -> List<Plan> {
   match self {
@@ -545,6 +547,17 @@ fn Model.deadlines(self) -> List<Row> {
   running
 }
 
+fn Model.archived_on(self) -> Date? {
+  @facts.first_where(fact => fact.step is :archive).map(fact => day(fact.on))
+}
+
+// An archived project's deadlines still run, but only its reviews are listed.
+fn Model.listed_deadlines(self) -> List<Row> {
+  @deadlines().filter(row => {
+    not @has(:archive) or @open_kind(row.entry) is none or @has(:receive(row.entry))
+  })
+}
+
 fn Model.fact(self, number: Int) -> Fact? { @facts.first_where(fact => fact.number == number) }
 
 // The kind of the matter that this entry raised, if it's still open.
@@ -584,6 +597,7 @@ fn Model.accepts(self, step: Step, on: Int) -> Bool {
 
   match step {
     :set_periods(_) => true
+    :archive => not @has(step)
     :submit(_, _, _) | :submit_two(_, _) | :replace(_, _) | :withdraw(_) => is_each_once(
       step.changed()
     ) and step.withdrawn().all(site => all_spots().any(spot => @has_plot(site, spot.label)))
@@ -689,6 +703,7 @@ fn entry_for(job: Job, step: Step, on: Int) -> Entry {
       on: day(on),
       event: :void(Mistake { project: name(job.title), entry }),
     }
+    :archive => return Entry { on: day(on), event: :archive(name(job.title)) }
     :set_periods(pace) => return Entry {
       on: day(on),
       event: :set_periods(Periods {
@@ -706,13 +721,13 @@ fn entry_for(job: Job, step: Step, on: Int) -> Entry {
 fn expect_same_deadlines(record: Record, models: [Model]) {
   items = deadlines.list(record.office)
   expect items.map(item => (item.due, item.entry))
-    == models.flat_map(model => model.deadlines()).map(row => (row.due, row.entry)).sorted()
+    == models.flat_map(model => model.listed_deadlines()).map(row => (row.due, row.entry)).sorted()
   for job in Job.all {
     rows = items.filter(item => item.project == name(job.title)).map(item => {
       Row { due: item.due, entry: item.entry, areas: item.areas, is_ours: item.owed_by is :office }
     })
 
-    expect Set.of(rows) == Set.of(models[Int(job)].deadlines())
+    expect Set.of(rows) == Set.of(models[Int(job)].listed_deadlines())
   }
 
   // A review's row lists just the ground that has no answer.
@@ -724,6 +739,21 @@ fn expect_same_deadlines(record: Record, models: [Model]) {
       expect takes_in(item.task, spot) == (model.unanswered_at(site, spot) == item.entry)
     }
   }
+}
+
+fn expect_same_archive(record: Record, models: [Model]) {
+  (everyday, archived) = (staff.overview(record.office), staff.overview(record.office, true))
+  for job in Job.all {
+    on = models[Int(job)].archived_on()
+    expect record.office.archived_on(name(job.title)) == on
+    expect everyday.contains(job.title) == (on is none)
+    expect archived.contains(job.title) == (on is not none)
+  }
+
+  count = models.count(model => model.has(:archive))
+  expect everyday.lines()
+      .filter_map(line => line.strip_prefix("Archived, and not shown: ")?.to_int())
+    == if count == 0 { [] } else { [count] }
 }
 
 fn expect_same_areas(record: Record, job: Job, model: Model) {
@@ -856,6 +886,7 @@ fn run_drawn(draws: [Draw]) {
     }
 
     expect_same_deadlines(record, models)
+    expect_same_archive(record, models)
     for checked in Job.all { expect_same_areas(record, checked, models[Int(checked)]) }
     expect_same_summary(record, job, models[Int(job)])
   }
@@ -1096,4 +1127,25 @@ test "every four steps in a request, with voids and late entries, match the mode
   }
 
   run_drawn(draws)
+}
+
+test "every three steps, with an archiving anywhere among them, match the model" {
+  set_time_limit(120s)
+  var steps = List<Step>()
+  for _ in 0..3 {
+    steps.push(
+      each(
+        Step.archive,
+        Step.agree(:pad, 0),
+        Step.receive(0),
+        Step.reschedule(1),
+        Step.close(0),
+        Step.void(0),
+      )
+    )
+  }
+
+  steps.insert(each(0..=3), :archive)
+  opening: List<Step> = [:submit(:pad, :a, :one), :raise(each(Kind.survey, Kind.discovery), :pad)]
+  run(opening + steps)
 }
