@@ -1,10 +1,11 @@
 // The harms that must never happen, stated of a whole record and in the words of its entries. They
 // hold after any mix of logging, voiding and loading. Nothing here is compiled.
+import time { Date }
 import ./area { Answer, Area, Version, keeps_plans }
 import ./entry { Action, Entry, Kind, NewMatter }
 import ./extent { Spot }
 import ./matter { Place }
-import ./names { Plot, has_key }
+import ./names { Name, Plot, has_key }
 import ./office { Office }
 import ./project { Project }
 import ./record { Record, entries_of }
@@ -353,5 +354,58 @@ proof fn matters_are_kept(entries: [Entry], last: Int, project_key: Text, number
         is_from(now.matters[was.matters.size].kind, now.matters[was.matters.size].place, action)
       }
     }
+  }
+}
+
+// The entry with this number, unless it's been voided, or it's a void or an archiving.
+spec fn business_in(entries: [Entry], number: Int) -> Entry? {
+  if counts(entries, number) and entries[number - 1].event is not :archive(_) {
+    entries[number - 1]
+  } else {
+    none
+  }
+}
+
+// Archiving never changes a summary. Two records that differ only in what's been archived or
+// brought back, and when, tell the agency the same, whatever was logged afterward.
+pub proof fn summary_ignores_archiving(a: Record, b: Record, project: Name, today: Date) {
+  spec first = entries_of(a.lines)
+  spec second = entries_of(b.lines)
+
+  require every number: Int {
+    identical(business_in(first, number), business_in(second, number))
+  }
+
+  require a.office.projects.has(project.key())
+
+  claim if a.summary(project, today) returns text { b.summary(project, today) == text }
+
+  projects_ignore_archiving(first, first.size, second, second.size)
+}
+
+// Neither record has any business between `last` and `other_last`.
+proof fn projects_ignore_archiving(entries: [Entry], last: Int, others: [Entry], other_last: Int) {
+  require last >= 0, other_last >= 0
+  require every number: Int {
+    identical(business_in(entries, number), business_in(others, number))
+  }
+
+  require every number in min(last, other_last) + 1..max(last, other_last) + 1 {
+    business_in(entries, number) is none
+  }
+
+  claim if office_after(entries, last) is some(office)
+      and office_after(others, other_last) is some(other) {
+    office.periods == other.periods and identical(office.projects, other.projects)
+  }
+
+  decreases last + other_last
+
+  if last > other_last {
+    projects_ignore_archiving(entries, last - 1, others, other_last)
+  } else if last < other_last {
+    projects_ignore_archiving(entries, last, others, other_last - 1)
+  } else if last > 0 {
+    projects_ignore_archiving(entries, last - 1, others, last - 1)
   }
 }

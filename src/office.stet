@@ -13,6 +13,7 @@ pub type Office {
   // which is written from one, can't depend on it.
   pub readonly archived: Map<Text, Date> = Map(),
 }
+  claim every key, _ in @archived { @projects.has(key) }
 
 internal fn Office.new() -> Office { Office {} }
 
@@ -22,6 +23,15 @@ pub fn Office.project(self, name: Name) -> read Project fails Refusal {
 
 // The date of the entry that archived the project, or none if it isn't archived.
 pub fn Office.archived_on(self, project: Name) -> Date? { @archived.get(project.key()) }
+
+// Only an entry that archives a project makes it archived, as of that entry's date. No other entry
+// brings one back.
+pub spec fn archives_as_logged(before: Office, entry: Entry, after: Office) -> Bool {
+  every key: Text {
+    is_named = entry.event is :archive(name) and name.key() == key
+    after.archived.get(key) == if is_named { some(entry.on) } else { before.archived.get(key) }
+  }
+}
 
 // An entry changes only the project that it names, and keeps that project's rules, with the periods
 // that were last logged. A project that's new has no areas, so nothing in it is agreed.
@@ -47,7 +57,12 @@ pub spec fn follows_rules(before: Office, number: Int, entry: Entry, after: Offi
 // Applies the entry that has this number, or fails with a Refusal.
 internal fn Office.apply(edit self, number: Int, entry: Entry) {
   claim if succeeds { follows_rules(old self, number, entry, self) }
+  claim if succeeds { archives_as_logged(old self, entry, self) }
   claim if fails { identical(self, old self) }
+  claim if entry.event is :archive(name) {
+    succeeds == ((old @projects).has(name.key()) and (old self).archived_on(name) is none)
+      and identical(@projects, old @projects)
+  }
 
   match entry.event {
     :set_periods(periods) => @periods = periods

@@ -7,7 +7,7 @@ import json { Json }
 import time { Date }
 import ./entry { Change, Entry, Mistake }
 import ./names { Name }
-import ./office { Office, follows_rules }
+import ./office { Office, archives_as_logged, follows_rules }
 import ./refusal { Refusal, check_not_before }
 import ./replay {
   earlier_entries_stand, idle_reschedules, office_after, replay, voided_entries, voids_are_sound,
@@ -58,6 +58,7 @@ pub fn Record.log(
 
   claim if succeeds and entry.event is not :void(_) {
     follows_rules(old @office, result, entry, @office)
+      and archives_as_logged(old @office, entry, @office)
   }
 
   claim if succeeds
