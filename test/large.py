@@ -72,6 +72,24 @@ assert summary.count("  Agreed.\n") == PIPELINE_AREAS - 1 and "secret" not in su
 consult("void", "Pipeline", str(len(entries) + 1))
 assert "Agreed." not in consult("summary", "Pipeline")
 
+# Every project is archived, each while it waits for a survey. Only the owed reviews stay listed.
+unarchived = len(entries)
+for project in range(PROJECTS):
+    change(f"Project {project}", {"raise": {"kind": "survey", "scope": "all"}})
+    log({"archive": f"Project {project}"})
+save()
+
+summary = consult("summary", "Pipeline")
+assert consult("status").endswith(f"Archived, and not shown: {PROJECTS}\n")
+consult("archive", "Pipeline")
+assert consult("summary", "Pipeline") == summary
+assert len(consult("status", "--archived").splitlines()) == 1 + PROJECTS + 1
+rows = consult("deadlines")
+assert "send the survey report" not in rows and rows.count(" Project ") == 1 + PROJECTS * AREAS
+consult("void", "Pipeline", str(len(entries) + 1))
+assert "Pipeline" in consult("status")
+del entries[unarchived:]
+
 # Half of the pipeline is under ten stops, while all of it moves again and again and is objected to.
 # In the end, a plot that each area gained is submitted under a new name.
 held = [f"Area {area}" for area in range(PIPELINE_AREAS // 2)]

@@ -86,6 +86,10 @@ fn main() {
 
   agreed = now.area(line.name).parts()[0]
   Console.print("agreed: {agreed.ground()}, in {agreed.bands.size} band")
+
+  Console.print("archived at first: {first.office.archived_on(highway) is not none}")
+  _ = first.log(Entry { on: today, event: :archive(highway) }, today)
+  if first.office.archived_on(highway) is some(on) { Console.print("archived on: {on}") }
 }
 END
 
@@ -93,7 +97,7 @@ stet run src/main.stet > out
 for text in 'standing: concern' 'part: A1 to 1 m' 'held: true' 'due: 2027-02-06' 'in 30 days' \
   'A concern is unresolved' "refused: there's already a project called Highway 9" \
   'asked: East 5' 'released: 8' 'plot: A1 WORK STOPPED' 'plot: A2 concern' \
-  'agreed: A2 to 1 ft, in 1 band'; do
+  'agreed: A2 to 1 ft, in 1 band' 'archived at first: false' 'archived on: 2027-01-07'; do
   grep -qF -- "$text" out || { echo "expected '$text', but got: $(cat out)"; exit 1; }
 done
 if grep secret out; then exit 1; fi
