@@ -282,6 +282,19 @@ test "an objection to plans with other ground leaves an agreement, until it's ob
   expect record.told("Pad")[0].starts_with("Under review.")
 }
 
+test "an agreement to the objected plans themselves doesn't make their ground already agreed" {
+  var record = opened()
+  record.on(10, 1, submit("Pad", "A1", "1m"))
+  record.on(10, 10, :agree(reply(3, "all")))
+  record.on(11, 2, submit("Pad", "A1", "2m"))
+  record.on(11, 5, :agree(reply(5, "all")))
+  record.on(11, 10, object(5, "all"))
+  expect record.told("Pad")[1..3] == [
+    "- A1 to 1 m (received 2026-10-01): agreed on 2026-10-10",
+    "- A1 below 1 m to 2 m (received 2026-11-02): objected to on 2026-11-10",
+  ]
+}
+
 // This says nothing of which agreements are taken back, and only reads what the agency is told.
 test "after an objection to agreed ground, only a later agreement tells the agency it's agreed" {
   shapes = [submit("Pad", "A1", "1m"), submit("Pad", "A1", "2m"), submit("Pad", "A1 A2", "2m")]
