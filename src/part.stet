@@ -139,6 +139,8 @@ fn part_for(area: Area, review: Review, bands: [Band]) -> Part {
 
   version = area.versions[review.position]
   var worded = bands.map(band => as_submitted(area, review.position, band))
+
+  // Neither rewording the bands nor sorting them changes their ground.
   prove every spot: Spot { has_spot(worded, spot) == has_spot(bands, spot) }
   worded.sort_by(band => band.layer.span())
   prove every spot: Spot { has_spot(worded, spot) == has_spot(bands, spot) }
