@@ -53,3 +53,56 @@ brackets.
    withdrawn, which changes the summary. This is the first open question in NOTES.md.
 7. **A discovery doesn't reach another project on the same plot.** With one open on A1 in one project,
    another's summary says "Agreed." of A1.
+
+## 2027-01-07, a second look, where the first didn't go
+
+**No bug found.**
+
+Tried:
+
+- Records written by five earlier builds, 400 random histories from each. All of them open. Those from
+  the builds just before archiving, and just before answers to part of an area, give the same receipts,
+  refusals and reports as now, word for word. Older ones, with labels that now merge, can be added to.
+- 6,000 sets of paperwork, each logged by date and then in shuffled orders. The order mattered in 28,
+  in the two ways that NOTES.md gives: a matter held more plots, or an agreement was taken back (gap 8).
+- The library from another project: empty lists, each kind of scope with each kind of limit, years 0
+  and 9999, and extreme numbers. Each entry that was accepted was saved and loaded again, and each
+  refusal left the record as it was.
+- Slips at the shell, such as a missing value before `--confidential`, a space in a list of plots, or
+  a project called `help`. Also a closed standard input, a save that fails or is killed partway, and a
+  record with Windows line ends.
+- 2,000 plots answered one at a time, 200 new due dates in one project, and 5,000 areas (gap 14).
+
+### For the owner to decide
+
+These are in addition to the seven above, and use the same periods and dates. Each was seen, and none
+goes against README.md or NOTES.md. The worst is first.
+
+8. **The same letters give "Agreed." or not, by the order in which they're logged.** Submit
+   `Pad=A1,A2@1m` on 10-01 [3], agree on 10-05, and send the same plans on 10-08 [5]. Object to A2 in 3
+   on 10-10, and to all of 5 on 10-20. Close both, and submit `Pad=A1@1m` on 11-01. Pad is "Agreed.", as
+   of 10-05, with no deadline, though the tribe objected to A1 on 10-20. Log the two objections the
+   other way round, and it's under review, due 12-01. So objecting to A2 first weakens the second
+   objection. Should an objection take back agreements plot by plot?
+9. **An objection doesn't reach the same ground under another name.** Submit `Pad=A1@1m` on 10-01, and
+   agree. Submit `Road=A1@1m` on 10-15, object on 10-20, and close the objection. The summary says
+   "Agreed." of Pad, and lists the very same ground as objected to under Road. Rule 8 speaks of ground,
+   but each area is judged separately.
+10. **A range of plots is taken as one new plot, and escapes a stop.** With a discovery open on A1 and
+    A2, submit `Pad=A1-A3@1m`, and agree. Pad is "Agreed.", on "A1-A3". So is `A1 A2` or `A1;A2`. The
+    receipt reads as if the list was understood. Should it count the plots, or say which are new?
+11. **A later, narrower agreement changes nothing but a date, with no warning.** Agree to all of
+    `Pad=A1,A2@2m` on 10-10, and then with `--except A2 --to 1m` on 10-20. The receipt says "except plot
+    A2, to 1 m", but all of Pad is still "Agreed.", to 2 m. Agreements are meant to add up, but staff
+    who are correcting the first one aren't told to void it.
+12. **Correcting older plans loses their deadline.** Submit `Pad=A1@10m` on 10-01 [3], a slip for 1 m,
+    and `Pad=A1@2m` on 11-01 [4]. Voiding 3 is accepted, but logging it again with its own date is
+    refused. The top metre is now due 12-01, and not 10-31. Putting it right means voiding 4 too, with
+    whatever depends on it, and logging it all again.
+13. **A withdrawn area stops being called withdrawn.** Withdraw Pad, and raise a request for information
+    with `--all`. The summary says of Pad "A request for information is open. The area is not cleared.",
+    and `status` counts it as "information needed". Neither says that it was withdrawn.
+14. **Open matters that name very many areas slow the reports.** Take a line of 1,000 areas that's
+    rerouted four times under new names, with an objection and a survey request left open on each route.
+    Its summary takes 9 seconds, or 50 if the names have accents, and the everyday `status` half that.
+    With 300 areas to a route, the summary takes one second, or four.
