@@ -180,3 +180,48 @@ test "a review that's owed only after the archiving is listed too" with scenario
     expect rows("deadlines")[1..] == [row]
   })
 }
+
+// Entry 6 is a discovery, and entry 7 a survey request.
+fn with_late_discovery(scene: fn()) {
+  with_archived_highway(() => {
+    _ = consult("raise Highway discovery --area Pad --on 2027-01-02")
+    _ = consult("raise Highway survey --area Pad --on 2027-01-03")
+    scene()
+  })
+}
+
+const stopped_row = "Highway DOT 2 1 WORK STOPPED"
+
+test "a discovery in an archived project is on both everyday lists" with scenarios {
+  with_late_discovery(() => {
+    expect rows("deadlines")[1..]
+      == ["2027-01-04 OVERDUE 3 days office Highway Pad 6 respond to the discovery"]
+    expect rows("status") == [columns, stopped_row]
+    expect rows("status --archived") == [columns, stopped_row]
+  })
+}
+
+test "an archived project stays in the everyday status until its discovery is closed"
+    with scenarios {
+  with_late_discovery(() => {
+    _ = consult("respond Highway 6")
+    expect consult("deadlines") == no_deadlines
+    expect rows("status") == [columns, stopped_row]
+
+    _ = consult("close Highway 6")
+    expect rows("status") == [columns, "Archived, and not shown: 1"]
+    _ = consult("void Highway 9")
+    expect rows("status") == [columns, stopped_row]
+  })
+}
+
+test "a stopped project that's archived has its usual place, and isn't counted" with scenarios {
+  with_highway(() => {
+    for project in ["Pipe", "Dam"] { _ = consult("add {project} --agency Corps") }
+    on("11-01", "raise Highway stop-work --all")
+    for project in ["Highway", "Dam"] { on("12-01", "archive {project}") }
+    expect rows("status")
+      == [columns, "Highway DOT 1 none", "Pipe Corps 0 none", "Archived, and not shown: 1"]
+    expect rows("status --archived") == [columns, "Highway DOT 1 none", "Dam Corps 0 none"]
+  })
+}
