@@ -37,14 +37,10 @@ spec fn lists_part(items: [Item], project: Project, area: Area, part: Part) -> B
   any item in items { item.is_for_part(project, area, part) }
 }
 
-// Each open request has a row, and so does each discovery that has had no response. In an archived
-// project, only a request whose material has arrived has one, since the office owes that a review.
+// Whatever the office itself owes has a row. So does what the agency owes, unless the project is
+// archived.
 spec fn has_row(matter: Matter, is_archived: Bool) -> Bool {
-  if is_archived {
-    matter.is_open() and matter.kind is :survey | :information and matter.answered_on is not none
-  } else {
-    matter.waits_on() is not none
-  }
+  matter.waits_on() == :office or (matter.waits_on() == :agency and not is_archived)
 }
 
 spec fn lists_matters(items: [Item], project: Project, is_archived: Bool) -> Bool {

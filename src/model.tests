@@ -551,11 +551,14 @@ fn Model.archived_on(self) -> Date? {
   @facts.first_where(fact => fact.step is :archive).map(fact => day(fact.on))
 }
 
-// An archived project's deadlines still run, but only its reviews are listed.
+// An archived project's deadlines still run, but only the office's own are listed.
 fn Model.listed_deadlines(self) -> List<Row> {
-  @deadlines().filter(row => {
-    not @has(:archive) or @open_kind(row.entry) is none or @has(:receive(row.entry))
-  })
+  @deadlines().filter(row => row.is_ours or not @has(:archive))
+}
+
+// Whether the everyday status leaves the project out.
+fn Model.is_out_of_sight(self) -> Bool {
+  @has(:archive) and not @holds().any(hold => hold.kind is :discovery | :stop_work)
 }
 
 fn Model.fact(self, number: Int) -> Fact? { @facts.first_where(fact => fact.number == number) }
@@ -744,13 +747,14 @@ fn expect_same_deadlines(record: Record, models: [Model]) {
 fn expect_same_archive(record: Record, models: [Model]) {
   (everyday, archived) = (staff.overview(record.office), staff.overview(record.office, true))
   for job in Job.all {
-    on = models[Int(job)].archived_on()
+    model = models[Int(job)]
+    on = model.archived_on()
     expect record.office.archived_on(name(job.title)) == on
-    expect everyday.contains(job.title) == (on is none)
+    expect everyday.contains(job.title) != model.is_out_of_sight()
     expect archived.contains(job.title) == (on is not none)
   }
 
-  count = models.count(model => model.has(:archive))
+  count = models.count(model => model.is_out_of_sight())
   expect everyday.lines()
       .filter_map(line => line.strip_prefix("Archived, and not shown: ")?.to_int())
     == if count == 0 { [] } else { [count] }
@@ -1148,4 +1152,12 @@ test "every three steps, with an archiving anywhere among them, match the model"
   steps.insert(each(0..=3), :archive)
   opening: List<Step> = [:submit(:pad, :a, :one), :raise(each(Kind.survey, Kind.discovery), :pad)]
   run(opening + steps)
+}
+
+test "every kind of matter, anywhere in a project that's archived, matches the model" {
+  kind = each(Kind.all)
+  matter = each(Step.raise(kind, :pad), Step.raise(kind, :all), Step.raise_on(kind, :a))
+  var steps: List<Step> = [matter, :withdraw(:pad), :receive(0), :respond(0), :close(0), :void(0)]
+  steps.insert(each(0, 1), :archive)
+  run([Step.submit(:pad, :a, :one)] + steps)
 }
