@@ -1,14 +1,7 @@
 # Notes
 
 ## Open questions about the spec
-- **Should archiving hide a review that the office still owes?** The ticket leaves an archived project
-  out of `deadlines`, but rule 6 says that every such review is listed, and the ticket doesn't name that
-  rule. So rule 6 wins: those rows stay, whether they were owed before the archiving or arose after it.
-  That goes for reviews of plans, and of information or a survey report that has arrived. To clear an
-  abandoned project's rows, withdraw its areas and close its requests.
-- **Should an archived project's discovery stay on the deadline list too?** A response isn't a review,
-  so it's left out, as the ticket says, even if the discovery is logged after the archiving. Work is
-  still stopped, and `status PROJECT` has the due date, but neither everyday list shows it.
+None.
 
 ## Rules that must always hold
 1. Silence is never recorded as the tribe's agreement. Only an agreement that staff logged makes an
@@ -35,8 +28,9 @@
     holds it.
 13. A matter on plots holds them through every revision until staff close it.
 14. Archiving never changes the agency's summary.
-15. Saved records, and any record with nothing archived, give the same answers as they did before
-    projects could be archived.
+15. Every saved record still opens. It gives the same answers as when it was saved, except where a
+    ticket has since put a rule right.
+16. Archiving never hides a deadline of the office's own, or stopped work.
 
 ## Other rules
 - A boundary is a set of plots, and a label has to mean the same ground throughout a project.
@@ -115,7 +109,8 @@
   doesn't say whether a void had `--release`.
 - A project can be archived whatever is open or owed in it, and with any date that isn't in the future.
   It's archived as soon as that's logged. Later entries don't bring it back, and only a void does.
-- An archived project is left out of `status` with no project, even while it has rows in `deadlines`.
+- An archived project with no open discovery or stop-work order is left out of `status` with no project,
+  even while it has rows in `deadlines`. One of those brings its row back, even if it holds no area.
 - `--today` only stands in for the clock. A report always counts every entry.
 - Case and surrounding space don't matter in names, except that a dotless ı isn't a small I. Spaces
   inside a name, and invisible characters, do matter. Plots are compared and shown in capitals.

@@ -135,9 +135,9 @@ test "archived projects are listed in the order that they were added" with scena
 
 const no_deadlines = "No deadlines are running.\n"
 
-test "an archived project's requests and discoveries leave the deadline list, until a void"
+test "an archived project's requests to the agency leave the deadline list, until a void"
     with scenarios {
-  kind = each("survey", "information", "discovery")
+  kind = each("survey", "information")
   with_highway(() => {
     _ = consult("add Pipe --agency Corps")
     on("11-01", "raise Pipe {kind} --all")

@@ -76,7 +76,7 @@ spec fn lists_reviews(items: [Item], project: Project, area: Area) -> Bool {
 }
 
 // Every deadline that's running, earliest first. One that has passed stays until it's dealt with.
-// An archived project is left out, apart from the reviews that the office still owes it.
+// An archived project has only the office's own.
 pub fn list(office: Office) -> List<Item> {
   claim every _, project in office.projects {
     every _, area in project.areas { lists_reviews(result, project, area) }
@@ -147,8 +147,7 @@ fn matter_item(project: Project, matter: Matter, is_archived: Bool) -> Item? {
   claim if result is some(item) { item.is_for_matter(project, matter) }
 
   deadline = try matter.deadline
-  is_review = deadline.owed_by is :office and matter.kind is not :discovery
-  if is_archived and not is_review { return none }
+  if is_archived and deadline.owed_by is :agency { return none }
   Item {
     due: deadline.due,
     owed_by: deadline.owed_by,

@@ -14,12 +14,30 @@ import ./summary { quoted }
 
 const warning = "STAFF ONLY. This may hold confidential text. Don't send it to the agency.\n"
 
-// A line for each project, which counts its areas by standing. It lists either the archived
-// projects or the others.
+// Whether the everyday overview leaves out the project that has this key.
+fn is_hidden(office: Office, key: Str, project: Project) -> Bool {
+  // Archiving never hides stopped work.
+  claim every _, area in project.areas {
+    if standing_of(project, area) is :stopped { not result }
+  }
+
+  office.archived.has(key) and not project.matters.any(matter => {
+    matter.is_open() and matter.kind is :discovery | :stop_work
+  })
+}
+
+// A line for each project, which counts its areas by standing. It lists either every archived
+// project, or all that aren't hidden.
 pub fn overview(office: Office, archived: Bool = false) -> Text {
   var rows: List<List<Text>> = [["Project", "Agency", "Open matters", "Areas"]]
   for key, project in office.projects {
-    if office.archived.has(key) != archived { continue }
+    is_listed = if archived {
+      office.archived.has(key)
+    } else {
+      not is_hidden(office, key, project)
+    }
+
+    if not is_listed { continue }
     standings = project.areas.map((_, area) => standing_of(project, area))
     counts = Standing.all
       .filter(standing => standings.has(standing))
@@ -33,8 +51,9 @@ pub fn overview(office: Office, archived: Bool = false) -> Text {
   }
 
   text = unicode.format_table(rows, [])
-  if archived or office.archived.is_empty() { return text }
-  "{text}Archived, and not shown: {office.archived.size}\n"
+  hidden = office.projects.count((key, project) => is_hidden(office, key, project))
+  if archived or hidden == 0 { return text }
+  "{text}Archived, and not shown: {hidden}\n"
 }
 
 pub fn status(record: Record, name: Name) -> Text {
