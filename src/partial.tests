@@ -1,5 +1,5 @@
 // Answers and matters for part of an area, through the real main. Today is 2027-01-07.
-import server/scenarios { read_file, run_command }
+import server/scenarios { read_file, run_command, write_file }
 import ./main
 
 fn command(arguments: Str) -> Text { "office.json --today 2027-01-07 {arguments}" }
@@ -363,5 +363,36 @@ test "a plot that's agreed only near the surface isn't stated to be agreed" with
       "A1: Agreed, on the conditions listed.",
       "A3: Agreed.",
     ]
+  })
+}
+
+// A-1 has a discovery on it, and was then sent again with a pasted hyphen.
+fn expect_one_stopped_plot() {
+  expect told("Pad") == [
+    "A-1: Work must stop. It may not resume until the office says so.",
+    "O'DELL: Agreed.",
+    "- A-1, O'DELL to 1 m (received 2026-10-01): agreed on 2026-10-10",
+    "- Open: Unexpected discovery of 2027-01-06 (plot A-1)",
+  ]
+  expect due() == ["2027-01-08 in 1 day office P plot A-1 5 respond to the discovery"]
+}
+
+test "a pasted hyphen or apostrophe doesn't get a plot out from under a stop" with scenarios {
+  with_project(() => {
+    on("10-01", "submit P \"Pad=A-1,O'Dell@1m\"")
+    on("10-10", "agree P 3 --all --by THPO")
+    _ = consult("raise P discovery --plots A-1 --on 2027-01-06")
+    _ = consult("submit P Pad=A\u{2011}1,O\u{2019}Dell@1m")
+    expect_one_stopped_plot()
+  })
+}
+
+// The program saved those same entries when a pasted hyphen made another plot.
+const saved_with_pasted_hyphen: Str = embed "pasted_hyphen.json"
+
+test "a saved record that has a pasted hyphen gives the corrected answers" with scenarios {
+  with_project(() => {
+    write_file("office.json", saved_with_pasted_hyphen)
+    expect_one_stopped_plot()
   })
 }
