@@ -895,7 +895,13 @@ fn run_drawn(draws: [Draw]) {
     expect_same_summary(record, job, models[Int(job)])
   }
 
-  expect Record.from_json(record.to_json()) == record
+  saved = record.to_json()
+  expect Record.from_json(saved) == record
+
+  // It still opens if its plots turn out to be one, in spellings that used to be told apart.
+  merged =
+    saved.replace(`"A"`, `"A-1"`).replace(`"B"`, "\"A\u{2011}1\"").replace(`"C"`, "\"A\u{2013}1\"")
+  expect Record.from_json(merged).lines.size == record.lines.size
 }
 
 test "standings, parts and deadlines match the model" (draws: List<Draw>) {

@@ -51,11 +51,14 @@ const invisibles = [
   (0xe0000, 0xe0fff),
 ]
 
+const hyphens = [(0x2d, 0x2d), (0x2010, 0x2015), (0x2212, 0x2212)]
+const apostrophes = [(0x27, 0x27), (0x2bc, 0x2bc), (0x2018, 0x2019)]
+
 fn is_among(ranges: [(Int, Int)], c: Char) -> Bool {
   ranges.any(((first, last)) => first <= Int(c) <= last)
 }
 
-test "in a label, any character is a space, or invisible, or refused, or makes another plot" {
+test "in a label, any character is refused, counts as a plain one or none, or makes another plot" {
   set_time_limit(120s)
   for code in 0..0x110000 {
     c = Char.of(u32(code)) else continue
@@ -66,8 +69,16 @@ test "in a label, any character is a space, or invisible, or refused, or makes a
       expect label == "LOT 1"
     } else if is_among(invisibles, c) {
       expect label == "LOT1"
+    } else if is_among(hyphens, c) {
+      expect label == "LOT-1"
+    } else if is_among(apostrophes, c) {
+      expect label == "LOT'1"
     } else {
-      expect label is some(other) and other != "LOT 1" and other != "LOT1"
+      other = label else panic("only an unsafe character is refused")
+      expect other is not "LOT 1" | "LOT1" | "LOT-1" | "LOT'1"
+
+      // Nor does putting it in capitals leave one of those, as it could for U+0149.
+      expect not other.char_list().any(shown => is_among(hyphens[1..] + apostrophes[1..], shown))
     }
   }
 }
@@ -90,6 +101,14 @@ test "spaces and invisible characters together make no other plot, and no plot b
 
 test "spaces and invisible characters still count in a name" {
   expect name(each("Pad  1", "Pad\u{a0}1", "Pad 1\u{200b}")).key() != name("Pad 1").key()
+}
+
+test "each hyphen and apostrophe in a label is made plain, and none in a name" {
+  (hyphen, apostrophe) = (each(pasted(hyphens[1..])), each(pasted(apostrophes[1..])))
+  expect "{plot("{apostrophe}a{hyphen}{hyphen}1 o{apostrophe}d{hyphen}")}" == "'A--1 O'D-"
+  expect name("A{hyphen}1").key() != name("A-1").key()
+  expect name("O{apostrophe}Dell").key() != name("O'Dell").key()
+  expect "{name("O{apostrophe}Dell{hyphen}1")}" == "O{apostrophe}Dell{hyphen}1"
 }
 
 test "any number of ordinary spaces counts as one" {
