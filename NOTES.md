@@ -20,8 +20,8 @@ None.
 8. Once the tribe objects to ground that was all already agreed, it isn't agreed until the tribe
    agrees again, or the objection is voided. An agreement to later plans counts as agreeing again.
 9. Voiding plans never frees an area's ground from an open matter unless staff say so.
-10. Labels that differ only in the kind or number of spaces between words, or in invisible
-    characters, are one plot.
+10. Labels that differ only in the kind or number of spaces between words, in invisible characters,
+    or in the hyphens and apostrophes that README.md lists, are one plot.
 11. An agreement never makes ground agreed that it left out, or takes that ground off the deadline
     list.
 12. A plot's statement says "Agreed" only if its whole depth is agreed, and nothing but a condition
@@ -55,6 +55,8 @@ None.
   can be limited to some plots, at every depth. The rest stays as it was.
 - A limit is checked against the submission that's answered, and not against the area as it is now.
   It's refused if it lists a plot that wasn't there, leaves no plot, or is deeper than those plans.
+- In a saved answer, either spelling of a plot stands for the whole plot. So an agreement that excepted
+  one spelling doesn't cover the other. If that leaves no plot, it still opens, and agrees to nothing.
 - Where answers to one submission overlap, the last one counts there, with its date. Where agreements
   to several submissions do, the one to the earliest submission is shown.
 - Each part has one line for each answer and date: agreements by date, then an objection, and then
@@ -113,7 +115,8 @@ None.
   even while it has rows in `deadlines`. One of those brings its row back, even if it holds no area.
 - `--today` only stands in for the clock. A report always counts every entry.
 - Case and surrounding space don't matter in names, except that a dotless ı isn't a small I. Spaces
-  inside a name, and invisible characters, do matter. Plots are compared and shown in capitals.
+  inside a name, invisible characters, and kinds of hyphen and apostrophe do matter. Plots are compared
+  and shown in capitals.
 - A label can't have a tab, a line break or another control character inside it, or a mark that
   changes the direction of text. Saved labels that had only invisible characters are all one plot,
   which is shown with an empty label.

@@ -20,8 +20,8 @@ pub spec fn has_key(names: [Name], key: Str) -> Bool {
 }
 
 // A fixed piece of ground, such as a parcel or a grid square. Its label is kept in capitals, with
-// one ordinary space between words and no invisible characters, so that pasting it makes no other
-// plot.
+// one ordinary space between words, plain hyphens and apostrophes, and no invisible characters, so
+// that pasting it makes no other plot.
 pub type Plot { label: Text }
 
 pub Plot is Equal
@@ -73,7 +73,18 @@ fn tidied(label: Str) -> Text {
 
   // A saved label is read again, so reading it mustn't change it. One pass isn't enough: it leaves
   // a dotless i and its accent as two characters, which the next pass joins.
-  in_capitals(in_capitals(unicode.words(visible).join(" ")))
+  capitals = in_capitals(in_capitals(unicode.words(visible).join(" ")))
+
+  // This comes last, since the capital of U+0149 begins with U+02BC.
+  var plain = ""
+  for c in capitals.chars { plain.push_char(plain_form(c)) }
+  plain
+}
+
+table plain_form(c: Char) -> Char {
+  '\u{2010}'..='\u{2015}' or '\u{2212}' => '-'
+  '\u{2018}' or '\u{2019}' or '\u{2bc}' => '\''
+  else                                  => c
 }
 
 fn in_capitals(label: Str) -> Text { unicode.upper(unicode.name_key(label)) }

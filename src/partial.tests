@@ -396,3 +396,20 @@ test "a saved record that has a pasted hyphen gives the corrected answers" with 
     expect_one_stopped_plot()
   })
 }
+
+test "a saved agreement that excepts one spelling of its only plot opens, and agrees to nothing"
+    with scenarios {
+  with_project(() => {
+    on("12-14", "submit P Line=A-1,B@1m")
+    agree("12-20", 3, "--except B")
+    saved = read_file("office.json") else panic("the record was started")
+    write_file("office.json", saved.replace(`"B"`, "\"A\u{2011}1\""))
+    expect told() == [under_review, "- A-1 to 1 m (received 2026-12-14): no answer given"]
+    expect run_command(command("agree P 3 --area Line --except A-1 --by THPO")).stderr
+      == "consult: that leaves no plot\n"
+
+    agree("12-21", 3)
+    _ = consult("void P 5")
+    expect due() == ["2027-01-13 in 6 days office P Line 3 review A-1 to 1 m"]
+  })
+}

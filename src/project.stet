@@ -294,10 +294,20 @@ fn check_limit(limit: Limit, plans: Extent, submission: Int) {
     }
   }
 
-  if not plans.plots.any(plot => limit.plots.has(plot)) { fail Refusal.no_plots_left }
+  // Whether it excepts every plot is only checked on logging.
+  if limit.plots is :only(plots) and plots.listed.is_empty() { fail Refusal.no_plots_left }
   if limit.to is some(to) and to.reach() > plans.depth.reach() {
     fail Refusal.deeper_than_submitted(plans.depth)
   }
+}
+
+// Whether the reply excepts just the plots that are in the plans that it answers.
+internal fn Project.excepts_every_plot(self, reply: Reply) -> Bool {
+  reply.limit?.plots is some(:except(excepted))
+    and reply.scope is :areas([name])
+    and @areas.get(name.key()) is some(area)
+    and area.version(reply.submission) is some(version)
+    and version.submitted.plots == excepted.listed
 }
 
 fn Project.areas_in(self, submission: Int) -> List<Name> {

@@ -86,6 +86,7 @@ pub fn Record.log(
     if not release { @check_releases_nothing(mistake, office) }
     @office = office
   } else {
+    @check_leaves_a_plot(entry)
     @check_review_is_running(entry)
     @check_rescheduled_in_turn(entry)
     @office.apply(number, entry)
@@ -99,6 +100,16 @@ pub fn Record.log(
   }
 
   number
+}
+
+// This is checked on logging and not on loading. A saved agreement may have excepted one spelling
+// of a plot and left another, which is now read as the same plot. It then agrees to nothing.
+fn Record.check_leaves_a_plot(self, entry: Entry) {
+  if entry.event is :change(Change { project, action: :agree(reply) })
+      and @office.projects.get(project.key()) is some(answered)
+      and answered.excepts_every_plot(reply) {
+    fail Refusal.no_plots_left
+  }
 }
 
 // Only a review that's running can be given a new due date. These two checks are made on logging
