@@ -413,3 +413,33 @@ test "a saved agreement that excepts one spelling of its only plot opens, and ag
     expect due() == ["2027-01-13 in 6 days office P Line 3 review A-1 to 1 m"]
   })
 }
+
+test "an objection to one plot doesn't weaken a later one to all, in either order of logging"
+    with scenarios {
+  is_in_date_order = each(true, false)
+  with_project(() => {
+    on("10-01", "submit P Line=A1,A2@1m")
+    agree("10-05", 3)
+    on("10-08", "submit P Line=A1,A2@1m")
+    if is_in_date_order { object("10-10", 3, "--plots A2") }
+    object("10-20", 5)
+    if not is_in_date_order { object("10-10", 3, "--plots A2") }
+    for objection in [6, 7] { on("10-25", "close P {objection}") }
+    on("11-01", "submit P Line=A1@1m")
+    expect told() == [under_review, "- A1 to 1 m (received 2026-11-01): no answer given"]
+    expect due() == ["2026-12-01 OVERDUE 37 days office P Line 10 review A1 to 1 m"]
+  })
+}
+
+test "an objection that takes in a plot that was never agreed leaves the agreement" with scenarios {
+  with_project(() => {
+    on("10-01", "submit P Line=A1@1m")
+    agree("10-05", 3)
+    on("10-08", "submit P Line=A1,A2@1m")
+    object("10-20", 5)
+    on("10-25", "close P 6")
+    on("11-01", "submit P Line=A1@1m")
+    expect told() == ["Agreed.", "- A1 to 1 m (received 2026-10-01): agreed on 2026-10-05"]
+    expect due() == []
+  })
+}
