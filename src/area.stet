@@ -140,6 +140,11 @@ pub type Area {
     if objection.is_among(@versions) { objection.is_heeded(@versions, @take_backs) }
   }
 
+  // Every such objection takes agreements back, whatever any other objection has done.
+  claim every objection: Objected {
+    if objection.has_grounds(@versions) { @take_backs.has(objection) }
+  }
+
   claim every method {
     every taken in old @take_backs { @take_backs.has(taken) }
   }

@@ -1,4 +1,4 @@
-import ./helpers { day, depth, dig, name }
+import ./helpers { day, depth, dig, listed, name }
 
 // Submission n arrives on day n, and is due 30 days later.
 fn Area.revise(edit self, plots: Str, deepest: Str) {
@@ -113,21 +113,48 @@ fn Area.agreed_ground(self) -> List<Text> {
   @parts().filter(part => part.answer is :agreed(_)).map(part => part.ground())
 }
 
-test "an objection counts an agreement that ended on its own day, and none that ended earlier" {
+test "an objection counts an agreement that another has ended, on its own day or earlier" {
   var area = sent_again()
-  ended = each(9, 10)
-  area.answer(2, :objected(day(ended)))
+  area.answer(2, :objected(day(each(9, 10))))
   area.answer(3, :objected(day(10)))
-  expect area.agreed_ground() == if ended == 10 { [] } else { ["A to 1 m"] }
+  expect area.agreed_ground() == []
 }
 
-test "ground whose agreement was taken back is other ground to the next objection" {
+test "ground whose agreement was taken back still counts as agreed to the next objection" {
   var area = sent_again()
   area.answer(3, :objected(day(10)))
   area.answer(1, :agreed(day(11)))
   area.revise("A B", "1m")
   area.answer(4, :objected(day(12)))
-  expect area.agreed_ground() == ["A to 1 m"]
+  expect area.agreed_ground() == []
+}
+
+// One submission's answers are only accepted in order of date, so only the submissions take turns.
+test "every four answers with different dates leave the same parts, in any order of logging" {
+  set_time_limit(120s)
+  var unanswered = submitted("A B", "1m")
+  for _ in 2..=3 { unanswered.revise("A B", "1m") }
+
+  var answers = List<(Int, Given)>()
+  for number in 10..14 {
+    answer = each(Answer.agreed(day(number)), Answer.objected(day(number)))
+    limit = each(Limit {}, Limit { plots: :only(listed("B")) })
+    answers.push((each(1..=3), Given { answer, limit }))
+  }
+
+  var by_date = copy unanswered
+  for (submission, given) in answers { by_date.answer(submission, given.answer, given.limit) }
+  expect_same_in_any_order(unanswered, answers, by_date.parts())
+}
+
+fn expect_same_in_any_order(area: Area, answers: [(Int, Given)], parts: [Part]) {
+  if answers.is_empty() { expect area.parts() == parts }
+  for at, (submission, given) in answers {
+    if answers[..at].any(earlier => earlier.0 == submission) { continue }
+    var next = copy area
+    next.answer(submission, given.answer, given.limit)
+    expect_same_in_any_order(next, answers[..at] + answers[at + 1..], parts)
+  }
 }
 
 test "ground that was dropped and brought back is other ground to an objection" {

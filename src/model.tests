@@ -225,42 +225,25 @@ fn Model.word_on(self, fact: Fact, site: Site, spot: Spot) -> Word? {
   if word.covers(spot) and @answered(word.sites, word.submission).has(site) { word } else { none }
 }
 
-// Whether the fact is an agreement that an objection to later plans took back at this spot, before
-// this day.
-fn Model.is_taken_back(
-  self,
-  fact: Fact,
-  site: Site,
-  spot: Spot,
-  before: Int = Int.max_value(),
-) -> Bool {
+// Whether the fact is an agreement that an objection to later plans took back at this spot.
+fn Model.is_taken_back(self, fact: Fact, site: Site, spot: Spot) -> Bool {
   fact.step.word() is some(word) and word.is_agreement and @take_backs.any(taken => {
     taken.site == site
       and taken.word.submission > word.submission
       and taken.word.covers(spot)
-      and fact.on <= taken.on < before
+      and fact.on <= taken.on
   })
 }
 
-// Whether each spot that's objected to was agreed under an earlier submission, at some time that
-// day.
+// Whether each spot that's objected to had been agreed to under an earlier submission by that day,
+// whatever became of the agreement.
 fn Model.had_only_agreed_ground(self, site: Site, objection: Word, on: Int) -> Bool {
   as_sent = @up_to(objection.submission)
   all_spots().filter(spot => objection.covers(spot)).all(spot => {
     since = as_sent.in_area_since(site, spot) else return true
     @facts.any(fact => {
       agreed = @word_on(fact, site, spot) else return false
-      agreed.is_agreement
-        and since <= agreed.submission < objection.submission
-        and fact.on <= on
-        and not @is_taken_back(fact, site, spot, on)
-        and not @facts.any(later => {
-          later.number > fact.number
-            and later.on < on
-            and @word_on(later, site, spot) is some(word)
-            and not word.is_agreement
-            and word.submission == agreed.submission
-        })
+      agreed.is_agreement and since <= agreed.submission < objection.submission and fact.on <= on
     })
   })
 }
@@ -268,7 +251,7 @@ fn Model.had_only_agreed_ground(self, site: Site, objection: Word, on: Int) -> B
 fn Model.add(edit self, fact: Fact) {
   @facts.push(fact)
   if fact.step.word() is none { return }
-  for objection in @facts.sorted_by(earlier => earlier.on) {
+  for objection in @facts {
     word = objection.step.word() else continue
     if word.is_agreement { continue }
     for site in @answered(word.sites, word.submission) {
