@@ -31,6 +31,7 @@ None.
 15. Every saved record still opens. It gives the same answers as when it was saved, except where a
     ticket has since put a rule right.
 16. Archiving never hides a deadline of the office's own, or stopped work.
+17. Answers with different dates leave the same ground agreed, in whatever order they're accepted.
 
 ## Other rules
 - A boundary is a set of plots, and a label has to mean the same ground throughout a project.
@@ -77,14 +78,14 @@ None.
 - An agreement closes no matter, and closing a matter agrees to nothing.
 - An objection meets the review's deadline, and opens a matter. It replaces agreements to the same
   submission, on its own plots. An agreement that it doesn't replace or take back stands again once it's closed.
-- An objection judges each of its areas separately. Ground counts as already agreed if an agreement
-  to an earlier submission stood at any time on the objection's date, and the ground had stayed in
-  the area from that submission to the one that's objected to. Several agreements can add up to that.
+- An objection judges each of its areas separately. Ground counts as already agreed if it has an
+  agreement to an earlier submission that's dated on or before the objection, and has stayed in the
+  area from that submission to the one that's objected to. That holds even if another objection has
+  since ended the agreement. Several agreements can add up to that.
   An objection to some plots judges those together, and takes agreements back on them alone.
 - An agreement to the objected plans themselves doesn't make their ground already agreed. If the tribe
   agrees to A1 to 1 m in 3 and to 2 m in 5, and then objects to A1 in 5, A1 stays agreed to 1 m under 3.
-- Only a void brings back an agreement that was taken back. An earlier objection that's logged late
-  doesn't, even if it shows that some of the ground was no longer agreed.
+- Only a void brings back an agreement that was taken back.
 - `raise PROJECT objection` opens that matter without answering any submission.
 - A discovery stops work in its areas until it's closed, even after the office has responded.
 - Once requested material arrives, the office has its review period to look at it, and the request

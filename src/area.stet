@@ -132,15 +132,9 @@ pub type Area {
     }
   }
 
-  // Only an objection to ground that had all been agreed takes anything back. And whichever was
-  // logged first, no objection is left against ground that's all under agreements of its date or
-  // before.
+  // Only an objection to ground that had all been agreed takes anything back. And every such
+  // objection does, whichever was logged first, and whatever any other objection has done.
   claim every taken in @take_backs { taken.has_grounds(@versions) }
-  claim every objection: Objected {
-    if objection.is_among(@versions) { objection.is_heeded(@versions, @take_backs) }
-  }
-
-  // Every such objection takes agreements back, whatever any other objection has done.
   claim every objection: Objected {
     if objection.has_grounds(@versions) { @take_backs.has(objection) }
   }
@@ -159,22 +153,6 @@ internal fn Area.new(take name: Name, on: Date, depth: Depth) -> Area {
 spec fn Area.is_taken_back(self, position: Int, spot: Spot) -> Bool {
   @versions.get(position)?.answer_for(spot) is some(:agreed(on)) and any taken in @take_backs {
     position < taken.position and on <= taken.on and taken.plots.has(spot.plot)
-  }
-}
-
-// Each spot that's objected to in these plans has stayed in the area since some earlier submission,
-// and an agreement to that one stands there, with the objection's date or an earlier one.
-spec fn Area.has_only_agreed_ground(self, plans: Version, objection: Objected) -> Bool {
-  every spot: Spot {
-    if plans.submitted.has(spot) and objection.plots.has(spot.plot) {
-      any earlier, version in @versions {
-        earlier < objection.position
-          and has_stayed(@versions, earlier, objection.position, spot)
-          and version.submission < plans.submission
-          and @answer_at(earlier, spot) is :agreed(agreed_on)
-          and agreed_on <= objection.on
-      }
-    }
   }
 }
 
@@ -333,13 +311,8 @@ internal fn Area.answer(edit self, submission: Int, answer: Answer, limit: Limit
     if (old self).is_owed_review_at(spot) and not limit.covers(spot) { @is_owed_review_at(spot) }
   }
 
-  // An objection to ground that was all agreed takes back the agreements before it, on its plots.
-  claim every position, plans in old @versions {
-    if plans.submission == submission and answer is :objected(on) {
-      objection = Objected { position, on, plots: limit.plots }
-      if (old self).has_only_agreed_ground(plans, objection) { @take_backs.has(objection) }
-    }
-  }
+  // The answer is kept with all the earlier ones, and those decide what's taken back.
+  claim adds_answer(old @versions, submission, Given { answer, limit }, @versions)
 
   claim @versions.size == old @versions.size and every at, was in old @versions {
     @versions[at].has_plans_of(was) and every spot: Spot {
@@ -359,55 +332,21 @@ internal fn Area.answer(edit self, submission: Int, answer: Answer, limit: Limit
   }
 
   prove every objection: Objected {
-    if objection.is_among(@versions)
+    if objection.has_grounds(@versions)
         and (objection.position < first or answer.date() is not some(date) or objection.on < date) {
-      objection.is_heeded(@versions, @take_backs)
+      @take_backs.has(objection)
     }
   } by {
-    take_backs.stays_heeded(
-      objection,
-      old @versions,
-      submission,
-      given,
-      @versions,
-      @take_backs,
-      first,
-    )
+    take_backs.grounds_are_not_new(objection, old @versions, submission, given, @versions, first)
   }
 
-  spec known = @take_backs
   if answer.date() is some(date) { take_backs.add_new(edit @take_backs, @versions, first, date) }
 
   prove every taken in @take_backs { taken.has_grounds(@versions) }
-  prove every objection: Objected {
-    if objection.is_among(@versions) and objection.is_heeded(@versions, known) {
-      objection.is_heeded(@versions, @take_backs)
-    }
-  } by {
-    take_backs.more_keeps_heeded(objection, @versions, known, @take_backs)
-  }
-
   prove every at, was in old @versions, spot: Spot {
     if (old self).is_taken_back(at, spot)
         and not (was.submission == submission and limit.covers(spot)) {
       @is_taken_back(at, spot)
-    }
-  }
-
-  prove every position, plans in old @versions {
-    if plans.submission == submission
-        and answer is :objected(on)
-        and (old self).has_only_agreed_ground(plans, Objected {
-          position,
-          on,
-          plots: limit.plots,
-        }) {
-      @take_backs.has(Objected { position, on, plots: limit.plots })
-    }
-  } by {
-    prove position >= first
-    if answer is :objected(day) {
-      agreed_ground_is_taken_back(old self, position, limit, day, @versions, @take_backs)
     }
   }
 }
@@ -420,35 +359,14 @@ fn add_answers(edit versions: List<Version>, submission: Int, given: Given) {
   }
 }
 
-proof fn agreed_ground_is_taken_back(
-  before: Area,
-  position: Int,
-  limit: Limit,
-  on: Date,
-  versions: [Version],
-  take_backs: [Objected],
-) {
-  require 0 <= position < before.versions.size
+// Which ground is agreed depends on each submission's own answers, and not on how the answers to
+// different submissions took turns in the record.
+pub proof fn logging_order_is_ignored(a: Area, b: Area, spot: Spot) {
+  require identical(a.versions, b.versions)
 
-  spec plans = before.versions[position]
-  spec given = Given { answer: :objected(on), limit }
-  spec objection = Objected { position, on, plots: limit.plots }
+  claim a.is_agreed_at(spot) == b.is_agreed_at(spot)
 
-  require adds_answer(before.versions, plans.submission, given, versions)
-  require before.has_only_agreed_ground(plans, objection)
-  require if objection.is_among(versions) { objection.is_heeded(versions, take_backs) }
-  require every taken in take_backs { before.take_backs.has(taken) or taken.on >= on }
-
-  claim take_backs.has(objection)
-
-  plans_stay_put(before.versions, plans.submission, given, versions)
-  prove identical(versions[position].answers[plans.answers.size], given)
-  prove objection.is_among(versions)
-  prove every spot: Spot {
-    if objection.is_to(versions, spot) { not objection.is_unopposed(versions, take_backs, spot) }
-  } by {
-    prove plans.submitted.has(spot) and objection.plots.has(spot.plot)
-  }
+  prove every at in 0..a.versions.size { a.is_taken_back(at, spot) == b.is_taken_back(at, spot) }
 }
 
 pub proof fn plans_stay_put(before: [Version], submission: Int, given: Given, after: [Version]) {
