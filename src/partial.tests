@@ -443,3 +443,40 @@ test "an objection that takes in a plot that was never agreed leaves the agreeme
     expect due() == []
   })
 }
+
+fn expect_too_early(arguments: Str, earliest: Str) {
+  expect_exit_code(1, [arguments])
+  expect run_command(command(arguments)).stderr.contains("can't be before {earliest}")
+}
+
+// The survey request in entry 4 was extended on 12-20.
+fn with_extended_survey(scene: fn()) {
+  with_project(() => {
+    on("10-01", "submit P Line=A1@1m")
+    on("10-02", "raise P survey --area Line")
+    on("12-20", "reschedule P 4 2027-03-01")
+    scene()
+  })
+}
+
+test "an older extension doesn't replace a newer one, unless the turn has passed" with scenarios {
+  with_extended_survey(() => {
+    expect_too_early("reschedule P 4 2026-12-25 --on 2026-11-20", "2026-12-20")
+    expect_too_early("reschedule P 3 2026-12-25 --on 2026-09-01", "2026-10-01")
+    expect consult("summary P").contains("due from the agency by 2027-03-01")
+
+    on("12-20", "reschedule P 4 2027-02-01")
+    on("12-10", "receive P 4")
+    expect due()[1] == "2027-01-09 in 2 days office P Line 4 review the survey report"
+    on("12-15", "reschedule P 4 2027-01-20")
+    expect due()[1] == "2027-01-20 in 13 days office P Line 4 review the survey report"
+  })
+}
+
+test "a rescheduling that's too early in two ways is told the later date" with scenarios {
+  with_extended_survey(() => {
+    on("10-05", "reschedule P 3 2026-12-01")
+    expect_too_early("reschedule P 3 2026-12-25 --on 2026-09-01", "2026-10-05")
+    expect_too_early("reschedule P 4 2026-12-25 --on 2026-09-01", "2026-12-20")
+  })
+}
