@@ -1,4 +1,4 @@
-import ./entry { Action, Entry, Mistake, NewDueDate }
+import ./entry { Action, Entry, Kind, Mistake, NewDueDate }
 import ./helpers { day, name, object, on_highway, raise, record_after, reply, submit, withdraw }
 
 // Pad is submitted by entry 3 on day 3, and each action follows a day later.
@@ -68,4 +68,26 @@ test "a void doesn't make the office's own due date the agency's" {
   var record = record_after([raise(:survey, "all"), :receive(3), reschedule(3, 99)])
   mistake = Mistake { project: name("Highway 9"), entry: 4 }
   expect record.log(Entry { on: day(6), event: :void(mistake) }, day(6)) fails :depended_on(5)
+}
+
+// This says nothing of which are refused, and only reads the list.
+test "in any order of logging, each deadline is the one in its newest letter" (
+  letters: List<(Bool, u8)>,
+) {
+  kind = each(Kind.survey, Kind.information, Kind.discovery)
+  var record = record_after([submit("Pad", "A", "1m"), raise(kind, "Pad")])
+  var newest = Map<Int, Int>()
+  for (is_for_plans, sent) in letters {
+    // Entry n is on day n, and each letter gives 100 days from its own date.
+    (entry, on) = (if is_for_plans { 3 } else { 4 }, Int(sent) % 16)
+    if on >= entry { newest[entry] = max(on, newest.get(entry) else on) }
+    _ = record.log(on_highway(on, reschedule(entry, on + 100)), day(20)) catch :dated_before(_) {}
+    for item in list(record.office) {
+      if newest.get(item.entry) is some(latest) {
+        expect item.due == day(latest + 100)
+      } else {
+        expect item.due < day(100)
+      }
+    }
+  }
 }

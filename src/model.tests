@@ -562,6 +562,11 @@ fn Model.follows(self, step: Step, earlier: Fact) -> Bool {
         and @answered(other.sites, number).any(site => @answered(word.sites, number).has(site)))
   }
 
+  // A rescheduling follows the others for that deadline, but not those from the agency's turn.
+  if step is :reschedule(entry) and earlier.step == step {
+    return not @facts.any(later => later.number > earlier.number and later.step == :receive(entry))
+  }
+
   match step {
     :receive(entry) | :respond(entry) | :close(entry) | :reschedule(entry) =>
       earlier.number == entry or earlier.step == :receive(entry) or earlier.step == :respond(entry)
@@ -577,9 +582,7 @@ fn Model.moves_ours(self, step: Step) -> Bool? {
 
 // Whether the rules let this step be logged next, with this date.
 fn Model.accepts(self, step: Step, on: Int) -> Bool {
-  // A review is always the office's, so it's only the new due date that can be too early for one.
-  date = if step is :reschedule(entry) and @open_kind(entry) is none { on + notice } else { on }
-  if @facts.any(earlier => date < earlier.on and @follows(step, earlier)) { return false }
+  if @facts.any(earlier => on < earlier.on and @follows(step, earlier)) { return false }
 
   match step {
     :set_periods(_) => true
@@ -1115,6 +1118,25 @@ test "every four steps in a request, with voids and late entries, match the mode
       (Step.reschedule(0), 3),
       (Step.void(0), 0),
       (Step.void(1), 0),
+    )
+    draws.push(Draw { step, days_late })
+  }
+
+  run_drawn(draws)
+}
+
+test "every four new due dates and voids, for plans or a discovery, match the model" {
+  set_time_limit(120s)
+  var draws: List<Draw> = [
+    Draw { step: each(Step.submit(:pad, :a, :one), Step.raise(:discovery, :all)) },
+  ]
+  for _ in 0..4 {
+    (step, days_late) = each(
+      (Step.reschedule(0), 0),
+      (Step.reschedule(0), 1),
+      (Step.reschedule(0), 2),
+      (Step.reschedule(0), 4),
+      (Step.void(0), 0),
     )
     draws.push(Draw { step, days_late })
   }
