@@ -103,6 +103,10 @@ None.
 - A matter's new due date is for whoever's turn it is. So that entry can't be dated before the matter
   was raised or its material arrived, and the arrival can't be voided while a later new due date counts.
   That's checked on logging, and a saved record that breaks it still opens.
+- A rescheduling can't be dated before its plans arrived, or before the one that it would replace. That
+  is the last one logged for that deadline that isn't void, and none from before a request's material
+  was logged as arrived. The same day is fine, and the refusal gives the earliest date that would do.
+  This is only checked on logging, so a saved record that breaks it keeps its due dates.
 - Only a review that's running can be given a new due date, and that too is only checked on logging.
   A saved one for a submission that has no review of its own applies if it's later owed one.
 - A voided entry stays in the history. One that a later entry depends on can't be voided until that

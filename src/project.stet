@@ -514,6 +514,12 @@ fn Project.received_on(self, submission: Int) -> Date? {
   none
 }
 
+// When this submission arrived, or when this matter took the step that started its deadline.
+internal fn Project.turn_began_on(self, number: Int) -> Date? {
+  matter = @matters.first_where(matter => matter.number == number) else return @received_on(number)
+  if matter.deadline is none { none } else { matter.last_step_on() }
+}
+
 // Whether this action gives a new due date to a submission that has no review running.
 internal fn Project.is_idle_reschedule(self, action: Action) -> Bool {
   :reschedule(moved) = action else return false

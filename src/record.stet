@@ -136,13 +136,13 @@ fn Record.check_rescheduled_reviews_still_run(self, mistake: Mistake) {
 }
 
 // A request's deadline is the agency's until the material arrives, and then the office's. These two
-// checks keep a new due date with the side that it was meant for. They're made on logging and not
-// on loading, since a saved record may have entries that they would refuse.
+// checks keep a new due date with the side that it was meant for, and the first also keeps an older
+// one from replacing a newer. They're made on logging and not on loading, since a saved record may
+// have entries that they would refuse.
 fn Record.check_rescheduled_in_turn(self, entry: Entry) {
   :change(Change { project, action: :reschedule(moved) }) = entry.event else return
-  matters = @office.project(project).matters
-  matter = matters.first_where(matter => matter.number == moved.entry) else return
-  if matter.deadline is not none { check_not_before(entry.on, matter.last_step_on()) }
+  began = @office.project(project).turn_began_on(moved.entry) else return
+  check_not_before(entry.on, max(began, @rescheduled_on(moved.entry) else began))
 }
 
 fn Record.check_not_rescheduled_since(self, number: Int) {
@@ -154,6 +154,23 @@ fn Record.check_not_rescheduled_since(self, number: Int) {
       fail Refusal.depended_on(line.number)
     }
   }
+}
+
+// The date of the rescheduling that set the due date of this submission or matter, if one did.
+fn Record.rescheduled_on(self, number: Int) -> Date? {
+  var voided = Set<Int>()
+  for _, line in reverse @lines[number..] {
+    if voided.has(line.number) { continue }
+    match line.entry.event {
+      :void(mistake) => _ = voided.add(mistake.entry)
+      :change(Change { action: :receive(request), .. }) if request == number => break
+      :change(Change { action: :reschedule(moved), .. }) if moved.entry == number =>
+        return line.entry.on
+      else => {}
+    }
+  }
+
+  none
 }
 
 // This too is only checked on logging, so a void that's been saved stands.

@@ -1,5 +1,6 @@
 import unicode
-import ./entry { AreaPlan, Mistake, NewDueDate, Submission }
+import ./deadlines
+import ./entry { Action, AreaPlan, Mistake, NewDueDate, Submission }
 import ./extent { Depth, Extent }
 import ./helpers {
   day, name, object, on_highway, plan, raise, record_after, reply, submit, withdraw,
@@ -89,6 +90,26 @@ test "a saved record still opens if it has a new due date or a void that can't b
   }
 
   expect Record.from_json(json.encode(Saved { entries: lines })).lines == lines
+}
+
+test "a saved record keeps a due date whose entry is older than the last one, or than its plans" {
+  var lines = record_after([submit("Pad", "A", "1m"), raise(:survey, "all")]).lines
+  for (on, entry, due) in [(9, 4, 99), (6, 4, 50), (1, 3, 40)] {
+    moved = on_highway(on, :reschedule(NewDueDate { entry, due: day(due) }))
+    lines.push(Line { number: lines.size + 1, logged_on: day(9), entry: moved })
+  }
+
+  var record = Record.from_json(json.encode(Saved { entries: lines }))
+  _ = record.log(on_highway(9, raise(:concern, "all")), day(9))
+  _ = record.log(void(8), day(9))
+  expect deadlines.list(record.office).map(item => item.due) == [day(40), day(50)]
+
+  // A new one follows the one that it replaces, and the plans.
+  for (entry, earliest) in [(3, 3), (4, 6)] {
+    again = Action.reschedule(NewDueDate { entry, due: day(70) })
+    expect record.log(on_highway(earliest - 1, again), day(9)) fails :dated_before(_)
+    _ = record.log(on_highway(earliest, again), day(9))
+  }
 }
 
 test "a saved new due date for a review that isn't running blocks no void but its submission's" {
