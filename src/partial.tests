@@ -480,3 +480,52 @@ test "a rescheduling that's too early in two ways is told the later date" with s
     expect_too_early("reschedule P 4 2026-12-25 --on 2026-09-01", "2026-12-20")
   })
 }
+
+// What an agreement's receipt says after its first line.
+fn warning_for(month_and_day: Str, submission: Int, limit: Str) -> List<Text> {
+  arguments = "agree P {submission} --area Line {limit} --by THPO --on 2026-{month_and_day}"
+  consult(arguments).lines()[1..].map(line => copy line)
+}
+
+fn still_agreed(ground: Str) -> List<Text> {
+  ["Left out, but still agreed: {ground}", "If the earlier agreement was a mistake, void it."]
+}
+
+test "a narrower agreement's receipt says what stays agreed, until the wider one is voided"
+    with scenarios {
+  with_project(() => {
+    on("10-01", "submit P Line=A1,A2@2m")
+    agree("10-10", 3)
+    expect warning_for("10-20", 3, "--except A2 --to 1m")
+      == still_agreed("A2 to 2 m; A1 below 1 m to 2 m")
+    expect told()[0] == "Agreed."
+
+    _ = consult("void P 4")
+    expect due()
+      == ["2026-10-31 OVERDUE 68 days office P Line 3 review A2 to 2 m; A1 below 1 m to 2 m"]
+  })
+}
+
+test "a receipt names left-out ground only if it's agreed, under whichever submission"
+    with scenarios {
+  with_project(() => {
+    on("10-01", "submit P Line=A1,A2@1m")
+    expect warning_for("10-10", 3, "--plots A2") == []
+    on("10-12", "submit P Line=A1,A2,A3@1m")
+    expect warning_for("10-20", 5, "--except A2") == still_agreed("A2 to 1 m")
+  })
+}
+
+test "a receipt joins what several agreements cover, and keeps to the plans that it answers"
+    with scenarios {
+  with_project(() => {
+    on("10-01", "submit P Line=A2@1m")
+    agree("10-02", 3)
+    on("10-03", "submit P Line=A3,A1,A2@7ft Pit=B1@1m")
+    on("10-04", "submit P Line=A1,A2,A3,A4@3m")
+    agree("10-05", 6)
+    on("10-06", "agree P 5 --area Pit --by THPO")
+    expect warning_for("10-07", 5, "--plots A1") == still_agreed("A3, A2 to 7 ft")
+    expect warning_for("10-08", 5, each("", "--to 7ft", "--plots A1,A2,A3")) == []
+  })
+}
