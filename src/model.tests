@@ -839,6 +839,28 @@ fn expect_same_summary(record: Record, job: Job, model: Model) {
   }
 }
 
+// Whether this step is an agreement that leaves out a spot of its plans, which is agreed anyway.
+fn Model.leaves_agreed(self, step: Step, spot: Spot) -> Bool {
+  word = step.word() else return false
+  word.is_agreement
+    and not word.covers(spot)
+    and @answered(word.sites, word.submission).any(site => {
+      @up_to(word.submission).in_area_since(site, spot) is not none and @is_agreed(site, spot)
+    })
+}
+
+fn expect_honest_receipt(receipt: Str, step: Step, model: Model) {
+  left_out = all_spots().filter(spot => model.leaves_agreed(step, spot))
+  named = receipt.lines().filter_map(line => line.strip_prefix("Left out, but still agreed: "))
+  expect named.size == if left_out.is_empty() { 0 } else { 1 }
+  for ground in named {
+    expect_tidy(ground)
+    expect all_spots().filter(spot => takes_in(ground, spot)) == left_out
+  }
+
+  if step.word() is not none { expect receipt.lines().size == 1 + 2 * named.size }
+}
+
 fn run(steps: [Step]) { run_drawn(steps.map(step => Draw { step })) }
 
 fn run_drawn(draws: [Draw]) {
@@ -875,6 +897,7 @@ fn run_drawn(draws: [Draw]) {
       else => models[Int(job)].add(Fact { number, on, step })
     }
 
+    expect_honest_receipt(staff.receipt(record, number), step, models[Int(job)])
     expect_same_deadlines(record, models)
     expect_same_archive(record, models)
     for checked in Job.all { expect_same_areas(record, checked, models[Int(checked)]) }
@@ -1032,6 +1055,19 @@ test "every three answers to parts of plans that were sent again match the model
   }
 
   run(steps + [:submit(:pad, :abc, :two)])
+}
+
+test "an agreement to part of any of three revisions, after one to any, matches the model" {
+  set_time_limit(120s)
+  var steps = List<Step>()
+  for _ in 0..3 {
+    (ground, dig) = each((Ground.a, Dig.two), (Ground.ab, Dig.one), (Ground.abc, Dig.two))
+    steps.push(:submit(:pad, ground, dig))
+  }
+
+  steps.push(:agree_part(:pad, each(0..3), :all, each(none, Dig.one)))
+  steps.push(:agree_part(:pad, each(0..3), :only(:a), each(none, Dig.surface, Dig.hundred_cm)))
+  run(steps)
 }
 
 test "an objection and two agreements to parts, in any order of logging and of dates, match the model" {
