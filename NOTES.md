@@ -63,6 +63,9 @@ None.
 - Each part has one line for each answer and date: agreements by date, then an objection, and then
   ground with no answer. In a line, plots with the same depths go together, by shallowest start and
   then shallowest end. A review's row lists only the ground with no answer.
+- A receipt's "Left out, but still agreed" is only for what `--plots`, `--except` or `--to` leaves out,
+  and not for a submission's other areas. It has one depth range for each plot, however many agreements
+  cover it, and lists plots in the order of the plans that are answered.
 - An agreement belongs to its area's name. A renamed area is reviewed afresh, even on the same plots.
 - A matter's date, and not when it was logged, decides which plots its areas have had since. Both the
   old and the new plots count for a revision on that very day, and an area that was already withdrawn

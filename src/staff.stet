@@ -5,7 +5,7 @@ import ./entry { Action, Change, Entry, Reply, Scope, Submission }
 import ./extent { Limit }
 import ./names { Name, plot_list, plot_phrase }
 import ./office { Office }
-import ./part { Part }
+import ./part { Part, agreed_outside, band_list }
 import ./project { Project }
 import ./record { Line, Record }
 import ./refusal { Refusal, Release }
@@ -98,8 +98,8 @@ fn part_state(part: Part) -> Text {
   }
 }
 
-// Confirms an entry that was just logged. It shows what a void released, and where any area that
-// was submitted now stands.
+// Confirms an entry that was just logged. It shows what a void released, where any area that was
+// submitted now stands, and any agreed ground that an agreement left out.
 pub fn receipt(record: Record, number: Int, releases: [Release] = []) -> Text {
   entry = record.lines[number - 1].entry
   var text = "Logged entry {number}. {describe(entry)}\n"
@@ -109,7 +109,22 @@ pub fn receipt(record: Record, number: Int, releases: [Release] = []) -> Text {
     for plan in submission.areas { text.add(area_status(project, project.area(plan.name))) }
   }
 
+  if entry.event is :change(change) and change.action is :agree(reply) {
+    text.add(still_agreed(record.office.project(change.project), reply))
+  }
+
   text
+}
+
+// Agreements add up, so staff who log a narrower one as a correction have to be told.
+fn still_agreed(project: Project, reply: Reply) -> Text {
+  (some(limit), :areas([name])) = (reply.limit, reply.scope) else return ""
+  area = project.area(name)
+  plans = area.version(reply.submission) else panic("the agreement was accepted")
+  bands = agreed_outside(area, plans.submitted, limit)
+  if bands.is_empty() { return "" }
+  "Left out, but still agreed: {band_list(bands)}\n"
+    + "If the earlier agreement was a mistake, void it.\n"
 }
 
 // Every entry about a project, including those that were voided.
