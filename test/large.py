@@ -88,6 +88,21 @@ rows = consult("deadlines")
 assert "send the survey report" not in rows and rows.count(" Project ") == 1 + PROJECTS * AREAS
 consult("void", "Pipeline", str(len(entries) + 1))
 assert "Pipeline" in consult("status")
+
+# A find in every other project brings its row back to both lists.
+for project in range(0, PROJECTS, 2):
+    change(f"Project {project}", {"raise": {"kind": "discovery", "scope": "all"}})
+save()
+
+assert consult("deadlines").count("respond to the discovery") == PROJECTS // 2
+rows = consult("status")
+assert rows.count("WORK STOPPED") == PROJECTS // 2
+assert rows.endswith(f"Archived, and not shown: {PROJECTS // 2}\n")
+
+# The first project's last plans were logged some 31,000 entries ago.
+moved = ["Project 0", str(4 * REVISIONS - 1), "2027-06-01"]
+consult("reschedule", *moved)
+assert DAY in consult("reschedule", *moved, "--on", "2027-01-03", exit_code=1)
 del entries[unarchived:]
 
 # Half of the pipeline is under ten stops, while all of it moves again and again and is objected to.
@@ -158,7 +173,10 @@ save()
 rows = consult("deadlines")
 assert rows.count("respond to the discovery") == FINDS and rows.count(" review ") == 1
 answer = ["Long", str(latest), "--area", "Line 0", "--by", "THPO"]
-consult("agree", *answer, "--except", ",".join(labels[:100]))
+pasted = ",".join(labels[:100]).replace("-", "\u2011")
+receipt = consult("agree", *answer, "--except", pasted).splitlines()
+assert receipt[1].startswith("Left out, but still agreed: 0-30 to 343 in; ")
+assert receipt[1].count("0-") == 100
 consult("object", *answer, "--plots", ",".join(labels[:100]))
 consult("raise", "Long", "survey", "--plots", ",".join(labels[100:200]))
 summary = consult("summary", "Long")
