@@ -1,5 +1,11 @@
 # Reviews
 
+The owner has since settled some of the gaps below, and README.md and NOTES.md say what holds now.
+
+- Put right: 1, 4, 8, 11, and the hyphens and apostrophes in 3.
+- Left as they are, by the owner's decision: 6 and 10.
+- Still waiting: 2, the rest of 3, 5, 7, 9, 12, 13 and 14.
+
 ## 2027-01-07, after archiving was added
 
 **No bug found.**
