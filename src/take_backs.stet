@@ -191,7 +191,6 @@ pub proof fn grounds_are_not_new(
   claim objection.has_grounds(before)
 
   plans_stay_put(before, submission, given, after)
-  prove objection.is_among(before)
   prove every spot: Spot {
     if objection.is_to(before, spot) {
       objection.follows_agreement(after, spot) and objection.follows_agreement(before, spot)
