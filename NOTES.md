@@ -6,32 +6,28 @@ None.
 ## Rules that must always hold
 1. Silence is never recorded as the tribe's agreement. Only an agreement that staff logged makes an
    area agreed, however long a deadline has been past.
-2. An agreement covers only the ground and the depth in the submission that it answers. Any
-   enlargement reopens that part, and the rest stays agreed.
-3. A concern, a request or a stop-work condition stays open through every revision until staff close
-   it, and renaming or splitting an area doesn't shake it off. Ground that was in an area while an
+2. An agreement covers only the ground and the depth in the submission that it answers. It never makes
+   ground agreed that it left out, or takes that ground off the deadline list. Any enlargement reopens
+   that part, and the rest stays agreed.
+3. A matter stays open through every revision until staff close it, and renaming or splitting an area
+   doesn't shake it off. A matter on plots holds them until then. Ground that was in an area while an
    open matter named that area stays held, under any name, until then, or until staff release it.
 4. An area is never shown as agreed while a stop, an objection, a concern or a request is open on it.
+   A plot is shown as agreed only if its whole depth is, and nothing but a condition holds it.
 5. Nothing from a confidential field gets into the summary for the agency.
 6. Every review that the office still owes is on the deadline list, even when it's overdue. It owes
    one for any ground in an area that isn't agreed, unless the tribe has objected to that plot in
-   the area's latest plans. That goes for an archived project too.
+   the area's latest plans. Archiving never hides a deadline of the office's own, or stopped work.
 7. An entry that was logged is never lost, and one that was refused changes nothing.
-8. Once the tribe objects to ground that was all already agreed, it isn't agreed until the tribe
-   agrees again, or the objection is voided. An agreement to later plans counts as agreeing again.
+8. Once the tribe objects to ground that was all already agreed in one area, it isn't agreed in that
+   area until the tribe agrees again, or the objection is voided. An agreement to later plans counts
+   as agreeing again. An agreement to the same ground in another area stands.
 9. Voiding plans never frees an area's ground from an open matter unless staff say so.
 10. Labels that differ only in the kind or number of spaces between words, in invisible characters,
     or in the hyphens and apostrophes that README.md lists, are one plot.
-11. An agreement never makes ground agreed that it left out, or takes that ground off the deadline
-    list.
-12. A plot's statement says "Agreed" only if its whole depth is agreed, and nothing but a condition
-    holds it.
-13. A matter on plots holds them through every revision until staff close it.
-14. Archiving never changes the agency's summary.
-15. Every saved record still opens. It gives the same answers as when it was saved, except where a
-    ticket has since put a rule right.
-16. Archiving never hides a deadline of the office's own, or stopped work.
-17. Answers with different dates leave the same ground agreed, in whatever order they're accepted.
+11. Archiving never changes the agency's summary.
+12. Every saved record still opens.
+13. Answers with different dates leave the same ground agreed, in whatever order they're accepted.
 
 ## Other rules
 - A boundary is a set of plots, and a label has to mean the same ground throughout a project.
