@@ -1,27 +1,6 @@
-// Archiving a project, through the real main. Today is 2027-01-07.
-import server/scenarios { CommandResult, read_file, run_command }
-import ./main
-
-fn command(arguments: Str) -> Text { "office.json --today 2027-01-07 {arguments}" }
-
-// Runs a command that has to succeed, and returns what it prints.
-fn consult(arguments: Str) -> Text {
-  ran = run_command(command(arguments))
-  expect ran.stderr == "" and ran.exit_code == 0
-  ran.stdout
-}
-
-// Logs an entry that's dated in 2026.
-fn on(month_and_day: Str, arguments: Str) { _ = consult("{arguments} --on 2026-{month_and_day}") }
-
-// The scene's first entry is number 3.
-fn with_highway(scene: fn()) {
-  scenarios.run(main.main, autostart: false, () => {
-    _ = consult("init --review 30 --information 14 --survey 60 --discovery 2")
-    _ = consult("add Highway --agency DOT")
-    scene()
-  })
-}
+// Archiving a project, and bringing it back.
+import server/scenarios
+import ./scenes { consult, due, expect_exit_code, expect_refusal, on, rows, with_highway }
 
 // Pad is submitted by entry 3 and agreed by entry 4, and entry 5 archives Highway.
 fn with_archived_highway(scene: fn()) {
@@ -33,11 +12,6 @@ fn with_archived_highway(scene: fn()) {
     expect consult("summary Highway") == summary
     scene()
   })
-}
-
-// A report's lines, with one space between words.
-fn rows(report: Str) -> List<Text> {
-  consult(report).lines().map(line => line.words().list().join(" "))
 }
 
 const columns = "Project Agency Open matters Areas"
@@ -78,7 +52,6 @@ test "a void brings a project back, and it can be archived again" with scenarios
 test "an archived project keeps its name and its entries, and isn't archived twice" with scenarios {
   with_highway(() => {
     on("12-01", "archive Highway")
-    before = read_file("office.json")
     for (arguments, reason) in [
       ("archive highway", "highway has already been archived"),
       ("archive Nowhere", "there's no project called Nowhere"),
@@ -86,12 +59,10 @@ test "an archived project keeps its name and its entries, and isn't archived twi
       ("void Highway 2", "entry 3 depends on that one, and would have to be voided first"),
       ("void Nowhere 3", "this project has no entry 3 that can be voided"),
     ] {
-      expect run_command(command(arguments))
-        == CommandResult { exit_code: 1, stderr: "consult: {reason}\n" }
+      expect_refusal(arguments, reason)
     }
 
-    expect run_command(command("status Highway --archived")).exit_code == 2
-    expect read_file("office.json") == before
+    expect_exit_code(2, ["status Highway --archived"])
   })
 }
 
@@ -119,7 +90,7 @@ test "the everyday status counts an archived project, and --archived lists it al
     on("12-14", "submit Pipe Line=B1@2m")
     expect rows("status") == [columns, "Pipe Corps 0 1 under review", "Archived, and not shown: 1"]
     expect consult("status --archived") == highway
-    expect rows("deadlines")[1..] == ["2027-01-13 in 6 days office Pipe Line 7 review B1 to 2 m"]
+    expect due() == ["2027-01-13 in 6 days office Pipe Line 7 review B1 to 2 m"]
   })
 }
 
@@ -159,8 +130,7 @@ test "archiving doesn't hide a review that the office owes, until the plans are 
   with_highway(() => {
     on("10-01", "submit Highway Pad=A1@1m")
     on("12-01", "archive Highway")
-    expect rows("deadlines")[1..]
-      == ["2026-10-31 OVERDUE 68 days office Highway Pad 3 review A1 to 1 m"]
+    expect due() == ["2026-10-31 OVERDUE 68 days office Highway Pad 3 review A1 to 1 m"]
     expect rows("status") == [columns, "Archived, and not shown: 1"]
     on("12-02", "submit Highway --withdraw Pad")
     expect consult("deadlines") == no_deadlines
@@ -177,7 +147,7 @@ test "a review that's owed only after the archiving is listed too" with scenario
     on("11-01", "raise Highway survey --area Pad")
     expect consult("deadlines") == no_deadlines
     _ = consult(arguments)
-    expect rows("deadlines")[1..] == [row]
+    expect due() == [row]
   })
 }
 
@@ -194,8 +164,7 @@ const stopped_row = "Highway DOT 2 1 WORK STOPPED"
 
 test "a discovery in an archived project is on both everyday lists" with scenarios {
   with_late_discovery(() => {
-    expect rows("deadlines")[1..]
-      == ["2027-01-04 OVERDUE 3 days office Highway Pad 6 respond to the discovery"]
+    expect due() == ["2027-01-04 OVERDUE 3 days office Highway Pad 6 respond to the discovery"]
     expect rows("status") == [columns, stopped_row]
     expect rows("status --archived") == [columns, stopped_row]
   })
