@@ -1,5 +1,7 @@
-import ./entry { Action, Entry, Kind, Mistake, NewDueDate }
-import ./helpers { day, name, object, on_highway, raise, record_after, reply, submit, withdraw }
+import ./entry { Action, Kind }
+import ./helpers {
+  day, object, on_highway, raise, record_after, reply, reschedule, submit, void, withdraw,
+}
 
 // Pad is submitted by entry 3 on day 3, and each action follows a day later.
 fn office_after(actions: List<Action>) -> Office {
@@ -8,10 +10,6 @@ fn office_after(actions: List<Action>) -> Office {
 
 fn due_after(actions: List<Action>) -> List<(Int, Date)> {
   list(office_after(actions)).map(item => (item.entry, item.due))
-}
-
-fn reschedule(entry: Int, day_number: Int) -> Action {
-  :reschedule(NewDueDate { entry, due: day(day_number) })
 }
 
 test "the list has each part's own deadline and each matter's, earliest first" {
@@ -66,8 +64,7 @@ test "an extension for the agency that's logged late doesn't put off the office'
 
 test "a void doesn't make the office's own due date the agency's" {
   var record = record_after([raise(:survey, "all"), :receive(3), reschedule(3, 99)])
-  mistake = Mistake { project: name("Highway 9"), entry: 4 }
-  expect record.log(Entry { on: day(6), event: :void(mistake) }, day(6)) fails :depended_on(5)
+  expect record.log(void(6, 4), day(6)) fails :depended_on(5)
 }
 
 // This says nothing of which are refused, and only reads the list.

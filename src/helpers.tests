@@ -1,8 +1,8 @@
 // Short ways for tests to write values.
 import time { Date }
 import ./entry {
-  Action, AreaPlan, Change, Entry, Kind, NewMatter, NewProject, Objection, Periods, Reply, Scope,
-  Submission,
+  Action, AreaPlan, Change, Entry, Kind, Mistake, NewDueDate, NewMatter, NewProject, Objection,
+  Periods, Reply, Scope, Submission,
 }
 import ./extent { Depth, Extent }
 import ./names { Name, Plot, Plots }
@@ -43,6 +43,10 @@ pub fn on_highway(day_number: Int, action: Action) -> Entry {
   Entry { on: day(day_number), event: :change(Change { project: name("Highway 9"), action }) }
 }
 
+pub fn void(day_number: Int, entry: Int, project: Str = "Highway 9") -> Entry {
+  Entry { on: day(day_number), event: :void(Mistake { project: name(project), entry }) }
+}
+
 pub fn plan(area: Str, plots: Str, deepest: Str) -> AreaPlan {
   AreaPlan { name: name(area), extent: dig(plots, deepest) }
 }
@@ -72,6 +76,10 @@ pub fn raise(kind: Kind, areas: Str, public_text: Str = "") -> Action {
 
 pub fn raise_on(kind: Kind, plots: Str) -> Action {
   :raise(NewMatter { kind, scope: :plots(listed(plots)) })
+}
+
+pub fn reschedule(entry: Int, due_day: Int) -> Action {
+  :reschedule(NewDueDate { entry, due: day(due_day) })
 }
 
 // After the opening entries, entry n is on day n. So the first action is entry 3.

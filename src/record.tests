@@ -1,9 +1,10 @@
 import unicode
 import ./deadlines
-import ./entry { Action, AreaPlan, Mistake, NewDueDate, Submission }
+import ./entry { Action, AreaPlan, NewDueDate, Submission }
 import ./extent { Depth, Extent }
 import ./helpers {
-  day, name, object, on_highway, plan, raise, record_after, reply, submit, withdraw,
+  day, name, object, on_highway, plan, raise, record_after, reply, reschedule, submit, void,
+  withdraw,
 }
 import ./names { Plot }
 
@@ -13,7 +14,7 @@ fn busy_record() -> Record {
     submit("Pad", "A B", "1.5m"),
     :agree(reply(3, "all")),
     submit("Pad", "A", "7ft"),
-    :reschedule(NewDueDate { entry: 5, due: day(90) }),
+    reschedule(5, 90),
     object(5, "Pad"),
     raise(:survey, "Pad", "Shovel tests, please."),
     :receive(8),
@@ -24,10 +25,6 @@ fn busy_record() -> Record {
   _ = record.log(on_highway(20, :respond(12)), day(21), "A hearth,\n\"two\" paces north.")
   _ = record.log(Entry { on: day(22), event: :archive(name("Highway 9")) }, day(22))
   record
-}
-
-fn void(entry: Int) -> Entry {
-  Entry { on: day(6), event: :void(Mistake { project: name("Highway 9"), entry }) }
 }
 
 test "a record reads back as it was saved" {
@@ -83,9 +80,8 @@ test "an entry can't be dated after the day that it's logged" {
 }
 
 test "a saved record still opens if it has a new due date or a void that can't be logged" {
-  moved = NewDueDate { entry: 3, due: day(99) }
   var lines = record_after([raise(:survey, "all"), :receive(3)]).lines
-  for entry in [on_highway(1, :reschedule(moved)), void(4)] {
+  for entry in [on_highway(1, reschedule(3, 99)), void(6, 4)] {
     lines.push(Line { number: lines.size + 1, logged_on: day(6), entry })
   }
 
@@ -95,18 +91,18 @@ test "a saved record still opens if it has a new due date or a void that can't b
 test "a saved record keeps a due date whose entry is older than the last one, or than its plans" {
   var lines = record_after([submit("Pad", "A", "1m"), raise(:survey, "all")]).lines
   for (on, entry, due) in [(9, 4, 99), (6, 4, 50), (1, 3, 40)] {
-    moved = on_highway(on, :reschedule(NewDueDate { entry, due: day(due) }))
+    moved = on_highway(on, reschedule(entry, due))
     lines.push(Line { number: lines.size + 1, logged_on: day(9), entry: moved })
   }
 
   var record = Record.from_json(json.encode(Saved { entries: lines }))
   _ = record.log(on_highway(9, raise(:concern, "all")), day(9))
-  _ = record.log(void(8), day(9))
+  _ = record.log(void(6, 8), day(9))
   expect deadlines.list(record.office).map(item => item.due) == [day(40), day(50)]
 
   // A new one follows the one that it replaces, and the plans.
   for (entry, earliest) in [(3, 3), (4, 6)] {
-    again = Action.reschedule(NewDueDate { entry, due: day(70) })
+    again = reschedule(entry, 70)
     expect record.log(on_highway(earliest - 1, again), day(9)) fails :dated_before(_)
     _ = record.log(on_highway(earliest, again), day(9))
   }
@@ -114,14 +110,14 @@ test "a saved record keeps a due date whose entry is older than the last one, or
 
 test "a saved new due date for a review that isn't running blocks no void but its submission's" {
   var lines = record_after([submit("Pad", "A", "1m"), submit("Pad", "A", "1m")]).lines
-  moved = on_highway(5, :reschedule(NewDueDate { entry: 4, due: day(99) }))
+  moved = on_highway(5, reschedule(4, 99))
   lines.push(Line { number: 5, logged_on: day(5), entry: moved })
   var record = Record.from_json(json.encode(Saved { entries: lines }))
   expect record.log(moved, day(5)) fails :no_deadline(4)
-  expect record.log(void(4), day(9)) fails :depended_on(5)
+  expect record.log(void(6, 4), day(9)) fails :depended_on(5)
 
   _ = record.log(on_highway(6, :agree(reply(3, "all"))), day(6))
-  expect record.log(void(6), day(9)) == 7
+  expect record.log(void(6, 6), day(9)) == 7
 }
 
 test "a void can't take away a review that was rescheduled, and names the first entry in its way" {
@@ -129,12 +125,12 @@ test "a void can't take away a review that was rescheduled, and names the first 
     submit("Pad", "A", "1m"),
     object(3, "all"),
     submit("Pad", "A", "1m"),
-    :reschedule(NewDueDate { entry: 5, due: day(99) }),
+    reschedule(5, 99),
     :close(4),
   ])
-  expect record.log(void(4), day(9)) fails :depended_on(6)
-  _ = record.log(void(6), day(9))
-  expect record.log(void(4), day(9)) fails :depended_on(7)
+  expect record.log(void(6, 4), day(9)) fails :depended_on(6)
+  _ = record.log(void(6, 6), day(9))
+  expect record.log(void(6, 4), day(9)) fails :depended_on(7)
 }
 
 test "a record that was cut or changed by hand isn't half read" {

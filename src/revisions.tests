@@ -1,8 +1,8 @@
 // What staff and the agency are told as plans are revised. Today is 2027-01-07.
 import time { Date }
 import ./deadlines
-import ./entry { Action, AreaPlan, Entry, Mistake, NewDueDate, NewMatter, Submission }
-import ./helpers { day, name, object, on_highway, opening, plan, raise, reply, submit }
+import ./entry { Action, AreaPlan, Entry, NewDueDate, NewMatter, Submission }
+import ./helpers { day, name, object, on_highway, opening, plan, raise, reply, submit, void }
 import ./names { Plots }
 import ./record { Record }
 import ./staff
@@ -26,8 +26,7 @@ fn Record.on(edit self, month: Int, day_of_month: Int, action: Action) {
 }
 
 fn Record.void(edit self, entry: Int, release: Bool = false) {
-  mistake = Mistake { project: highway, entry }
-  _ = @log(Entry { on: today, event: :void(mistake) }, today, release: release)
+  _ = @log(void(7, entry), today, release: release)
 }
 
 // The deadline list's rows, with one space between words.

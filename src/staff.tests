@@ -1,5 +1,4 @@
-import ./entry { Mistake }
-import ./helpers { day, name, on_highway, raise, record_after, reply, submit }
+import ./helpers { day, name, on_highway, raise, record_after, reply, submit, void }
 
 fn example() -> Record {
   var record = record_after([
@@ -14,8 +13,7 @@ fn example() -> Record {
     day(9),
     "A hearth.\nNorth end.",
   )
-  mistake = Mistake { project: name("Highway 9"), entry: 7 }
-  _ = record.log(Entry { on: day(9), event: :void(mistake) }, day(9), "Wrong project.")
+  _ = record.log(void(9, 7), day(9), "Wrong project.")
   record
 }
 
