@@ -149,46 +149,6 @@ test "a missing or damaged record is reported, and never replaced by an empty on
   })
 }
 
-// This has a dotless i with a hook under it, as Dene languages are often written.
-const dene_label = "T\u{142}\u{131}\u{328}ch\u{1eb}"
-
-test "a plot with a dotless i is the same plot once it's been saved" with scenarios {
-  with_pad_and_road(() => {
-    _ = consult("submit Highway Pit={dene_label}@1m")
-    _ = consult("raise Highway stop-work --area Pit")
-    expect consult("submit Highway Site={dene_label}@1m").contains("Site: WORK STOPPED")
-  })
-}
-
-test "a plot that's listed in small letters and in capitals leaves the record readable"
-    with scenarios {
-  with_pad_and_road(() => {
-    capitals = "T\u{141}\u{12e}CH\u{1ea}"
-    _ = consult("submit Highway Pit={dene_label},{capitals}@1m")
-    expect consult("deadlines").contains("review {capitals} to 1 m")
-  })
-}
-
-test "a pasted label doesn't escape a stop" with scenarios {
-  with_pad_and_road(() => {
-    _ = consult("submit Highway 'Pit=Lot 1@1m' --on 2026-11-02")
-    _ = consult("raise Highway discovery --area Pit --on 2026-11-03")
-    pasted = "'East=Lot  1@1m' 'West=Lot\u{a0}1@1m' 'North=Lot 1\u{200b}@1m' South=Lot1@1m"
-    _ = consult("submit Highway {pasted} --on 2026-11-04")
-    summary = consult("summary Highway")
-    for area in ["East", "West", "North"] {
-      expect summary.contains("""
-        Area: {area}
-          Work must stop. It may not resume until the office says so.
-          - LOT 1 to 1 m (
-        """)
-    }
-
-    expect summary.contains("Area: South\n  Under review.")
-    expect_exit_code(2, ["submit Highway 'Yard=\u{200b}@1m'"])
-  })
-}
-
 // Pad grows onto A2 by entry 4, and is stopped by entry 5. A2 is then split off as East and agreed.
 fn with_split_stop(scene: fn()) {
   with_highway(() => {

@@ -1,4 +1,7 @@
+// Which names are one name, and which labels are one plot.
+import server/scenarios
 import ./helpers { name, plot }
+import ./scenes { consult, due, expect_exit_code, on, told, with_highway }
 
 test "case, surrounding space and the way an accent was typed don't change a name" {
   expect name(" Pump Station ").key() == name("pump station").key()
@@ -114,4 +117,65 @@ test "each hyphen and apostrophe in a label is made plain, and none in a name" {
 test "any number of ordinary spaces counts as one" {
   expect "{plot("Lot{" ".repeat(each(1..=4))}1 North{" ".repeat(each(1..=4))}End")}"
     == "LOT 1 NORTH END"
+}
+
+// This has a dotless i with a hook under it, as Dene languages are often written.
+const dene_label = "T\u{142}\u{131}\u{328}ch\u{1eb}"
+
+test "a plot with a dotless i is the same plot once it's been saved" with scenarios {
+  with_highway(() => {
+    _ = consult("submit Highway Pit={dene_label}@1m")
+    _ = consult("raise Highway stop-work --area Pit")
+    expect consult("submit Highway Site={dene_label}@1m").contains("Site: WORK STOPPED")
+  })
+}
+
+test "a plot that's listed in small letters and in capitals leaves the record readable"
+    with scenarios {
+  with_highway(() => {
+    capitals = "T\u{141}\u{12e}CH\u{1ea}"
+    _ = consult("submit Highway Pit={dene_label},{capitals}@1m")
+    expect consult("deadlines").contains("review {capitals} to 1 m")
+  })
+}
+
+test "a pasted label doesn't escape a stop" with scenarios {
+  with_highway(() => {
+    _ = consult("submit Highway 'Pit=Lot 1@1m' --on 2026-11-02")
+    _ = consult("raise Highway discovery --area Pit --on 2026-11-03")
+    pasted = "'East=Lot  1@1m' 'West=Lot\u{a0}1@1m' 'North=Lot 1\u{200b}@1m' South=Lot1@1m"
+    _ = consult("submit Highway {pasted} --on 2026-11-04")
+    summary = consult("summary Highway")
+    for area in ["East", "West", "North"] {
+      expect summary.contains("""
+        Area: {area}
+          Work must stop. It may not resume until the office says so.
+          - LOT 1 to 1 m (
+        """)
+    }
+
+    expect summary.contains("Area: South\n  Under review.")
+    expect_exit_code(2, ["submit Highway 'Yard=\u{200b}@1m'"])
+  })
+}
+
+// A-1 has a discovery on it, and was then sent again with a pasted hyphen.
+pub fn expect_one_stopped_plot(project: Str) {
+  expect told("Pad", project) == [
+    "A-1: Work must stop. It may not resume until the office says so.",
+    "O'DELL: Agreed.",
+    "- A-1, O'DELL to 1 m (received 2026-10-01): agreed on 2026-10-10",
+    "- Open: Unexpected discovery of 2027-01-06 (plot A-1)",
+  ]
+  expect due() == ["2027-01-08 in 1 day office {project} plot A-1 5 respond to the discovery"]
+}
+
+test "a pasted hyphen or apostrophe doesn't get a plot out from under a stop" with scenarios {
+  with_highway(() => {
+    on("10-01", "submit Highway \"Pad=A-1,O'Dell@1m\"")
+    on("10-10", "agree Highway 3 --all --by THPO")
+    _ = consult("raise Highway discovery --plots A-1 --on 2027-01-06")
+    _ = consult("submit Highway Pad=A\u{2011}1,O\u{2019}Dell@1m")
+    expect_one_stopped_plot("Highway")
+  })
 }

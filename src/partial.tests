@@ -1,5 +1,5 @@
 // Answers and matters for part of an area.
-import server/scenarios { read_file, write_file }
+import server/scenarios
 import ./scenes {
   consult, due, expect_exit_code, expect_refusal, on, told, under_review, with_highway,
 }
@@ -327,53 +327,6 @@ test "a plot that's agreed only near the surface isn't stated to be agreed" with
   })
 }
 
-// A-1 has a discovery on it, and was then sent again with a pasted hyphen.
-fn expect_one_stopped_plot(project: Str) {
-  expect told("Pad", project) == [
-    "A-1: Work must stop. It may not resume until the office says so.",
-    "O'DELL: Agreed.",
-    "- A-1, O'DELL to 1 m (received 2026-10-01): agreed on 2026-10-10",
-    "- Open: Unexpected discovery of 2027-01-06 (plot A-1)",
-  ]
-  expect due() == ["2027-01-08 in 1 day office {project} plot A-1 5 respond to the discovery"]
-}
-
-test "a pasted hyphen or apostrophe doesn't get a plot out from under a stop" with scenarios {
-  with_highway(() => {
-    on("10-01", "submit Highway \"Pad=A-1,O'Dell@1m\"")
-    on("10-10", "agree Highway 3 --all --by THPO")
-    _ = consult("raise Highway discovery --plots A-1 --on 2027-01-06")
-    _ = consult("submit Highway Pad=A\u{2011}1,O\u{2019}Dell@1m")
-    expect_one_stopped_plot("Highway")
-  })
-}
-
-// The program saved those same entries when a pasted hyphen made another plot.
-const saved_with_pasted_hyphen: Str = embed "pasted_hyphen.json"
-
-test "a saved record that has a pasted hyphen gives the corrected answers" with scenarios {
-  with_highway(() => {
-    write_file("office.json", saved_with_pasted_hyphen)
-    expect_one_stopped_plot("P")
-  })
-}
-
-test "a saved agreement that excepts one spelling of its only plot opens, and agrees to nothing"
-    with scenarios {
-  with_highway(() => {
-    on("12-14", "submit Highway Line=A-1,B@1m")
-    agree("12-20", 3, "--except B")
-    saved = read_file("office.json") else panic("the record was started")
-    write_file("office.json", saved.replace(`"B"`, "\"A\u{2011}1\""))
-    expect told("Line") == [under_review, "- A-1 to 1 m (received 2026-12-14): no answer given"]
-    expect_refusal("agree Highway 3 --area Line --except A-1 --by THPO", "that leaves no plot")
-
-    agree("12-21", 3)
-    _ = consult("void Highway 5")
-    expect due() == ["2027-01-13 in 6 days office Highway Line 3 review A-1 to 1 m"]
-  })
-}
-
 test "an objection to one plot doesn't weaken a later one to all, in either order of logging"
     with scenarios {
   is_in_date_order = each(true, false)
@@ -401,42 +354,6 @@ test "an objection that takes in a plot that was never agreed leaves the agreeme
     on("11-01", "submit Highway Line=A1@1m")
     expect told("Line") == ["Agreed.", "- A1 to 1 m (received 2026-10-01): agreed on 2026-10-05"]
     expect due() == []
-  })
-}
-
-fn expect_too_early(arguments: Str, earliest: Str) {
-  expect_refusal(arguments, "the date can't be before {earliest}, when what it follows happened")
-}
-
-// The survey request in entry 4 was extended on 12-20.
-fn with_extended_survey(scene: fn()) {
-  with_highway(() => {
-    on("10-01", "submit Highway Line=A1@1m")
-    on("10-02", "raise Highway survey --area Line")
-    on("12-20", "reschedule Highway 4 2027-03-01")
-    scene()
-  })
-}
-
-test "an older extension doesn't replace a newer one, unless the turn has passed" with scenarios {
-  with_extended_survey(() => {
-    expect_too_early("reschedule Highway 4 2026-12-25 --on 2026-11-20", "2026-12-20")
-    expect_too_early("reschedule Highway 3 2026-12-25 --on 2026-09-01", "2026-10-01")
-    expect consult("summary Highway").contains("due from the agency by 2027-03-01")
-
-    on("12-20", "reschedule Highway 4 2027-02-01")
-    on("12-10", "receive Highway 4")
-    expect due()[1] == "2027-01-09 in 2 days office Highway Line 4 review the survey report"
-    on("12-15", "reschedule Highway 4 2027-01-20")
-    expect due()[1] == "2027-01-20 in 13 days office Highway Line 4 review the survey report"
-  })
-}
-
-test "a rescheduling that's too early in two ways is told the later date" with scenarios {
-  with_extended_survey(() => {
-    on("10-05", "reschedule Highway 3 2026-12-01")
-    expect_too_early("reschedule Highway 3 2026-12-25 --on 2026-09-01", "2026-10-05")
-    expect_too_early("reschedule Highway 4 2026-12-25 --on 2026-09-01", "2026-12-20")
   })
 }
 

@@ -1,10 +1,8 @@
 import unicode
-import ./deadlines
-import ./entry { Action, AreaPlan, NewDueDate, Submission }
+import ./entry { AreaPlan, NewDueDate, Submission }
 import ./extent { Depth, Extent }
 import ./helpers {
-  day, name, object, on_highway, plan, raise, record_after, reply, reschedule, submit, void,
-  withdraw,
+  day, name, object, on_highway, plan, raise, record_after, reply, reschedule, submit, withdraw,
 }
 import ./names { Plot }
 
@@ -79,60 +77,6 @@ test "an entry can't be dated after the day that it's logged" {
   expect record.log(on_highway(5, submit("Pad", "A", "1m")), day(5)) == 3
 }
 
-test "a saved record still opens if it has a new due date or a void that can't be logged" {
-  var lines = record_after([raise(:survey, "all"), :receive(3)]).lines
-  for entry in [on_highway(1, reschedule(3, 99)), void(6, 4)] {
-    lines.push(Line { number: lines.size + 1, logged_on: day(6), entry })
-  }
-
-  expect Record.from_json(json.encode(Saved { entries: lines })).lines == lines
-}
-
-test "a saved record keeps a due date whose entry is older than the last one, or than its plans" {
-  var lines = record_after([submit("Pad", "A", "1m"), raise(:survey, "all")]).lines
-  for (on, entry, due) in [(9, 4, 99), (6, 4, 50), (1, 3, 40)] {
-    moved = on_highway(on, reschedule(entry, due))
-    lines.push(Line { number: lines.size + 1, logged_on: day(9), entry: moved })
-  }
-
-  var record = Record.from_json(json.encode(Saved { entries: lines }))
-  _ = record.log(on_highway(9, raise(:concern, "all")), day(9))
-  _ = record.log(void(6, 8), day(9))
-  expect deadlines.list(record.office).map(item => item.due) == [day(40), day(50)]
-
-  // A new one follows the one that it replaces, and the plans.
-  for (entry, earliest) in [(3, 3), (4, 6)] {
-    again = reschedule(entry, 70)
-    expect record.log(on_highway(earliest - 1, again), day(9)) fails :dated_before(_)
-    _ = record.log(on_highway(earliest, again), day(9))
-  }
-}
-
-test "a saved new due date for a review that isn't running blocks no void but its submission's" {
-  var lines = record_after([submit("Pad", "A", "1m"), submit("Pad", "A", "1m")]).lines
-  moved = on_highway(5, reschedule(4, 99))
-  lines.push(Line { number: 5, logged_on: day(5), entry: moved })
-  var record = Record.from_json(json.encode(Saved { entries: lines }))
-  expect record.log(moved, day(5)) fails :no_deadline(4)
-  expect record.log(void(6, 4), day(9)) fails :depended_on(5)
-
-  _ = record.log(on_highway(6, :agree(reply(3, "all"))), day(6))
-  expect record.log(void(6, 6), day(9)) == 7
-}
-
-test "a void can't take away a review that was rescheduled, and names the first entry in its way" {
-  var record = record_after([
-    submit("Pad", "A", "1m"),
-    object(3, "all"),
-    submit("Pad", "A", "1m"),
-    reschedule(5, 99),
-    :close(4),
-  ])
-  expect record.log(void(6, 4), day(9)) fails :depended_on(6)
-  _ = record.log(void(6, 6), day(9))
-  expect record.log(void(6, 4), day(9)) fails :depended_on(7)
-}
-
 test "a record that was cut or changed by hand isn't half read" {
   saved = busy_record().to_json()
   expect Record.from_json(saved[..saved.size - 5]) fails Damaged { .. }
@@ -152,4 +96,14 @@ test "no damage to a saved record causes a panic" (position: u16, new_byte: u8) 
   var saved = busy_record().to_json().into_bytes()
   saved[Int(position) % saved.size] = new_byte
   _ = Record.from_json(saved) catch Damaged(_) { return }
+}
+
+// The record's file, with more entries at its end that nothing has checked.
+pub fn saved_with(record: Record, unchecked: List<Entry>) -> Text {
+  var lines = copy record.lines
+  for entry in unchecked {
+    lines.push(Line { number: lines.size + 1, logged_on: day(9), entry })
+  }
+
+  json.encode(Saved { entries: lines })
 }

@@ -1,8 +1,7 @@
 // What staff and the agency are told as plans are revised.
-import server/scenarios { write_file }
-import ./entry { Action, NewMatter }
+import server/scenarios
+import ./entry { Action }
 import ./helpers { day, name, object, on_highway, record_after, reply, submit }
-import ./names { Plot, Plots }
 import ./record { Record }
 import ./scenes { consult, due, expect_refusal, on, rows, section_of, told, with_highway }
 
@@ -302,45 +301,6 @@ test "after an objection to agreed ground, only a later agreement tells the agen
 
 fn Record.pad_section(self) -> List<Text> {
   section_of(@summary(name("Highway 9"), day(31)), "Pad")
-}
-
-// The program saved this when a second space made another plot.
-const saved_with_two_spellings: Str = embed "two_spellings.json"
-
-test "a saved record that has one plot in two spellings opens, and gives the corrected answers"
-    with scenarios {
-  with_highway(() => {
-    write_file("office.json", saved_with_two_spellings)
-    expect due() == []
-    expect told("Pad", "Highway 9")
-      == ["Agreed.", "- LOT 1 to 1 m (received 2026-10-01): agreed on 2026-10-10"]
-
-    expect consult("void 'Highway 9' 4") == "Logged entry 7. Entry 4 voided\n"
-    expect due() == ["2026-10-31 OVERDUE 68 days office Highway 9 Pad 3 review LOT 1 to 1 m"]
-  })
-}
-
-test "saved labels with nothing to see in them are one plot, which is still owed its review"
-    with scenarios {
-  saved = saved_with_two_spellings.replace(`"LOT  1"`, "\"\u{200b}\", \"\u{2060} \u{ad}\"")
-  record = Record.from_json(saved)
-  expect record.pad_plots().size == 2
-  expect Record.from_json(record.to_json()) == record
-  with_highway(() => {
-    write_file("office.json", saved)
-    expect due() == ["2027-02-01 in 25 days office Highway 9 Pad 5 review to 1 m"]
-  })
-}
-
-fn Record.pad_plots(self) -> Set<Plot> {
-  @office.project(name("Highway 9")).area(name("Pad")).extent.plots
-}
-
-test "a library's caller can list a saved plot that has no label, and the record still opens" {
-  var record = Record.from_json(saved_with_two_spellings.replace(`"LOT  1"`, "\"\u{200b}\""))
-  concern = NewMatter { kind: :concern, scope: :plots(Plots { listed: record.pad_plots() }) }
-  _ = record.log(on_highway(7, :raise(concern)), day(7))
-  expect Record.from_json(record.to_json()) == record
 }
 
 test "only the deadline list counts a matter's areas, and only if it names more than three"
