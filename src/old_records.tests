@@ -6,7 +6,9 @@ import ./entry { NewMatter }
 import ./helpers { day, name, on_highway, raise, record_after, reply, reschedule, submit, void }
 import ./names { Plot, Plots, expect_one_stopped_plot }
 import ./record { Record, saved_with }
-import ./scenes { consult, due, expect_refusal, on, told, under_review, with_highway }
+import ./scenes {
+  agree_to_line, consult, due, expect_refusal, on, told, under_review, with_highway,
+}
 
 // The program saved this when a second space made another plot.
 const saved_with_two_spellings: Str = embed "old_records/two_spellings.json"
@@ -61,13 +63,13 @@ test "a saved agreement that excepts one spelling of its only plot opens, and ag
     with scenarios {
   with_highway(() => {
     on("12-14", "submit Highway Line=A-1,B@1m")
-    on("12-20", "agree Highway 3 --area Line --except B --by THPO")
+    agree_to_line("12-20", 3, "--except B")
     saved = read_file("office.json") else panic("the record was started")
     write_file("office.json", saved.replace(`"B"`, "\"A\u{2011}1\""))
     expect told("Line") == [under_review, "- A-1 to 1 m (received 2026-12-14): no answer given"]
     expect_refusal("agree Highway 3 --area Line --except A-1 --by THPO", "that leaves no plot")
 
-    on("12-21", "agree Highway 3 --area Line --by THPO")
+    agree_to_line("12-21", 3)
     _ = consult("void Highway 5")
     expect due() == ["2027-01-13 in 6 days office Highway Line 3 review A-1 to 1 m"]
   })

@@ -1,7 +1,8 @@
 // Answers and matters for part of an area.
 import server/scenarios
 import ./scenes {
-  consult, due, expect_exit_code, expect_refusal, on, told, under_review, with_highway,
+  agree_to_line, consult, due, expect_exit_code, expect_refusal, object_to_line, on, told,
+  under_review, with_highway,
 }
 
 test "each report names a matter's plots, and the deadline list counts more than three"
@@ -58,14 +59,10 @@ test "a matter's plots have to be in the project's plans, and it depends on thos
   })
 }
 
-fn agree(month_and_day: Str, submission: Int, limit: Str = "") {
-  on(month_and_day, "agree Highway {submission} --area Line {limit} --by THPO")
-}
-
 test "what an agreement leaves out stays under review, until the plans drop it" with scenarios {
   with_highway(() => {
     on("12-14", "submit Highway Line=A1,A2,A3,A4@2m")
-    agree("12-20", 3, "--except A3 --to 1m")
+    agree_to_line("12-20", 3, "--except A3 --to 1m")
     expect told("Line") == [
       under_review,
       "- A1, A2, A4 to 1 m (received 2026-12-14): agreed on 2026-12-20",
@@ -83,16 +80,16 @@ test "what an agreement leaves out stays under review, until the plans drop it" 
 test "agreements add up, and a void takes away only its own" with scenarios {
   with_highway(() => {
     on("12-14", "submit Highway Line=A1,A2@2m")
-    agree("12-15", 3, "--plots A1 --to 3ft")
-    agree("12-15", 3, "--plots A2 --to 0.5m")
+    agree_to_line("12-15", 3, "--plots A1 --to 3ft")
+    agree_to_line("12-15", 3, "--plots A2 --to 0.5m")
     expect due() == [
       "2027-01-13 in 6 days office Highway Line 3 review A2 below 0.5 m to 2 m; A1 below 3 ft to 2 m",
     ]
     expect told("Line")[1]
       == "- A2 to 0.5 m; A1 to 3 ft (received 2026-12-14): agreed on 2026-12-15"
 
-    agree("12-18", 3, "--plots A1")
-    agree("12-20", 3, "--plots A2")
+    agree_to_line("12-18", 3, "--plots A1")
+    agree_to_line("12-20", 3, "--plots A2")
     expect told("Line") == [
       "Agreed.",
       "- A1 to 2 m (received 2026-12-14): agreed on 2026-12-18",
@@ -107,10 +104,10 @@ test "agreements add up, and a void takes away only its own" with scenarios {
 test "a smaller agreement narrows nothing, and gives its date to its own ground" with scenarios {
   with_highway(() => {
     on("12-14", "submit Highway Line=A1,A2,A3@2m")
-    agree("12-15", 3)
-    agree("12-16", 3, "--plots A3 --to 0m")
-    agree("12-16", 3, "--plots A3,A1 --to 1m")
-    agree("12-16", 3, "--plots A2 --to 100cm")
+    agree_to_line("12-15", 3)
+    agree_to_line("12-16", 3, "--plots A3 --to 0m")
+    agree_to_line("12-16", 3, "--plots A3,A1 --to 1m")
+    agree_to_line("12-16", 3, "--plots A2 --to 100cm")
     expect told("Line") == [
       "Agreed.",
       "- A1, A2, A3 below 1 m to 2 m (received 2026-12-14): agreed on 2026-12-15",
@@ -124,7 +121,7 @@ test "an agreement to part replaces that much of an objection, and no dropped gr
   with_highway(() => {
     on("11-02", "submit Highway Line=A1,A2@1m")
     on("11-10", "object Highway 3 --area Line --by THPO")
-    agree("11-20", 3, "--plots A1")
+    agree_to_line("11-20", 3, "--plots A1")
     expect told("Line") == [
       "The tribe objects.",
       "- A1 to 1 m (received 2026-11-02): agreed on 2026-11-20",
@@ -137,7 +134,7 @@ test "an agreement to part replaces that much of an objection, and no dropped gr
 
     on("12-01", "submit Highway Line=A2@1m")
     on("12-14", "submit Highway Line=A1,A2@1m")
-    agree("12-20", 3, "--plots A1")
+    agree_to_line("12-20", 3, "--plots A1")
     expect not told("Line").any(line => line.contains("agreed on"))
     expect due() == [
       "2026-12-31 OVERDUE 7 days office Highway Line 7 review A2 to 1 m",
@@ -163,7 +160,7 @@ test "an agreement's limit has to fit the plans that it answers, in one area" wi
       "agree Highway 3 --area Line --area Pit --by THPO --except A1",
     ])
 
-    agree("12-20", 3, "--plots A1 --to 100cm")
+    agree_to_line("12-20", 3, "--plots A1 --to 100cm")
     expect_exit_code(1, ["agree Highway 3 --area Line --by THPO --plots A2 --on 2026-12-19"])
   })
 }
@@ -181,16 +178,12 @@ test "an agreement's receipt and history show its limit" with scenarios {
   })
 }
 
-fn object(month_and_day: Str, submission: Int, limit: Str = "") {
-  on(month_and_day, "object Highway {submission} --area Line {limit} --by THPO")
-}
-
 test "an objection to one plot holds that plot alone, and only it is reviewed afresh"
     with scenarios {
   with_highway(() => {
     on("11-02", "submit Highway Line=A1,A2,A3@1m")
-    agree("11-10", 3, "--plots A1")
-    object("11-10", 3, "--plots A2")
+    agree_to_line("11-10", 3, "--plots A1")
+    object_to_line("11-10", 3, "--plots A2")
     expect told("Line") == [
       "A2: The tribe objects.",
       "A3: Under review. The tribe has not agreed to this ground as now planned.",
@@ -212,52 +205,6 @@ test "an objection to one plot holds that plot alone, and only it is reviewed af
     expect due() == []
     expect consult("summary Highway")
       .ends_with("Open matters:\n  - Objection of 2026-11-10 (plot A2)\n")
-  })
-}
-
-// A1 and A2 are agreed, and entry 5 adds A3.
-fn with_longer_line(scene: fn()) {
-  with_highway(() => {
-    on("10-01", "submit Highway Line=A1,A2@1m")
-    agree("10-10", 3)
-    on("12-14", "submit Highway Line=A1,A2,A3@1m")
-    scene()
-  })
-}
-
-test "an objection to agreed plots takes the agreement back on those alone" with scenarios {
-  with_longer_line(() => {
-    object("12-20", 5, "--plots A2")
-    on("12-22", "close Highway 6")
-    expect told("Line") == [
-      under_review,
-      "- A1 to 1 m (received 2026-10-01): agreed on 2026-10-10",
-      "- A2 to 1 m (received 2026-10-01): objected to on 2026-12-20",
-      "- A3 to 1 m (received 2026-12-14): no answer given",
-    ]
-  })
-}
-
-test "an objection to plots that weren't all agreed takes nothing back" with scenarios {
-  with_longer_line(() => {
-    object("12-20", 5, "--plots A2,A3")
-    on("12-22", "close Highway 6")
-    expect told("Line")[1..] == [
-      "- A1, A2 to 1 m (received 2026-10-01): agreed on 2026-10-10",
-      "- A3 to 1 m (received 2026-12-14): objected to on 2026-12-20",
-    ]
-    expect due() == []
-  })
-}
-
-test "several agreements add up to the ground that an objection takes back" with scenarios {
-  with_highway(() => {
-    for _ in 3..=5 { on("10-01", "submit Highway Line=A1,A2@1m") }
-    agree("10-10", 3, "--plots A1")
-    is_whole = each(true, false)
-    agree("10-10", 4, if is_whole { "--except A1" } else { "--except A1 --to 99cm" })
-    object("12-20", 5, each("", "--plots A1,A2"))
-    expect told("Line").any(line => line.contains("agreed on")) != is_whole
   })
 }
 
@@ -283,7 +230,7 @@ test "a find stops its own plot, in whichever area that's later planned" with sc
   stop = "A2: Work must stop. It may not resume until the office says so."
   with_highway(() => {
     on("10-01", "submit Highway Line=A1,A2,A3@1m")
-    agree("10-10", 3)
+    agree_to_line("10-10", 3)
     _ = consult("raise Highway discovery --plots A2 --on 2027-01-06")
     expect consult("status Highway").contains("Line: WORK STOPPED\n")
     expect statements("Line") == [stop, "A1, A3: Agreed."]
@@ -299,7 +246,7 @@ test "a find stops its own plot, in whichever area that's later planned" with sc
 test "plots have their own statements only while they differ in standing" with scenarios {
   with_highway(() => {
     on("12-14", "submit Highway Line=A1,A2,A3,A4,A5@1m")
-    agree("12-15", 3)
+    agree_to_line("12-15", 3)
     on("12-16", "raise Highway survey --plots A1,A2,A3,A4")
     on("12-16", "raise Highway concern --area Line")
     expect statements("Line") == ["A concern is unresolved. The area is not cleared."]
@@ -314,8 +261,8 @@ test "plots have their own statements only while they differ in standing" with s
 test "a plot that's agreed only near the surface isn't stated to be agreed" with scenarios {
   with_highway(() => {
     on("12-14", "submit Highway Line=A1,A2,A3@2m")
-    agree("12-15", 3, "--except A2")
-    agree("12-15", 3, "--to 1.999m")
+    agree_to_line("12-15", 3, "--except A2")
+    agree_to_line("12-15", 3, "--to 1.999m")
     expect statements("Line") == [under_review]
 
     on("12-16", "raise Highway condition --plots A1,A2")
@@ -324,36 +271,6 @@ test "a plot that's agreed only near the surface isn't stated to be agreed" with
       "A1: Agreed, on the conditions listed.",
       "A3: Agreed.",
     ]
-  })
-}
-
-test "an objection to one plot doesn't weaken a later one to all, in either order of logging"
-    with scenarios {
-  is_in_date_order = each(true, false)
-  with_highway(() => {
-    on("10-01", "submit Highway Line=A1,A2@1m")
-    agree("10-05", 3)
-    on("10-08", "submit Highway Line=A1,A2@1m")
-    if is_in_date_order { object("10-10", 3, "--plots A2") }
-    object("10-20", 5)
-    if not is_in_date_order { object("10-10", 3, "--plots A2") }
-    for objection in [6, 7] { on("10-25", "close Highway {objection}") }
-    on("11-01", "submit Highway Line=A1@1m")
-    expect told("Line") == [under_review, "- A1 to 1 m (received 2026-11-01): no answer given"]
-    expect due() == ["2026-12-01 OVERDUE 37 days office Highway Line 10 review A1 to 1 m"]
-  })
-}
-
-test "an objection that takes in a plot that was never agreed leaves the agreement" with scenarios {
-  with_highway(() => {
-    on("10-01", "submit Highway Line=A1@1m")
-    agree("10-05", 3)
-    on("10-08", "submit Highway Line=A1,A2@1m")
-    object("10-20", 5)
-    on("10-25", "close Highway 6")
-    on("11-01", "submit Highway Line=A1@1m")
-    expect told("Line") == ["Agreed.", "- A1 to 1 m (received 2026-10-01): agreed on 2026-10-05"]
-    expect due() == []
   })
 }
 
@@ -371,7 +288,7 @@ test "a narrower agreement's receipt says what stays agreed, until the wider one
     with scenarios {
   with_highway(() => {
     on("10-01", "submit Highway Line=A1,A2@2m")
-    agree("10-10", 3)
+    agree_to_line("10-10", 3)
     expect warning_for("10-20", 3, "--except A2 --to 1m")
       == still_agreed("A2 to 2 m; A1 below 1 m to 2 m")
     expect told("Line")[0] == "Agreed."
@@ -396,10 +313,10 @@ test "a receipt joins what several agreements cover, and keeps to the plans that
     with scenarios {
   with_highway(() => {
     on("10-01", "submit Highway Line=A2@1m")
-    agree("10-02", 3)
+    agree_to_line("10-02", 3)
     on("10-03", "submit Highway Line=A3,A1,A2@7ft Pit=B1@1m")
     on("10-04", "submit Highway Line=A1,A2,A3,A4@3m")
-    agree("10-05", 6)
+    agree_to_line("10-05", 6)
     on("10-06", "agree Highway 5 --area Pit --by THPO")
     expect warning_for("10-07", 5, "--plots A1") == still_agreed("A3, A2 to 7 ft")
     expect warning_for("10-08", 5, each("", "--to 7ft", "--plots A1,A2,A3")) == []

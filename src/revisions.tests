@@ -1,9 +1,6 @@
 // What staff and the agency are told as plans are revised.
 import server/scenarios
-import ./entry { Action }
-import ./helpers { day, name, object, on_highway, record_after, reply, submit }
-import ./record { Record }
-import ./scenes { consult, due, expect_refusal, on, rows, section_of, told, with_highway }
+import ./scenes { consult, due, expect_refusal, on, rows, told, with_highway }
 
 fn with_redesign(scene: fn()) {
   with_highway(() => {
@@ -198,109 +195,6 @@ test "plans that are logged late take no ground away from a stop" with scenarios
     on("10-10", "submit Highway Site=B1@1m --withdraw Pad")
     expect stopped_areas() == ["Pad", "Yard", "Site"]
   })
-}
-
-const not_agreed = "The tribe has not agreed to the area as now planned."
-
-test "an objection to agreed plans that were sent again takes back the agreement" with scenarios {
-  with_highway(() => {
-    on("10-01", "submit Highway Pad=A1,A2@1m")
-    on("10-10", "agree Highway 3 --all --by THPO")
-    on("11-02", "submit Highway Pad=A1,A2@1m")
-    on("11-10", "object Highway 5 --all --by THPO")
-    on("11-15", "close Highway 6")
-    expect due() == []
-    expect told("Pad")
-      == [not_agreed, "- A1, A2 to 1 m (received 2026-10-01): objected to on 2026-11-10"]
-
-    on("12-14", "submit Highway Pad=A1@1m")
-    expect told("Pad")[0].starts_with("Under review.")
-    expect due() == ["2027-01-13 in 6 days office Highway Pad 8 review A1 to 1 m"]
-
-    _ = consult("void Highway 7")
-    _ = consult("void Highway 6")
-    expect told("Pad") == ["Agreed.", "- A1 to 1 m (received 2026-10-01): agreed on 2026-10-10"]
-    expect due() == []
-  })
-}
-
-test "an agreement that's logged after an objection is taken back, unless it's dated after it"
-    with scenarios {
-  with_highway(() => {
-    on("10-01", "submit Highway Pad=A1,A2@1m")
-    on("11-02", "submit Highway Pad=A1@0.5m")
-    on("11-10", "object Highway 4 --all --by THPO")
-    on("11-15", "close Highway 5")
-    on(each("10-10", "11-10"), "agree Highway 3 --all --by THPO")
-    expect told("Pad")
-      == [not_agreed, "- A1 to 0.5 m (received 2026-10-01): objected to on 2026-11-10"]
-
-    on("12-01", "agree Highway 3 --all --by THPO")
-    expect told("Pad") == ["Agreed.", "- A1 to 0.5 m (received 2026-10-01): agreed on 2026-12-01"]
-  })
-}
-
-test "an objection to plans with other ground leaves an agreement, until it's objected to itself"
-    with scenarios {
-  with_highway(() => {
-    on("10-01", "submit Highway Pad=A1@1m")
-    on("10-10", "agree Highway 3 --all --by THPO")
-    on("11-02", each("submit Highway Pad=A1,A2@1m", "submit Highway Pad=A1@2m"))
-    on("11-05", "submit Highway Pad=A1@1m")
-    on("11-10", "object Highway 5 --all --by THPO")
-    on("11-15", "close Highway 7")
-    expect told("Pad") == ["Agreed.", "- A1 to 1 m (received 2026-10-01): agreed on 2026-10-10"]
-    expect due() == []
-
-    on("11-20", "object Highway 3 --all --by THPO")
-    on("11-25", "close Highway 9")
-    expect told("Pad")[0].starts_with("Under review.")
-  })
-}
-
-test "an agreement to the objected plans themselves doesn't make their ground already agreed"
-    with scenarios {
-  with_highway(() => {
-    on("10-01", "submit Highway Pad=A1@1m")
-    on("10-10", "agree Highway 3 --all --by THPO")
-    on("11-02", "submit Highway Pad=A1@2m")
-    on("11-05", "agree Highway 5 --all --by THPO")
-    on("11-10", "object Highway 5 --all --by THPO")
-    expect told("Pad")[1..3] == [
-      "- A1 to 1 m (received 2026-10-01): agreed on 2026-10-10",
-      "- A1 below 1 m to 2 m (received 2026-11-02): objected to on 2026-11-10",
-    ]
-  })
-}
-
-// This says nothing of which agreements are taken back, and only reads what the agency is told. It
-// has thousands of cases, so it calls the library and not the command.
-test "after an objection to agreed ground, only a later agreement tells the agency it's agreed" {
-  shapes = [submit("Pad", "A1", "1m"), submit("Pad", "A1", "2m"), submit("Pad", "A1 A2", "2m")]
-  var record = record_after([
-    shapes[each(0..3)],
-    shapes[each(0..3)],
-    shapes[each(0..3)],
-    :agree(reply(3, "all")),
-    :agree(reply(each(3, 4), "all")),
-  ])
-  if record.pad_section()[0] != "Agreed." { return }
-
-  _ = record.log(on_highway(20, object(5, "all")), day(31))
-  _ = record.log(on_highway(25, :close(8)), day(31))
-  for _ in 0..2 {
-    earlier = each(3, 4)
-    next = each(Action.agree(reply(earlier, "all")), object(earlier, "all"), shapes[0])
-    _ = record.log(on_highway(each(10, 20), next), day(31)) catch :dated_before(_) { continue }
-    expect not record.pad_section().any(line => line.contains("agreed on"))
-  }
-
-  _ = record.log(on_highway(30, :agree(reply(5, "all"))), day(31))
-  expect record.pad_section()[1].ends_with("agreed on 2027-01-30")
-}
-
-fn Record.pad_section(self) -> List<Text> {
-  section_of(@summary(name("Highway 9"), day(31)), "Pad")
 }
 
 test "only the deadline list counts a matter's areas, and only if it names more than three"

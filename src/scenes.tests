@@ -68,3 +68,13 @@ pub fn section_of(summary: Str, area: Str) -> List<Text> {
 }
 
 pub const under_review = "Under review. The tribe has not agreed to the area as now planned."
+pub const not_agreed = "The tribe has not agreed to the area as now planned."
+
+// Logs the tribe's answer for the area called Line. `limit` is options such as "--plots A1".
+pub fn agree_to_line(month_and_day: Str, submission: Int, limit: Str = "") {
+  on(month_and_day, "agree Highway {submission} --area Line {limit} --by THPO")
+}
+
+pub fn object_to_line(month_and_day: Str, submission: Int, limit: Str = "") {
+  on(month_and_day, "object Highway {submission} --area Line {limit} --by THPO")
+}
