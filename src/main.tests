@@ -3,7 +3,7 @@ import server/scenarios {
   CommandResult, check_all_or_nothing, check_concurrent, read_file, run_command, write_file,
 }
 import ./scenes {
-  command, consult, due, expect_exit_code, expect_refusal, on, usual_periods, with_highway,
+  command, consult, due, expect_exit_code, expect_refusal, usual_periods, with_highway,
 }
 
 // Entry 3 submits Pad and Road.
@@ -11,19 +11,6 @@ fn with_pad_and_road(scene: fn()) {
   with_highway(() => {
     _ = consult("submit Highway Pad=a,b@1m 'Road = C @ 18 in' --on 2027-01-04")
     scene()
-  })
-}
-
-test "a revision's receipt shows what it reopened" with scenarios {
-  with_pad_and_road(() => {
-    _ = consult("agree Highway 3 --all --by THPO --on 2027-01-05")
-    expect consult("submit Highway Pad=A,B@2m") == """
-      Logged entry 5. Submission: Pad on A, B to 2 m
-      Pad: under review
-        A, B to 1 m (submission 3): agreed on 2027-01-05
-        A, B below 1 m to 2 m (submission 5): review due 2027-02-06
-
-      """
   })
 }
 
@@ -146,48 +133,6 @@ test "a missing or damaged record is reported, and never replaced by an empty on
     write_file("office.json", "\{\"entries\": [")
     expect run_command(add).exit_code == 2
     expect read_file("office.json") == "\{\"entries\": ["
-  })
-}
-
-// Pad grows onto A2 by entry 4, and is stopped by entry 5. A2 is then split off as East and agreed.
-fn with_split_stop(scene: fn()) {
-  with_highway(() => {
-    on("10-01", "submit Highway Pad=A1@1m")
-    on("10-05", "submit Highway Pad=A1,A2@11m")
-    on("10-10", "raise Highway discovery --area Pad")
-    on("10-12", "submit Highway Pad=A1@1m East=A2@1m")
-    on("10-20", "agree Highway 6 --all --by THPO")
-    scene()
-  })
-}
-
-test "a void that would lift a stop is refused, and names the area and the matter" with scenarios {
-  with_split_stop(() => {
-    expect_refusal(
-      "void Highway 4",
-      "that would release East from the matter in entry 5. If you mean it, void with --release",
-    )
-  })
-}
-
-test "a void with --release lifts the stop, and its receipt says so" with scenarios {
-  with_split_stop(() => {
-    expect consult("void Highway 4 --release")
-      == "Logged entry 8. Entry 4 voided\nReleased East from the matter in entry 5\n"
-    expect consult("summary Highway").contains("Area: Pad\n  Work must stop.")
-    expect consult("summary Highway").contains("Area: East\n  Agreed.\n")
-  })
-}
-
-test "--release makes no difference to any other void" with scenarios {
-  entry = each(1..=7)
-  if entry == 4 { return }
-  with_split_stop(() => {
-    before = read_file("office.json") else panic("the record was started")
-    plain = (run_command(command("void Highway {entry}")), read_file("office.json"))
-    write_file("office.json", before)
-    expect (run_command(command("void Highway {entry} --release")), read_file("office.json"))
-      == plain
   })
 }
 

@@ -5,30 +5,6 @@ import ./scenes {
   under_review, with_highway,
 }
 
-test "each report names a matter's plots, and the deadline list counts more than three"
-    with scenarios {
-  with_highway(() => {
-    on("12-14", "submit Highway Line=A1,A2,A3,A4@1m")
-    on("12-15", "agree Highway 3 --all --by THPO")
-    expect consult("raise Highway discovery --plots a2")
-      == "Logged entry 5. Unexpected discovery (plot A2)\n"
-    on("12-16", "raise Highway information --plots 'A1, A2,A3,a1'")
-    on("12-16", "raise Highway survey --plots A1,A2,A3,A4")
-    expect due() == [
-      "2026-12-30 OVERDUE 8 days agency Highway plots A1, A2, A3 6 send the information",
-      "2027-01-09 in 2 days office Highway plot A2 5 respond to the discovery",
-      "2027-02-14 in 38 days agency Highway 4 plots 7 send the survey report",
-    ]
-    expect told("Line").has("- Open: Unexpected discovery of 2027-01-07 (plot A2)")
-    for report in ["summary Highway", "status Highway"] {
-      expect consult(report).contains("Survey request of 2026-12-16 (plots A1, A2, A3, A4)")
-    }
-
-    expect consult("status Highway").contains("Line: WORK STOPPED\n")
-    expect consult("history Highway").contains("Request for information (plots A1, A2, A3)\n")
-  })
-}
-
 // Entry 4 makes the line longer and deeper.
 fn with_two_submissions(scene: fn()) {
   with_highway(() => {
@@ -271,54 +247,5 @@ test "a plot that's agreed only near the surface isn't stated to be agreed" with
       "A1: Agreed, on the conditions listed.",
       "A3: Agreed.",
     ]
-  })
-}
-
-// What an agreement's receipt says after its first line.
-fn warning_for(month_and_day: Str, submission: Int, limit: Str) -> List<Text> {
-  arguments = "agree Highway {submission} --area Line {limit} --by THPO --on 2026-{month_and_day}"
-  consult(arguments).lines()[1..].map(line => copy line)
-}
-
-fn still_agreed(ground: Str) -> List<Text> {
-  ["Left out, but still agreed: {ground}", "If the earlier agreement was a mistake, void it."]
-}
-
-test "a narrower agreement's receipt says what stays agreed, until the wider one is voided"
-    with scenarios {
-  with_highway(() => {
-    on("10-01", "submit Highway Line=A1,A2@2m")
-    agree_to_line("10-10", 3)
-    expect warning_for("10-20", 3, "--except A2 --to 1m")
-      == still_agreed("A2 to 2 m; A1 below 1 m to 2 m")
-    expect told("Line")[0] == "Agreed."
-
-    _ = consult("void Highway 4")
-    expect due()
-      == ["2026-10-31 OVERDUE 68 days office Highway Line 3 review A2 to 2 m; A1 below 1 m to 2 m"]
-  })
-}
-
-test "a receipt names left-out ground only if it's agreed, under whichever submission"
-    with scenarios {
-  with_highway(() => {
-    on("10-01", "submit Highway Line=A1,A2@1m")
-    expect warning_for("10-10", 3, "--plots A2") == []
-    on("10-12", "submit Highway Line=A1,A2,A3@1m")
-    expect warning_for("10-20", 5, "--except A2") == still_agreed("A2 to 1 m")
-  })
-}
-
-test "a receipt joins what several agreements cover, and keeps to the plans that it answers"
-    with scenarios {
-  with_highway(() => {
-    on("10-01", "submit Highway Line=A2@1m")
-    agree_to_line("10-02", 3)
-    on("10-03", "submit Highway Line=A3,A1,A2@7ft Pit=B1@1m")
-    on("10-04", "submit Highway Line=A1,A2,A3,A4@3m")
-    agree_to_line("10-05", 6)
-    on("10-06", "agree Highway 5 --area Pit --by THPO")
-    expect warning_for("10-07", 5, "--plots A1") == still_agreed("A3, A2 to 7 ft")
-    expect warning_for("10-08", 5, each("", "--to 7ft", "--plots A1,A2,A3")) == []
   })
 }

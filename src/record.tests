@@ -1,3 +1,4 @@
+// Saving and loading a record. See old_records.tests for those that earlier versions saved.
 import unicode
 import ./entry { AreaPlan, NewDueDate, Submission }
 import ./extent { Depth, Extent }

@@ -1,3 +1,4 @@
+// Voiding an entry. See releases.tests for the voids that would free an area from a matter.
 import ./entry { NewProject }
 import ./helpers { day, name, on_highway, raise, record_after, reply, submit, void }
 import ./record { Record }

@@ -57,6 +57,11 @@ pub fn due() -> List<Text> {
   copy lines[1..]
 }
 
+pub fn stopped_areas() -> List<Text> {
+  rows("status Highway")
+    .filter_map(row => row.strip_suffix(": WORK STOPPED").map(area => copy area))
+}
+
 // What the agency's summary says under an area's name.
 pub fn told(area: Str, project: Str = "Highway") -> List<Text> {
   section_of(consult("summary '{project}'"), area)
