@@ -249,3 +249,21 @@ test "a plot that's agreed only near the surface isn't stated to be agreed" with
     ]
   })
 }
+
+test "each standing that plots have is stated of their own ground, most pressing first"
+    with scenarios {
+  with_highway(() => {
+    on("10-01", "submit Highway Pad=A1,A2,A3,A4@1m")
+    on("10-10", "agree Highway 3 --area Pad --except A3 --by THPO")
+    on("10-10", "object Highway 3 --area Pad --plots A3 --by THPO")
+    on("10-11", "close Highway 5")
+    on("10-12", "raise Highway information --plots A1")
+    on("10-12", "raise Highway concern --plots A2")
+    expect statements("Pad") == [
+      "A2: A concern is unresolved. This ground is not cleared.",
+      "A1: A request for information is open. This ground is not cleared.",
+      "A3: The tribe has not agreed to this ground as now planned.",
+      "A4: Agreed.",
+    ]
+  })
+}

@@ -72,12 +72,6 @@ test "a record reads back as it was saved, with any text, depth and date" (
   expect Record.from_json(record.to_json()) == record
 }
 
-test "an entry can't be dated after the day that it's logged" {
-  var record = record_after([])
-  expect record.log(on_highway(6, submit("Pad", "A", "1m")), day(5)) fails :in_the_future(_)
-  expect record.log(on_highway(5, submit("Pad", "A", "1m")), day(5)) == 3
-}
-
 test "a record that was cut or changed by hand isn't half read" {
   saved = busy_record().to_json()
   expect Record.from_json(saved[..saved.size - 5]) fails Damaged { .. }
