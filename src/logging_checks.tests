@@ -1,9 +1,8 @@
 // Which refusal is given, when an entry could be refused in more than one way.
 import server/scenarios
-import ./entry { Reply }
 import ./extent { Limit }
 import ./helpers { day, listed, on_highway, raise, record_after, reply, reschedule, submit, void }
-import ./record { Damaged, Record, saved_with }
+import ./record { Damaged, saved_with }
 import ./scenes { consult, expect_refusal, on, with_highway }
 
 test "an entry can't be dated after the day that it's logged" {

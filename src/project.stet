@@ -5,12 +5,11 @@ import ./entry { Action, NewDueDate, NewMatter, Objection, Periods, Reply, Submi
 import ./extent { Extent, Limit, Spot }
 import ./matter { Matter, Place }
 import ./names { Name, Plot, has_key }
-import ./refusal { Refusal, Release, check_not_before, due_date }
+import ./refusal { Refusal, Release, check_lists_a_plot, check_not_before, due_date }
 import ./rules {
-  adds_plan, agrees_only_as_logged, agrees_to_no_more, answers_as_logged, frees_no_ground,
-  is_ground_of, is_where_objected, keeps_agreements, keeps_areas, keeps_every_rule, keeps_hold,
-  stays_held, keeps_matters, opens_matters_as_logged, plans_as_logged, remembers_ground,
-  times_matters, times_reviews, withdraws,
+  adds_plan, agrees_to_no_more, answers_as_logged, frees_no_ground, is_ground_of, keeps_agreements,
+  keeps_areas, keeps_every_rule, keeps_hold, stays_held, keeps_matters, opens_matters_as_logged,
+  plans_as_logged, remembers_ground, times_matters, times_reviews, withdraws,
 }
 
 pub type Project {
@@ -294,20 +293,10 @@ fn check_limit(limit: Limit, plans: Extent, submission: Int) {
     }
   }
 
-  // Whether it excepts every plot is only checked on logging.
-  if limit.plots is :only(plots) and plots.listed.is_empty() { fail Refusal.no_plots_left }
+  if limit.plots is :only(plots) { check_lists_a_plot(plots.listed) }
   if limit.to is some(to) and to.reach() > plans.depth.reach() {
     fail Refusal.deeper_than_submitted(plans.depth)
   }
-}
-
-// Whether the reply excepts just the plots that are in the plans that it answers.
-internal fn Project.excepts_every_plot(self, reply: Reply) -> Bool {
-  reply.limit?.plots is some(:except(excepted))
-    and reply.scope is :areas([name])
-    and @areas.get(name.key()) is some(area)
-    and area.version(reply.submission) is some(version)
-    and version.submitted.plots == excepted.listed
 }
 
 fn Project.areas_in(self, submission: Int) -> List<Name> {
@@ -462,7 +451,7 @@ fn Project.place(self, named: [Name], on: Date, submission: Int? = none) -> Plac
 fn Project.place_on(self, plots: Set<Plot>) -> Place {
   claim if succeeds { result is :plots(held) and identical(held, plots) }
 
-  if plots.is_empty() { fail Refusal.no_plots_left }
+  check_lists_a_plot(plots)
   for plot in plots {
     if not @areas.any((_, area) => area.all_plots.has(plot)) { fail Refusal.no_such_plot(plot) }
   }
@@ -493,7 +482,6 @@ fn Project.reschedule(edit self, moved: NewDueDate) {
     return matter.reschedule(moved.due)
   }
 
-  // Whether its review is still running is only checked on logging.
   check_not_before(moved.due, @received_on(moved.entry) else fail Refusal.no_deadline(moved.entry))
   for _, edit area in @areas { area.reschedule(moved.entry, moved.due) }
   prove every key, was in old @areas {
@@ -506,26 +494,12 @@ fn Project.reschedule(edit self, moved: NewDueDate) {
   }
 }
 
-fn Project.received_on(self, submission: Int) -> Date? {
+internal fn Project.received_on(self, submission: Int) -> Date? {
   for _, area in @areas {
     if area.version(submission) is some(version) { return version.received }
   }
 
   none
-}
-
-// When this submission arrived, or when this matter took the step that started its deadline.
-internal fn Project.turn_began_on(self, number: Int) -> Date? {
-  matter = @matters.first_where(matter => matter.number == number) else return @received_on(number)
-  if matter.deadline is none { none } else { matter.last_step_on() }
-}
-
-// Whether this action gives a new due date to a submission that has no review running.
-internal fn Project.is_idle_reschedule(self, action: Action) -> Bool {
-  :reschedule(moved) = action else return false
-  @received_on(moved.entry) is not none and not @areas.any((_, area) => {
-    area.parts().any(part => part.submission == moved.entry and part.answer is :silence)
-  })
 }
 
 fn Project.find_matter(self, number: Int) -> Int {

@@ -5,13 +5,12 @@
 // Project, and nothing that's written from those can hold it.
 import json { Json }
 import time { Date }
-import ./entry { Change, Entry, Mistake }
+import ./entry { Change, Entry }
+import ./logging_checks
 import ./names { Name }
 import ./office { Office, archives_as_logged, follows_rules }
-import ./refusal { Refusal, check_not_before }
-import ./replay {
-  earlier_entries_stand, idle_reschedules, office_after, replay, voided_entries, voids_are_sound,
-}
+import ./refusal { Refusal }
+import ./replay { earlier_entries_stand, is_voided, office_after, replay, voids_are_sound }
 import ./rules { frees_no_ground }
 import ./summary
 
@@ -71,24 +70,17 @@ pub fn Record.log(
       and frees_no_ground(before, after)
   }
 
-  // A slip in the year would otherwise put a deadline out of sight.
-  if entry.on > today { fail Refusal.in_the_future(entry.on) }
-
+  logging_checks.check_first(self, entry, today)
   number = @lines.size + 1
   if entry.event is :void(mistake) {
-    @check_rescheduled_reviews_still_run(mistake)
     office = replay(entries_of(@lines) + [entry]) catch refused {
       if refused.number == number { fail refused.refusal }
       fail Refusal.depended_on(refused.number)
     }
 
-    @check_not_rescheduled_since(mistake.entry)
-    if not release { @check_releases_nothing(mistake, office) }
+    logging_checks.check_last(self, mistake, office, release)
     @office = office
   } else {
-    @check_leaves_a_plot(entry)
-    @check_review_is_running(entry)
-    @check_rescheduled_in_turn(entry)
     @office.apply(number, entry)
   }
 
@@ -102,90 +94,28 @@ pub fn Record.log(
   number
 }
 
-// This is checked on logging and not on loading. A saved agreement may have excepted one spelling
-// of a plot and left another, which is now read as the same plot. It then agrees to nothing.
-fn Record.check_leaves_a_plot(self, entry: Entry) {
-  if entry.event is :change(Change { project, action: :agree(reply) })
-      and @office.projects.get(project.key()) is some(answered)
-      and answered.excepts_every_plot(reply) {
-    fail Refusal.no_plots_left
-  }
-}
-
-// Only a review that's running can be given a new due date. These two checks are made on logging
-// and not on loading. A saved entry may have moved the review of a plot that's now read as the same
-// as an earlier one, and so has no review of its own.
-fn Record.check_review_is_running(self, entry: Entry) {
-  if entry.event is :change(change)
-      and change.action is :reschedule(moved)
-      and @office.project(change.project).is_idle_reschedule(change.action) {
-    fail Refusal.no_deadline(moved.entry)
-  }
-}
-
-fn Record.check_rescheduled_reviews_still_run(self, mistake: Mistake) {
-  entries = entries_of(@lines)
-  voided = @voided()
-  idle = idle_reschedules(entries, voided.union(Set.of([mistake.entry])), mistake.project)
-  if idle.is_empty() { return }
-
-  already_idle = idle_reschedules(entries, voided, mistake.project)
-  if idle.first_where(number => not already_idle.has(number)) is some(number) {
-    fail Refusal.depended_on(number)
-  }
-}
-
-// A request's deadline is the agency's until the material arrives, and then the office's. These two
-// checks keep a new due date with the side that it was meant for, and the first also keeps an older
-// one from replacing a newer. They're made on logging and not on loading, since a saved record may
-// have entries that they would refuse.
-fn Record.check_rescheduled_in_turn(self, entry: Entry) {
-  :change(Change { project, action: :reschedule(moved) }) = entry.event else return
-  began = @office.project(project).turn_began_on(moved.entry) else return
-  check_not_before(entry.on, max(began, @rescheduled_on(moved.entry) else began))
-}
-
-fn Record.check_not_rescheduled_since(self, number: Int) {
-  :change(Change { action: :receive(request), .. }) = @lines[number - 1].entry.event else return
-  voided = @voided()
-  for line in @lines[number..] {
-    :change(Change { action: :reschedule(moved), .. }) = line.entry.event else continue
-    if moved.entry == request and not voided.has(line.number) {
-      fail Refusal.depended_on(line.number)
-    }
-  }
-}
-
-// The date of the rescheduling that set the due date of this submission or matter, if one did.
-fn Record.rescheduled_on(self, number: Int) -> Date? {
-  var voided = Set<Int>()
-  for _, line in reverse @lines[number..] {
-    if voided.has(line.number) { continue }
-    match line.entry.event {
-      :void(mistake) => _ = voided.add(mistake.entry)
-      :change(Change { action: :receive(request), .. }) if request == number => break
-      :change(Change { action: :reschedule(moved), .. }) if moved.entry == number =>
-        return line.entry.on
-      else => {}
-    }
-  }
-
-  none
-}
-
-// This too is only checked on logging, so a void that's been saved stands.
-fn Record.check_releases_nothing(self, mistake: Mistake, after: Office) {
-  if @lines[mistake.entry - 1].entry.event is not :change(Change { action: :submit(_), .. }) {
-    return
-  }
-
-  releases = @office.project(mistake.project).releases(after.project(mistake.project))
-  if not releases.is_empty() { fail Refusal.would_release(releases) }
-}
-
 // The numbers of the entries that no longer count.
 pub fn Record.voided(self) -> Set<Int> {
-  voided_entries(entries_of(@lines)) catch _ { panic("each void was checked when it was logged") }
+  claim every number: Int { result.has(number) == is_voided(entries_of(@lines), number) }
+
+  voided_by(@lines)
+}
+
+// The numbers of the entries that these lines of a record void. A void comes after its entry, so
+// the lines from any point on are enough to tell which of them count.
+internal fn voided_by(lines: [Line]) -> Set<Int> {
+  claim every number: Int {
+    result.has(number) == any line in lines {
+      line.entry.event is :void(mistake) and mistake.entry == number
+    }
+  }
+
+  var voided = Set<Int>()
+  for line in lines {
+    if line.entry.event is :void(mistake) { voided.add(mistake.entry) }
+  }
+
+  voided
 }
 
 // The status summary that's fit to send to the project's agency.

@@ -86,6 +86,10 @@ pub fn check_not_before(date: Date, earliest: Date) {
   if date < earliest { fail Refusal.dated_before(earliest) }
 }
 
+pub fn check_lists_a_plot(listed: Set<Plot>) {
+  if listed.is_empty() { fail Refusal.no_plots_left }
+}
+
 pub fn due_date(start: Date, days: Int) -> Date {
   claim if succeeds { time.days_between(start, result) == days }
 

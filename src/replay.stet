@@ -1,5 +1,5 @@
 // Works out where an office stands from all of its entries, leaving out those logged in error.
-import ./entry { Change, Entry }
+import ./entry { Entry }
 import ./names { Name }
 import ./office { Office }
 import ./refusal { Refusal }
@@ -56,8 +56,8 @@ pub fn replay(entries: [Entry]) -> Office {
   office
 }
 
-// The numbers of the entries that a later one has voided.
-pub fn voided_entries(entries: [Entry]) -> Set<Int> {
+// Checks each void, and returns the numbers of the entries that they void.
+fn voided_entries(entries: [Entry]) -> Set<Int> {
   claim succeeds == voids_are_sound(entries)
   claim if succeeds {
     every number: Int { result.has(number) == is_voided(entries, number) }
@@ -84,29 +84,6 @@ pub fn voided_entries(entries: [Entry]) -> Set<Int> {
 // A void names the project too, so that a mistyped number can't lift another project's stop.
 fn can_void(entry: Entry, project: Name) -> Bool {
   entry.event is not :void(_) and entry.is_about(project)
-}
-
-// The numbers of the project's entries that reschedule a submission with no review running, as far
-// as the first entry that's refused.
-pub fn idle_reschedules(entries: [Entry], voided: Set<Int>, project: Name) -> List<Int> {
-  last = entries.find_last_where(entry => {
-    entry.event is :change(Change { action: :reschedule(_), .. }) and entry.is_about(project)
-  }) else return []
-
-  var office = Office.new(), idle = List<Int>()
-  for at, entry in entries[..last + 1] {
-    if entry.event is :void(_) or voided.has(at + 1) { continue }
-    if entry.event is not :set_periods(_) and not entry.is_about(project) { continue }
-    if entry.event is :change(change)
-        and office.projects.get(project.key()) is some(so_far)
-        and so_far.is_idle_reschedule(change.action) {
-      idle.push(at + 1)
-    }
-
-    office.apply(at + 1, entry) catch _ { break }
-  }
-
-  idle
 }
 
 // An entry that isn't a void has no effect on those before it.
