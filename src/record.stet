@@ -3,6 +3,8 @@
 //
 // Confidential text is kept beside an entry and not in it. So it never reaches an Office or a
 // Project, and nothing that's written from those can hold it.
+part record/saving, record/confidential
+
 import json { Json }
 import time { Date }
 import ./entry { Change, Entry }
@@ -125,82 +127,4 @@ pub fn Record.summary(self, project: Name, today: Date) -> Text fails Refusal {
   summary.write(@office.project(project), today)
 }
 
-// Only the entries are saved. The standings are worked out again from them.
-type Saved { entries: List<Line> }
-
-Saved is Json { is_saved = true }
-
-pub fn Record.to_json(self) -> Text { json.pretty(json.encode(Saved { entries: @lines })) + "\n" }
-
-pub data Damaged { reason: Text }
-
-pub Damaged is Shown {
-  fn text(self) -> Text { "the record can't be read: {@reason}" }
-}
-
-pub fn Record.from_json(saved: [u8]) -> Record fails Damaged {
-  decoded = json.decode_saved<Saved>(saved) catch e { fail Damaged { reason: "{e}" } }
-  Record.from_lines(take decoded.entries)
-}
-
-fn Record.from_lines(take lines: List<Line>) -> Record {
-  claim if succeeds { identical(result.lines, lines) }
-
-  // If a line had been cut out by hand, later entries would refer to the wrong ones.
-  for at, line in lines {
-    if line.number != at + 1 {
-      fail Damaged { reason: "entry {at + 1} is missing or out of place" }
-    }
-  }
-
-  office = replay(entries_of(lines)) catch refused {
-    fail Damaged { reason: "entry {refused.number}: {refused.refusal}" }
-  }
-
-  Record { lines, office }
-}
-
 pub fn entries_of(lines: [Line]) -> List<Entry> { lines.map(line => line.entry) }
-
-// Whatever has been logged or voided, the record's lines load again, and give the same record.
-pub fn every_record_loads(record: Record) -> ProofOnly<Bool> {
-  claim succeeds and result
-
-  loaded = Record.from_lines(record.lines)
-  proof_only(identical(loaded, record))
-}
-
-// Confidential text has no effect on a summary. The three laws below say that the summary depends
-// on the office alone, and that neither way of getting an office, by logging or by loading, depends
-// on that text.
-pub proof fn summary_needs_only_the_office(a: Record, b: Record, project: Name, today: Date) {
-  require identical(a.office, b.office), a.office.projects.has(project.key())
-
-  claim if a.summary(project, today) returns text { b.summary(project, today) == text }
-}
-
-pub fn logging_ignores_confidential_text(
-  take a: Record,
-  take b: Record,
-  entry: Entry,
-  today: Date,
-  secrets: (Text, Text),
-) -> ProofOnly<Bool> {
-  proved require identical(a.office, b.office)
-    and identical(entries_of(a.lines), entries_of(b.lines))
-  claim if succeeds { result }
-
-  _ = a.log(entry, today, secrets.0)
-  _ = b.log(entry, today, secrets.1)
-  proof_only(identical(a.office, b.office) and identical(entries_of(a.lines), entries_of(b.lines)))
-}
-
-pub fn loading_ignores_confidential_text(a: List<Line>, b: List<Line>) -> ProofOnly<Bool> {
-  proved require identical(entries_of(a), entries_of(b))
-
-  claim if succeeds { result }
-
-  first = Record.from_lines(a)
-  second = Record.from_lines(b)
-  proof_only(identical(first.office, second.office))
-}
