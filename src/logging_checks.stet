@@ -15,6 +15,7 @@ import ./office { Office }
 import ./project { Project }
 import ./record { Line, Record, voided_by }
 import ./refusal { Refusal, check_not_before }
+import ./releases { releases_between }
 import ./rules { frees_no_ground }
 
 internal fn check_first(record: Record, entry: Entry, today: Date) {
@@ -168,6 +169,6 @@ fn check_releases_nothing(before: Office, project: Name, after: Office) {
       and frees_no_ground(was, now)
   }
 
-  releases = before.project(project).releases(after.project(project))
+  releases = releases_between(before.project(project), after.project(project))
   if not releases.is_empty() { fail Refusal.would_release(releases) }
 }

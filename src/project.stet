@@ -1,15 +1,17 @@
 // One project's areas and matters, and what each kind of entry does to them.
+part project/holds
+
 import time { Date }
 import ./area { Answer, Area, Version, keeps_plans }
 import ./entry { Action, NewDueDate, NewMatter, Objection, Periods, Reply, Submission }
 import ./extent { Extent, Limit, Spot }
 import ./matter { Matter, Place }
 import ./names { Name, Plot, has_key }
-import ./refusal { Refusal, Release, check_lists_a_plot, check_not_before, due_date }
+import ./refusal { Refusal, check_lists_a_plot, check_not_before, due_date }
 import ./rules {
-  adds_plan, agrees_to_no_more, answers_as_logged, frees_no_ground, is_ground_of, keeps_agreements,
-  keeps_areas, keeps_every_rule, keeps_hold, stays_held, keeps_matters, opens_matters_as_logged,
-  plans_as_logged, remembers_ground, times_matters, times_reviews, withdraws,
+  adds_plan, agrees_to_no_more, answers_as_logged, is_ground_of, keeps_agreements, keeps_areas,
+  keeps_every_rule, keeps_matters, opens_matters_as_logged, plans_as_logged, remembers_ground,
+  times_matters, times_reviews, withdraws,
 }
 
 pub type Project {
@@ -50,100 +52,6 @@ pub spec fn Project.is_answered_by(self, reply: Reply, area_key: Str) -> Bool {
 
 pub spec fn Project.has_had(self, area_key: Str, plot: Plot, since: Date) -> Bool {
   @areas.get(area_key) is some(area) and area.has_had(plot, since)
-}
-
-// An open matter holds the areas that it names, and those that have a plot which it was put on or
-// which a named area has had since its date. It holds no others. One on plots names no area.
-pub spec fn Project.is_under(self, matter: Matter, area: Area) -> Bool {
-  matter.is_open() and match matter.place {
-    :whole_project => true
-    :areas(named, ground) => (any name in named { name.key() == area.name.key() })
-      or any plot in area.extent.plots {
-        ground.has(plot) or any name in named { @has_had(name.key(), plot, matter.raised_on) }
-      }
-    :plots(held) => any plot in area.extent.plots { held.has(plot) }
-  }
-}
-
-// The plots that an open matter on named areas or on plots holds, under any name.
-pub spec fn Project.holds_plot(self, matter: Matter, plot: Plot) -> Bool {
-  matter.is_open() and match matter.place {
-    :whole_project => false
-    :areas(named, ground) => ground.has(plot)
-      or any name in named { @has_had(name.key(), plot, matter.raised_on) }
-    :plots(held) => held.has(plot)
-  }
-}
-
-// Neither a new name nor a new shape gets an area out from under an open matter. The named areas'
-// later plots are read from their histories and not stored, since plans that are logged late can
-// change what an area had on the matter's date.
-pub fn Project.holds(self, matter: Matter, area: Area) -> Bool {
-  claim result == @is_under(matter, area)
-
-  if not matter.is_open() { return false }
-  plots = area.extent.plots
-  if matter.place is :plots(held) { return held.has_any(plots) }
-  :areas(named, ground) = matter.place else return true
-  key = area.name.key()
-  ground.has_any(plots) or named.any(name => name.key() == key) or named.any(name => {
-    @areas.get(name.key()) is some(named_area) and named_area.has_had_any(plots, matter.raised_on)
-  })
-}
-
-fn Project.plots_held(self, matter: Matter) -> Set<Plot> {
-  claim every plot: Plot { result.has(plot) == @holds_plot(matter, plot) }
-
-  if not matter.is_open() { return Set() }
-  if matter.place is :plots(held) { return held }
-  :areas(named, ground) = matter.place else return Set()
-  var plots = copy ground
-  for at, name in named {
-    invariant every plot: Plot {
-      plots.has(plot)
-        == (ground.has(plot)
-          or any done in named[..at] { @has_had(done.key(), plot, matter.raised_on) })
-    }
-
-    if @areas.get(name.key()) is some(area) { plots.add_all(area.plots_since(matter.raised_on)) }
-  }
-
-  plots
-}
-
-// What would be freed if voiding some plans left the project as `after`. The areas are taken as
-// they'd be then, since a void can also put one back on held ground.
-internal fn Project.releases(self, after: Project) -> List<Release> {
-  claim result.is_empty() == frees_no_ground(self, after)
-
-  var releases = List<Release>()
-  for at, matter in @matters {
-    invariant releases.is_empty() == every done in @matters[..at] { keeps_hold(self, done, after) }
-
-    areas = @areas_freed(matter, after)
-    if not areas.is_empty() { releases.push(Release { matter: matter.number, areas }) }
-  }
-
-  releases
-}
-
-fn Project.areas_freed(self, matter: Matter, after: Project) -> List<Name> {
-  claim result.is_empty() == keeps_hold(self, matter, after)
-
-  held = @plots_held(matter)
-  if held.is_empty() { return [] }
-  var freed = List<Name>()
-  for _, area in after.areas {
-    invariant freed.is_empty()
-      == every key, done in after.areas { _rest.has(key) or stays_held(self, matter, after, done) }
-
-    if not area.extent.plots.has_any(held) { continue }
-    if not after.matters.any(later => later.number == matter.number and after.holds(later, area)) {
-      freed.push(area.name)
-    }
-  }
-
-  freed
 }
 
 // Applies the entry that has this number. Each action checks everything before it changes anything.
