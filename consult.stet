@@ -15,6 +15,7 @@ import ./src/project as projects
 import ./src/record
 import ./src/refusal
 import ./src/standing
+import ./src/version
 
 // The record, and how logging or loading can fail.
 pub type Record = record.Record
@@ -56,9 +57,9 @@ pub type NewDueDate = entry.NewDueDate
 pub type Office = offices.Office
 pub type Project = projects.Project
 pub type Area = areas.Area
-pub type Version = areas.Version
-pub type Answer = areas.Answer
-pub type Given = areas.Given
+pub type Version = version.Version
+pub type Answer = version.Answer
+pub type Given = version.Given
 pub type Part = part.Part
 pub type Band = part.Band
 pub type Matter = matter.Matter

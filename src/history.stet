@@ -1,7 +1,7 @@
 // The harms that must never happen, stated of a whole record and in the words of its entries. They
 // hold after any mix of logging, voiding and loading. Nothing here is compiled.
 import time { Date }
-import ./area { Answer, Area, Version, keeps_plans }
+import ./area { Area }
 import ./entry { Action, Entry, Kind, NewMatter }
 import ./extent { Spot }
 import ./matter { Place }
@@ -15,6 +15,7 @@ import ./rules {
   plans_as_logged,
 }
 import ./standing { bears_on, plot_standings, standing_of }
+import ./version { Answer, Version, keeps_plans }
 
 // What the entry with this number did to the project, unless it's been voided.
 spec fn action_in(entries: [Entry], number: Int, project_key: Str) -> Action? {

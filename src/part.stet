@@ -1,9 +1,10 @@
 // An area's ground as the reports show it, with one part for each review and answer.
 import time { Date }
-import ./area { Answer, Area, Version }
+import ./area { Area }
 import ./extent { Depth, Extent, Layer, Limit, Spot }
 import ./names { Plot, plot_list }
 import ./reviews { Review, a_spot_has_one_review, is_review_of, layers_of, reviews_are_truthful }
+import ./version { Answer, Version }
 
 // The ground that's reviewed under one submission and has one answer, as far as it's still in the
 // area. A review is of what its submission added, and of what was objected to just before it.

@@ -3,7 +3,7 @@
 part project/submissions, project/answers, project/matters, project/holds, project/rescheduling
 
 import time { Date }
-import ./area { Answer, Area, Version, keeps_plans }
+import ./area { Area }
 import ./entry { Action, NewDueDate, NewMatter, Objection, Periods, Reply, Submission }
 import ./extent { Extent, Limit, Spot }
 import ./matter { Matter, Place }
@@ -14,6 +14,7 @@ import ./rules {
   keeps_every_rule, keeps_matters, opens_matters_as_logged, plans_as_logged, remembers_ground,
   times_matters, times_reviews, withdraws,
 }
+import ./version { Answer, Version, keeps_plans }
 
 pub type Project {
   pub readonly name: Name,

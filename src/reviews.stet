@@ -1,7 +1,8 @@
 // Which submission each spot of an area is reviewed under, and what the tribe has said of it.
-import ./area { Answer, Area, Version }
+import ./area { Area }
 import ./extent { Depth, Layer, Spot }
 import ./names { Plot }
+import ./version { Answer, Version }
 
 // `position` is that of the area's version.
 pub data Review { position: Int, answer: Answer }

@@ -1,12 +1,13 @@
 // What one entry may do to a project. Each rule compares the project before the entry with the
 // project after it. Only claims use them, and `Project.apply` is proved to keep them all.
 import time { Date }
-import ./area { Answer, Area, keeps_plans }
+import ./area { Area }
 import ./entry { Action, AreaPlan, Periods, Reply, Scope }
 import ./extent { Spot }
 import ./matter { Matter, Place }
 import ./names { Name, Plot, has_key }
 import ./project { Project }
+import ./version { Answer, keeps_plans }
 
 // All that holds of an entry that's accepted.
 pub spec fn keeps_every_rule(

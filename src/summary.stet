@@ -2,11 +2,12 @@
 import printf
 import time { Date }
 import unicode
-import ./area { Answer, Area }
+import ./area { Area }
 import ./matter { Matter }
 import ./names { plot_list }
 import ./project { Project }
 import ./standing { Standing, plot_standings, standing_of }
+import ./version { Answer }
 
 pub fn write(project: Project, today: Date) -> Text {
   var text = """

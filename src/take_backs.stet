@@ -2,9 +2,9 @@
 // objects to was already agreed, even by an agreement that another objection has since ended. So no
 // objection depends on another, or on the order in which they were logged.
 import time { Date }
-import ./area { Given, Version, adds_answer, has_stayed, plans_stay_put }
 import ./extent { PlotChoice, Spot }
 import ./names { Plot }
+import ./version { Given, Version, adds_answer, has_stayed, plans_stay_put }
 
 // An objection to these plots of the area's version at this position.
 pub data Objected { position: Int, on: Date, plots: PlotChoice }
