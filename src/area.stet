@@ -4,7 +4,7 @@ import ./extent { Depth, Extent, Limit, Spot }
 import ./names { Name, Plot }
 import ./part { Part, parts_of }
 import ./reviews { Review, is_review_of, layers_of }
-import ./take_backs { Objected }
+import ./take_backs { TakeBack }
 import ./version {
   Answer, Given, Version, add_answers, adds_answer, has_stayed, keeps_plans, plans_stay_put,
 }
@@ -15,9 +15,9 @@ pub type Area {
   pub readonly changed_on: Date,
   pub readonly versions: List<Version>,       // oldest first
   pub readonly all_plots: Set<Plot> = Set(),  // every plot that any version had
-  // The objections to ground that was all agreed. Each takes back the agreements that it
-  // follows, even those that are logged after it.
-  take_backs: List<Objected> = [],
+  // One for each objection to ground that was all agreed. It ends the agreements that came before
+  // the objection, even those that are logged after it.
+  take_backs: List<TakeBack> = [],
 }
   // The area is what its latest version has kept, and no earlier version has kept more.
   claim every spot: Spot {
@@ -46,9 +46,9 @@ pub type Area {
 
   // Only an objection to ground that had all been agreed takes anything back. And every such
   // objection does, whichever was logged first, and whatever any other objection has done.
-  claim every taken in @take_backs { taken.has_grounds(@versions) }
-  claim every objection: Objected {
-    if objection.has_grounds(@versions) { @take_backs.has(objection) }
+  claim every taken in @take_backs { taken.is_warranted(@versions) }
+  claim every candidate: TakeBack {
+    if candidate.is_warranted(@versions) { @take_backs.has(candidate) }
   }
 
   claim every method {
@@ -81,7 +81,7 @@ pub fn Area.answer_at(self, position: Int, spot: Spot) -> Answer {
 
   version = @versions[position]
   answer = version.answer_for(spot)
-  if answer is :agreed(on) and @take_backs.any(taken => taken.follows(position, on, spot.plot)) {
+  if answer is :agreed(on) and @take_backs.any(taken => taken.ends(position, on, spot.plot)) {
     objection =
       version.answers.last_where(given => given.answer is :objected(_) and given.limit.covers(spot))
     return objection?.answer else :silence
@@ -232,22 +232,22 @@ internal fn Area.answer(edit self, submission: Int, answer: Answer, limit: Limit
   given = Given { answer, limit }
   add_answers(edit @versions, submission, given)
   proof plans_stay_put(old @versions, submission, given, @versions)
-  prove every taken in @take_backs { taken.has_grounds(@versions) } by {
-    take_backs.grounds_remain(taken, old @versions, submission, given, @versions)
+  prove every taken in @take_backs { taken.is_warranted(@versions) } by {
+    take_backs.stays_warranted(taken, old @versions, submission, given, @versions)
   }
 
-  prove every objection: Objected {
-    if objection.has_grounds(@versions)
-        and (objection.position < first or answer.date() is not some(date) or objection.on < date) {
-      @take_backs.has(objection)
+  prove every candidate: TakeBack {
+    if candidate.is_warranted(@versions)
+        and (candidate.position < first or answer.date() is not some(date) or candidate.on < date) {
+      @take_backs.has(candidate)
     }
   } by {
-    take_backs.grounds_are_not_new(objection, old @versions, submission, given, @versions, first)
+    take_backs.was_already_warranted(candidate, old @versions, submission, given, @versions, first)
   }
 
   if answer.date() is some(date) { take_backs.add_new(edit @take_backs, @versions, first, date) }
 
-  prove every taken in @take_backs { taken.has_grounds(@versions) }
+  prove every taken in @take_backs { taken.is_warranted(@versions) }
   prove every at, was in old @versions, spot: Spot {
     if (old self).is_taken_back(at, spot)
         and not (was.submission == submission and limit.covers(spot)) {

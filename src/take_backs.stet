@@ -6,33 +6,33 @@ import ./extent { PlotChoice, Spot }
 import ./names { Plot }
 import ./version { Given, Version, adds_answer, has_stayed, plans_stay_put }
 
-// An objection to these plots of the area's version at this position.
-pub data Objected { position: Int, on: Date, plots: PlotChoice }
+// What an objection of this date, to these plots of the area's version at this position, would take
+// back. It's only a candidate until it `is_warranted`.
+pub data TakeBack { position: Int, on: Date, plots: PlotChoice }
 
-// Whether an agreement of that date, to the version at that position, came before this objection on
-// that plot.
-pub fn Objected.follows(self, position: Int, agreed_on: Date, plot: Plot) -> Bool {
+// Whether this ends an agreement of that date, to the version at that position, on that plot.
+pub fn TakeBack.ends(self, position: Int, agreed_on: Date, plot: Plot) -> Bool {
   position < @position and agreed_on <= @on and @plots.has(plot)
 }
 
-spec fn Objected.is_in(self, answers: [Given]) -> Bool {
+spec fn TakeBack.is_in(self, answers: [Given]) -> Bool {
   any given in answers {
     given.answer == :objected(@on) and given.limit.plots == @plots
   }
 }
 
-spec fn Objected.is_among(self, versions: [Version]) -> Bool {
+spec fn TakeBack.is_among(self, versions: [Version]) -> Bool {
   0 <= @position < versions.size and @is_in(versions[@position].answers)
 }
 
-spec fn Objected.is_to(self, versions: [Version], spot: Spot) -> Bool {
+spec fn TakeBack.is_to(self, versions: [Version], spot: Spot) -> Bool {
   0 <= @position < versions.size
     and versions[@position].submitted.has(spot)
     and @plots.has(spot.plot)
 }
 
-// The tribe made this objection, and by then had agreed to each spot of its ground.
-pub spec fn Objected.has_grounds(self, versions: [Version]) -> Bool {
+// The tribe made the objection, and by then had agreed to each spot of its ground.
+pub spec fn TakeBack.is_warranted(self, versions: [Version]) -> Bool {
   opaque
 
   @is_among(versions) and every spot: Spot {
@@ -42,7 +42,7 @@ pub spec fn Objected.has_grounds(self, versions: [Version]) -> Bool {
 
 // By its date the tribe had agreed to this spot in earlier plans, and it has been in the area
 // since.
-spec fn Objected.follows_agreement(self, versions: [Version], spot: Spot) -> Bool {
+spec fn TakeBack.follows_agreement(self, versions: [Version], spot: Spot) -> Bool {
   any earlier, version in versions {
     earlier < @position
       and has_stayed(versions, earlier, @position, spot)
@@ -55,99 +55,100 @@ spec fn Objected.follows_agreement(self, versions: [Version], spot: Spot) -> Boo
 // Adds to the take-backs, after an answer of this date to the version at position `first`. That may
 // be the objection itself, or an agreement that's logged late and shows that it had only agreed
 // ground.
-internal fn add_new(edit take_backs: List<Objected>, versions: [Version], first: Int, date: Date) {
+internal fn add_new(edit take_backs: List<TakeBack>, versions: [Version], first: Int, date: Date) {
   claim every taken in old take_backs { take_backs.has(taken) }
   claim every taken in take_backs {
-    (any was in old take_backs { identical(was, taken) }) or taken.has_grounds(versions)
+    (any was in old take_backs { identical(was, taken) }) or taken.is_warranted(versions)
   }
 
-  claim every objection: Objected {
-    if objection.has_grounds(versions) and objection.position >= first and objection.on >= date {
-      take_backs.has(objection)
+  claim every candidate: TakeBack {
+    if candidate.is_warranted(versions) and candidate.position >= first and candidate.on >= date {
+      take_backs.has(candidate)
     }
   }
 
-  objections = objections_since(versions, first, date)
-  for at, objection in objections {
-    invariant every done in objections[..at] {
-      if done.has_grounds(versions) { take_backs.has(done) }
+  candidates = candidates_since(versions, first, date)
+  for at, candidate in candidates {
+    invariant every done in candidates[..at] {
+      if done.is_warranted(versions) { take_backs.has(done) }
     }
 
-    if not take_backs.has(objection) and had_only_agreed_ground(objection, versions) {
-      take_backs.push(objection)
+    if not take_backs.has(candidate) and had_only_agreed_ground(candidate, versions) {
+      take_backs.push(candidate)
     }
   }
 
-  // The list may have an objection with its plots in another order.
-  prove every objection: Objected {
-    if objections.has(objection) and objection.has_grounds(versions) { take_backs.has(objection) }
+  // The list may have a candidate with its plots in another order.
+  prove every candidate: TakeBack {
+    if candidates.has(candidate) and candidate.is_warranted(versions) { take_backs.has(candidate) }
   } by {
-    if objections.first_where(listed => listed == objection) is some(listed) {
-      equals_have_grounds(objection, listed, versions)
+    if candidates.first_where(listed => listed == candidate) is some(listed) {
+      equals_are_warranted(candidate, listed, versions)
     }
   }
 }
 
-proof fn equals_have_grounds(a: Objected, b: Objected, versions: [Version]) {
-  require a == b, a.has_grounds(versions)
+proof fn equals_are_warranted(a: TakeBack, b: TakeBack, versions: [Version]) {
+  require a == b, a.is_warranted(versions)
 
-  claim b.has_grounds(versions)
+  claim b.is_warranted(versions)
 
   // Equal choices have the same plots.
   prove every spot: Spot { a.is_to(versions, spot) == b.is_to(versions, spot) }
 }
 
-fn objections_since(versions: [Version], first: Int, date: Date) -> List<Objected> {
-  claim every objection: Objected {
-    result.has(objection)
-      == (objection.is_among(versions) and objection.position >= first and objection.on >= date)
+// One for each objection of this date or later, to the versions from position `first` on.
+fn candidates_since(versions: [Version], first: Int, date: Date) -> List<TakeBack> {
+  claim every candidate: TakeBack {
+    result.has(candidate)
+      == (candidate.is_among(versions) and candidate.position >= first and candidate.on >= date)
   }
 
-  var objections = List<Objected>()
+  var candidates = List<TakeBack>()
   for position, version in versions {
     if position < first { continue }
-    spec before = objections
+    spec before = candidates
     for at, given in version.answers {
-      invariant every objection: Objected {
-        objections.has(objection)
-          == (before.has(objection)
-            or (objection.position == position
-              and objection.on >= date
-              and objection.is_in(version.answers[..at])))
+      invariant every candidate: TakeBack {
+        candidates.has(candidate)
+          == (before.has(candidate)
+            or (candidate.position == position
+              and candidate.on >= date
+              and candidate.is_in(version.answers[..at])))
       }
 
       if given.answer is :objected(on) and on >= date {
-        objections.push(Objected { position, on, plots: given.limit.plots })
+        candidates.push(TakeBack { position, on, plots: given.limit.plots })
       }
     }
   }
 
-  objections
+  candidates
 }
 
 // An agreement starts at the surface, so it's enough to look at the bottom of each plot.
-fn had_only_agreed_ground(objection: Objected, versions: [Version]) -> Bool {
-  proved require objection.is_among(versions)
+fn had_only_agreed_ground(candidate: TakeBack, versions: [Version]) -> Bool {
+  proved require candidate.is_among(versions)
 
-  claim result == objection.has_grounds(versions)
+  claim result == candidate.is_warranted(versions)
 
-  plans = versions[objection.position].submitted
+  plans = versions[candidate.position].submitted
   plans.plots.all(plot => {
-    not objection.plots.has(plot)
-      or was_agreed(Spot { plot, depth: plans.depth }, objection, versions)
+    not candidate.plots.has(plot)
+      or was_agreed(Spot { plot, depth: plans.depth }, candidate, versions)
   })
 }
 
-fn was_agreed(spot: Spot, objection: Objected, versions: [Version]) -> Bool {
-  proved require objection.is_to(versions, spot)
+fn was_agreed(spot: Spot, candidate: TakeBack, versions: [Version]) -> Bool {
+  proved require candidate.is_to(versions, spot)
 
-  claim result == objection.follows_agreement(versions, spot)
+  claim result == candidate.follows_agreement(versions, spot)
 
-  for earlier in reverse 0..objection.position {
+  for earlier in reverse 0..candidate.position {
     if versions[earlier + 1].starts_afresh or not versions[earlier].submitted.has(spot) { break }
 
     if versions[earlier].answers.any(given => {
-      given.answer is :agreed(on) and on <= objection.on and given.limit.covers(spot)
+      given.answer is :agreed(on) and on <= candidate.on and given.limit.covers(spot)
     }) {
       return true
     }
@@ -156,44 +157,44 @@ fn was_agreed(spot: Spot, objection: Objected, versions: [Version]) -> Bool {
   false
 }
 
-// A new answer takes nothing away from an objection's grounds.
-pub proof fn grounds_remain(
-  taken: Objected,
+// No later answer undoes a take-back.
+pub proof fn stays_warranted(
+  taken: TakeBack,
   before: [Version],
   submission: Int,
   given: Given,
   after: [Version],
 ) {
-  require adds_answer(before, submission, given, after), taken.has_grounds(before)
+  require adds_answer(before, submission, given, after), taken.is_warranted(before)
 
-  claim taken.has_grounds(after)
+  claim taken.is_warranted(after)
 
   plans_stay_put(before, submission, given, after)
   prove taken.is_among(after)
 }
 
-// An answer gives no grounds to objections of an earlier date, or to earlier plans.
-pub proof fn grounds_are_not_new(
-  objection: Objected,
+// An answer warrants no take-back by an objection of an earlier date, or to earlier plans.
+pub proof fn was_already_warranted(
+  candidate: TakeBack,
   before: [Version],
   submission: Int,
   given: Given,
   after: [Version],
   first: Int,
 ) {
-  require adds_answer(before, submission, given, after), objection.has_grounds(after)
+  require adds_answer(before, submission, given, after), candidate.is_warranted(after)
   require every at, was in before {
     if at < first { was.submission != submission }
   }
 
-  require objection.position < first or given.answer.date() is not some(date) or objection.on < date
+  require candidate.position < first or given.answer.date() is not some(date) or candidate.on < date
 
-  claim objection.has_grounds(before)
+  claim candidate.is_warranted(before)
 
   plans_stay_put(before, submission, given, after)
   prove every spot: Spot {
-    if objection.is_to(before, spot) {
-      objection.follows_agreement(after, spot) and objection.follows_agreement(before, spot)
+    if candidate.is_to(before, spot) {
+      candidate.follows_agreement(after, spot) and candidate.follows_agreement(before, spot)
     }
   }
 }
