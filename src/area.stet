@@ -5,9 +5,7 @@ import ./names { Name, Plot }
 import ./part { Part, parts_of }
 import ./reviews { Review, is_review_of, layers_of }
 import ./take_backs { TakeBack }
-import ./version {
-  Answer, Given, Version, add_answers, adds_answer, has_stayed, keeps_plans, plans_stay_put,
-}
+import ./version { Answer, Given, Version, adds_answer, has_stayed, keeps_plans, plans_stay_put }
 
 pub type Area {
   pub readonly name: Name,
@@ -46,10 +44,7 @@ pub type Area {
 
   // Only an objection to ground that had all been agreed takes anything back. And every such
   // objection does, whichever was logged first, and whatever any other objection has done.
-  claim every taken in @take_backs { taken.is_warranted(@versions) }
-  claim every candidate: TakeBack {
-    if candidate.is_warranted(@versions) { @take_backs.has(candidate) }
-  }
+  claim take_backs.are_up_to_date(@take_backs, @versions)
 
   claim every method {
     every taken in old @take_backs { @take_backs.has(taken) }
@@ -199,6 +194,9 @@ internal fn Area.withdraw(edit self, on: Date) {
   @extent.plots.clear()
   @changed_on = on
   for edit version in @versions { version.keep_nothing() }
+
+  // The area's claims about kept ground all follow from this, and are slow to prove without it.
+  prove every version in @versions, spot: Spot { not version.kept.has(spot) }
 }
 
 // Records the tribe's answer to one submission. Within its limit, it takes the place of any earlier
@@ -219,35 +217,11 @@ internal fn Area.answer(edit self, submission: Int, answer: Answer, limit: Limit
   // The answer is kept with all the earlier ones, and those decide what's taken back.
   claim adds_answer(old @versions, submission, Given { answer, limit }, @versions)
 
-  claim @versions.size == old @versions.size and every at, was in old @versions {
-    @versions[at].has_plans_of(was) and every spot: Spot {
-      is_answered = was.submission == submission and limit.covers(spot)
-      @versions[at].answer_for(spot) == if is_answered { answer } else { was.answer_for(spot) }
-    }
-  }
-
   claim every plot: Plot, since: Date { @has_had(plot, since) == (old self).has_had(plot, since) }
 
-  first = @versions.find_where(version => version.submission == submission) else return
   given = Given { answer, limit }
-  add_answers(edit @versions, submission, given)
+  take_backs.add_answer(edit @versions, edit @take_backs, submission, given)
   proof plans_stay_put(old @versions, submission, given, @versions)
-  prove every taken in @take_backs { taken.is_warranted(@versions) } by {
-    take_backs.stays_warranted(taken, old @versions, submission, given, @versions)
-  }
-
-  prove every candidate: TakeBack {
-    if candidate.is_warranted(@versions)
-        and (candidate.position < first or answer.date() is not some(date) or candidate.on < date) {
-      @take_backs.has(candidate)
-    }
-  } by {
-    take_backs.was_already_warranted(candidate, old @versions, submission, given, @versions, first)
-  }
-
-  if answer.date() is some(date) { take_backs.add_new(edit @take_backs, @versions, first, date) }
-
-  prove every taken in @take_backs { taken.is_warranted(@versions) }
   prove every at, was in old @versions, spot: Spot {
     if (old self).is_taken_back(at, spot)
         and not (was.submission == submission and limit.covers(spot)) {

@@ -4,7 +4,7 @@
 import time { Date }
 import ./extent { PlotChoice, Spot }
 import ./names { Plot }
-import ./version { Given, Version, adds_answer, has_stayed, plans_stay_put }
+import ./version { Given, Version, add_answers, adds_answer, has_stayed, plans_stay_put }
 
 // What an objection of this date, to these plots of the area's version at this position, would take
 // back. It's only a candidate until it `is_warranted`.
@@ -52,10 +52,53 @@ spec fn TakeBack.follows_agreement(self, versions: [Version], spot: Spot) -> Boo
   }
 }
 
+// The list has every take-back that's warranted, and no other.
+pub spec fn are_up_to_date(take_backs: [TakeBack], versions: [Version]) -> Bool {
+  (every taken in take_backs { taken.is_warranted(versions) }) and every candidate: TakeBack {
+    if candidate.is_warranted(versions) { take_backs.has(candidate) }
+  }
+}
+
+// Adds an answer to the versions of one submission, and then any take-backs that it warrants.
+internal fn add_answer(
+  edit versions: List<Version>,
+  edit take_backs: List<TakeBack>,
+  submission: Int,
+  given: Given,
+) {
+  proved require are_up_to_date(take_backs, versions)
+
+  claim adds_answer(old versions, submission, given, versions)
+  claim are_up_to_date(take_backs, versions)
+  claim every taken in old take_backs { take_backs.has(taken) }
+
+  first = versions.find_where(version => version.submission == submission) else return
+  add_answers(edit versions, submission, given)
+
+  // What's in the list still belongs there.
+  prove every taken in take_backs { taken.is_warranted(versions) } by {
+    stays_warranted(taken, old versions, submission, given, versions)
+  }
+
+  // And it can only be missing what `add_new` looks at.
+  prove every candidate: TakeBack {
+    if candidate.is_warranted(versions)
+        and (candidate.position < first
+          or given.answer.date() is not some(date)
+          or candidate.on < date) {
+      take_backs.has(candidate)
+    }
+  } by {
+    was_already_warranted(candidate, old versions, submission, given, versions, first)
+  }
+
+  if given.answer.date() is some(date) { add_new(edit take_backs, versions, first, date) }
+}
+
 // Adds to the take-backs, after an answer of this date to the version at position `first`. That may
 // be the objection itself, or an agreement that's logged late and shows that it had only agreed
 // ground.
-internal fn add_new(edit take_backs: List<TakeBack>, versions: [Version], first: Int, date: Date) {
+fn add_new(edit take_backs: List<TakeBack>, versions: [Version], first: Int, date: Date) {
   claim every taken in old take_backs { take_backs.has(taken) }
   claim every taken in take_backs {
     (any was in old take_backs { identical(was, taken) }) or taken.is_warranted(versions)
@@ -158,7 +201,7 @@ fn was_agreed(spot: Spot, candidate: TakeBack, versions: [Version]) -> Bool {
 }
 
 // No later answer undoes a take-back.
-pub proof fn stays_warranted(
+proof fn stays_warranted(
   taken: TakeBack,
   before: [Version],
   submission: Int,
@@ -174,7 +217,7 @@ pub proof fn stays_warranted(
 }
 
 // An answer warrants no take-back by an objection of an earlier date, or to earlier plans.
-pub proof fn was_already_warranted(
+proof fn was_already_warranted(
   candidate: TakeBack,
   before: [Version],
   submission: Int,
