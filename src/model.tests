@@ -181,10 +181,7 @@ data Fact { number: Int, on: Int, step: Step }
 const notice = 3
 
 // The entries that count for one project, with those that set the periods.
-type Model { facts: List<Fact> = [], take_backs: List<TakeBack> = [] }
-
-// An objection to ground that was all agreed, as the entry `known_at` first showed.
-data TakeBack { site: Site, word: Word, on: Int, known_at: Int }
+type Model { facts: List<Fact> = [] }
 
 data Spot { label: Text, dig: Dig }
 
@@ -227,11 +224,13 @@ fn Model.word_on(self, fact: Fact, site: Site, spot: Spot) -> Word? {
 
 // Whether the fact is an agreement that an objection to later plans took back at this spot.
 fn Model.is_taken_back(self, fact: Fact, site: Site, spot: Spot) -> Bool {
-  fact.step.word() is some(word) and word.is_agreement and @take_backs.any(taken => {
-    taken.site == site
-      and taken.word.submission > word.submission
-      and taken.word.covers(spot)
-      and fact.on <= taken.on
+  fact.step.word() is some(agreed) and agreed.is_agreement and @facts.any(other => {
+    word = other.step.word() else return false
+    not word.is_agreement
+      and word.submission > agreed.submission
+      and fact.on <= other.on
+      and @word_on(other, site, spot) is not none
+      and @had_only_agreed_ground(site, word, other.on)
   })
 }
 
@@ -248,28 +247,9 @@ fn Model.had_only_agreed_ground(self, site: Site, objection: Word, on: Int) -> B
   })
 }
 
-fn Model.add(edit self, fact: Fact) {
-  @facts.push(fact)
-  if fact.step.word() is none { return }
-  for objection in @facts {
-    word = objection.step.word() else continue
-    if word.is_agreement { continue }
-    for site in @answered(word.sites, word.submission) {
-      if @had_only_agreed_ground(site, word, objection.on) {
-        @take_backs.push(TakeBack { site, word, on: objection.on, known_at: fact.number })
-      }
-    }
-  }
-}
-
 // The model as if that entry had never been logged.
 fn Model.without(self, mistake: Int) -> Model {
-  var model = Model {}
-  for fact in @facts {
-    if fact.number != mistake { model.add(fact) }
-  }
-
-  model
+  Model { facts: @facts.filter(fact => fact.number != mistake) }
 }
 
 fn Model.was_objected_to(self, site: Site, submission: Int, spot: Spot) -> Bool {
@@ -348,10 +328,7 @@ fn Model.unanswered(self, site: Site) -> List<Int> {
 fn Model.has(self, step: Step) -> Bool { @facts.any(fact => fact.step == step) }
 
 fn Model.up_to(self, number: Int) -> Model {
-  Model {
-    facts: @facts.filter(fact => fact.number <= number),
-    take_backs: @take_backs.filter(taken => taken.known_at <= number),
-  }
+  Model { facts: @facts.filter(fact => fact.number <= number) }
 }
 
 // The plots in an area's plans of this day or later, and in the last plans that it had before that.
@@ -893,8 +870,8 @@ fn run_drawn(draws: [Draw]) {
     expect is_fair and released == Set.of(models[Int(job)].released_by(step))
     match step {
       :void(mistake) => models[Int(job)] = models[Int(job)].without(mistake)
-      :set_periods(_) => for edit model in models { model.add(Fact { number, on, step }) }
-      else => models[Int(job)].add(Fact { number, on, step })
+      :set_periods(_) => for edit model in models { model.facts.push(Fact { number, on, step }) }
+      else => models[Int(job)].facts.push(Fact { number, on, step })
     }
 
     expect_honest_receipt(staff.receipt(record, number), step, models[Int(job)])
