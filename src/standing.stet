@@ -21,9 +21,17 @@ pub table Standing | label: Str               | statement: Str {
   agreed           | "agreed"                 | "Agreed."
 }
 
-// The statement, for some of an area's plots.
+// What the agency is told in place of `statement`, of just some of an area's plots.
 pub fn Standing.plot_statement(self) -> Text {
-  @statement.replace("the area", "this ground").replace("The area", "This ground")
+  match self {
+    :concern => "A concern is unresolved. This ground is not cleared."
+    :survey => "A survey request is open. This ground is not cleared."
+    :information => "A request for information is open. This ground is not cleared."
+    :under_review => "Under review. The tribe has not agreed to this ground as now planned."
+    :not_agreed => "The tribe has not agreed to this ground as now planned."
+    // These don't speak of the area.
+    :stopped | :objection | :withdrawn | :conditional | :agreed => @statement
+  }
 }
 
 // The best standing that an area can have while a matter of this kind holds it.
