@@ -10,6 +10,7 @@ import zone
 import ./deadlines
 import ./entry { Entry }
 import ./options { Options, Report }
+import ./receipt
 import ./record { Record }
 import ./refusal { Refusal, Release }
 import ./staff
@@ -70,12 +71,12 @@ fn start(path: Path, first: Entry, today: Date, confidential: Str) -> Text {
   var record = Record.new()
   number = record.log(first, today, confidential)
   io.save_new(path, record.to_json())
-  staff.receipt(record, number)
+  receipt.write(record, number)
 }
 
 // Runs that log at the same time take turns, so that each sees the other's entry.
 fn log(path: Path, entry: Entry, today: Date, confidential: Str, release: Bool) -> Text {
-  var receipt = ""
+  var output = ""
   io.update(path, saved => {
     var record = Record.from_json(saved else fail io.error(path, :missing))
     var releases = List<Release>()
@@ -87,11 +88,11 @@ fn log(path: Path, entry: Entry, today: Date, confidential: Str, release: Bool) 
       record.log(entry, today, confidential, release: true)
     }
 
-    receipt = staff.receipt(record, number, releases)
+    output = receipt.write(record, number, releases)
     record.to_json().into_bytes()
   })
 
-  receipt
+  output
 }
 
 fn show(record: Record, report: Report, today: Date) -> Text {

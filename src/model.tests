@@ -8,6 +8,7 @@ import ./entry {
 }
 import ./extent { Limit }
 import ./helpers { day, depth, listed, name, plan, plot, raise, raise_on, record_after, reply }
+import ./receipt
 import ./record { Record }
 import ./staff
 import ./standing { Standing, plot_standings, standing_of }
@@ -826,16 +827,16 @@ fn Model.leaves_agreed(self, step: Step, spot: Spot) -> Bool {
     })
 }
 
-fn expect_honest_receipt(receipt: Str, step: Step, model: Model) {
+fn expect_honest_receipt(text: Str, step: Step, model: Model) {
   left_out = all_spots().filter(spot => model.leaves_agreed(step, spot))
-  named = receipt.lines().filter_map(line => line.strip_prefix("Left out, but still agreed: "))
+  named = text.lines().filter_map(line => line.strip_prefix("Left out, but still agreed: "))
   expect named.size == if left_out.is_empty() { 0 } else { 1 }
   for ground in named {
     expect_tidy(ground)
     expect all_spots().filter(spot => takes_in(ground, spot)) == left_out
   }
 
-  if step.word() is not none { expect receipt.lines().size == 1 + 2 * named.size }
+  if step.word() is not none { expect text.lines().size == 1 + 2 * named.size }
 }
 
 fn run(steps: [Step]) { run_drawn(steps.map(step => Draw { step })) }
@@ -874,7 +875,7 @@ fn run_drawn(draws: [Draw]) {
       else => models[Int(job)].facts.push(Fact { number, on, step })
     }
 
-    expect_honest_receipt(staff.receipt(record, number), step, models[Int(job)])
+    expect_honest_receipt(receipt.write(record, number), step, models[Int(job)])
     expect_same_deadlines(record, models)
     expect_same_archive(record, models)
     for checked in Job.all { expect_same_areas(record, checked, models[Int(checked)]) }

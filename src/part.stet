@@ -1,7 +1,7 @@
 // An area's ground as the reports show it, with one part for each review and answer.
 import time { Date }
 import ./area { Area }
-import ./extent { Depth, Extent, Layer, Limit, Spot }
+import ./extent { Extent, Layer, Spot }
 import ./names { Plot, plot_list }
 import ./reviews { Review, a_spot_has_one_review, is_review_of, layers_of, reviews_are_truthful }
 import ./version { Answer, Version }
@@ -121,7 +121,7 @@ fn ground_by_review(area: Area) -> Map<Review, List<Band>> {
   ground
 }
 
-fn add_plot(edit bands: List<Band>, plot: Plot, layer: Layer) {
+internal fn add_plot(edit bands: List<Band>, plot: Plot, layer: Layer) {
   claim every spot: Spot {
     has_spot(bands, spot)
       == (has_spot(old bands, spot) or (spot.plot == plot and layer.has(spot.depth)))
@@ -204,38 +204,4 @@ fn plans_before(area: Area, position: Int, spot: Spot) -> read Extent? {
   }
 
   none
-}
-
-// The ground in these plans that the limit leaves out, and that's agreed in the area all the same.
-pub fn agreed_outside(area: Area, plans: Extent, limit: Limit) -> List<Band> {
-  depths = agreed_depths(area)
-  var bands = List<Band>()
-  for plot in plans.plots {
-    agreed = depths.get(plot) else continue
-    layer = Layer {
-      below: if limit.plots.has(plot) { limit.to else plans.depth } else { none },
-      to: if agreed.reach() <= plans.depth.reach() { agreed } else { plans.depth },
-    }
-
-    if layer.has(layer.to) { add_plot(edit bands, plot, layer) }
-  }
-
-  bands.sort_by(band => band.layer.span())
-  bands
-}
-
-// How deep each plot is agreed. An agreement starts at the surface, so there's no gap above that.
-fn agreed_depths(area: Area) -> Map<Plot, Depth> {
-  var depths = Map<Plot, Depth>()
-  for part in area.parts() {
-    if part.answer is not :agreed(_) { continue }
-    for band in part.bands {
-      for plot in band.plots {
-        edit deepest = depths.get_or_insert(plot, band.layer.to)
-        if deepest.reach() < band.layer.to.reach() { deepest = band.layer.to }
-      }
-    }
-  }
-
-  depths
 }

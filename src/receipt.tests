@@ -1,4 +1,3 @@
-// What staff are told when an entry has been logged.
 import server/scenarios
 import ./scenes { agree_to_line, consult, due, on, told, with_highway }
 

@@ -5,10 +5,10 @@ import ./entry { Action, Change, Entry, Reply, Scope, Submission }
 import ./extent { Limit }
 import ./names { Name, plot_list, plot_phrase }
 import ./office { Office }
-import ./part { Part, agreed_outside, band_list }
+import ./part { Part }
 import ./project { Project }
 import ./record { Line, Record }
-import ./refusal { Refusal, Release }
+import ./refusal { Refusal }
 import ./standing { Standing, standing_of }
 import ./summary { quoted }
 
@@ -75,7 +75,7 @@ pub fn status(record: Record, name: Name) -> Text {
   text
 }
 
-fn area_status(project: Project, area: Area) -> Text {
+internal fn area_status(project: Project, area: Area) -> Text {
   var text = "{area.name}: {standing_of(project, area).label}\n"
   for part in area.parts() {
     text.add("  {part.ground()} (submission {part.submission}): {part_state(part)}\n")
@@ -96,35 +96,6 @@ fn part_state(part: Part) -> Text {
     :objected(on) => "objected to on {on}"
     :agreed(on) => "agreed on {on}"
   }
-}
-
-// Confirms an entry that was just logged. It shows what a void released, where any area that was
-// submitted now stands, and any agreed ground that an agreement left out.
-pub fn receipt(record: Record, number: Int, releases: [Release] = []) -> Text {
-  entry = record.lines[number - 1].entry
-  var text = "Logged entry {number}. {describe(entry)}\n"
-  for release in releases { text.add("Released {release}\n") }
-  if entry.event is :change(change) and change.action is :submit(submission) {
-    project = record.office.project(change.project)
-    for plan in submission.areas { text.add(area_status(project, project.area(plan.name))) }
-  }
-
-  if entry.event is :change(change) and change.action is :agree(reply) {
-    text.add(still_agreed(record.office.project(change.project), reply))
-  }
-
-  text
-}
-
-// Agreements add up, so staff who log a narrower one as a correction have to be told.
-fn still_agreed(project: Project, reply: Reply) -> Text {
-  (some(limit), :areas([name])) = (reply.limit, reply.scope) else return ""
-  area = project.area(name)
-  plans = area.version(reply.submission) else panic("the agreement was accepted")
-  bands = agreed_outside(area, plans.submitted, limit)
-  if bands.is_empty() { return "" }
-  "Left out, but still agreed: {band_list(bands)}\n"
-    + "If the earlier agreement was a mistake, void it.\n"
 }
 
 // Every entry about a project, including those that were voided.
@@ -163,7 +134,7 @@ fn free_text(line: Line) -> Text {
 }
 
 // Says in a line what an entry records, without its free text.
-fn describe(entry: Entry) -> Text {
+internal fn describe(entry: Entry) -> Text {
   match entry.event {
     :set_periods(days) => "Periods in days: review {days.review}, information {days.information}, "
       + "survey {days.survey}, discovery {days.discovery}"
