@@ -98,7 +98,8 @@ fn log(path: Path, entry: Entry, today: Date, confidential: Str, release: Bool) 
 fn show(record: Record, report: Report, today: Date) -> Text {
   match report {
     :deadlines => deadlines.report(record.office, today)
-    :overview(archived) => staff.overview(record.office, archived)
+    :overview => staff.overview(record.office)
+    :archived => staff.archived_overview(record.office)
     :status(project) => staff.status(record, project)
     :periods => staff.periods_history(record)
     :history(project) => staff.history(record, project)

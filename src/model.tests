@@ -709,7 +709,7 @@ fn expect_same_deadlines(record: Record, models: [Model]) {
 }
 
 fn expect_same_archive(record: Record, models: [Model]) {
-  (everyday, archived) = (staff.overview(record.office), staff.overview(record.office, true))
+  (everyday, archived) = (staff.overview(record.office), staff.archived_overview(record.office))
   for job in Job.all {
     model = models[Int(job)]
     on = model.archived_on()

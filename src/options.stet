@@ -151,7 +151,8 @@ pub type Request = start(Periods) | log(Event) | show(Report)
 
 pub type Report =
   | deadlines
-  | overview(archived: Bool)
+  | overview
+  | archived
   | status(Name)
   | periods
   | history(Name)
@@ -193,7 +194,8 @@ pub fn Command.request(self) -> Request {
     :archive(project) => :log(:archive(project))
     :void(project, entry, _) => :log(:void(Mistake { project, entry }))
     :deadlines => :show(:deadlines)
-    :status(StatusOptions { project: none, archived }) => :show(:overview(archived))
+    :status(StatusOptions { project: none, archived: false }) => :show(:overview)
+    :status(StatusOptions { project: none, archived: true }) => :show(:archived)
     :status(StatusOptions { project: some(project), .. }) => :show(:status(project))
     :history(none) => :show(:periods)
     :history(some(project)) => :show(:history(project))

@@ -9,7 +9,7 @@ import ./part { Part }
 import ./project { Project }
 import ./record { Line, Record }
 import ./refusal { Refusal }
-import ./standing { Standing, standing_of }
+import ./standing { Standing, standing_of, stops_work }
 import ./summary { quoted }
 
 const warning = "STAFF ONLY. This may hold confidential text. Don't send it to the agency.\n"
@@ -21,39 +21,45 @@ fn is_hidden(office: Office, key: Str, project: Project) -> Bool {
     if standing_of(project, area) is :stopped { not result }
   }
 
-  office.archived.has(key) and not project.matters.any(matter => {
-    matter.is_open() and matter.kind is :discovery | :stop_work
-  })
+  office.archived.has(key)
+    and not project.matters.any(matter => matter.is_open() and stops_work(matter.kind))
 }
 
-// A line for each project, which counts its areas by standing. It lists either every archived
-// project, or all that aren't hidden.
-pub fn overview(office: Office, archived: Bool = false) -> Text {
-  var rows: List<List<Text>> = [["Project", "Agency", "Open matters", "Areas"]]
-  for key, project in office.projects {
-    is_listed = if archived {
-      office.archived.has(key)
-    } else {
-      not is_hidden(office, key, project)
-    }
+// A row for each project that isn't hidden, and a count of those that are.
+pub fn overview(office: Office) -> Text {
+  rows = office.projects.filter_map((key, project) => {
+    if is_hidden(office, key, project) { none } else { some(project_row(project)) }
+  })
 
-    if not is_listed { continue }
-    standings = project.areas.map((_, area) => standing_of(project, area))
-    counts = Standing.all
-      .filter(standing => standings.has(standing))
-      .map(standing => "{standings.count(other => other == standing)} {standing.label}")
-    rows.push([
-      "{project.name}",
-      "{project.agency}",
-      "{project.matters.count(matter => matter.is_open())}",
-      if counts.is_empty() { "none" } else { counts.join(", ") },
-    ])
-  }
+  hidden = office.projects.size - rows.size
+  text = project_table(rows)
+  if hidden == 0 { text } else { "{text}Archived, and not shown: {hidden}\n" }
+}
 
-  text = unicode.format_table(rows, [])
-  hidden = office.projects.count((key, project) => is_hidden(office, key, project))
-  if archived or hidden == 0 { return text }
-  "{text}Archived, and not shown: {hidden}\n"
+// A row for each archived project, whether or not `overview` hides it.
+pub fn archived_overview(office: Office) -> Text {
+  project_table(office.projects.filter_map((key, project) => {
+    if office.archived.has(key) { some(project_row(project)) } else { none }
+  }))
+}
+
+fn project_table(take rows: List<List<Text>>) -> Text {
+  rows.insert(0, ["Project", "Agency", "Open matters", "Areas"])
+  unicode.format_table(rows, [])
+}
+
+// This counts the project's areas by standing.
+fn project_row(project: Project) -> List<Text> {
+  standings = project.areas.map((_, area) => standing_of(project, area))
+  counts = Standing.all
+    .filter(standing => standings.has(standing))
+    .map(standing => "{standings.count(other => other == standing)} {standing.label}")
+  [
+    "{project.name}",
+    "{project.agency}",
+    "{project.matters.count(matter => matter.is_open())}",
+    if counts.is_empty() { "none" } else { counts.join(", ") },
+  ]
 }
 
 pub fn status(record: Record, name: Name) -> Text {

@@ -44,6 +44,8 @@ table ceiling(kind: Kind) -> Standing {
   :condition               => :conditional
 }
 
+pub fn stops_work(kind: Kind) -> Bool { ceiling(kind) is :stopped }
+
 pub fn standing_of(project: Project, area: Area) -> Standing {
   // An area is shown as agreed only if every spot in it is.
   claim if result is :agreed | :conditional {
