@@ -1,7 +1,7 @@
 // Something that the office has raised about a project, and that stays open until staff close it.
 import time { Date }
 import ./entry { Kind, Periods }
-import ./names { Name, Plot, plot_phrase }
+import ./names { Name, Plot, name_list, plot_phrase }
 import ./refusal { Refusal, check_not_before, due_date }
 
 // What a matter is on. `:areas` has the areas that it was raised on, and the plots that it was put
@@ -13,7 +13,7 @@ pub Place is Shown {
   fn text(self) -> Text {
     match self {
       :whole_project => "whole project"
-      :areas(named, _) => named.map(name => "{name}").join(", ")
+      :areas(named, _) => name_list(named)
       :plots(plots) => plot_phrase(plots)
     }
   }

@@ -19,6 +19,8 @@ pub spec fn has_key(names: [Name], key: Str) -> Bool {
   any name in names { name.key() == key }
 }
 
+pub fn name_list(names: [Name]) -> Text { names.map(name => name.text()).join(", ") }
+
 // A fixed piece of ground, such as a parcel or a grid square. Its label is kept in capitals, with
 // one ordinary space between words, plain hyphens and apostrophes, and no invisible characters, so
 // that pasting it makes no other plot.

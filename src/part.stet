@@ -195,6 +195,10 @@ fn as_submitted(area: Area, position: Int, band: Band) -> Band {
 }
 
 // The last plans before these whose review of this spot wasn't taken over after an objection.
+//
+// Plans that are agreed always keep their review. Unanswered ones only do if they come right before
+// these. The search gets further back only by passing an objection, and the plans that follow an
+// objection take over every earlier review that has no agreement.
 fn plans_before(area: Area, position: Int, spot: Spot) -> read Extent? {
   for earlier in reverse 0..position {
     answer = area.answer_at(earlier, spot)

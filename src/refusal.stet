@@ -1,15 +1,13 @@
 // Why an entry can't be logged. An entry that's refused changes nothing.
 import time { Date }
 import ./extent { Depth }
-import ./names { Name, Plot }
+import ./names { Name, Plot, name_list }
 
 // The areas that a void of plans frees from one open matter, though they have plots that it held.
 pub data Release { matter: Int, areas: List<Name> }
 
 pub Release is Shown {
-  fn text(self) -> Text {
-    "{@areas.map(area => "{area}").join(", ")} from the matter in entry {@matter}"
-  }
+  fn text(self) -> Text { "{name_list(@areas)} from the matter in entry {@matter}" }
 }
 
 pub type Refusal =

@@ -3,7 +3,7 @@ import unicode
 import ./area { Area }
 import ./entry { Action, Change, Entry, Reply, Scope, Submission }
 import ./extent { Limit }
-import ./names { Name, plot_list, plot_phrase }
+import ./names { Name, name_list, plot_list, plot_phrase }
 import ./office { Office }
 import ./part { Part }
 import ./project { Project }
@@ -190,7 +190,7 @@ fn describe_limit(limit: Limit) -> Text {
 fn describe_scope(scope: Scope) -> Text {
   match scope {
     :all => "all areas"
-    :areas(named) => named.map(name => "{name}").join(", ")
+    :areas(named) => name_list(named)
     :plots(plots) => plot_phrase(plots.listed)
   }
 }
