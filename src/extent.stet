@@ -77,19 +77,6 @@ pub fn Extent.goes_below(self, plot: Plot, below: Depth?) -> Bool {
   Layer { below, to: @depth }.has(@depth) and @plots.has(plot)
 }
 
-// Whether `other` is neither wider nor deeper than this extent.
-pub fn Extent.includes(self, other: Extent) -> Bool {
-  claim if result {
-    every spot: Spot {
-      if other.has(spot) { @has(spot) }
-    }
-  }
-
-  claim result or any plot in other.plots { not @has(Spot { plot, depth: other.depth }) }
-
-  other.plots.is_empty() or (@plots.has_all(other.plots) and other.depth.reach() <= @depth.reach())
-}
-
 // Leaves only the ground that's also in `other`.
 pub fn Extent.trim_to(edit self, other: Extent) {
   claim every spot: Spot { @has(spot) == ((old self).has(spot) and other.has(spot)) }

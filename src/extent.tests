@@ -18,13 +18,6 @@ test "a depth reads back as it was" (any_depth: Depth) {
   expect Depth.read("{any_depth}") == any_depth
 }
 
-test "an extent includes only what's neither wider nor deeper" {
-  expect dig("A B", "2m").includes(dig("B", "200cm"))
-  expect not dig("A B", "2m").includes(dig("B C", "1m"))
-  expect not dig("A B", "2m").includes(dig("B", "2.001m"))
-  expect not dig("", "2m").includes(dig("A", "0m"))
-}
-
 test "trimming leaves the shared plots, to the lesser depth" {
   var shared_ground = dig("A B", "2m")
   shared_ground.trim_to(dig("B C", "3ft"))
