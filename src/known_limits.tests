@@ -1,4 +1,4 @@
-// Known limits of the program. They stay as they are until its owner decides otherwise.
+// Some of the known limits that README.md lists. They stay until the owner decides otherwise.
 import server/scenarios
 import ./scenes {
   consult, due, expect_refusal, not_agreed, on, rows, told, usual_periods, with_highway,
