@@ -30,94 +30,78 @@ None.
 13. Answers with different dates leave the same ground agreed, in whatever order they're accepted.
 
 ## Other rules
-- A boundary is a set of plots, and a label has to mean the same ground throughout a project.
-- A discovery, like any matter, doesn't reach another project, even on plots with the same labels.
-- Ground that's dropped from an area and brought back is reviewed again.
-- A request for information or a survey doesn't pause a review period.
-- A stop-work condition can be logged as an order, which stops work, or as a standing term, which is
-  shown beside any agreement.
-- Periods are calendar days, and weekends and holidays don't move a deadline.
-- Each enlargement has its own deadline. Sending the same or smaller plans again, with no further
-  objection, moves no deadline.
+These are the ones that neither SPEC.md nor README.md gives.
+
+### Reviews and answers
 - Once a submission is objected to for an area, that area's next submission is owed a review,
   whatever its size, and whether the objection is open, closed or logged later. The review is one
   part, with that submission's number, date and deadline, also once it's answered. It takes in all
   of that submission's ground that has stayed in the area and isn't agreed. After an objection to
   some plots, it takes in only those, and the others keep their own deadlines.
-- Ground that's agreed under an earlier submission is shown under that one, even if the agreement
-  was logged after the later review began or was answered.
 - An answer to a submission also answers for earlier ground that's still in it.
-- An answer covers an area as it was submitted, unless it's limited. An agreement for one area can be
-  limited to some plots, to all but some, and to a depth from the surface. An objection for one area
-  can be limited to some plots, at every depth. The rest stays as it was.
-- A limit is checked against the submission that's answered, and not against the area as it is now.
-  It's refused if it lists a plot that wasn't there, leaves no plot, or is deeper than those plans.
-- In a saved answer, either spelling of a plot stands for the whole plot. So an agreement that excepted
-  one spelling doesn't cover the other. If that leaves no plot, it still opens, and agrees to nothing.
-- Where answers to one submission overlap, the last one counts there, with its date. Where agreements
-  to several submissions do, the one to the earliest submission is shown.
-- Each part has one line for each answer and date: agreements by date, then an objection, and then
-  ground with no answer. In a line, plots with the same depths go together, by shallowest start and
-  then shallowest end. A review's row lists only the ground with no answer.
-- A receipt's "Left out, but still agreed" is only for what `--plots`, `--except` or `--to` leaves out,
-  and not for a submission's other areas. It has one depth range for each plot, however many agreements
-  cover it, and lists plots in the order of the plans that are answered.
 - An agreement belongs to its area's name. A renamed area is reviewed afresh, even on the same plots.
+- An agreement that an objection doesn't replace or take back stands again once the objection is closed.
+- An objection to some plots judges those together, when it comes to taking agreements back.
+- An agreement to the objected plans themselves doesn't make their ground already agreed. If the tribe
+  agrees to A1 to 1 m in 3 and to 2 m in 5, and then objects to A1 in 5, A1 stays agreed to 1 m under 3.
+- In a saved answer, either spelling of a plot stands for the whole plot. So an agreement that excepted
+  one spelling doesn't cover the other. If that leaves no plot, it agrees to nothing.
+
+### Matters
 - A matter's date, and not when it was logged, decides which plots its areas have had since. Both the
   old and the new plots count for a revision on that very day, and an area that was already withdrawn
   counts as having its last plots. Plans that are logged late never take away a plot that the matter
   held when it was logged.
-- An objection also holds the plots in the submission that it answers. One that's limited to some
-  plots is a matter on those plots alone.
-- A matter on plots holds them at every depth, under any area's name. It doesn't grow with an area,
-  and an area with none of them is free of it. Reports name all of its plots, in the order typed.
-- Each plot of such a matter has to be in plans that were logged before it, even replaced or withdrawn
-  ones. The last plans that had one of them can't be voided while the matter's entry counts.
-- A matter raised with `--all` also holds areas that are added later.
-- An agreement closes no matter, and closing a matter agrees to nothing.
-- An objection meets the review's deadline, and opens a matter. It replaces agreements to the same
-  submission, on its own plots. An agreement that it doesn't replace or take back stands again once it's closed.
-- An objection judges each of its areas separately. Ground counts as already agreed if it has an
-  agreement to an earlier submission that's dated on or before the objection, and has stayed in the
-  area from that submission to the one that's objected to. That holds even if another objection has
-  since ended the agreement. Several agreements can add up to that.
-  An objection to some plots judges those together, and takes agreements back on them alone.
-- An agreement to the objected plans themselves doesn't make their ground already agreed. If the tribe
-  agrees to A1 to 1 m in 3 and to 2 m in 5, and then objects to A1 in 5, A1 stays agreed to 1 m under 3.
-- Only a void brings back an agreement that was taken back.
+- Replaced or withdrawn plans are enough for a matter on their plots. The last plans that had one of
+  those plots can't be voided while the matter's entry counts.
 - `raise PROJECT objection` opens that matter without answering any submission.
-- A discovery stops work in its areas until it's closed, even after the office has responded.
-- Once requested material arrives, the office has its review period to look at it, and the request
-  stays open until it's closed.
-- When several things are true of an area, its standing is the first of: stopped, objection, concern,
-  survey needed, information needed, withdrawn, under review, not agreed, agreed with conditions, agreed.
-- A plot's standing comes in the same way from its own ground, the matters on plots that list it, and
-  every matter on areas or on the whole project that holds its area. The summary gives a line for each
-  standing only if a matter on plots holds the area, and its plots differ.
-- The summary doesn't show the office's own deadlines, or say that one has passed.
-- A deadline uses the periods that were last logged before its entry. It's overdue from the next day.
+
+### Dates and deadlines
+- Periods are calendar days, and weekends and holidays don't move a deadline. It's overdue from the
+  next day.
+- A request for information or a survey doesn't pause a review period.
 - No entry can be dated in the future. Plans can't be dated before the area's last change, an answer
   before its submission or that area's last answer to it, even on other plots, or a step in a matter
   before the step that it follows.
 - A matter's new due date is for whoever's turn it is. So that entry can't be dated before the matter
   was raised or its material arrived, and the arrival can't be voided while a later new due date counts.
-  That's checked on logging, and a saved record that breaks it still opens.
-- A rescheduling can't be dated before its plans arrived, or before the one that it would replace. That
-  is the last one logged for that deadline that isn't void, and none from before a request's material
-  was logged as arrived. The same day is fine, and the refusal gives the earliest date that would do.
-  This is only checked on logging, so a saved record that breaks it keeps its due dates.
-- Only a review that's running can be given a new due date, and that too is only checked on logging.
-  A saved one for a submission that has no review of its own applies if it's later owed one.
+- The rescheduling that a new one replaces is the last one logged for that deadline that isn't void, and
+  none from before a request's material was logged as arrived. The same day is fine, and a refusal
+  gives the earliest date that would do.
+- Only a review that's running can be given a new due date.
+- Those last three rules are only checked on logging, so a saved record that breaks them keeps its due
+  dates. A saved one for a submission that has no review of its own applies if it's later owed one.
+
+### Voids and archiving
 - A voided entry stays in the history. One that a later entry depends on can't be voided until that
   one is, and periods and voids can't be voided.
 - A void of plans is judged by the plots that each area would have afterward. So it also needs
   `--release` if it puts an area back on a plot that the matter then no longer holds. The record
   doesn't say whether a void had `--release`.
 - A project can be archived whatever is open or owed in it, and with any date that isn't in the future.
-  It's archived as soon as that's logged. Later entries don't bring it back, and only a void does.
-- An archived project with no open discovery or stop-work order is left out of `status` with no project,
-  even while it has rows in `deadlines`. One of those brings its row back, even if it holds no area.
+  It's archived as soon as that's logged.
+- An open discovery or stop-work order keeps an archived project in `status` even if it holds no area.
+  A row in `deadlines` doesn't.
+
+### Reports
+- When several things are true of an area, its standing is the first of: stopped, objection, concern,
+  survey needed, information needed, withdrawn, under review, not agreed, agreed with conditions, agreed.
+- A plot's standing comes in the same way from its own ground, the matters on plots that list it, and
+  every matter on areas or on the whole project that holds its area.
+- Ground that's agreed under several submissions is shown under the earliest, even if that agreement
+  was logged after a later review began or was answered.
+- A review has one line for each answer and date: agreements by date, then an objection, and then
+  ground with no answer. In a line, plots with the same depths go together, by shallowest start and
+  then shallowest end. A review's row lists only the ground with no answer.
+- A matter's plots are named in the order typed.
+- A receipt's "Left out, but still agreed" is only for what `--plots`, `--except` or `--to` leaves out,
+  and not for a submission's other areas. It has one depth range for each plot, however many agreements
+  cover it, and lists plots in the order of the plans that are answered.
+- The summary doesn't show the office's own deadlines, or say that one has passed.
 - `--today` only stands in for the clock. A report always counts every entry.
+
+### What staff type
+- A label has to mean the same ground throughout a project.
 - Case and surrounding space don't matter in names, except that a dotless ı isn't a small I. Spaces
   inside a name, invisible characters, and kinds of hyphen and apostrophe do matter. Plots are compared
   and shown in capitals.
