@@ -105,9 +105,9 @@ def archived_record():
 
 
 def stopped_record():
-    """Half of the pipeline is under ten stops, while all of it moves again and again and is objected
-    to. In the end, a plot that each area gained is submitted under a new name. Returns the record,
-    and the number of the last move."""
+    """Half of the pipeline is under ten stops, while all of it moves again and again and is
+    objected to. In the end, a plot that each area gained is submitted under a new name. Returns the
+    record, and the number of the last move."""
     record = busy_record()
     for _ in range(STOPS):
         record.raise_matter("Pipeline", "stop_work", {"areas": HELD})
@@ -211,8 +211,8 @@ def take_backs_and_releases():
 
 
 def answers_to_parts_of_a_long_area():
-    # One area of 2,000 plots is deepened 30 times. Each time, the tribe agrees to 20 stretches, each
-    # to its own depth, and objects to one plot. Then there are finds on 200 plots.
+    # One area of 2,000 plots is deepened 30 times. Each time, the tribe agrees to 20 stretches,
+    # each to its own depth, and objects to one plot. Then there are finds on 200 plots.
     record = Record()
     labels = [f"0-{plot}" for plot in range(PLOTS)]
     record.log({"add_project": {"name": "Long", "agency": "Corps"}})
