@@ -77,6 +77,7 @@ internal fn add_answer(
 
   // What's in the list still belongs there.
   prove every taken in take_backs { taken.is_warranted(versions) } by {
+    // An answer takes away no earlier one, and changes no plans.
     stays_warranted(taken, old versions, submission, given, versions)
   }
 
@@ -234,7 +235,6 @@ proof fn was_already_warranted(
 
   claim candidate.is_warranted(before)
 
-  plans_stay_put(before, submission, given, after)
   prove every spot: Spot {
     if candidate.is_to(before, spot) {
       candidate.follows_agreement(after, spot) and candidate.follows_agreement(before, spot)
